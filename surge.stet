@@ -1,0 +1,1 @@
+// Decides when storm surge forecasts are started, canceled and published.
