@@ -1,0 +1,72 @@
+// Says which forecasts there are, and by when each has to be started and published.
+
+import ./inputs { Span }
+
+pub data Timetable {
+  // The hours of the day, in UTC, at which a forecast's period begins.
+  start_hours: List<Int>,
+  // How many hours each forecast covers.
+  span_hours: u16,
+  // How long after its starting hour a forecast is due.
+  due_after: Duration,
+  // How long after its starting hour a forecast may still be started or rerun.
+  open_for: Duration,
+  // How long a run of the model is expected to take.
+  run_time: Duration,
+  // The time to keep spare between a run's expected end and the hour at which it's due.
+  margin: Duration,
+}
+
+pub type BadTimetable =
+  | bad_start_hours  // There are none, or one isn't from 0 to 23.
+  | bad_run_time     // It isn't positive.
+  | bad_margin       // It's negative.
+  | due_too_soon     // `due_after` leaves no room for a run and its margin.
+  | bad_open_for     // It has to be more than `due_after`, and at most the span.
+
+pub fn Timetable.problem(self) -> BadTimetable? {
+  if @start_hours.is_empty() or @start_hours.any(hour => not 0 <= hour < 24) {
+    return :bad_start_hours
+  }
+
+  if @run_time <= 0s { return :bad_run_time }
+  if @margin < 0s { return :bad_margin }
+  if @due_after < @run_time + @margin { return :due_too_soon }
+  if not @due_after < @open_for <= 1h * @span_hours { return :bad_open_for }
+  none
+}
+
+pub fn Timetable.period(self, start: Moment) -> Span {
+  Span { from: start, to: start + 1h * @span_hours }
+}
+
+pub fn Timetable.due(self, start: Moment) -> Moment { start + @due_after }
+
+// Returns the last moment at which a run can begin and still be on time, with its margin.
+pub fn Timetable.last_launch(self, start: Moment) -> Moment { @due(start) - @run_time - @margin }
+
+pub fn Timetable.is_start(self, moment: Moment) -> Bool {
+  @start_hours.any(hour => moment == moment.round_down(24h) + 1h * hour)
+}
+
+// Returns the starting hours of the forecasts that may be run now, earliest first.
+pub fn Timetable.open_starts(self, now: Moment) -> List<Moment> {
+  var starts = List<Moment>()
+  for hours_ago in reverse 0..Int(@span_hours) {
+    start = now.round_down(1h) - 1h * hours_ago
+    if @is_start(start) and now - start < @open_for { starts.push(start) }
+  }
+
+  starts
+}
+
+// Returns the first starting hour after `now`.
+pub fn Timetable.next_start(self, now: Moment) -> Moment {
+  var next = now + 24h
+  for hour in @start_hours {
+    today = now.round_down(24h) + 1h * hour
+    next = min(next, if today > now { today } else { today + 24h })
+  }
+
+  next
+}
