@@ -1,0 +1,108 @@
+// Says what a forecast needs, which inputs will do, and what their age costs.
+
+import ./inputs { Input, Source, Span }
+
+// How much the age of a source's inputs matters.
+pub data Weighting {
+  // How old an input normally is at the starting hour. An older one is a substitute.
+  normal_age: Duration,
+  // How many minutes of waiting or computing it's worth to get an input that's an hour newer.
+  minutes_per_hour: u16,
+}
+
+// A tide gauge or a river. A run uses its readings if there are any, but can do without.
+pub data Station {
+  source: Source,
+  weighting: Weighting,
+  // Readings that are older than this at the starting hour aren't used.
+  max_age: Duration,
+}
+
+pub data Sources { sea_state: Weighting, wind: Weighting, stations: List<Station> }
+
+// Each case that holds a number gives the position of a station.
+pub type BadSources =
+  | negative_age         // The normal age of the sea state or the wind is negative.
+  | not_a_station(Size)  // Its source isn't a gauge or a river.
+  | repeated_station(Size)
+  | bad_station_ages(Size)  // Its normal age has to be from 0 to less than its `max_age`.
+
+pub fn Sources.problem(self) -> BadSources? {
+  if @sea_state.normal_age < 0s or @wind.normal_age < 0s { return :negative_age }
+
+  for index, station in @stations {
+    if station.source is :sea_state | :wind { return :not_a_station(index) }
+    if @stations[..index].any(other => other.source == station.source) {
+      return :repeated_station(index)
+    }
+
+    if not 0s <= station.weighting.normal_age < station.max_age { return :bad_station_ages(index) }
+  }
+
+  none
+}
+
+// One place in a run that an input fills: the sea state, an hour of wind, or a station.
+pub data Need {
+  source: Source,
+  // An hour, for wind. For other sources, just the moment at which the forecast starts.
+  span: Span,
+  // An input from before this is a substitute.
+  wanted_as_of: Moment,
+  // An input from before this is useless. Only a station has such a limit.
+  oldest_as_of: Moment?,
+  minutes_per_hour: u16,
+}
+
+// Lists the needs of the forecast that begins at `start`: the sea state, the wind hour by hour, and
+// then the stations.
+pub fn Sources.needs(self, start: Moment, span_hours: u16) -> List<Need> {
+  instant = Span { from: start, to: start }
+  var needs: List<Need> = [@sea_state.need(:sea_state, start, instant)]
+  for hour in 0..Int(span_hours) {
+    span = Span { from: start + 1h * hour, to: start + 1h * (hour + 1) }
+    needs.push(@wind.need(:wind, start, span))
+  }
+
+  needs + @stations.map(station => Need {
+    ..station.weighting.need(station.source, start, instant),
+    oldest_as_of: start - station.max_age,
+  })
+}
+
+fn Weighting.need(self, source: Source, start: Moment, span: Span) -> Need {
+  Need {
+    source,
+    span,
+    wanted_as_of: start - @normal_age,
+    oldest_as_of: none,
+    minutes_per_hour: @minutes_per_hour,
+  }
+}
+
+pub fn Need.is_essential(self) -> Bool { @source is :sea_state | :wind }
+
+pub fn Need.accepts(self, input: Input) -> Bool {
+  if input.source != @source { return false }
+  if @oldest_as_of is some(oldest) and input.as_of < oldest { return false }
+
+  // A station's readings may stop short of the starting hour, but mustn't all come after it.
+  if @is_essential() { input.covers.contains(@span) } else { input.covers.from <= @span.from }
+}
+
+// Returns the newest input that will do. Of equally new ones it takes the last, which may be a
+// correction of the others.
+pub fn Need.newest(self, inputs: [Input]) -> Input? {
+  claim if result is some(chosen) { inputs.has(chosen) and @accepts(chosen) }
+  claim every input in inputs {
+    if @accepts(input) { result is some(chosen) and input.as_of <= chosen.as_of }
+  }
+
+  var newest: Input? = none
+  for input in inputs {
+    if not @accepts(input) or (newest is some(best) and input.as_of < best.as_of) { continue }
+    newest = input
+  }
+
+  newest
+}
