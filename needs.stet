@@ -57,9 +57,19 @@ pub data Need {
 // Lists the needs of the forecast that begins at `start`: the sea state, the wind hour by hour, and
 // then the stations.
 pub fn Sources.needs(self, start: Moment, span_hours: u16) -> List<Need> {
+  claim asks_for(result, :sea_state, start)
+  claim every moment: Moment {
+    if start <= moment < start + 1h * span_hours { asks_for(result, :wind, moment) }
+  }
+
   instant = Span { from: start, to: start }
   var needs: List<Need> = [@sea_state.need(:sea_state, start, instant)]
   for hour in 0..Int(span_hours) {
+    invariant needs.size > 0 and needs[0].source == :sea_state and needs[0].span == instant
+    invariant every moment: Moment {
+      if start <= moment < start + 1h * hour { asks_for(needs, :wind, moment) }
+    }
+
     span = Span { from: start + 1h * hour, to: start + 1h * (hour + 1) }
     needs.push(@wind.need(:wind, start, span))
   }
@@ -68,6 +78,12 @@ pub fn Sources.needs(self, start: Moment, span_hours: u16) -> List<Need> {
     ..station.weighting.need(station.source, start, instant),
     oldest_as_of: start - station.max_age,
   })
+}
+
+spec fn asks_for(needs: [Need], source: Source, moment: Moment) -> Bool {
+  any need in needs {
+    need.source == source and need.span.from <= moment <= need.span.to
+  }
 }
 
 fn Weighting.need(self, source: Source, start: Moment, span: Span) -> Need {

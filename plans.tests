@@ -1,0 +1,36 @@
+import ./helpers { at, coast, four_a_day, gauge, river, sea_state, span, wind }
+
+fn plan_from(inputs: [Input]) -> Plan { best_plan(four_a_day(), coast(), at(0h), inputs) }
+
+test "inputs of their normal age aren't substitutes" {
+  plan = plan_from([sea_state(1, -6h), wind(2, 0h), gauge(3, 0h), river(4, -12h)])
+  expect plan.unmet_need() is none
+  expect plan.substitutes().is_empty()
+}
+
+test "each old input and each missing station is listed once" {
+  plan = plan_from([sea_state(1, -12h), wind(2, -6h), gauge(3, -1us)])
+  expect plan.unmet_need() is none
+  expect plan.substitutes() == [
+    Substitute { source: :sea_state, used: sea_state(1, -12h) },
+    Substitute { source: :wind, used: wind(2, -6h) },
+    Substitute { source: :gauge(1), used: gauge(3, -1us) },
+    Substitute { source: :river(1), used: none },
+  ]
+}
+
+test "older wind fills the hours that the newest doesn't cover yet" {
+  plan = plan_from([sea_state(1, -6h), wind(2, -6h), wind(3, 0h, 4h + 30m)])
+  expect plan.picks.filter_map(pick => pick.input?.id) == [1, 3, 3, 3, 3, 2, 2, 2, 2, 2, 2, 2, 2]
+  expect plan.substitutes().filter_map(substitute => substitute.used?.id) == [2]
+}
+
+test "a plan can't be run without a sea state, or with a hole in its wind" {
+  expect plan_from([wind(2, 0h)]).unmet_need()?.source == :sea_state
+
+  with_hole = plan_from([sea_state(1, -6h), wind(2, 0h, 5h), wind(3, 5h + 1us)])
+  expect with_hole.unmet_need()?.span == span(5h, 6h)
+
+  too_short = plan_from([sea_state(1, -6h), wind(2, 0h, 12h - 1us)])
+  expect too_short.unmet_need()?.span == span(11h, 12h)
+}

@@ -1,0 +1,46 @@
+// The terms of SPEC.md, as the claims use them. They call none of the code that they judge.
+
+import ./inputs { Input, Source }
+import ./plans { Pick, Plan, Substitute }
+
+pub spec fn supplies(pick: Pick, source: Source, moment: Moment) -> Bool {
+  pick.input is some(input)
+    and input.source == source
+    and input.covers.from <= moment <= input.covers.to
+}
+
+pub spec fn has_sea_state(plan: Plan) -> Bool {
+  any pick in plan.picks { supplies(pick, :sea_state, plan.period.from) }
+}
+
+pub spec fn has_wind(plan: Plan) -> Bool {
+  every moment: Moment {
+    if plan.period.from <= moment < plan.period.to {
+      any pick in plan.picks { supplies(pick, :wind, moment) }
+    }
+  }
+}
+
+pub spec fn uses_only(plan: Plan, inputs: [Input]) -> Bool {
+  every pick in plan.picks {
+    if pick.input is some(input) { inputs.has(input) }
+  }
+}
+
+spec fn is_up_to_date(pick: Pick) -> Bool {
+  pick.input is some(input) and input.as_of >= pick.need.wanted_as_of
+}
+
+spec fn describes(substitute: Substitute, pick: Pick) -> Bool {
+  substitute.source == pick.need.source and substitute.used == pick.input
+}
+
+// Everything that's missing or out of date is listed, and nothing else is.
+pub spec fn lists_substitutes(plan: Plan, listed: [Substitute]) -> Bool {
+  every pick in plan.picks {
+    is_up_to_date(pick) or any substitute in listed { describes(substitute, pick) }
+  }
+    and every substitute in listed {
+      any pick in plan.picks { not is_up_to_date(pick) and describes(substitute, pick) }
+    }
+}
