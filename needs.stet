@@ -42,6 +42,8 @@ pub fn Sources.problem(self) -> BadSources? {
   none
 }
 
+pub type Shares = u16 where it >= 1
+
 // One place in a run that an input fills: the sea state, an hour of wind, or a station.
 pub data Need {
   source: Source,
@@ -51,7 +53,9 @@ pub data Need {
   wanted_as_of: Moment,
   // An input from before this is useless. Only a station has such a limit.
   oldest_as_of: Moment?,
+  // The source's weight, which is divided evenly among its `shares` needs.
   minutes_per_hour: u16,
+  shares: Shares,
 }
 
 // Lists the needs of the forecast that begins at `start`: the sea state, the wind hour by hour, and
@@ -71,7 +75,7 @@ pub fn Sources.needs(self, start: Moment, span_hours: u16) -> List<Need> {
     }
 
     span = Span { from: start + 1h * hour, to: start + 1h * (hour + 1) }
-    needs.push(@wind.need(:wind, start, span))
+    needs.push(@wind.need(:wind, start, span, shares: span_hours))
   }
 
   needs + @stations.map(station => Need {
@@ -86,13 +90,14 @@ spec fn asks_for(needs: [Need], source: Source, moment: Moment) -> Bool {
   }
 }
 
-fn Weighting.need(self, source: Source, start: Moment, span: Span) -> Need {
+fn Weighting.need(self, source: Source, start: Moment, span: Span, shares: Shares = 1) -> Need {
   Need {
     source,
     span,
     wanted_as_of: start - @normal_age,
     oldest_as_of: none,
     minutes_per_hour: @minutes_per_hour,
+    shares,
   }
 }
 
@@ -122,3 +127,21 @@ pub fn Need.newest(self, inputs: [Input]) -> Input? {
 
   newest
 }
+
+// Returns how much time it would be worth to have an input of the normal age in place of this one.
+// That's negative for wind that's newer than normal.
+pub fn Need.cost(self, input: Input?) -> Duration {
+  (@wanted_as_of - @counted_as_of(input)) * @minutes_per_hour / (60 * Int(@shares))
+}
+
+fn Need.counted_as_of(self, input: Input?) -> Moment {
+  // Doing without an input is as bad as using the oldest that's allowed.
+  oldest = @oldest_as_of else earliest_moment
+  as_of = max(input?.as_of else oldest, oldest)
+
+  // Newer wind is always better. Other sources only set the scene for the starting hour, and if
+  // later readings counted, a steady stream of them would rerun the forecast again and again.
+  if @source is :wind { as_of } else { min(as_of, @span.from) }
+}
+
+const earliest_moment = Moment.epoch() - 1us * (1 << 59)

@@ -56,3 +56,43 @@ pub fn Plan.substitutes(self) -> List<Substitute> {
 
   substitutes
 }
+
+// Returns the ages of all the inputs as one amount of time. Less is better.
+pub fn Plan.staleness(self) -> Duration { @picks.sum(pick => pick.need.cost(pick.input)) }
+
+// Returns how long it's worth waiting for the inputs that the substitutes stand in for.
+pub fn Plan.patience(self) -> Duration {
+  @picks.sum(pick => if pick.is_substitute() { pick.need.cost(pick.input) } else { 0s })
+}
+
+pub fn Plan.is_better_than(self, other: Plan) -> Bool {
+  // Whatever the weights are, they never prefer strictly older inputs.
+  claim if result { not rules.is_strictly_older(self, other) }
+
+  prove if rules.is_strictly_older(self, other) { @staleness() >= other.staleness() } by {
+    older_picks_cost_no_less(@picks, other.picks)
+  }
+
+  @staleness() < other.staleness()
+}
+
+proof fn older_costs_no_less(need: Need, input: Input?, other: Input?) {
+  require not rules.is_older(other, input)
+  claim need.cost(input) >= need.cost(other)
+}
+
+proof fn older_picks_cost_no_less(picks: [Pick], others: [Pick]) {
+  require picks.size == others.size
+  require every i in 0..picks.size {
+    picks[i].need == others[i].need and not rules.is_older(others[i].input, picks[i].input)
+  }
+
+  claim picks.sum(pick => pick.need.cost(pick.input))
+    >= others.sum(pick => pick.need.cost(pick.input))
+
+  if picks.size > 0 {
+    last = picks.size - 1
+    older_picks_cost_no_less(picks[..last], others[..last])
+    older_costs_no_less(picks[last].need, picks[last].input, others[last].input)
+  }
+}

@@ -34,3 +34,30 @@ test "a plan can't be run without a sea state, or with a hole in its wind" {
   too_short = plan_from([sea_state(1, -6h), wind(2, 0h, 12h - 1us)])
   expect too_short.unmet_need()?.span == span(11h, 12h)
 }
+
+test "staleness adds up each input's extra age, by its weight" {
+  normal = [sea_state(1, -6h), wind(2, 0h), gauge(3, 0h), river(4, -12h)]
+  expect plan_from(normal).staleness() == 0s
+  expect plan_from(normal[..3]).staleness() == 36m
+
+  old_ones = [sea_state(1, -12h), wind(2, -6h), gauge(3, -30m), river(4, -14h)]
+  expect plan_from(old_ones).staleness() == 1h + 6h + 5m + 2m
+}
+
+test "wind counts by the share of the span that it supplies" {
+  before = plan_from([sea_state(1, -6h), wind(2, -6h)])
+  after = plan_from([sea_state(1, -6h), wind(2, -6h), wind(3, 0h, 4h)])
+  expect before.staleness() - after.staleness() == 2h
+  expect after.is_better_than(before) and not before.is_better_than(after)
+}
+
+test "wind from after the starting hour is better, but readings from after it aren't" {
+  plan = plan_from([sea_state(1, -6h), wind(2, 0h), gauge(3, 0h)])
+  expect plan_from([sea_state(1, -6h), wind(2, 0h), gauge(3, 0h), wind(4, 3h)]).is_better_than(plan)
+  expect not plan_from([sea_state(1, -6h), wind(2, 0h), gauge(3, 3h)]).is_better_than(plan)
+}
+
+test "an unusually new input doesn't shorten the wait for another" {
+  plan = plan_from([sea_state(1, -6h), wind(2, 0h), river(4, 0h)])
+  expect plan.staleness() == 48m and plan.patience() == 1h
+}

@@ -44,3 +44,20 @@ pub spec fn lists_substitutes(plan: Plan, listed: [Substitute]) -> Bool {
       any pick in plan.picks { not is_up_to_date(pick) and describes(substitute, pick) }
     }
 }
+
+pub spec fn have_same_needs(plan: Plan, other: Plan) -> Bool {
+  plan.picks.size == other.picks.size
+    and every i in 0..plan.picks.size { plan.picks[i].need == other.picks[i].need }
+}
+
+// A missing input is older than any.
+pub spec fn is_older(input: Input?, other: Input?) -> Bool {
+  other is some(newer) and (if input is some(older) { older.as_of < newer.as_of } else { true })
+}
+
+// Need for need, no input is newer and at least one is older.
+pub spec fn is_strictly_older(plan: Plan, other: Plan) -> Bool {
+  have_same_needs(plan, other)
+    and (any i in 0..plan.picks.size { is_older(plan.picks[i].input, other.picks[i].input) })
+    and (every i in 0..plan.picks.size { not is_older(other.picks[i].input, plan.picks[i].input) })
+}
