@@ -1,0 +1,29 @@
+// Weighs better inputs against the time that they'd take. A gain is how much less stale the best
+// plan is than the one that it would replace.
+
+import ./timetable { Timetable }
+
+// Returns when to stop waiting for late inputs, and start a forecast's first run.
+pub fn launch_time(timetable: Timetable, start: Moment, patience: Duration) -> Moment {
+  claim result <= timetable.last_launch(start)
+
+  min(start + patience, timetable.last_launch(start))
+}
+
+// Starting over throws away the work done so far, so it has to gain more than that.
+pub fn is_worth_restart(gain: Duration, elapsed: Duration) -> Bool {
+  // `elapsed` is negative if the clock was set back.
+  gain > 0s and gain > elapsed
+}
+
+// Until something is published, a run is only given up for one that will still be on time.
+pub fn has_time_to_restart(
+  timetable: Timetable,
+  start: Moment,
+  now: Moment,
+  is_published: Bool,
+) -> Bool {
+  is_published or now <= timetable.last_launch(start)
+}
+
+pub fn is_worth_rerun(timetable: Timetable, gain: Duration) -> Bool { gain >= timetable.run_time }

@@ -1,0 +1,24 @@
+import ./helpers { at, four_a_day }
+
+test "a forecast waits as long as its late inputs are worth, but not past its last launch" {
+  expect launch_time(four_a_day(), at(6h), 0s) == at(6h)
+  expect launch_time(four_a_day(), at(6h), 20m) == at(6h + 20m)
+  expect launch_time(four_a_day(), at(6h), 6h) == at(9h)
+}
+
+test is_worth_restart {
+  11m, 10m => true
+  10m, 10m => false
+  0m, -10m => false
+}
+
+test "only a published forecast may start over after its last launch" {
+  expect has_time_to_restart(four_a_day(), at(0h), at(3h), is_published: false)
+  expect not has_time_to_restart(four_a_day(), at(0h), at(3h + 1us), is_published: false)
+  expect has_time_to_restart(four_a_day(), at(0h), at(5h), is_published: true)
+}
+
+test "a rerun has to gain as much time as it takes" {
+  expect is_worth_rerun(four_a_day(), 45m)
+  expect not is_worth_rerun(four_a_day(), 45m - 1us)
+}
