@@ -42,6 +42,10 @@ pub fn Sources.problem(self) -> BadSources? {
   none
 }
 
+pub fn Sources.has(self, source: Source) -> Bool {
+  source is :sea_state | :wind or @stations.any(station => station.source == source)
+}
+
 pub type Shares = u16 where it >= 1
 
 // One place in a run that an input fills: the sea state, an hour of wind, or a station.

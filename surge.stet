@@ -1,1 +1,95 @@
-// Decides when storm surge forecasts are started, canceled and published.
+// Decides when storm surge forecasts are started, canceled and published. The daemon keeps the
+// files, the models and the clock. It reports what has happened, and then calls `decide`.
+
+import ./inputs { Input, InputId }
+import ./needs { BadSources, Sources }
+import ./orders { Activity, Decision, Order, Outlook, Run, RunId }
+import ./plans { Plan, best_plan }
+import ./policy
+import ./timetable { BadTimetable, Timetable }
+
+pub type Decider {
+  timetable: Timetable,
+  sources: Sources,
+  next_run: RunId,
+  // In order of arrival.
+  inputs: List<Input> = [],
+  // Those that are under way, with at most one for each period.
+  runs: List<Run> = [],
+}
+
+pub type BadSettings = timetable(BadTimetable) | sources(BadSources)
+
+// Runs are numbered from `first_run` up. After a restart, pass a number above all that were used
+// before, so that a stray report of an old run can't be taken for a new one.
+export fn Decider.new(timetable: Timetable, sources: Sources, first_run: u32) -> Decider
+    fails BadSettings {
+  if timetable.problem() is some(problem) { fail :timetable(problem) }
+  if sources.problem() is some(problem) { fail :sources(problem) }
+  Decider { timetable, sources, next_run: first_run }
+}
+
+pub type BadInput =
+  | id_in_use  // A different input has this id. A file that has changed needs a new one.
+  | unknown_station
+  | reversed_span
+  | from_the_future  // Its `as_of` is after `now`, so it would pass for newer than all that follow.
+
+// Reports a file that's ready to use. It's harmless to report the same one again.
+export fn Decider.input_arrived(edit self, input: Input, now: Moment) fails BadInput {
+  if @inputs.has(input) { return }
+  if @inputs.any(known => known.id == input.id) { fail :id_in_use }
+  if not @sources.has(input.source) { fail :unknown_station }
+  if input.covers.to < input.covers.from { fail :reversed_span }
+  if input.as_of > now { fail :from_the_future }
+  @inputs.push(input)
+}
+
+// Reports that a file is gone, so that no later run is given it. Runs that have begun carry on.
+export fn Decider.input_removed(edit self, id: InputId) { @inputs.retain(input => input.id != id) }
+
+// Says what to do now. Call it after each batch of reports, and at the last decision's `wake_at`.
+export fn Decider.decide(edit self, now: Moment) -> Decision {
+  var orders = List<Order>(), outlooks = List<Outlook>()
+  for start in @timetable.open_starts(now) {
+    activity = @advance(start, now, edit orders)
+    outlooks.push(Outlook {
+      period: @timetable.period(start),
+      due: @timetable.due(start),
+      activity,
+    })
+  }
+
+  wake_at = @wake_time(outlooks, now)
+  Decision { orders, outlooks, wake_at }
+}
+
+// Gives the orders for one open forecast.
+fn Decider.advance(edit self, start: Moment, now: Moment, edit orders: List<Order>) -> Activity {
+  if @runs.first_where(run => run.plan.period.from == start) is some(run) {
+    return :running(run.id)
+  }
+
+  plan = best_plan(@timetable, @sources, start, @inputs)
+  if plan.unmet_need() is some(need) { return :blocked(need) }
+
+  launch_at = policy.launch_time(@timetable, start, plan.patience())
+  if now < launch_at { :waiting(launch_at) } else { :running(@launch(plan, now, edit orders)) }
+}
+
+fn Decider.launch(edit self, take plan: Plan, now: Moment, edit orders: List<Order>) -> RunId {
+  run = Run { id: @next_run, plan, began: now }
+  @next_run += 1
+  @runs.push(run)
+  orders.push(:start(run))
+  run.id
+}
+
+fn Decider.wake_time(self, outlooks: [Outlook], now: Moment) -> Moment {
+  var wake_at = @timetable.next_start(now)
+  for outlook in outlooks {
+    if outlook.activity is :waiting(until) { wake_at = min(wake_at, until) }
+  }
+
+  wake_at
+}

@@ -1,0 +1,80 @@
+import ./helpers { at, coast, four_a_day, gauge, river, sea_state, span, wind }
+
+fn decider_with(inputs: [Input], timetable: Timetable = four_a_day()) -> Decider {
+  var decider = Decider.new(timetable, coast(), 1)
+  for input in inputs { decider.input_arrived(input, at(0h)) }
+  decider
+}
+
+// It has all that the midnight forecast wants, except that its wind is six hours old.
+fn short_of_wind() -> Decider {
+  decider_with([sea_state(1, -6h), wind(2, -6h), gauge(3, 0h), river(4, -12h)])
+}
+
+fn Decider.orders_at(edit self, time: Duration) -> List<Text> {
+  @decide(at(time)).orders.map(order => match order {
+    :start(run) => "start {run.id}"
+  })
+}
+
+test "a forecast waits for late wind, and starts once when it comes" {
+  var decider = short_of_wind()
+  decision = decider.decide(at(0h))
+  expect decision.orders.is_empty() and decision.wake_at == at(3h)
+  expect decision.outlooks.map(outlook => outlook.activity) == [:waiting(at(3h))]
+
+  decider.input_arrived(wind(5, 0h), at(2h))
+  expect decider.orders_at(2h) == ["start 1"]
+  expect decider.orders_at(2h).is_empty()
+}
+
+test "a forecast starts with substitutes at its last launch" {
+  var decider = short_of_wind()
+  expect decider.orders_at(3h - 1us).is_empty()
+  expect decider.orders_at(3h) == ["start 1"]
+}
+
+test "a minor input is only waited for as long as it's worth" {
+  var decider = decider_with([sea_state(1, -6h), wind(2, 0h), gauge(3, 0h)])
+  expect decider.decide(at(0h)).wake_at == at(36m)
+  expect decider.orders_at(36m) == ["start 1"]
+}
+
+test "nothing starts without a sea state or wind, however late it gets" {
+  lost = each(sea_state(1, -6h), wind(2, -6h))
+  var decider = short_of_wind()
+  decider.input_removed(lost.id)
+  decision = decider.decide(at(5h))
+  expect decision.orders.is_empty()
+  expect decision.outlooks[0].activity is :blocked(need) and need.source == lost.source
+
+  decider.input_arrived(lost, at(5h))
+  expect decider.orders_at(5h) == ["start 1"]
+}
+
+test "forecasts that are open together run side by side" {
+  var decider =
+    decider_with([sea_state(1, -12h), wind(2, -6h)], Timetable { ..four_a_day(), open_for: 12h })
+  expect decider.orders_at(3h) == ["start 1", "start 2"]
+  expect decider.decide(at(3h)).outlooks.map(outlook => outlook.period)
+    == [span(-6h, 6h), span(0h, 12h)]
+}
+
+test "a bad or repeated report of an input changes nothing" {
+  var decider = short_of_wind()
+  decider.input_arrived(wind(2, -6h), at(0h))
+  expect decider.input_arrived(wind(2, 0h), at(0h)) fails :id_in_use
+  expect decider.input_arrived(wind(5, 0h, -1h), at(0h)) fails :reversed_span
+  expect decider.input_arrived(gauge(5, 1us), at(0h)) fails :from_the_future
+  stranger = Input { ..gauge(5, 0h), source: :gauge(2) }
+  expect decider.input_arrived(stranger, at(0h)) fails :unknown_station
+  expect decider.inputs == short_of_wind().inputs
+}
+
+test "bad settings are refused" {
+  hurried = Timetable { ..four_a_day(), due_after: 1m }
+  expect Decider.new(hurried, coast(), 1) fails :timetable(:due_too_soon)
+
+  doubled = Sources { ..coast(), stations: coast().stations + coast().stations }
+  expect Decider.new(four_a_day(), doubled, 1) fails :sources(:repeated_station(2))
+}
