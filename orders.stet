@@ -2,7 +2,7 @@
 
 import ./inputs { Span }
 import ./needs { Need }
-import ./plans { Plan }
+import ./plans { Plan, Substitute }
 
 pub type RunId = u64
 
@@ -10,13 +10,24 @@ pub data Run { id: RunId, plan: Plan, began: Moment }
 
 pub type Order = start(Run)
 
+// An order to publish a run's output, in place of any earlier forecast for its period.
+pub data Publication { run: RunId, plan: Plan, substitutes: List<Substitute> }
+
 pub type Activity =
   | blocked(Need)    // It can't start until an input arrives for this need.
   | waiting(Moment)  // It will start then, unless the inputs change.
   | running(RunId)
+  | settled  // It's published, and nothing has arrived that's worth a rerun.
 
 // How an open forecast stands, once the orders are carried out.
-pub data Outlook { period: Span, due: Moment, activity: Activity }
+pub data Outlook {
+  period: Span,
+  due: Moment,
+  is_published: Bool,
+  // It's due, and nothing has been published. Someone should be told.
+  is_overdue: Bool,
+  activity: Activity,
+}
 
 pub data Decision {
   // Each is given only once. Carry them out in this order.

@@ -3,7 +3,7 @@
 
 import ./inputs { Input, InputId }
 import ./needs { BadSources, Sources }
-import ./orders { Activity, Decision, Order, Outlook, Run, RunId }
+import ./orders { Activity, Decision, Order, Outlook, Publication, Run, RunId }
 import ./plans { Plan, best_plan }
 import ./policy
 import ./timetable { BadTimetable, Timetable }
@@ -16,6 +16,8 @@ pub type Decider {
   inputs: List<Input> = [],
   // Those that are under way, with at most one for each period.
   runs: List<Run> = [],
+  // The plans behind the forecasts that the public now sees, by starting hour.
+  published: Map<Moment, Plan> = Map(),
 }
 
 pub type BadSettings = timetable(BadTimetable) | sources(BadSources)
@@ -48,16 +50,20 @@ export fn Decider.input_arrived(edit self, input: Input, now: Moment) fails BadI
 // Reports that a file is gone, so that no later run is given it. Runs that have begun carry on.
 export fn Decider.input_removed(edit self, id: InputId) { @inputs.retain(input => input.id != id) }
 
+// Reports that a run has succeeded, and returns the order to publish it. There's none if the run
+// was canceled or already reported, or if what's published is at least as good.
+export fn Decider.run_finished(edit self, id: RunId) -> Publication? {
+  run = try @end_run(id)
+  if not @publish_if_better(run.plan) { return none }
+  Publication { run: id, plan: run.plan, substitutes: run.plan.substitutes() }
+}
+
 // Says what to do now. Call it after each batch of reports, and at the last decision's `wake_at`.
 export fn Decider.decide(edit self, now: Moment) -> Decision {
   var orders = List<Order>(), outlooks = List<Outlook>()
   for start in @timetable.open_starts(now) {
     activity = @advance(start, now, edit orders)
-    outlooks.push(Outlook {
-      period: @timetable.period(start),
-      due: @timetable.due(start),
-      activity,
-    })
+    outlooks.push(@outlook(start, activity, now))
   }
 
   wake_at = @wake_time(outlooks, now)
@@ -69,6 +75,8 @@ fn Decider.advance(edit self, start: Moment, now: Moment, edit orders: List<Orde
   if @runs.first_where(run => run.plan.period.from == start) is some(run) {
     return :running(run.id)
   }
+
+  if @published.has(start) { return :settled }
 
   plan = best_plan(@timetable, @sources, start, @inputs)
   if plan.unmet_need() is some(need) { return :blocked(need) }
@@ -85,10 +93,31 @@ fn Decider.launch(edit self, take plan: Plan, now: Moment, edit orders: List<Ord
   run.id
 }
 
+fn Decider.end_run(edit self, id: RunId) -> Run? {
+  ended = try @runs.first_where(run => run.id == id)
+  @runs.retain(run => run.id != id)
+  ended
+}
+
+fn Decider.publish_if_better(edit self, plan: Plan) -> Bool {
+  start = plan.period.from
+  if @published.get(start) is some(current) and not plan.is_better_than(current) { return false }
+  @published[start] = plan
+  true
+}
+
+fn Decider.outlook(self, start: Moment, activity: Activity, now: Moment) -> Outlook {
+  due = @timetable.due(start)
+  is_published = @published.has(start)
+  is_overdue = not is_published and now >= due
+  Outlook { period: @timetable.period(start), due, is_published, is_overdue, activity }
+}
+
 fn Decider.wake_time(self, outlooks: [Outlook], now: Moment) -> Moment {
   var wake_at = @timetable.next_start(now)
   for outlook in outlooks {
     if outlook.activity is :waiting(until) { wake_at = min(wake_at, until) }
+    if not outlook.is_published and not outlook.is_overdue { wake_at = min(wake_at, outlook.due) }
   }
 
   wake_at

@@ -78,3 +78,29 @@ test "bad settings are refused" {
   doubled = Sources { ..coast(), stations: coast().stations + coast().stations }
   expect Decider.new(four_a_day(), doubled, 1) fails :sources(:repeated_station(2))
 }
+
+test "a finished run is published once, with the substitutes that it started with" {
+  var decider = short_of_wind()
+  expect decider.orders_at(3h) == ["start 1"]
+  decider.input_arrived(wind(5, 0h), at(3h + 1m))
+  decider.input_removed(2)
+
+  expect decider.run_finished(2) is none
+  expect decider.run_finished(1) is some(publication)
+    and publication.run == 1
+    and publication.plan.period == span(0h, 12h)
+    and publication.substitutes.map(substitute => substitute.used) == [wind(2, -6h)]
+  expect decider.run_finished(1) is none
+}
+
+test "the daemon is woken when a forecast becomes overdue" {
+  var decider = short_of_wind()
+  expect decider.decide(at(3h + 30m)).wake_at == at(4h)
+  expect not decider.decide(at(4h - 1us)).outlooks[0].is_overdue
+  expect decider.decide(at(4h)).outlooks[0].is_overdue
+
+  expect decider.run_finished(1) is not none
+  decision = decider.decide(at(4h + 15m))
+  expect not decision.outlooks[0].is_overdue and decision.outlooks[0].activity == :settled
+  expect decision.orders.is_empty() and decision.wake_at == at(6h)
+}
