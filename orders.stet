@@ -8,7 +8,10 @@ pub type RunId = u64
 
 pub data Run { id: RunId, plan: Plan, began: Moment }
 
-pub type Order = start(Run)
+pub type Reason = better_inputs
+pub data Cancellation { run: RunId, reason: Reason }
+
+pub type Order = start(Run) | cancel(Cancellation)
 
 // An order to publish a run's output, in place of any earlier forecast for its period.
 pub data Publication { run: RunId, plan: Plan, substitutes: List<Substitute> }

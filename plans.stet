@@ -65,6 +65,8 @@ pub fn Plan.patience(self) -> Duration {
   @picks.sum(pick => if pick.is_substitute() { pick.need.cost(pick.input) } else { 0s })
 }
 
+pub fn Plan.gain_over(self, other: Plan) -> Duration { other.staleness() - @staleness() }
+
 pub fn Plan.is_better_than(self, other: Plan) -> Bool {
   // Whatever the weights are, they never prefer strictly older inputs.
   claim if result { not rules.is_strictly_older(self, other) }

@@ -3,7 +3,9 @@
 
 import ./inputs { Input, InputId }
 import ./needs { BadSources, Sources }
-import ./orders { Activity, Decision, Order, Outlook, Publication, Run, RunId }
+import ./orders {
+  Activity, Cancellation, Decision, Order, Outlook, Publication, Reason, Run, RunId,
+}
 import ./plans { Plan, best_plan }
 import ./policy
 import ./timetable { BadTimetable, Timetable }
@@ -72,17 +74,30 @@ export fn Decider.decide(edit self, now: Moment) -> Decision {
 
 // Gives the orders for one open forecast.
 fn Decider.advance(edit self, start: Moment, now: Moment, edit orders: List<Order>) -> Activity {
+  plan = best_plan(@timetable, @sources, start, @inputs)
   if @runs.first_where(run => run.plan.period.from == start) is some(run) {
-    return :running(run.id)
+    if not @should_restart(run, plan, now) { return :running(run.id) }
+    @cancel(run.id, :better_inputs, edit orders)
+  } else if @published.get(start) is some(current) {
+    if not @should_rerun(current, plan) { return :settled }
+  } else {
+    if plan.unmet_need() is some(need) { return :blocked(need) }
+    launch_at = policy.launch_time(@timetable, start, plan.patience())
+    if now < launch_at { return :waiting(launch_at) }
   }
 
-  if @published.has(start) { return :settled }
+  :running(@launch(plan, now, edit orders))
+}
 
-  plan = best_plan(@timetable, @sources, start, @inputs)
-  if plan.unmet_need() is some(need) { return :blocked(need) }
+fn Decider.should_restart(self, run: Run, plan: Plan, now: Moment) -> Bool {
+  start = plan.period.from
+  plan.unmet_need() is none
+    and policy.has_time_to_restart(@timetable, start, now, @published.has(start))
+    and policy.is_worth_restart(plan.gain_over(run.plan), now - run.began)
+}
 
-  launch_at = policy.launch_time(@timetable, start, plan.patience())
-  if now < launch_at { :waiting(launch_at) } else { :running(@launch(plan, now, edit orders)) }
+fn Decider.should_rerun(self, current: Plan, plan: Plan) -> Bool {
+  plan.unmet_need() is none and policy.is_worth_rerun(@timetable, plan.gain_over(current))
 }
 
 fn Decider.launch(edit self, take plan: Plan, now: Moment, edit orders: List<Order>) -> RunId {
@@ -91,6 +106,11 @@ fn Decider.launch(edit self, take plan: Plan, now: Moment, edit orders: List<Ord
   @runs.push(run)
   orders.push(:start(run))
   run.id
+}
+
+fn Decider.cancel(edit self, id: RunId, reason: Reason, edit orders: List<Order>) {
+  _ = @end_run(id)
+  orders.push(:cancel(Cancellation { run: id, reason }))
 }
 
 fn Decider.end_run(edit self, id: RunId) -> Run? {

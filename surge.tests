@@ -14,6 +14,7 @@ fn short_of_wind() -> Decider {
 fn Decider.orders_at(edit self, time: Duration) -> List<Text> {
   @decide(at(time)).orders.map(order => match order {
     :start(run) => "start {run.id}"
+    :cancel(cancellation) => "cancel {cancellation.run}: {cancellation.reason.name}"
   })
 }
 
@@ -103,4 +104,75 @@ test "the daemon is woken when a forecast becomes overdue" {
   decision = decider.decide(at(4h + 15m))
   expect not decision.outlooks[0].is_overdue and decision.outlooks[0].activity == :settled
   expect decision.orders.is_empty() and decision.wake_at == at(6h)
+}
+
+test "a published forecast is rerun when the late wind comes" {
+  var decider = short_of_wind()
+  expect decider.orders_at(3h) == ["start 1"]
+
+  // Starting over now would eat into the margin, so the first run is left to finish.
+  decider.input_arrived(wind(5, 0h), at(3h + 1m))
+  expect decider.orders_at(3h + 1m).is_empty()
+  expect decider.run_finished(1) is not none
+
+  expect decider.orders_at(3h + 45m) == ["start 2"]
+  expect decider.run_finished(2) is some(publication) and publication.substitutes.is_empty()
+}
+
+test "small gains aren't worth a rerun until they add up" {
+  var decider = decider_with([sea_state(1, -6h), wind(2, 0h), gauge(3, -1h)])
+  expect decider.orders_at(1h) == ["start 1"]
+  expect decider.run_finished(1) is not none
+
+  decider.input_arrived(river(4, -12h), at(2h))
+  expect decider.orders_at(2h).is_empty()
+  decider.input_arrived(gauge(5, 0h), at(2h))
+  expect decider.orders_at(2h) == ["start 2"]
+}
+
+test "a run starts over only if that gains more than it throws away" {
+  var decider = decider_with([sea_state(1, -6h), wind(2, 0h), gauge(3, 0h)])
+  expect decider.orders_at(1h) == ["start 1"]
+  decider.input_arrived(river(4, -12h), at(1h))
+
+  var later = copy decider
+  expect later.orders_at(1h + 36m).is_empty()
+  expect decider.orders_at(1h + 35m) == ["cancel 1: better_inputs", "start 2"]
+
+  // The canceled run ended just before it could be killed.
+  expect decider.run_finished(1) is none
+  expect decider.run_finished(2) is not none
+}
+
+test "a rerun may start over after the forecast was due, but not once it has closed" {
+  var decider = short_of_wind()
+  expect decider.orders_at(3h) == ["start 1"]
+  expect decider.run_finished(1) is not none
+  decider.input_arrived(wind(5, 0h, 3h), at(5h))
+  expect decider.orders_at(5h + 40m) == ["start 2"]
+  decider.input_arrived(wind(6, 0h, 6h), at(5h + 50m))
+  expect decider.orders_at(5h + 50m) == ["cancel 2: better_inputs", "start 3"]
+
+  decider.input_arrived(wind(7, 0h), at(6h))
+  expect decider.orders_at(6h).is_empty()
+  expect decider.run_finished(3) is not none
+}
+
+test "nothing is given up for better wind once the sea state is gone" {
+  var decider = short_of_wind()
+  expect decider.orders_at(3h) == ["start 1"]
+  decider.input_removed(1)
+  decider.input_arrived(wind(5, 0h), at(3h))
+  expect decider.orders_at(3h).is_empty()
+  expect decider.run_finished(1) is not none
+  expect decider.orders_at(4h).is_empty()
+}
+
+test "older wind that arrives late replaces nothing" {
+  var decider = decider_with([sea_state(1, -6h), wind(2, 0h)])
+  expect decider.orders_at(3h) == ["start 1"]
+  expect decider.run_finished(1) is not none
+  decider.input_removed(2)
+  decider.input_arrived(wind(5, -6h), at(4h))
+  expect decider.orders_at(4h).is_empty()
 }
