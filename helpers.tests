@@ -16,6 +16,8 @@ pub fn four_a_day() -> Timetable {
     open_for: 6h,
     run_time: 45m,
     margin: 15m,
+    run_limit: 90m,
+    retry_after: 5m,
   }
 }
 

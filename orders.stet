@@ -8,7 +8,7 @@ pub type RunId = u64
 
 pub data Run { id: RunId, plan: Plan, began: Moment }
 
-pub type Reason = better_inputs
+pub type Reason = better_inputs | overran
 pub data Cancellation { run: RunId, reason: Reason }
 
 pub type Order = start(Run) | cancel(Cancellation)

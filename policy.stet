@@ -10,6 +10,16 @@ pub fn launch_time(timetable: Timetable, start: Moment, patience: Duration) -> M
   min(start + patience, timetable.last_launch(start))
 }
 
+// Returns when to try again after a failure. The pause is cut short if it would make the forecast
+// late.
+pub fn retry_time(timetable: Timetable, start: Moment, failed_at: Moment) -> Moment {
+  claim if failed_at < timetable.last_launch(start) { result <= timetable.last_launch(start) }
+
+  last_launch = timetable.last_launch(start)
+  after_pause = failed_at + timetable.retry_after
+  if failed_at < last_launch { min(after_pause, last_launch) } else { after_pause }
+}
+
 // Starting over throws away the work done so far, so it has to gain more than that.
 pub fn is_worth_restart(gain: Duration, elapsed: Duration) -> Bool {
   // `elapsed` is negative if the clock was set back.

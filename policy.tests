@@ -22,3 +22,9 @@ test "a rerun has to gain as much time as it takes" {
   expect is_worth_rerun(four_a_day(), 45m)
   expect not is_worth_rerun(four_a_day(), 45m - 1us)
 }
+
+test "the pause after a failure never spans the last launch" {
+  expect retry_time(four_a_day(), at(0h), at(1h)) == at(1h + 5m)
+  expect retry_time(four_a_day(), at(0h), at(2h + 58m)) == at(3h)
+  expect retry_time(four_a_day(), at(0h), at(3h)) == at(3h + 5m)
+}

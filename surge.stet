@@ -18,6 +18,8 @@ pub type Decider {
   inputs: List<Input> = [],
   // Those that are under way, with at most one for each period.
   runs: List<Run> = [],
+  // The ends of the pauses that follow failed runs, by starting hour.
+  retry_at: Map<Moment, Moment> = Map(),
   // The plans behind the forecasts that the public now sees, by starting hour.
   published: Map<Moment, Plan> = Map(),
 }
@@ -60,9 +62,22 @@ export fn Decider.run_finished(edit self, id: RunId) -> Publication? {
   Publication { run: id, plan: run.plan, substitutes: run.plan.substitutes() }
 }
 
+// Reports that a run has failed or couldn't be started, so that it's tried again after a pause. If
+// an input was to blame, report that as removed too. A run that has already ended is ignored.
+export fn Decider.run_failed(edit self, id: RunId, now: Moment) {
+  run = @end_run(id) else return
+  start = run.plan.period.from
+  @retry_at[start] = policy.retry_time(@timetable, start, now)
+}
+
 // Says what to do now. Call it after each batch of reports, and at the last decision's `wake_at`.
 export fn Decider.decide(edit self, now: Moment) -> Decision {
   var orders = List<Order>(), outlooks = List<Outlook>()
+  @retry_at.retain((_, until) => now < until)
+  for run in @runs.filter(run => now >= @give_up_time(run)) {
+    @cancel(run.id, :overran, edit orders)
+  }
+
   for start in @timetable.open_starts(now) {
     activity = @advance(start, now, edit orders)
     outlooks.push(@outlook(start, activity, now))
@@ -78,14 +93,18 @@ fn Decider.advance(edit self, start: Moment, now: Moment, edit orders: List<Orde
   if @runs.first_where(run => run.plan.period.from == start) is some(run) {
     if not @should_restart(run, plan, now) { return :running(run.id) }
     @cancel(run.id, :better_inputs, edit orders)
-  } else if @published.get(start) is some(current) {
+    return :running(@launch(plan, now, edit orders))
+  }
+
+  var launch_at = @retry_at.get(start) else now
+  if @published.get(start) is some(current) {
     if not @should_rerun(current, plan) { return :settled }
   } else {
     if plan.unmet_need() is some(need) { return :blocked(need) }
-    launch_at = policy.launch_time(@timetable, start, plan.patience())
-    if now < launch_at { return :waiting(launch_at) }
+    launch_at = max(launch_at, policy.launch_time(@timetable, start, plan.patience()))
   }
 
+  if now < launch_at { return :waiting(launch_at) }
   :running(@launch(plan, now, edit orders))
 }
 
@@ -133,8 +152,11 @@ fn Decider.outlook(self, start: Moment, activity: Activity, now: Moment) -> Outl
   Outlook { period: @timetable.period(start), due, is_published, is_overdue, activity }
 }
 
+fn Decider.give_up_time(self, run: Run) -> Moment { run.began + @timetable.run_limit }
+
 fn Decider.wake_time(self, outlooks: [Outlook], now: Moment) -> Moment {
   var wake_at = @timetable.next_start(now)
+  for run in @runs { wake_at = min(wake_at, @give_up_time(run)) }
   for outlook in outlooks {
     if outlook.activity is :waiting(until) { wake_at = min(wake_at, until) }
     if not outlook.is_published and not outlook.is_overdue { wake_at = min(wake_at, outlook.due) }

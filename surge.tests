@@ -176,3 +176,23 @@ test "older wind that arrives late replaces nothing" {
   decider.input_arrived(wind(5, -6h), at(4h))
   expect decider.orders_at(4h).is_empty()
 }
+
+test "a failed run is tried again after a pause" {
+  var decider = short_of_wind()
+  expect decider.orders_at(3h) == ["start 1"]
+  decider.run_failed(1, at(3h + 2m))
+  decider.run_failed(1, at(3h + 4m))
+  decision = decider.decide(at(3h + 4m))
+  expect decision.orders.is_empty() and decision.wake_at == at(3h + 7m)
+  expect decider.orders_at(3h + 7m) == ["start 2"]
+  expect decider.run_finished(1) is none
+}
+
+test "a stuck run is canceled, and replaced if its forecast is still open" {
+  var decider = short_of_wind()
+  expect decider.orders_at(4h) == ["start 1"]
+  expect decider.decide(at(5h)).wake_at == at(5h + 30m)
+  expect decider.orders_at(5h + 30m) == ["cancel 1: overran", "start 2"]
+  expect decider.decide(at(6h)).wake_at == at(7h)
+  expect decider.orders_at(7h) == ["cancel 2: overran"]
+}

@@ -15,12 +15,18 @@ pub data Timetable {
   run_time: Duration,
   // The time to keep spare between a run's expected end and the hour at which it's due.
   margin: Duration,
+  // A run that has taken this long is presumed stuck, and is canceled.
+  run_limit: Duration,
+  // How long to pause after a run fails, before the forecast is tried again.
+  retry_after: Duration,
 }
 
 pub type BadTimetable =
   | bad_start_hours  // There are none, or one isn't from 0 to 23.
   | bad_run_time     // It isn't positive.
   | bad_margin       // It's negative.
+  | bad_run_limit    // It has to be more than `run_time` and `margin` together.
+  | bad_retry_after  // It isn't positive.
   | due_too_soon     // `due_after` leaves no room for a run and its margin.
   | bad_open_for     // It has to be more than `due_after`, and at most the span.
 
@@ -31,6 +37,8 @@ pub fn Timetable.problem(self) -> BadTimetable? {
 
   if @run_time <= 0s { return :bad_run_time }
   if @margin < 0s { return :bad_margin }
+  if @run_limit <= @run_time + @margin { return :bad_run_limit }
+  if @retry_after <= 0s { return :bad_retry_after }
   if @due_after < @run_time + @margin { return :due_too_soon }
   if not @due_after < @open_for <= 1h * @span_hours { return :bad_open_for }
   none

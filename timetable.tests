@@ -30,6 +30,8 @@ test "a timetable that can't be kept is refused" {
   expect Timetable { ..good, start_hours: [0, each(-1, 24)] }.problem() == :bad_start_hours
   expect Timetable { ..good, run_time: 0s }.problem() == :bad_run_time
   expect Timetable { ..good, margin: -1us }.problem() == :bad_margin
+  expect Timetable { ..good, run_limit: 1h }.problem() == :bad_run_limit
+  expect Timetable { ..good, retry_after: 0s }.problem() == :bad_retry_after
   expect Timetable { ..good, due_after: 59m }.problem() == :due_too_soon
   expect Timetable { ..good, open_for: each(4h, 13h) }.problem() == :bad_open_for
   expect Timetable { ..good, span_hours: 0 }.problem() == :bad_open_for
