@@ -35,6 +35,22 @@ export fn Decider.new(timetable: Timetable, sources: Sources, first_run: u32) ->
   Decider { timetable, sources, next_run: first_run }
 }
 
+pub type BadRecord =
+  | not_a_starting_hour
+  | incomplete  // No run could have started from these inputs.
+
+// Tells a new decider of a forecast that was published before the daemon restarted. `used` is the
+// inputs in its plan, with or without repeats, whether or not their files still exist. Do this
+// before the first `decide`, which would otherwise take the forecast for unpublished.
+export fn Decider.restore_published(edit self, start: Moment, used: [Input]) fails BadRecord {
+  if not @timetable.is_start(start) { fail :not_a_starting_hour }
+
+  // Each input was the newest for its need, so it's also the newest of those that were used.
+  plan = best_plan(@timetable, @sources, start, used)
+  if plan.unmet_need() is not none { fail :incomplete }
+  _ = @publish_if_better(plan)
+}
+
 pub type BadInput =
   | id_in_use  // A different input has this id. A file that has changed needs a new one.
   | unknown_station

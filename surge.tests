@@ -196,3 +196,36 @@ test "a stuck run is canceled, and replaced if its forecast is still open" {
   expect decider.decide(at(6h)).wake_at == at(7h)
   expect decider.orders_at(7h) == ["cancel 2: overran"]
 }
+
+test "after a restart, a published forecast is only rerun for better inputs" {
+  var decider = short_of_wind()
+  decider.restore_published(at(0h), [sea_state(1, -6h), wind(9, 0h), wind(9, 0h)])
+  expect decider.orders_at(3h).is_empty()
+
+  decider.input_arrived(wind(9, 0h), at(3h))
+  expect decider.orders_at(3h) == ["start 1"]
+}
+
+test "a run with older inputs isn't published over a forecast that's restored late" {
+  var decider = short_of_wind()
+  expect decider.orders_at(3h) == ["start 1"]
+  decider.restore_published(at(0h), [sea_state(1, -6h), wind(9, 0h), gauge(3, 0h), river(4, -12h)])
+  expect decider.run_finished(1) is none
+}
+
+test "a forecast's editions may be restored in any order" {
+  var decider = short_of_wind()
+  for as_of in each([-12h, 0h], [0h, -12h]) {
+    decider.restore_published(at(0h), [sea_state(1, -6h), wind(9, as_of)])
+  }
+
+  expect decider.orders_at(3h).is_empty()
+}
+
+test "a record that can't be of a published forecast is refused" {
+  var decider = short_of_wind()
+  used = [sea_state(1, -6h), wind(9, 0h)]
+  expect decider.restore_published(at(1h), used) fails :not_a_starting_hour
+  expect decider.restore_published(at(0h), used[..1]) fails :incomplete
+  expect decider.orders_at(3h) == ["start 1"]
+}
