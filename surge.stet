@@ -106,22 +106,37 @@ export fn Decider.decide(edit self, now: Moment) -> Decision {
 // Gives the orders for one open forecast.
 fn Decider.advance(edit self, start: Moment, now: Moment, edit orders: List<Order>) -> Activity {
   plan = best_plan(@timetable, @sources, start, @inputs)
+  match @next_move(plan, now) {
+    :carry_on(activity) => return activity
+    :restart(id) => @cancel(id, :better_inputs, edit orders)
+    :start => {}
+  }
+
+  :running(@launch(plan, now, edit orders))
+}
+
+type Move = carry_on(Activity) | start | restart(RunId)
+
+// Decides what to do about a forecast, given the best plan that there is for it now.
+fn Decider.next_move(self, plan: Plan, now: Moment) -> Move {
+  start = plan.period.from
   if @runs.first_where(run => run.plan.period.from == start) is some(run) {
-    if not @should_restart(run, plan, now) { return :running(run.id) }
-    @cancel(run.id, :better_inputs, edit orders)
-    return :running(@launch(plan, now, edit orders))
+    return if @should_restart(run, plan, now) {
+      :restart(run.id)
+    } else {
+      :carry_on(:running(run.id))
+    }
   }
 
   var launch_at = @retry_at.get(start) else now
   if @published.get(start) is some(current) {
-    if not @should_rerun(current, plan) { return :settled }
+    if not @should_rerun(current, plan) { return :carry_on(:settled) }
   } else {
-    if plan.unmet_need() is some(need) { return :blocked(need) }
+    if plan.unmet_need() is some(need) { return :carry_on(:blocked(need)) }
     launch_at = max(launch_at, policy.launch_time(@timetable, start, plan.patience()))
   }
 
-  if now < launch_at { return :waiting(launch_at) }
-  :running(@launch(plan, now, edit orders))
+  if now < launch_at { :carry_on(:waiting(launch_at)) } else { :start }
 }
 
 fn Decider.should_restart(self, run: Run, plan: Plan, now: Moment) -> Bool {
