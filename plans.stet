@@ -23,6 +23,7 @@ pub data Substitute {
 // Returns the best plan that `inputs` allow for the forecast that begins at `start`.
 pub fn best_plan(timetable: Timetable, sources: Sources, start: Moment, inputs: [Input]) -> Plan {
   claim result.period == timetable.period(start)
+  claim rules.has_needs(result, sources.needs(start, timetable.span_hours))
   claim rules.uses_only(result, inputs)
   claim if result.unmet_need() is none { rules.has_sea_state(result) and rules.has_wind(result) }
 

@@ -1,7 +1,10 @@
 // The terms of SPEC.md, as the claims use them. They call none of the code that they judge.
 
 import ./inputs { Input, Source }
+import ./needs { Need }
+import ./orders { Order }
 import ./plans { Pick, Plan, Substitute }
+import ./timetable { Timetable }
 
 pub spec fn supplies(pick: Pick, source: Source, moment: Moment) -> Bool {
   pick.input is some(input)
@@ -27,6 +30,17 @@ pub spec fn uses_only(plan: Plan, inputs: [Input]) -> Bool {
   }
 }
 
+pub spec fn starts_are_sound(orders: [Order], inputs: [Input], timetable: Timetable) -> Bool {
+  every order in orders {
+    if order is :start(run) {
+      run.plan.period.to == run.plan.period.from + 1h * timetable.span_hours
+        and has_sea_state(run.plan)
+        and has_wind(run.plan)
+        and uses_only(run.plan, inputs)
+    }
+  }
+}
+
 spec fn is_up_to_date(pick: Pick) -> Bool {
   pick.input is some(input) and input.as_of >= pick.need.wanted_as_of
 }
@@ -45,6 +59,10 @@ pub spec fn lists_substitutes(plan: Plan, listed: [Substitute]) -> Bool {
     }
 }
 
+pub spec fn has_needs(plan: Plan, needs: [Need]) -> Bool {
+  plan.picks.size == needs.size and every i in 0..needs.size { plan.picks[i].need == needs[i] }
+}
+
 pub spec fn have_same_needs(plan: Plan, other: Plan) -> Bool {
   plan.picks.size == other.picks.size
     and every i in 0..plan.picks.size { plan.picks[i].need == other.picks[i].need }
@@ -60,4 +78,12 @@ pub spec fn is_strictly_older(plan: Plan, other: Plan) -> Bool {
   have_same_needs(plan, other)
     and (any i in 0..plan.picks.size { is_older(plan.picks[i].input, other.picks[i].input) })
     and (every i in 0..plan.picks.size { not is_older(other.picks[i].input, plan.picks[i].input) })
+}
+
+pub spec fn never_older(published: Map<Moment, Plan>, before: Map<Moment, Plan>) -> Bool {
+  every start, earlier in before {
+    published.get(start) is some(plan)
+      and have_same_needs(plan, earlier)
+      and not is_strictly_older(plan, earlier)
+  }
 }

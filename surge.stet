@@ -8,6 +8,7 @@ import ./orders {
 }
 import ./plans { Plan, best_plan }
 import ./policy
+import ./rules
 import ./timetable { BadTimetable, Timetable }
 
 pub type Decider {
@@ -23,6 +24,18 @@ pub type Decider {
   // The plans behind the forecasts that the public now sees, by starting hour.
   published: Map<Moment, Plan> = Map(),
 }
+  // All the plans for a period have the same needs, so their inputs can be compared one by one.
+  claim every run in @runs {
+    rules.has_needs(run.plan, @sources.needs(run.plan.period.from, @timetable.span_hours))
+  }
+  claim every start, plan in @published {
+    rules.has_needs(plan, @sources.needs(start, @timetable.span_hours))
+  }
+  // **No older replacement.** What's published is never forgotten, and only changes in two ways.
+  claim every pub method { rules.never_older(@published, old @published) }
+  claim every pub method except [run_finished, restore_published] {
+    identical(@published, old @published)
+  }
 
 pub type BadSettings = timetable(BadTimetable) | sources(BadSources)
 
@@ -73,6 +86,22 @@ export fn Decider.input_removed(edit self, id: InputId) { @inputs.retain(input =
 // Reports that a run has succeeded, and returns the order to publish it. There's none if the run
 // was canceled or already reported, or if what's published is at least as good.
 export fn Decider.run_finished(edit self, id: RunId) -> Publication? {
+  // **No older replacement.** The record of what's published follows the orders exactly.
+  claim every start: Moment {
+    if result is some(publication) and publication.plan.period.from == start {
+      @published.get(start) == publication.plan
+    } else {
+      @published.get(start) == (old @published).get(start)
+    }
+  }
+
+  // **Substitutes.** They're those of the plan that this run was started with.
+  claim if result is some(publication) {
+    publication.run == id
+      and rules.lists_substitutes(publication.plan, publication.substitutes)
+      and (any run in old @runs { run.id == id and run.plan == publication.plan })
+  }
+
   run = try @end_run(id)
   if not @publish_if_better(run.plan) { return none }
   Publication { run: id, plan: run.plan, substitutes: run.plan.substitutes() }
@@ -88,13 +117,20 @@ export fn Decider.run_failed(edit self, id: RunId, now: Moment) {
 
 // Says what to do now. Call it after each batch of reports, and at the last decision's `wake_at`.
 export fn Decider.decide(edit self, now: Moment) -> Decision {
+  // **Sea state and wind.** Each run gets both, from files that the daemon still has.
+  claim rules.starts_are_sound(result.orders, @inputs, @timetable)
+
   var orders = List<Order>(), outlooks = List<Outlook>()
   @retry_at.retain((_, until) => now < until)
   for run in @runs.filter(run => now >= @give_up_time(run)) {
+    invariant rules.starts_are_sound(orders, @inputs, @timetable)
+
     @cancel(run.id, :overran, edit orders)
   }
 
   for start in @timetable.open_starts(now) {
+    invariant rules.starts_are_sound(orders, @inputs, @timetable)
+
     activity = @advance(start, now, edit orders)
     outlooks.push(@outlook(start, activity, now))
   }
@@ -151,6 +187,8 @@ fn Decider.should_rerun(self, current: Plan, plan: Plan) -> Bool {
 }
 
 fn Decider.launch(edit self, take plan: Plan, now: Moment, edit orders: List<Order>) -> RunId {
+  proved require rules.has_needs(plan, @sources.needs(plan.period.from, @timetable.span_hours))
+
   run = Run { id: @next_run, plan, began: now }
   @next_run += 1
   @runs.push(run)
@@ -170,6 +208,8 @@ fn Decider.end_run(edit self, id: RunId) -> Run? {
 }
 
 fn Decider.publish_if_better(edit self, plan: Plan) -> Bool {
+  proved require rules.has_needs(plan, @sources.needs(plan.period.from, @timetable.span_hours))
+
   start = plan.period.from
   if @published.get(start) is some(current) and not plan.is_better_than(current) { return false }
   @published[start] = plan
