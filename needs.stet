@@ -70,6 +70,21 @@ pub fn Sources.needs(self, start: Moment, span_hours: u16) -> List<Need> {
     if start <= moment < start + 1h * span_hours { asks_for(result, :wind, moment) }
   }
 
+  // What counts as a substitute comes from the settings, and no station is overlooked.
+  claim every need in result {
+    wants(need, :sea_state, start - @sea_state.normal_age)
+      or wants(need, :wind, start - @wind.normal_age)
+      or any station in @stations {
+        wants(need, station.source, start - station.weighting.normal_age)
+      }
+  }
+
+  claim every station in @stations {
+    any need in result {
+      wants(need, station.source, start - station.weighting.normal_age)
+    }
+  }
+
   instant = Span { from: start, to: start }
   var needs: List<Need> = [@sea_state.need(:sea_state, start, instant)]
   for hour in 0..Int(span_hours) {
@@ -92,6 +107,10 @@ spec fn asks_for(needs: [Need], source: Source, moment: Moment) -> Bool {
   any need in needs {
     need.source == source and need.span.from <= moment <= need.span.to
   }
+}
+
+spec fn wants(need: Need, source: Source, as_of: Moment) -> Bool {
+  need.source == source and need.wanted_as_of == as_of
 }
 
 fn Weighting.need(self, source: Source, start: Moment, span: Span, shares: Shares = 1) -> Need {

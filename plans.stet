@@ -27,6 +27,13 @@ pub fn best_plan(timetable: Timetable, sources: Sources, start: Moment, inputs: 
   claim rules.uses_only(result, inputs)
   claim if result.unmet_need() is none { rules.has_sea_state(result) and rules.has_wind(result) }
 
+  // No need goes without, or gets an older input, while there's a better one that would do.
+  claim every pick in result.picks {
+    every input in inputs {
+      if pick.need.accepts(input) { not rules.is_older(pick.input, input) }
+    }
+  }
+
   needs = sources.needs(start, timetable.span_hours)
   Plan {
     period: timetable.period(start),

@@ -1,6 +1,9 @@
 // Decides when storm surge forecasts are started, canceled and published. The daemon keeps the
 // files, the models and the clock. It reports what has happened, and then calls `decide`.
 
+// A panic would take the daemon down with it.
+must only panic explicitly
+
 import ./inputs { Input, InputId }
 import ./needs { BadSources, Sources }
 import ./orders {
@@ -36,6 +39,23 @@ pub type Decider {
   claim every pub method except [run_finished, restore_published] {
     identical(@published, old @published)
   }
+  // **Ended runs.** An id is never given out again, so a run that has ended stays ended.
+  claim every run in @runs { run.id < @next_run }
+  claim every pub method {
+    every id: RunId {
+      if (old self).has_ended(id) { @has_ended(id) }
+    }
+  }
+
+spec fn Decider.has_ended(self, id: RunId) -> Bool {
+  id < @next_run and every run in @runs { run.id != id }
+}
+
+spec fn Decider.has_ended_canceled_runs(self, orders: [Order]) -> Bool {
+  every order in orders {
+    if order is :cancel(cancellation) { @has_ended(cancellation.run) }
+  }
+}
 
 pub type BadSettings = timetable(BadTimetable) | sources(BadSources)
 
@@ -102,6 +122,15 @@ export fn Decider.run_finished(edit self, id: RunId) -> Publication? {
       and (any run in old @runs { run.id == id and run.plan == publication.plan })
   }
 
+  // **Ended runs.**
+  claim if (old self).has_ended(id) { result is none }
+  claim if id < @next_run { @has_ended(id) }
+
+  // A run is only held back if its period already has a forecast.
+  claim if result is none and (old @runs).any(run => run.id == id) {
+    any run in old @runs { run.id == id and @published.has(run.plan.period.from) }
+  }
+
   run = try @end_run(id)
   if not @publish_if_better(run.plan) { return none }
   Publication { run: id, plan: run.plan, substitutes: run.plan.substitutes() }
@@ -110,6 +139,9 @@ export fn Decider.run_finished(edit self, id: RunId) -> Publication? {
 // Reports that a run has failed or couldn't be started, so that it's tried again after a pause. If
 // an input was to blame, report that as removed too. A run that has already ended is ignored.
 export fn Decider.run_failed(edit self, id: RunId, now: Moment) {
+  // **Ended runs.**
+  claim if id < @next_run { @has_ended(id) }
+
   run = @end_run(id) else return
   start = run.plan.period.from
   @retry_at[start] = policy.retry_time(@timetable, start, now)
@@ -120,16 +152,23 @@ export fn Decider.decide(edit self, now: Moment) -> Decision {
   // **Sea state and wind.** Each run gets both, from files that the daemon still has.
   claim rules.starts_are_sound(result.orders, @inputs, @timetable)
 
+  // **Ended runs.**
+  claim @has_ended_canceled_runs(result.orders)
+
   var orders = List<Order>(), outlooks = List<Outlook>()
   @retry_at.retain((_, until) => now < until)
   for run in @runs.filter(run => now >= @give_up_time(run)) {
     invariant rules.starts_are_sound(orders, @inputs, @timetable)
+
+    invariant @has_ended_canceled_runs(orders)
 
     @cancel(run.id, :overran, edit orders)
   }
 
   for start in @timetable.open_starts(now) {
     invariant rules.starts_are_sound(orders, @inputs, @timetable)
+
+    invariant @has_ended_canceled_runs(orders)
 
     activity = @advance(start, now, edit orders)
     outlooks.push(@outlook(start, activity, now))
@@ -155,6 +194,19 @@ type Move = carry_on(Activity) | start | restart(RunId)
 
 // Decides what to do about a forecast, given the best plan that there is for it now.
 fn Decider.next_move(self, plan: Plan, now: Moment) -> Move {
+  // **On time.** From its last launch on, a forecast that has yet to be published stops waiting for
+  // better inputs, and after that it isn't restarted for them.
+  spec starts_at = plan.period.from
+  spec last_launch = starts_at + @timetable.due_after - @timetable.run_time - @timetable.margin
+  spec is_idle = not @retry_at.has(starts_at)
+    and every run in @runs { run.plan.period.from != starts_at }
+
+  claim if not @published.has(starts_at) and now >= last_launch and is_idle {
+    (result is :start) == (plan.unmet_need() is none)
+  }
+
+  claim if not @published.has(starts_at) and now > last_launch { result is not :restart(_) }
+
   start = plan.period.from
   if @runs.first_where(run => run.plan.period.from == start) is some(run) {
     return if @should_restart(run, plan, now) {
