@@ -18,6 +18,8 @@ pub data Input {
   // run's analysis time, or a station's last reading. For a sea state, it's the `as_of` of the
   // oldest wind that drove the run that saved it. It's never the time that the file arrived.
   as_of: Moment,
-  // The times that it has values for. For a sea state, those that a run can start from.
+  // The times that it has values for. For a sea state, those that a run can start from. Leave
+  // out the starting hour of the run that saved it, or that forecast could be rerun from its own
+  // output.
   covers: Span,
 }
