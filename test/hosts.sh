@@ -12,3 +12,6 @@ compile() {
 compile demo
 dist/demo > dist/demo.txt
 diff hosts/c/demo.expected dist/demo.txt
+
+compile tests
+dist/tests

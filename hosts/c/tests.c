@@ -1,0 +1,151 @@
+// Tests what only a C caller can see: how refusals arrive, who owns what, and real sizes.
+#include "surge.h"
+
+#include <assert.h>
+#include <stdlib.h>
+
+#define MINUTE INT64_C(60000000)
+#define HOUR (60 * MINUTE)
+#define MIDNIGHT (INT64_C(1799366400) * 1000000)
+
+enum { SPAN_HOURS = 48, MAX_GAUGES = 50 };
+
+static long live_blocks;
+
+static void *count_allocation(size_t size) { return live_blocks++, malloc(size); }
+static void *count_zeros(size_t size) { return live_blocks++, calloc(1, size); }
+static void count_release(void *block) { live_blocks -= block != NULL, free(block); }
+
+// The settings are on the stack, so the decider has to make its own copy.
+static surge_DeciderOrBadSettings try_new(int64_t last_start_hour, uint32_t gauges) {
+  int64_t start_hours[] = {0, 6, 12, last_start_hour};
+  surge_Timetable timetable = {
+      .start_hours = {start_hours, 4, 0},
+      .span_hours = SPAN_HOURS,
+      .due_after = 4 * HOUR,
+      .open_for = 6 * HOUR,
+      .run_time = 40 * MINUTE,
+      .margin = 20 * MINUTE,
+      .run_limit = 2 * HOUR,
+      .retry_after = 5 * MINUTE,
+  };
+
+  surge_Station stations[MAX_GAUGES];
+  for (uint32_t i = 0; i < gauges; i++) {
+    stations[i] = (surge_Station){{.kind = surge_Source_gauge, .gauge = i}, {0, 2}, 6 * HOUR};
+  }
+
+  surge_Sources sources = {{6 * HOUR, 10}, {0, 60}, {stations, gauges, 0}};
+  return surge_Decider_new(&timetable, &sources, 1);
+}
+
+static surge_Decider new_decider(uint32_t gauges) {
+  surge_DeciderOrBadSettings made = try_new(18, gauges);
+  assert(made.kind == surge_DeciderOrBadSettings_ok);
+  return made.ok;
+}
+
+static surge_Input file(uint64_t id, uint8_t kind, surge_Moment as_of) {
+  return (surge_Input){id, {.kind = kind}, as_of, {as_of - 24 * HOUR, as_of + 60 * HOUR}};
+}
+
+static void replace_file(surge_Decider *decider, surge_Input input, surge_Moment now) {
+  surge_Decider_input_removed(decider, input.id);
+  surge_NothingOrBadInput answer = surge_Decider_input_arrived(decider, &input, now);
+  assert(answer.kind == surge_NothingOrBadInput_ok);
+}
+
+// Returns the id of the run that was ordered, or 0 if there were no orders.
+static uint64_t decide(surge_Decider *decider, surge_Moment now) {
+  surge_Decision decision = surge_Decider_decide(decider, now);
+  uint64_t run = 0;
+  if (decision.orders.size > 0) {
+    assert(decision.orders.size == 1 && decision.orders.data[0].kind == surge_Order_start);
+    run = decision.orders.data[0].start.id;
+  }
+
+  surge_drop_Decision(&decision);
+  return run;
+}
+
+static void refusals_say_why(void) {
+  surge_DeciderOrBadSettings made = try_new(24, 0);
+  assert(made.kind == surge_DeciderOrBadSettings_failed);
+  assert(made.failed.kind == surge_BadSettings_timetable);
+  assert(made.failed.timetable == surge_BadTimetable_bad_start_hours);
+
+  surge_Decider decider = new_decider(0);
+  surge_Input wind = file(1, surge_Source_wind, MIDNIGHT + HOUR);
+  surge_NothingOrBadInput answer = surge_Decider_input_arrived(&decider, &wind, MIDNIGHT);
+  assert(answer.kind == surge_NothingOrBadInput_failed);
+  assert(answer.failed == surge_BadInput_from_the_future);
+  surge_drop_Decider(&decider);
+}
+
+static void a_restored_forecast_only_gives_way_to_a_better_one(void) {
+  surge_Moment now = MIDNIGHT + 4 * HOUR;
+  surge_Input used[] = {
+      file(1, surge_Source_sea_state, MIDNIGHT - 6 * HOUR),
+      file(2, surge_Source_wind, MIDNIGHT - 6 * HOUR),
+  };
+
+  surge_Decider decider = new_decider(0);
+  surge_NothingOrBadRecord answer =
+      surge_Decider_restore_published(&decider, MIDNIGHT, (surge_InputSlice){used, 2});
+  assert(answer.kind == surge_NothingOrBadRecord_ok);
+
+  replace_file(&decider, used[0], now);
+  replace_file(&decider, file(3, surge_Source_wind, MIDNIGHT - 12 * HOUR), now);
+  assert(decide(&decider, now) == 0);
+  replace_file(&decider, file(4, surge_Source_wind, MIDNIGHT), now);
+  assert(decide(&decider, now) == 1);
+  surge_drop_Decider(&decider);
+}
+
+// Every gauge reports every ten minutes, and the wind always comes just too late. So each forecast
+// should go out on time with one substitute, and then again with none.
+static void a_year_of_late_wind(void) {
+  surge_Decider decider = new_decider(MAX_GAUGES);
+  replace_file(&decider, file(100, surge_Source_wind, MIDNIGHT - 6 * HOUR), MIDNIGHT);
+
+  uint64_t run = 0, publications = 0;
+  for (surge_Moment now = MIDNIGHT; now < MIDNIGHT + 365 * 24 * HOUR; now += 10 * MINUTE) {
+    surge_Moment start = now - now % (6 * HOUR);
+    int64_t minute = (now - start) / MINUTE;
+    if (minute == 0) replace_file(&decider, file(101, surge_Source_sea_state, now - 6 * HOUR), now);
+    if (minute == 190) replace_file(&decider, file(100, surge_Source_wind, start), now);
+    for (uint32_t i = 0; i < MAX_GAUGES; i++) {
+      surge_Input readings = file(i, surge_Source_gauge, now);
+      readings.source.gauge = i;
+      replace_file(&decider, readings, now);
+    }
+
+    if (minute == 220 || minute == 260) {
+      surge_PublicationOrNone publication = surge_Decider_run_finished(&decider, run);
+      assert(publication.is_some && publication.value.plan.period.from == start);
+      assert(publication.value.plan.picks.size == 1 + SPAN_HOURS + MAX_GAUGES);
+      assert(publication.value.substitutes.size == (minute == 220 ? 1u : 0u));
+      surge_drop_PublicationOrNone(&publication);
+      publications++;
+    }
+
+    uint64_t ordered = decide(&decider, now);
+    assert((ordered != 0) == (minute == 180 || minute == 220));
+    if (ordered != 0) run = ordered;
+  }
+
+  assert(publications == 365 * 4 * 2);
+  assert(live_blocks > 0);
+  surge_drop_Decider(&decider);
+}
+
+int main(void) {
+  static const surge_Allocator counting = {count_allocation, count_zeros, realloc, count_release};
+  surge_use_allocator(&counting);
+
+  refusals_say_why();
+  a_restored_forecast_only_gives_way_to_a_better_one();
+  a_year_of_late_wind();
+  assert(live_blocks == 0);
+  return 0;
+}
