@@ -14,3 +14,17 @@
 4. Every forecast lists all the substitutes it used, and nothing else.
 5. Hoping for better data never makes a forecast late, whether by waiting or by starting over.
 6. A run that was canceled or failed is never published, and no run is published twice.
+
+## Other rules that a user would notice
+- A forecast is open from its starting hour until `open_for` has passed. After that nothing is started for it and it has no outlook, even if it was never published. A run that's under way may still finish and be published.
+- An overdue forecast still starts as soon as it can, while it's open.
+- A period has at most one run at a time.
+- Of two equally new inputs, the one reported last is used. Such a correction doesn't cause a rerun by itself.
+- A station's input is its whole series so far, since a run gets one file for each station. It isn't used if it's older than `max_age`, or only begins after the starting hour. Doing without it weighs the same as `max_age`.
+- Wind from after the starting hour counts as better. For other sources, nothing is gained by being newer than the starting hour.
+- Wind's weight is spread evenly over the hours of the span.
+- Removing an input neither cancels a run nor withdraws a forecast. If its data was bad, the daemon stops the run and reports it as failed.
+- A failed run is tried again after `retry_after`, or at its last launch if that falls within the pause, for as long as the forecast is open.
+- A run is canceled once it has taken `run_limit`, and the next needs no pause.
+- The clock may be set back. What's published is still remembered, and an input from after `now` is refused.
+- If no sea state reaches the starting hour, as after a long outage, the forecast stays blocked until the daemon supplies one. The library never orders a cold start.
