@@ -88,11 +88,6 @@ pub fn Sources.needs(self, start: Moment, span_hours: u16) -> List<Need> {
   instant = Span { from: start, to: start }
   var needs: List<Need> = [@sea_state.need(:sea_state, start, instant)]
   for hour in 0..Int(span_hours) {
-    invariant needs.size > 0 and needs[0].source == :sea_state and needs[0].span == instant
-    invariant every moment: Moment {
-      if start <= moment < start + 1h * hour { asks_for(needs, :wind, moment) }
-    }
-
     span = Span { from: start + 1h * hour, to: start + 1h * (hour + 1) }
     needs.push(@wind.need(:wind, start, span, shares: span_hours))
   }

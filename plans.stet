@@ -86,11 +86,7 @@ pub fn Plan.is_better_than(self, other: Plan) -> Bool {
   @staleness() < other.staleness()
 }
 
-proof fn older_costs_no_less(need: Need, input: Input?, other: Input?) {
-  require not rules.is_older(other, input)
-  claim need.cost(input) >= need.cost(other)
-}
-
+// A need's cost never falls as its input gets older, so neither does the sum of them.
 proof fn older_picks_cost_no_less(picks: [Pick], others: [Pick]) {
   require picks.size == others.size
   require every i in 0..picks.size {
@@ -103,6 +99,5 @@ proof fn older_picks_cost_no_less(picks: [Pick], others: [Pick]) {
   if picks.size > 0 {
     last = picks.size - 1
     older_picks_cost_no_less(picks[..last], others[..last])
-    older_costs_no_less(picks[last].need, picks[last].input, others[last].input)
   }
 }

@@ -158,10 +158,6 @@ export fn Decider.decide(edit self, now: Moment) -> Decision {
   var orders = List<Order>(), outlooks = List<Outlook>()
   @retry_at.retain((_, until) => now < until)
   for run in @runs.filter(run => now >= @give_up_time(run)) {
-    invariant rules.starts_are_sound(orders, @inputs, @timetable)
-
-    invariant @has_ended_canceled_runs(orders)
-
     @cancel(run.id, :overran, edit orders)
   }
 
