@@ -53,7 +53,7 @@ The terms are defined in [rules.stet](rules.stet).
 
 - Every run that's ordered has a sea state that reaches its starting hour, and wind for every moment of its span, from the decider's list of files. Keeping that list is only tested.
 - A forecast that a decider has published is never replaced by one for the same period from strictly older inputs, whatever the weights. Carrying that across a restart is only tested.
-- A publication lists every input of its run that was missing or older than normal, and nothing else.
+- A publication lists every input in its plan that was missing or older than normal, and nothing else. That this is the plan which the start order gave is only tested, here and for the rule above.
 - A run that was canceled, has failed or was already reported isn't published. One that finishes is only held back if its period already has a forecast.
 - From its last launch on, the choice for an unpublished forecast whose plan has a sea state and wind is to start it, unless it's running or pausing after a failure. After its last launch, the choice is never to restart it for better inputs. That `decide` makes and carries out this choice for every open forecast, and asks to be woken in time, is only tested.
 
