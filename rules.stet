@@ -1,10 +1,14 @@
 // The terms of SPEC.md, as the claims use them. They call none of the code that they judge.
 
 import ./inputs { Input, Source }
-import ./needs { Need }
+import ./needs { Need, Sources }
 import ./orders { Order }
 import ./plans { Pick, Plan, Substitute }
 import ./timetable { Timetable }
+
+pub spec fn is_source(sources: Sources, source: Source) -> Bool {
+  source is :sea_state | :wind or any station in sources.stations { station.source == source }
+}
 
 pub spec fn supplies(pick: Pick, source: Source, moment: Moment) -> Bool {
   pick.input is some(input)

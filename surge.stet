@@ -27,6 +27,11 @@ pub type Decider {
   // The plans behind the forecasts that the public now sees, by starting hour.
   published: Map<Moment, Plan> = Map(),
 }
+  // The settings are sound, and never change.
+  claim @timetable.problem() is none
+  claim every pub method { @timetable == old @timetable and @sources == old @sources }
+  // **Files.** Only the daemon's reports change the list.
+  claim every pub method except [input_arrived, input_removed] { @inputs == old @inputs }
   // All the plans for a period have the same needs, so their inputs can be compared one by one.
   claim every run in @runs {
     rules.has_needs(run.plan, @sources.needs(run.plan.period.from, @timetable.span_hours))
@@ -63,6 +68,15 @@ pub type BadSettings = timetable(BadTimetable) | sources(BadSources)
 // before, so that a stray report of an old run can't be taken for a new one.
 export fn Decider.new(timetable: Timetable, sources: Sources, first_run: u32) -> Decider
     fails BadSettings {
+  claim succeeds == (timetable.problem() is none and sources.problem() is none)
+  claim if succeeds {
+    result.timetable == timetable and result.sources == sources and result.next_run == first_run
+  }
+
+  // It knows of nothing until it's told.
+  claim if succeeds { result.inputs.is_empty() and result.runs.is_empty() }
+  claim if succeeds { result.retry_at.is_empty() and result.published.is_empty() }
+
   if timetable.problem() is some(problem) { fail :timetable(problem) }
   if sources.problem() is some(problem) { fail :sources(problem) }
   Decider { timetable, sources, next_run: first_run }
@@ -92,6 +106,16 @@ pub type BadInput =
 
 // Reports a file that's ready to use. It's harmless to report the same one again.
 export fn Decider.input_arrived(edit self, input: Input, now: Moment) fails BadInput {
+  // **Files.** Every sound report is accepted, and a new file goes last, where it wins a tie.
+  spec is_new = not (old @inputs).has(input)
+  spec is_sound = rules.is_source(old @sources, input.source)
+    and input.covers.from <= input.covers.to
+    and input.as_of <= now
+    and every known in old @inputs { known.id != input.id }
+
+  claim succeeds == (is_sound or not is_new)
+  claim @inputs == if succeeds and is_new { old @inputs + [input] } else { old @inputs }
+
   if @inputs.has(input) { return }
   if @inputs.any(known => known.id == input.id) { fail :id_in_use }
   if not @sources.has(input.source) { fail :unknown_station }
@@ -101,7 +125,12 @@ export fn Decider.input_arrived(edit self, input: Input, now: Moment) fails BadI
 }
 
 // Reports that a file is gone, so that no later run is given it. Runs that have begun carry on.
-export fn Decider.input_removed(edit self, id: InputId) { @inputs.retain(input => input.id != id) }
+export fn Decider.input_removed(edit self, id: InputId) {
+  // **Files.** The others stay, in their order.
+  claim @inputs == (old @inputs).filter(input => input.id != id)
+
+  @inputs.retain(input => input.id != id)
+}
 
 // Reports that a run has succeeded, and returns the order to publish it. There's none if the run
 // was canceled or already reported, or if what's published is at least as good.

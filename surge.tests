@@ -18,6 +18,18 @@ fn Decider.orders_at(edit self, time: Duration) -> List<Text> {
   })
 }
 
+// Returns the run that's started at this time, which has to be the only order.
+fn Decider.run_at(edit self, time: Duration) -> Run {
+  [:start(run)] = @decide(at(time)).orders else panic("expected just a start")
+  run
+}
+
+fn ids_used(run: Run) -> List<InputId> {
+  var ids = run.plan.picks.filter_map(pick => pick.input?.id)
+  ids.dedup()
+  ids
+}
+
 test "a forecast waits for late wind, and starts once when it comes" {
   var decider = short_of_wind()
   decision = decider.decide(at(0h))
@@ -70,6 +82,26 @@ test "a bad or repeated report of an input changes nothing" {
   stranger = Input { ..gauge(5, 0h), source: :gauge(2) }
   expect decider.input_arrived(stranger, at(0h)) fails :unknown_station
   expect decider.inputs == short_of_wind().inputs
+}
+
+test "a correction wins over the equally new file that it corrects" {
+  var decider = short_of_wind()
+  decider.input_arrived(gauge(0, 0h), at(1h))
+
+  // Neither a repeated report nor another file's removal changes their order.
+  decider.input_arrived(gauge(3, 0h), at(2h))
+  decider.input_removed(2)
+  decider.input_arrived(wind(5, 0h), at(2h))
+  expect ids_used(decider.run_at(2h)) == [1, 5, 0, 4]
+}
+
+test "a correction causes neither a restart nor a rerun" {
+  var decider = short_of_wind()
+  expect decider.orders_at(3h) == ["start 1"]
+  decider.input_arrived(wind(5, -6h), at(3h))
+  expect decider.orders_at(3h).is_empty()
+  expect decider.run_finished(1) is not none
+  expect decider.orders_at(4h).is_empty()
 }
 
 test "bad settings are refused" {
@@ -228,4 +260,15 @@ test "a record that can't be of a published forecast is refused" {
   expect decider.restore_published(at(1h), used) fails :not_a_starting_hour
   expect decider.restore_published(at(0h), used[..1]) fails :incomplete
   expect decider.orders_at(3h) == ["start 1"]
+}
+
+test "runs are numbered from the first number up, so a report of an earlier one is ignored" {
+  first: u32 = each(1, 1001, 1_799_366_400, u32.max_value())
+  var decider = Decider.new(four_a_day(), coast(), first)
+  for input in short_of_wind().inputs { decider.input_arrived(input, at(0h)) }
+  expect decider.run_at(3h).id == first
+
+  decider.run_failed(first - 1, at(3h))
+  expect decider.run_finished(first - 1) is none
+  expect decider.orders_at(4h + 30m) == ["cancel {first}: overran", "start {Int(first) + 1}"]
 }
