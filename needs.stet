@@ -1,6 +1,7 @@
 // Says what a forecast needs, which inputs will do, and what their age costs.
 
 import ./inputs { Input, Source, Span }
+import ./rules
 
 // How much the age of a source's inputs matters.
 pub data Weighting {
@@ -67,7 +68,9 @@ pub data Need {
 pub fn Sources.needs(self, start: Moment, span_hours: u16) -> List<Need> {
   claim asks_for(result, :sea_state, start)
   claim every moment: Moment {
-    if start <= moment < start + 1h * span_hours { asks_for(result, :wind, moment) }
+    if span_hours > 0 and start <= moment <= start + 1h * span_hours {
+      asks_for(result, :wind, moment)
+    }
   }
 
   // What counts as a substitute comes from the settings, and no station is overlooked.
@@ -122,6 +125,8 @@ fn Weighting.need(self, source: Source, start: Moment, span: Span, shares: Share
 pub fn Need.is_essential(self) -> Bool { @source is :sea_state | :wind }
 
 pub fn Need.accepts(self, input: Input) -> Bool {
+  claim result == rules.will_do(self, input)
+
   if input.source != @source { return false }
   if @oldest_as_of is some(oldest) and input.as_of < oldest { return false }
 
@@ -136,6 +141,8 @@ pub fn Need.newest(self, inputs: [Input]) -> Input? {
   claim every input in inputs {
     if @accepts(input) { result is some(chosen) and input.as_of <= chosen.as_of }
   }
+
+  claim rules.is_best(result, self, inputs)
 
   var newest: Input? = none
   for input in inputs {

@@ -32,6 +32,14 @@ test "readings have to be from the right station, and neither too old nor all to
   expect not need.accepts(Input { ..gauge(1, 0h), source: :gauge(2) })
 }
 
+test "no source stands in for another" {
+  sources: [Source; 6] = [:sea_state, :wind, :gauge(1), :gauge(2), :river(1), :river(2)]
+  wanted = each(0..6)
+  offered = each(0..6)
+  need = Need { ..first_need(:wind), source: sources[wanted] }
+  expect need.accepts(Input { ..wind(1, 0h), source: sources[offered] }) == (wanted == offered)
+}
+
 test "the newest input wins in any order of arrival, and the last one wins a tie" {
   need = first_need(:wind)
   expect need.newest([]) is none

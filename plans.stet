@@ -25,7 +25,9 @@ pub fn best_plan(timetable: Timetable, sources: Sources, start: Moment, inputs: 
   claim result.period == timetable.period(start)
   claim rules.has_needs(result, sources.needs(start, timetable.span_hours))
   claim rules.uses_only(result, inputs)
-  claim if result.unmet_need() is none { rules.has_sea_state(result) and rules.has_wind(result) }
+  claim rules.uses_best(result, inputs)
+  claim if result.unmet_need() is none { rules.has_sea_state(result) }
+  claim if result.unmet_need() is none and timetable.span_hours > 0 { rules.has_wind(result) }
 
   // No need goes without, or gets an older input, while there's a better one that would do.
   claim every pick in result.picks {

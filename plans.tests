@@ -1,4 +1,5 @@
 import ./helpers { at, coast, four_a_day, gauge, river, sea_state, span, wind }
+import ./needs { Station }
 
 fn plan_from(inputs: [Input]) -> Plan { best_plan(four_a_day(), coast(), at(0h), inputs) }
 
@@ -17,6 +18,15 @@ test "each old input and each missing station is listed once" {
     Substitute { source: :gauge(1), used: gauge(3, -1us) },
     Substitute { source: :river(1), used: none },
   ]
+}
+
+test "the Meuse's flow doesn't hide that the Rhine's is missing" {
+  rhine = coast().stations[1]
+  sources = Sources { ..coast(), stations: [rhine, Station { ..rhine, source: :river(2) }] }
+  meuse_flow = Input { ..river(3, 0h), source: :river(2) }
+  plan = best_plan(four_a_day(), sources, at(0h), [sea_state(1, -6h), wind(2, 0h), meuse_flow])
+  expect plan.picks.last_items(2).map(pick => pick.input) == [none, meuse_flow]
+  expect plan.substitutes() == [Substitute { source: :river(1), used: none }]
 }
 
 test "older wind fills the hours that the newest doesn't cover yet" {

@@ -22,7 +22,7 @@ pub spec fn has_sea_state(plan: Plan) -> Bool {
 
 pub spec fn has_wind(plan: Plan) -> Bool {
   every moment: Moment {
-    if plan.period.from <= moment < plan.period.to {
+    if plan.period.from <= moment <= plan.period.to {
       any pick in plan.picks { supplies(pick, :wind, moment) }
     }
   }
@@ -34,6 +34,31 @@ pub spec fn uses_only(plan: Plan, inputs: [Input]) -> Bool {
   }
 }
 
+pub spec fn will_do(need: Need, input: Input) -> Bool {
+  input.source == need.source
+    and input.covers.from <= need.span.from
+    and (if need.source is :sea_state | :wind { need.span.to <= input.covers.to })
+    and (if need.oldest_as_of is some(oldest) { oldest <= input.as_of })
+}
+
+// Of the inputs that will do, it's the newest, and of those the last. It's none if none will do.
+pub spec fn is_best(choice: Input?, need: Need, inputs: [Input]) -> Bool {
+  (every input in inputs {
+    if will_do(need, input) { choice is some(chosen) and input.as_of <= chosen.as_of }
+  })
+    and (if choice is some(chosen) {
+      will_do(need, chosen) and any at in 0..inputs.size {
+        inputs[at] == chosen and every later in at + 1..inputs.size {
+          if will_do(need, inputs[later]) { inputs[later].as_of < chosen.as_of }
+        }
+      }
+    })
+}
+
+pub spec fn uses_best(plan: Plan, inputs: [Input]) -> Bool {
+  every pick in plan.picks { is_best(pick.input, pick.need, inputs) }
+}
+
 pub spec fn starts_are_sound(orders: [Order], inputs: [Input], timetable: Timetable) -> Bool {
   every order in orders {
     if order is :start(run) {
@@ -41,6 +66,7 @@ pub spec fn starts_are_sound(orders: [Order], inputs: [Input], timetable: Timeta
         and has_sea_state(run.plan)
         and has_wind(run.plan)
         and uses_only(run.plan, inputs)
+        and uses_best(run.plan, inputs)
     }
   }
 }
