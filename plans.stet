@@ -81,11 +81,14 @@ pub fn Plan.is_better_than(self, other: Plan) -> Bool {
   // Whatever the weights are, they never prefer strictly older inputs.
   claim if result { not rules.is_strictly_older(self, other) }
 
-  prove if rules.is_strictly_older(self, other) { @staleness() >= other.staleness() } by {
-    older_picks_cost_no_less(@picks, other.picks)
-  }
-
+  proof older_plan_is_no_less_stale(self, other)
   @staleness() < other.staleness()
+}
+
+pub proof fn older_plan_is_no_less_stale(plan: Plan, other: Plan) {
+  claim if rules.is_strictly_older(plan, other) { plan.staleness() >= other.staleness() }
+
+  if rules.is_strictly_older(plan, other) { older_picks_cost_no_less(plan.picks, other.picks) }
 }
 
 // A need's cost never falls as its input gets older, so neither does the sum of them.

@@ -44,6 +44,12 @@ pub type Decider {
   claim every pub method except [run_finished, restore_published] {
     identical(@published, old @published)
   }
+  // An edition stays protected, however often it's replaced.
+  claim every pub method {
+    every edition: Plan {
+      if (old self).protects(edition) { @protects(edition) }
+    }
+  }
   // **Ended runs.** An id is never given out again, so a run that has ended stays ended.
   claim every run in @runs { run.id < @next_run }
   claim every pub method {
@@ -51,6 +57,13 @@ pub type Decider {
       if (old self).has_ended(id) { @has_ended(id) }
     }
   }
+
+// Says that nothing from strictly older inputs will be published for this edition's period. The
+// claims of `run_finished` show that it does mean that, whatever `staleness` works out.
+spec fn Decider.protects(self, edition: Plan) -> Bool {
+  @published.get(edition.period.from) is some(current)
+    and current.staleness() <= edition.staleness()
+}
 
 spec fn Decider.has_ended(self, id: RunId) -> Bool {
   id < @next_run and every run in @runs { run.id != id }
@@ -144,6 +157,15 @@ export fn Decider.run_finished(edit self, id: RunId) -> Publication? {
     }
   }
 
+  // It isn't strictly older than any earlier edition, and is protected in its turn.
+  claim if result is some(publication) {
+    @protects(publication.plan) and every edition: Plan {
+      if (old self).protects(edition) and edition.period.from == publication.plan.period.from {
+        not rules.is_strictly_older(publication.plan, edition)
+      }
+    }
+  }
+
   // **Substitutes.** They're those of the plan that this run was started with.
   claim if result is some(publication) {
     publication.run == id
@@ -155,12 +177,18 @@ export fn Decider.run_finished(edit self, id: RunId) -> Publication? {
   claim if (old self).has_ended(id) { result is none }
   claim if id < @next_run { @has_ended(id) }
 
-  // A run is only held back if its period already has a forecast.
+  // A run is only held back if its period already has a forecast that's at least as good.
   claim if result is none and (old @runs).any(run => run.id == id) {
-    any run in old @runs { run.id == id and @published.has(run.plan.period.from) }
+    any run in old @runs { run.id == id and (old self).protects(run.plan) }
   }
 
   run = try @end_run(id)
+  prove every edition: Plan {
+    if rules.is_strictly_older(run.plan, edition) { run.plan.staleness() >= edition.staleness() }
+  } by {
+    plans.older_plan_is_no_less_stale(run.plan, edition)
+  }
+
   if not @publish_if_better(run.plan) { return none }
   Publication { run: id, plan: run.plan, substitutes: run.plan.substitutes() }
 }

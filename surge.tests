@@ -209,6 +209,23 @@ test "older wind that arrives late replaces nothing" {
   expect decider.orders_at(4h).is_empty()
 }
 
+test "trading one input for another never leads back to before the first edition" {
+  var decider = decider_with([sea_state(1, -6h), wind(2, -1h), gauge(3, -1h)])
+  expect decider.orders_at(3h) == ["start 1"]
+  expect decider.run_finished(1) is not none
+
+  // The second edition has newer wind, and older readings.
+  decider.input_removed(3)
+  for input in [wind(4, 0h), gauge(5, -2h)] { decider.input_arrived(input, at(4h)) }
+  expect ids_used(decider.run_at(4h)) == [1, 4, 5]
+  expect decider.run_finished(2) is not none
+
+  // A third would have newer readings than the second, but be strictly older than the first.
+  decider.input_removed(4)
+  decider.input_arrived(gauge(6, -90m), at(5h))
+  expect decider.orders_at(5h).is_empty()
+}
+
 test "a failed run is tried again after a pause" {
   var decider = short_of_wind()
   expect decider.orders_at(3h) == ["start 1"]
