@@ -28,6 +28,9 @@ pub fn best_plan(timetable: Timetable, sources: Sources, start: Moment, inputs: 
   claim rules.uses_best(result, inputs)
   claim if result.unmet_need() is none { rules.has_sea_state(result) }
   claim if result.unmet_need() is none and timetable.span_hours > 0 { rules.has_wind(result) }
+  claim if result.unmet_need() is none and timetable.is_start(start) {
+    is_runnable(result, timetable, sources)
+  }
 
   // No need goes without, or gets an older input, while there's a better one that would do.
   claim every pick in result.picks {
@@ -41,6 +44,26 @@ pub fn best_plan(timetable: Timetable, sources: Sources, start: Moment, inputs: 
     period: timetable.period(start),
     picks: needs.map(need => Pick { need, input: need.newest(inputs) }),
   }
+}
+
+// Says that a decider with these settings could have ordered a run with this plan.
+pub spec fn is_runnable(plan: Plan, timetable: Timetable, sources: Sources) -> Bool {
+  opaque
+
+  timetable.is_start(plan.period.from)
+    and rules.has_needs(plan, sources.needs(plan.period.from, timetable.span_hours))
+    and every pick in plan.picks {
+      (if pick.input is some(input) {
+        rules.will_do(pick.need, input)
+      } else {
+        not pick.need.is_essential()
+      })
+        and every other in plan.picks {
+          if other.input is some(rival) and rules.will_do(pick.need, rival) {
+            not rules.is_older(pick.input, rival)
+          }
+        }
+    }
 }
 
 // Returns the first need that keeps this plan from being run.
@@ -105,4 +128,26 @@ proof fn older_picks_cost_no_less(picks: [Pick], others: [Pick]) {
     last = picks.size - 1
     older_picks_cost_no_less(picks[..last], others[..last])
   }
+}
+
+// Each input was the newest for its need, so it's also the newest of those that were used. A plan
+// that's rebuilt from them may settle a tie another way, but has the same ages.
+pub proof fn rebuilt_plan_is_as_good(
+  rebuilt: Plan,
+  plan: Plan,
+  used: [Input],
+  timetable: Timetable,
+  sources: Sources,
+) {
+  require is_runnable(plan, timetable, sources), rules.is_record_of(used, plan)
+  require rules.has_needs(rebuilt, sources.needs(plan.period.from, timetable.span_hours))
+  require rules.uses_best(rebuilt, used)
+
+  claim timetable.is_start(plan.period.from)
+  claim rebuilt.unmet_need() is none
+  claim rebuilt.staleness() == plan.staleness()
+
+  unfold is_runnable(plan, timetable, sources)
+  older_picks_cost_no_less(plan.picks, rebuilt.picks)
+  older_picks_cost_no_less(rebuilt.picks, plan.picks)
 }

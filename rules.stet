@@ -110,6 +110,13 @@ pub spec fn is_strictly_older(plan: Plan, other: Plan) -> Bool {
     and (every i in 0..plan.picks.size { not is_older(other.picks[i].input, plan.picks[i].input) })
 }
 
+// The list has the plan's inputs and no others, in any order and with any repeats.
+pub spec fn is_record_of(used: [Input], plan: Plan) -> Bool {
+  uses_only(plan, used) and every input in used {
+    any pick in plan.picks { pick.input == input }
+  }
+}
+
 pub spec fn never_older(published: Map<Moment, Plan>, before: Map<Moment, Plan>) -> Bool {
   every start, earlier in before {
     published.get(start) is some(plan)

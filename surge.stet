@@ -39,6 +39,7 @@ pub type Decider {
   claim every start, plan in @published {
     rules.has_needs(plan, @sources.needs(start, @timetable.span_hours))
   }
+  claim every run in @runs { plans.is_runnable(run.plan, @timetable, @sources) }
   // **No older replacement.** What's published is never forgotten, and only changes in two ways.
   claim every pub method { rules.never_older(@published, old @published) }
   claim every pub method except [run_finished, restore_published] {
@@ -63,6 +64,12 @@ pub type Decider {
 spec fn Decider.protects(self, edition: Plan) -> Bool {
   @published.get(edition.period.from) is some(current)
     and current.staleness() <= edition.staleness()
+}
+
+spec fn Decider.is_restorable(self, edition: Plan, start: Moment, used: [Input]) -> Bool {
+  plans.is_runnable(edition, @timetable, @sources)
+    and edition.period.from == start
+    and rules.is_record_of(used, edition)
 }
 
 spec fn Decider.has_ended(self, id: RunId) -> Bool {
@@ -103,10 +110,31 @@ pub type BadRecord =
 // inputs in its plan, with or without repeats, whether or not their files still exist. Do this
 // before the first `decide`, which would otherwise take the forecast for unpublished.
 export fn Decider.restore_published(edit self, start: Moment, used: [Input]) fails BadRecord {
+  // **No older replacement.** The record of any publication under these settings is accepted, and
+  // protects that edition again. It protects nothing more, so a better forecast can still follow.
+  claim every edition: Plan {
+    if @is_restorable(edition, start, used) {
+      succeeds
+        and @protects(edition)
+        and ((old self).protects(edition) or @published[start].staleness() == edition.staleness())
+    }
+  }
+
+  claim every other: Moment {
+    if fails or other != start { @published.get(other) == (old @published).get(other) }
+  }
+
   if not @timetable.is_start(start) { fail :not_a_starting_hour }
 
-  // Each input was the newest for its need, so it's also the newest of those that were used.
   plan = best_plan(@timetable, @sources, start, used)
+  prove every edition: Plan {
+    if @is_restorable(edition, start, used) {
+      plan.unmet_need() is none and plan.staleness() == edition.staleness()
+    }
+  } by {
+    plans.rebuilt_plan_is_as_good(plan, edition, used, @timetable, @sources)
+  }
+
   if plan.unmet_need() is not none { fail :incomplete }
   _ = @publish_if_better(plan)
 }
@@ -165,6 +193,9 @@ export fn Decider.run_finished(edit self, id: RunId) -> Publication? {
       }
     }
   }
+
+  // It can be restored after a restart.
+  claim if result is some(publication) { plans.is_runnable(publication.plan, @timetable, @sources) }
 
   // **Substitutes.** They're those of the plan that this run was started with.
   claim if result is some(publication) {
@@ -233,6 +264,8 @@ export fn Decider.decide(edit self, now: Moment) -> Decision {
 
 // Gives the orders for one open forecast.
 fn Decider.advance(edit self, start: Moment, now: Moment, edit orders: List<Order>) -> Activity {
+  proved require @timetable.is_start(start)
+
   plan = best_plan(@timetable, @sources, start, @inputs)
   match @next_move(plan, now) {
     :carry_on(activity) => return activity
@@ -293,6 +326,7 @@ fn Decider.should_rerun(self, current: Plan, plan: Plan) -> Bool {
 
 fn Decider.launch(edit self, take plan: Plan, now: Moment, edit orders: List<Order>) -> RunId {
   proved require rules.has_needs(plan, @sources.needs(plan.period.from, @timetable.span_hours))
+  proved require plans.is_runnable(plan, @timetable, @sources)
 
   run = Run { id: @next_run, plan, began: now }
   @next_run += 1

@@ -271,6 +271,19 @@ test "a forecast's editions may be restored in any order" {
   expect decider.orders_at(3h).is_empty()
 }
 
+test "every edition that's restored is protected, even if the weights have changed" {
+  var sources = coast()
+  sources.stations[0].weighting.minutes_per_hour = each(10, 600)
+  var decider = Decider.new(four_a_day(), sources, 1)
+  decider.restore_published(at(0h), [sea_state(1, -6h), wind(2, -1h), gauge(3, -1h)])
+  decider.restore_published(at(0h), [gauge(5, -2h), wind(4, 0h), sea_state(1, -6h)])
+  for input in [sea_state(1, -6h), wind(2, -1h), gauge(6, -90m)] {
+    decider.input_arrived(input, at(5h))
+  }
+
+  expect decider.orders_at(5h).is_empty()
+}
+
 test "a record that can't be of a published forecast is refused" {
   var decider = short_of_wind()
   used = [sea_state(1, -6h), wind(9, 0h)]

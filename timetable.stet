@@ -59,6 +59,8 @@ pub fn Timetable.is_start(self, moment: Moment) -> Bool {
 
 // Returns the starting hours of the forecasts that may be run now, earliest first.
 pub fn Timetable.open_starts(self, now: Moment) -> List<Moment> {
+  claim every start in result { @is_start(start) }
+
   var starts = List<Moment>()
   for hours_ago in reverse 0..Int(@span_hours) {
     start = now.round_down(1h) - 1h * hours_ago
