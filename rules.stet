@@ -2,7 +2,7 @@
 
 import ./inputs { Input, Source }
 import ./needs { Need, Sources }
-import ./orders { Order }
+import ./orders { Order, RunId }
 import ./plans { Pick, Plan, Substitute }
 import ./timetable { Timetable }
 
@@ -122,5 +122,28 @@ pub spec fn never_older(published: Map<Moment, Plan>, before: Map<Moment, Plan>)
     published.get(start) is some(plan)
       and have_same_needs(plan, earlier)
       and not is_strictly_older(plan, earlier)
+  }
+}
+
+pub spec fn numbers_rise(orders: [Order], below: RunId) -> Bool {
+  every i, order in orders {
+    if order is :start(run) {
+      run.id < below and every j in 0..i {
+        if orders[j] is :start(earlier) { earlier.id < run.id }
+      }
+    }
+  }
+}
+
+pub spec fn numbers_are_from(orders: [Order], first: RunId) -> Bool {
+  every order in orders {
+    if order is :start(run) { run.id >= first }
+  }
+}
+
+// A run with this number was ordered, and never with another plan.
+pub spec fn was_started_with(orders: [Order], id: RunId, plan: Plan) -> Bool {
+  (any order in orders { order is :start(run) and run.id == id }) and every order in orders {
+    if order is :start(run) and run.id == id { run.plan == plan }
   }
 }

@@ -26,6 +26,8 @@ pub type Decider {
   retry_at: Map<Moment, Moment> = Map(),
   // The plans behind the forecasts that the public now sees, by starting hour.
   published: Map<Moment, Plan> = Map(),
+  // Every order that `decide` has returned. It's only for the claims, and is never stored.
+  given: ProofOnly<List<Order>> = proof_only([]),
 }
   // The settings are sound, and never change.
   claim @timetable.problem() is none
@@ -51,8 +53,17 @@ pub type Decider {
       if (old self).protects(edition) { @protects(edition) }
     }
   }
+  // **Orders.** Each run is just as its start order gave it, and no other start had its number.
+  claim every pub method except [decide] { @given == old @given and @next_run == old @next_run }
+  claim every run in @runs { @given.has(:start(run)) }
+  claim rules.numbers_rise(@given, below: @next_run)
   // **Ended runs.** An id is never given out again, so a run that has ended stays ended.
   claim every run in @runs { run.id < @next_run }
+  claim every order in @given {
+    if order is :cancel(cancellation) {
+      cancellation.run < @next_run and every run in @runs { run.id != cancellation.run }
+    }
+  }
   claim every pub method {
     every id: RunId {
       if (old self).has_ended(id) { @has_ended(id) }
@@ -94,7 +105,10 @@ export fn Decider.new(timetable: Timetable, sources: Sources, first_run: u32) ->
   }
 
   // It knows of nothing until it's told.
-  claim if succeeds { result.inputs.is_empty() and result.runs.is_empty() }
+  claim if succeeds {
+    result.inputs.is_empty() and result.runs.is_empty() and result.given == []
+  }
+
   claim if succeeds { result.retry_at.is_empty() and result.published.is_empty() }
 
   if timetable.problem() is some(problem) { fail :timetable(problem) }
@@ -202,6 +216,7 @@ export fn Decider.run_finished(edit self, id: RunId) -> Publication? {
     publication.run == id
       and rules.lists_substitutes(publication.plan, publication.substitutes)
       and (any run in old @runs { run.id == id and run.plan == publication.plan })
+      and rules.was_started_with(@given, id, publication.plan)
   }
 
   // **Ended runs.**
@@ -243,6 +258,10 @@ export fn Decider.decide(edit self, now: Moment) -> Decision {
   // **Ended runs.**
   claim @has_ended_canceled_runs(result.orders)
 
+  // **Orders.**
+  claim @given == old @given + result.orders
+  claim rules.numbers_are_from(result.orders, old @next_run)
+
   var orders = List<Order>(), outlooks = List<Outlook>()
   @retry_at.retain((_, until) => now < until)
   for run in @runs.filter(run => now >= @give_up_time(run)) {
@@ -251,8 +270,7 @@ export fn Decider.decide(edit self, now: Moment) -> Decision {
 
   for start in @timetable.open_starts(now) {
     invariant rules.starts_are_sound(orders, @inputs, @timetable)
-
-    invariant @has_ended_canceled_runs(orders)
+    invariant @given == old @given + orders
 
     activity = @advance(start, now, edit orders)
     outlooks.push(@outlook(start, activity, now))
@@ -332,12 +350,17 @@ fn Decider.launch(edit self, take plan: Plan, now: Moment, edit orders: List<Ord
   @next_run += 1
   @runs.push(run)
   orders.push(:start(run))
+  @given = proof_only(@given + [:start(run)])
   run.id
 }
 
 fn Decider.cancel(edit self, id: RunId, reason: Reason, edit orders: List<Order>) {
+  proved require id < @next_run
+
   _ = @end_run(id)
-  orders.push(:cancel(Cancellation { run: id, reason }))
+  order = Order.cancel(Cancellation { run: id, reason })
+  @given = proof_only(@given + [order])
+  orders.push(order)
 }
 
 fn Decider.end_run(edit self, id: RunId) -> Run? {
