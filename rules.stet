@@ -2,7 +2,7 @@
 
 import ./inputs { Input, Source }
 import ./needs { Need, Sources }
-import ./orders { Order, RunId }
+import ./orders { Order, Run, RunId }
 import ./plans { Pick, Plan, Substitute }
 import ./timetable { Timetable }
 
@@ -145,5 +145,26 @@ pub spec fn numbers_are_from(orders: [Order], first: RunId) -> Bool {
 pub spec fn was_started_with(orders: [Order], id: RunId, plan: Plan) -> Bool {
   (any order in orders { order is :start(run) and run.id == id }) and every order in orders {
     if order is :start(run) and run.id == id { run.plan == plan }
+  }
+}
+
+// The runs that a daemon has under way once it has carried out these orders.
+pub spec fn runs_after(runs: [Run], orders: [Order]) -> [Run] {
+  last = orders.last() else return runs
+  before = runs_after(runs, orders[..orders.size - 1])
+  match last {
+    :start(run) => before + [run]
+    :cancel(cancellation) => before.filter(run => run.id != cancellation.run)
+  }
+}
+
+// When its turn comes, each start is for a period with no run under way, and each cancellation is
+// of a run that is under way.
+pub spec fn can_be_obeyed(runs: [Run], orders: [Order]) -> Bool {
+  last = orders.last() else return true
+  before = runs_after(runs, orders[..orders.size - 1])
+  can_be_obeyed(runs, orders[..orders.size - 1]) and match last {
+    :start(run) => every other in before { other.plan.period.from != run.plan.period.from }
+    :cancel(cancellation) => any run in before { run.id == cancellation.run }
   }
 }

@@ -57,6 +57,13 @@ pub type Decider {
   claim every pub method except [decide] { @given == old @given and @next_run == old @next_run }
   claim every run in @runs { @given.has(:start(run)) }
   claim rules.numbers_rise(@given, below: @next_run)
+  // **One run at a time.** A run only comes and goes by an order, or by a report of its end.
+  claim every i, run in @runs {
+    every other in @runs[..i] {
+      other.id != run.id and other.plan.period.from != run.plan.period.from
+    }
+  }
+  claim every pub method except [decide, run_finished, run_failed] { @runs == old @runs }
   // **Ended runs.** An id is never given out again, so a run that has ended stays ended.
   claim every run in @runs { run.id < @next_run }
   claim every order in @given {
@@ -81,6 +88,10 @@ spec fn Decider.is_restorable(self, edition: Plan, start: Moment, used: [Input])
   plans.is_runnable(edition, @timetable, @sources)
     and edition.period.from == start
     and rules.is_record_of(used, edition)
+}
+
+spec fn Decider.is_running(self, start: Moment) -> Bool {
+  any run in @runs { run.plan.period.from == start }
 }
 
 spec fn Decider.has_ended(self, id: RunId) -> Bool {
@@ -220,6 +231,7 @@ export fn Decider.run_finished(edit self, id: RunId) -> Publication? {
   }
 
   // **Ended runs.**
+  claim @runs == (old @runs).filter(run => run.id != id)
   claim if (old self).has_ended(id) { result is none }
   claim if id < @next_run { @has_ended(id) }
 
@@ -243,6 +255,7 @@ export fn Decider.run_finished(edit self, id: RunId) -> Publication? {
 // an input was to blame, report that as removed too. A run that has already ended is ignored.
 export fn Decider.run_failed(edit self, id: RunId, now: Moment) {
   // **Ended runs.**
+  claim @runs == (old @runs).filter(run => run.id != id)
   claim if id < @next_run { @has_ended(id) }
 
   run = @end_run(id) else return
@@ -262,15 +275,28 @@ export fn Decider.decide(edit self, now: Moment) -> Decision {
   claim @given == old @given + result.orders
   claim rules.numbers_are_from(result.orders, old @next_run)
 
+  // **One run at a time.** A daemon that obeys the orders in turn has the same runs as the decider.
+  claim rules.can_be_obeyed(old @runs, result.orders)
+  claim @runs == rules.runs_after(old @runs, result.orders)
+
   var orders = List<Order>(), outlooks = List<Outlook>()
   @retry_at.retain((_, until) => now < until)
-  for run in @runs.filter(run => now >= @give_up_time(run)) {
+  stuck = @runs.filter(run => now >= @give_up_time(run))
+  for index, run in stuck {
+    invariant rules.numbers_are_from(orders, old @next_run) and @next_run >= old @next_run
+    invariant rules.can_be_obeyed(old @runs, orders)
+    invariant @runs == rules.runs_after(old @runs, orders)
+    invariant every later in stuck[index..] { @runs.has(later) }
+
     @cancel(run.id, :overran, edit orders)
   }
 
   for start in @timetable.open_starts(now) {
     invariant rules.starts_are_sound(orders, @inputs, @timetable)
     invariant @given == old @given + orders
+    invariant rules.numbers_are_from(orders, old @next_run) and @next_run >= old @next_run
+    invariant rules.can_be_obeyed(old @runs, orders)
+    invariant @runs == rules.runs_after(old @runs, orders)
 
     activity = @advance(start, now, edit orders)
     outlooks.push(@outlook(start, activity, now))
@@ -345,6 +371,7 @@ fn Decider.should_rerun(self, current: Plan, plan: Plan) -> Bool {
 fn Decider.launch(edit self, take plan: Plan, now: Moment, edit orders: List<Order>) -> RunId {
   proved require rules.has_needs(plan, @sources.needs(plan.period.from, @timetable.span_hours))
   proved require plans.is_runnable(plan, @timetable, @sources)
+  proved require not @is_running(plan.period.from)
 
   run = Run { id: @next_run, plan, began: now }
   @next_run += 1
