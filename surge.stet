@@ -94,6 +94,12 @@ spec fn Decider.is_running(self, start: Moment) -> Bool {
   any run in @runs { run.plan.period.from == start }
 }
 
+// When a forecast's pause will end, or none if it isn't pausing.
+spec fn Decider.pause_end(self, start: Moment, now: Moment) -> Moment? {
+  until = @retry_at.get(start) else return none
+  if now < until { min(until, policy.retry_time(@timetable, start, now)) } else { none }
+}
+
 spec fn Decider.has_ended(self, id: RunId) -> Bool {
   id < @next_run and every run in @runs { run.id != id }
 }
@@ -280,7 +286,7 @@ export fn Decider.decide(edit self, now: Moment) -> Decision {
   claim @runs == rules.runs_after(old @runs, result.orders)
 
   var orders = List<Order>(), outlooks = List<Outlook>()
-  @retry_at.retain((_, until) => now < until)
+  @update_pauses(now)
   stuck = @runs.filter(run => now >= @give_up_time(run))
   for index, run in stuck {
     invariant rules.numbers_are_from(orders, old @next_run) and @next_run >= old @next_run
@@ -304,6 +310,18 @@ export fn Decider.decide(edit self, now: Moment) -> Decision {
 
   wake_at = @wake_time(outlooks, now)
   Decision { orders, outlooks, wake_at }
+}
+
+fn Decider.update_pauses(edit self, now: Moment) {
+  claim identical(self, Decider { ..old self, retry_at: @retry_at })
+  claim every start: Moment { @retry_at.get(start) == (old self).pause_end(start, now) }
+
+  @retry_at.retain((_, until) => now < until)
+
+  // If the clock was set back, a failure may seem to be in the future. It counts as happening now.
+  for start, edit until in @retry_at {
+    until = min(until, policy.retry_time(@timetable, start, now))
+  }
 }
 
 // Gives the orders for one open forecast.

@@ -237,6 +237,41 @@ test "a failed run is tried again after a pause" {
   expect decider.run_finished(1) is none
 }
 
+test "each period has its own pause" {
+  var decider =
+    decider_with([sea_state(1, -12h), wind(2, -6h)], Timetable { ..four_a_day(), open_for: 12h })
+  expect decider.orders_at(3h) == ["start 1", "start 2"]
+  decider.run_failed(1, at(3h + 1m))
+  decider.run_failed(2, at(3h + 2m))
+  expect decider.orders_at(3h + 6m - 1us).is_empty()
+  expect decider.run_at(3h + 6m).plan.period.from == at(-6h)
+  expect decider.run_at(3h + 7m).plan.period.from == at(0h)
+}
+
+test "a failed rerun pauses too, even if better inputs come meanwhile" {
+  var decider = short_of_wind()
+  expect decider.orders_at(3h) == ["start 1"]
+  expect decider.run_finished(1) is not none
+  decider.input_arrived(wind(5, -3h), at(4h))
+  expect decider.orders_at(4h) == ["start 2"]
+
+  decider.run_failed(2, at(4h + 1m))
+  decision = decider.decide(at(4h + 1m))
+  expect decision.orders.is_empty() and decision.wake_at == at(4h + 6m)
+  decider.input_arrived(wind(6, 0h), at(4h + 2m))
+  expect decider.orders_at(4h + 2m).is_empty()
+  expect decider.orders_at(4h + 6m) == ["start 3"]
+}
+
+test "setting the clock back neither stretches a pause nor carries it past the last launch" {
+  (set_back_to, retried) = each((2h + 58m, 3h), (3h + 1m, 3h + 6m))
+  var decider = short_of_wind()
+  expect decider.orders_at(3h) == ["start 1"]
+  decider.run_failed(1, at(each(3h + 30m, 24h * 365)))
+  expect decider.decide(at(set_back_to)).wake_at == at(retried)
+  expect decider.orders_at(retried) == ["start 2"]
+}
+
 test "a stuck run is canceled, and replaced if its forecast is still open" {
   var decider = short_of_wind()
   expect decider.orders_at(4h) == ["start 1"]
