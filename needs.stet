@@ -73,6 +73,16 @@ pub fn Sources.needs(self, start: Moment, span_hours: u16) -> List<Need> {
     }
   }
 
+  // No more is asked of the sea state and the wind than that, and any age will do.
+  claim if @problem() is none {
+    every need in result {
+      (if need.source is :sea_state { spans(need, start, start) })
+        and (if need.source is :wind {
+          any hour in 0..Int(span_hours) { spans(need, start + 1h * hour, start + 1h * (hour + 1)) }
+        })
+    }
+  }
+
   // What counts as a substitute comes from the settings, and no station is overlooked.
   claim every need in result {
     wants(need, :sea_state, start - @sea_state.normal_age)
@@ -105,6 +115,10 @@ spec fn asks_for(needs: [Need], source: Source, moment: Moment) -> Bool {
   any need in needs {
     need.source == source and need.span.from <= moment <= need.span.to
   }
+}
+
+spec fn spans(need: Need, from: Moment, to: Moment) -> Bool {
+  need.span.from == from and need.span.to == to and need.oldest_as_of is none
 }
 
 spec fn wants(need: Need, source: Source, as_of: Moment) -> Bool {

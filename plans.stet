@@ -26,6 +26,10 @@ pub fn best_plan(timetable: Timetable, sources: Sources, start: Moment, inputs: 
   claim rules.has_needs(result, sources.needs(start, timetable.span_hours))
   claim rules.uses_only(result, inputs)
   claim rules.uses_best(result, inputs)
+  claim if sources.problem() is none and rules.are_enough(inputs, start, timetable.span_hours) {
+    result.unmet_need() is none
+  }
+
   claim if result.unmet_need() is none { rules.has_sea_state(result) }
   claim if result.unmet_need() is none and timetable.span_hours > 0 { rules.has_wind(result) }
   claim if result.unmet_need() is none and timetable.is_start(start) {

@@ -168,3 +168,32 @@ pub spec fn can_be_obeyed(runs: [Run], orders: [Order]) -> Bool {
     :cancel(cancellation) => any run in before { run.id == cancellation.run }
   }
 }
+
+// It's in the years from 1970 to 9999. The claims about the timetable keep to those, since sums of
+// times are cut off at 18,000 years either side of 1970.
+pub spec fn is_in_era(moment: Moment) -> Bool {
+  Moment.epoch() <= moment < Moment.from_seconds(253_402_300_800)
+}
+
+pub spec fn is_starting_hour(timetable: Timetable, moment: Moment) -> Bool {
+  any hour in timetable.start_hours {
+    moment.micros().floor_mod(24h.micros()) == hour * 1h.micros()
+  }
+}
+
+pub spec fn is_open(timetable: Timetable, start: Moment, now: Moment) -> Bool {
+  is_starting_hour(timetable, start) and 0s <= now - start < timetable.open_for
+}
+
+// There's a sea state that reaches the starting hour, and a file of wind for each whole hour.
+pub spec fn are_enough(inputs: [Input], start: Moment, span_hours: u16) -> Bool {
+  has_cover(inputs, :sea_state, start, start) and every hour in 0..Int(span_hours) {
+    has_cover(inputs, :wind, start + 1h * hour, start + 1h * (hour + 1))
+  }
+}
+
+spec fn has_cover(inputs: [Input], source: Source, from: Moment, to: Moment) -> Bool {
+  any input in inputs {
+    input.source == source and input.covers.from <= from and to <= input.covers.to
+  }
+}

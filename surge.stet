@@ -30,7 +30,7 @@ pub type Decider {
   given: ProofOnly<List<Order>> = proof_only([]),
 }
   // The settings are sound, and never change.
-  claim @timetable.problem() is none
+  claim @timetable.problem() is none and @sources.problem() is none
   claim every pub method { @timetable == old @timetable and @sources == old @sources }
   // **Files.** Only the daemon's reports change the list.
   claim every pub method except [input_arrived, input_removed] { @inputs == old @inputs }

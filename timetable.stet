@@ -1,6 +1,7 @@
 // Says which forecasts there are, and by when each has to be started and published.
 
 import ./inputs { Span }
+import ./rules
 
 pub data Timetable {
   // The hours of the day, in UTC, at which a forecast's period begins.
@@ -54,15 +55,34 @@ pub fn Timetable.due(self, start: Moment) -> Moment { start + @due_after }
 pub fn Timetable.last_launch(self, start: Moment) -> Moment { @due(start) - @run_time - @margin }
 
 pub fn Timetable.is_start(self, moment: Moment) -> Bool {
+  claim if @problem() is none and rules.is_in_era(moment) {
+    result == rules.is_starting_hour(self, moment)
+  }
+
   @start_hours.any(hour => moment == moment.round_down(24h) + 1h * hour)
 }
 
 // Returns the starting hours of the forecasts that may be run now, earliest first.
 pub fn Timetable.open_starts(self, now: Moment) -> List<Moment> {
   claim every start in result { @is_start(start) }
+  claim if @problem() is none and rules.is_in_era(now) {
+    every start: Moment {
+      if rules.is_in_era(start) { result.has(start) == rules.is_open(self, start, now) }
+    }
+  }
 
   var starts = List<Moment>()
   for hours_ago in reverse 0..Int(@span_hours) {
+    invariant if rules.is_in_era(now) {
+      every moment: Moment {
+        starts.has(moment)
+          == (@is_start(moment)
+            and now - moment < @open_for
+            and moment == moment.round_down(1h)
+            and 1h * hours_ago <= now - moment < 1h * @span_hours)
+      }
+    }
+
     start = now.round_down(1h) - 1h * hours_ago
     if @is_start(start) and now - start < @open_for { starts.push(start) }
   }
@@ -72,6 +92,12 @@ pub fn Timetable.open_starts(self, now: Moment) -> List<Moment> {
 
 // Returns the first starting hour after `now`.
 pub fn Timetable.next_start(self, now: Moment) -> Moment {
+  claim if @problem() is none and rules.is_in_era(now) {
+    every start: Moment {
+      if rules.is_starting_hour(self, start) and start > now { now < result <= start }
+    }
+  }
+
   var next = now + 24h
   for hour in @start_hours {
     today = now.round_down(24h) + 1h * hour
