@@ -14,6 +14,9 @@ pub fn launch_time(timetable: Timetable, start: Moment, patience: Duration) -> M
 // late.
 pub fn retry_time(timetable: Timetable, start: Moment, failed_at: Moment) -> Moment {
   claim if failed_at < timetable.last_launch(start) { result <= timetable.last_launch(start) }
+  claim result == failed_at + timetable.retry_after
+    or (result == timetable.last_launch(start)
+      and failed_at < result < failed_at + timetable.retry_after)
 
   last_launch = timetable.last_launch(start)
   after_pause = failed_at + timetable.retry_after

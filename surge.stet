@@ -64,6 +64,9 @@ pub type Decider {
     }
   }
   claim every pub method except [decide, run_finished, run_failed] { @runs == old @runs }
+  // **Pauses.** Nothing runs during one, whether or not the period is published.
+  claim every run in @runs { not @retry_at.has(run.plan.period.from) }
+  claim every pub method except [decide, run_failed] { identical(@retry_at, old @retry_at) }
   // **Ended runs.** An id is never given out again, so a run that has ended stays ended.
   claim every run in @runs { run.id < @next_run }
   claim every order in @given {
@@ -98,6 +101,45 @@ spec fn Decider.is_running(self, start: Moment) -> Bool {
 spec fn Decider.pause_end(self, start: Moment, now: Moment) -> Moment? {
   until = @retry_at.get(start) else return none
   if now < until { min(until, policy.retry_time(@timetable, start, now)) } else { none }
+}
+
+// The forecast is open, and there are files enough to run it.
+spec fn Decider.is_ready(self, start: Moment, now: Moment) -> Bool {
+  rules.is_in_era(start)
+    and rules.is_in_era(now)
+    and rules.is_open(@timetable, start, now)
+    and rules.are_enough(@inputs, start, @timetable.span_hours)
+}
+
+// After its last launch, an unpublished forecast's run is left to finish, unless it's stuck.
+spec fn Decider.keeps_urgent_runs(self, before: [Run], now: Moment) -> Bool {
+  every run in before {
+    @runs.has(run)
+      or @published.has(run.plan.period.from)
+      or now <= rules.last_launch(@timetable, run.plan.period.from)
+      or now >= run.began + @timetable.run_limit
+  }
+}
+
+spec fn Decider.is_doing(self, start: Moment, activity: Activity, now: Moment) -> Bool {
+  match activity {
+    :blocked(_) => not rules.are_enough(@inputs, start, @timetable.span_hours)
+    :waiting(until) => now < until
+      and (until <= rules.last_launch(@timetable, start) or @retry_at.get(start) == until)
+    :running(_) => @is_running(start)
+    :settled => @published.has(start)
+  }
+}
+
+// These are sound orders, which lead from `before` to this decider.
+spec fn Decider.follows(self, before: Decider, orders: [Order]) -> Bool {
+  rules.starts_are_sound(orders, @inputs, @timetable)
+    and @given == before.given + orders
+    and @next_run >= before.next_run
+    and (every run in @runs { before.runs.has(run) or run.id >= before.next_run })
+    and rules.numbers_are_from(orders, before.next_run)
+    and rules.can_be_obeyed(before.runs, orders)
+    and @runs == rules.runs_after(before.runs, orders)
 }
 
 spec fn Decider.has_ended(self, id: RunId) -> Bool {
@@ -264,6 +306,15 @@ export fn Decider.run_failed(edit self, id: RunId, now: Moment) {
   claim @runs == (old @runs).filter(run => run.id != id)
   claim if id < @next_run { @has_ended(id) }
 
+  // **Pauses.** This run's period begins one, and the others keep theirs.
+  claim every start: Moment {
+    if any run in old @runs { run.id == id and run.plan.period.from == start } {
+      @retry_at.get(start) == policy.retry_time(@timetable, start, now)
+    } else {
+      @retry_at.get(start) == (old @retry_at).get(start)
+    }
+  }
+
   run = @end_run(id) else return
   start = run.plan.period.from
   @retry_at[start] = policy.retry_time(@timetable, start, now)
@@ -285,31 +336,76 @@ export fn Decider.decide(edit self, now: Moment) -> Decision {
   claim rules.can_be_obeyed(old @runs, result.orders)
   claim @runs == rules.runs_after(old @runs, result.orders)
 
-  var orders = List<Order>(), outlooks = List<Outlook>()
-  @update_pauses(now)
-  stuck = @runs.filter(run => now >= @give_up_time(run))
-  for index, run in stuck {
-    invariant rules.numbers_are_from(orders, old @next_run) and @next_run >= old @next_run
-    invariant rules.can_be_obeyed(old @runs, orders)
-    invariant @runs == rules.runs_after(old @runs, orders)
-    invariant every later in stuck[index..] { @runs.has(later) }
-
-    @cancel(run.id, :overran, edit orders)
+  // **On time.** A forecast that could run is published or running, or else the daemon is woken by
+  // its last launch. From then on, only the pause after a failure holds it up.
+  claim every start: Moment {
+    if @is_ready(start, now) and not @published.has(start) and not @is_running(start) {
+      if now < rules.last_launch(@timetable, start) {
+        result.wake_at <= rules.last_launch(@timetable, start)
+      } else {
+        @retry_at.get(start) is some(until)
+          and result.wake_at <= until <= now + @timetable.retry_after
+      }
+    }
   }
 
-  for start in @timetable.open_starts(now) {
-    invariant rules.starts_are_sound(orders, @inputs, @timetable)
-    invariant @given == old @given + orders
-    invariant rules.numbers_are_from(orders, old @next_run) and @next_run >= old @next_run
-    invariant rules.can_be_obeyed(old @runs, orders)
-    invariant @runs == rules.runs_after(old @runs, orders)
+  claim @keeps_urgent_runs(old @runs, now)
 
-    activity = @advance(start, now, edit orders)
+  // The daemon doesn't spin, and sleeps through neither a run's limit nor a forecast's opening.
+  claim if rules.is_in_era(now) {
+    now < result.wake_at
+      and (every run in @runs { result.wake_at <= run.began + @timetable.run_limit })
+      and every start: Moment {
+        if rules.is_starting_hour(@timetable, start) and start > now { result.wake_at <= start }
+      }
+  }
+
+  // **Pauses.**
+  claim every start: Moment { @retry_at.get(start) == (old self).pause_end(start, now) }
+
+  @update_pauses(now)
+  var orders = @cancel_stuck_runs(now), outlooks = List<Outlook>()
+  starts = @timetable.open_starts(now)
+  for index, start in starts {
+    invariant @follows(old self, orders)
+    invariant @keeps_urgent_runs(old @runs, now)
+    invariant if rules.is_in_era(now) {
+      every run in @runs { now < @give_up_time(run) }
+    }
+
+    invariant outlooks.size == index
+    invariant every outlook in outlooks {
+      outlook.is_published or outlook.is_overdue or now < outlook.due
+    }
+
+    invariant every i in 0..index { @is_doing(starts[i], outlooks[i].activity, now) }
+
+    activity = @advance(start, now, edit orders, proof_only(old self))
     outlooks.push(@outlook(start, activity, now))
   }
 
   wake_at = @wake_time(outlooks, now)
   Decision { orders, outlooks, wake_at }
+}
+
+fn Decider.cancel_stuck_runs(edit self, now: Moment) -> List<Order> {
+  claim identical(self, Decider { ..old self, runs: @runs, given: @given })
+  claim @follows(old self, result)
+  claim every run in @runs { now < @give_up_time(run) }
+  claim every run in old @runs { now >= @give_up_time(run) or @runs.has(run) }
+
+  var orders = List<Order>()
+  stuck = @runs.filter(run => now >= @give_up_time(run))
+  for index, run in stuck {
+    invariant @follows(old self, orders)
+    invariant every later in stuck[index..] { @runs.has(later) }
+    invariant every other in @runs { now < @give_up_time(other) or stuck[index..].has(other) }
+    invariant every other in old @runs { now >= @give_up_time(other) or @runs.has(other) }
+
+    @cancel(run.id, :overran, edit orders)
+  }
+
+  orders
 }
 
 fn Decider.update_pauses(edit self, now: Moment) {
@@ -324,9 +420,24 @@ fn Decider.update_pauses(edit self, now: Moment) {
   }
 }
 
-// Gives the orders for one open forecast.
-fn Decider.advance(edit self, start: Moment, now: Moment, edit orders: List<Order>) -> Activity {
+// Gives the orders for one open forecast. `before` is how the decider stood before any of `orders`.
+fn Decider.advance(
+  edit self,
+  start: Moment,
+  now: Moment,
+  edit orders: List<Order>,
+  before: ProofOnly<Decider>,
+) -> Activity {
+  proved require @follows(before, orders)
   proved require @timetable.is_start(start)
+  proved require if @retry_at.get(start) is some(until) { now < until }
+
+  claim identical(self, Decider { ..old self, runs: @runs, given: @given, next_run: @next_run })
+  claim @follows(before, orders)
+  claim @is_doing(start, result, now)
+  claim @keeps_urgent_runs(old @runs, now)
+  claim every run in old @runs { @is_running(run.plan.period.from) }
+  claim every run in @runs { (old @runs).has(run) or run.began == now }
 
   plan = best_plan(@timetable, @sources, start, @inputs)
   match @next_move(plan, now) {
@@ -345,7 +456,7 @@ fn Decider.next_move(self, plan: Plan, now: Moment) -> Move {
   // **On time.** From its last launch on, a forecast that has yet to be published stops waiting for
   // better inputs, and after that it isn't restarted for them.
   spec starts_at = plan.period.from
-  spec last_launch = starts_at + @timetable.due_after - @timetable.run_time - @timetable.margin
+  spec last_launch = rules.last_launch(@timetable, starts_at)
   spec is_idle = not @retry_at.has(starts_at)
     and every run in @runs { run.plan.period.from != starts_at }
 
@@ -389,7 +500,7 @@ fn Decider.should_rerun(self, current: Plan, plan: Plan) -> Bool {
 fn Decider.launch(edit self, take plan: Plan, now: Moment, edit orders: List<Order>) -> RunId {
   proved require rules.has_needs(plan, @sources.needs(plan.period.from, @timetable.span_hours))
   proved require plans.is_runnable(plan, @timetable, @sources)
-  proved require not @is_running(plan.period.from)
+  proved require not @is_running(plan.period.from) and not @retry_at.has(plan.period.from)
 
   run = Run { id: @next_run, plan, began: now }
   @next_run += 1
@@ -433,6 +544,20 @@ fn Decider.outlook(self, start: Moment, activity: Activity, now: Moment) -> Outl
 fn Decider.give_up_time(self, run: Run) -> Moment { run.began + @timetable.run_limit }
 
 fn Decider.wake_time(self, outlooks: [Outlook], now: Moment) -> Moment {
+  claim result <= @timetable.next_start(now)
+  claim every run in @runs { result <= @give_up_time(run) }
+  claim every outlook in outlooks {
+    if outlook.activity is :waiting(until) { result <= until }
+  }
+
+  // The daemon is only woken for a reason.
+  claim result == @timetable.next_start(now)
+    or (any run in @runs { result == @give_up_time(run) })
+    or any outlook in outlooks {
+      outlook.activity == :waiting(result)
+        or (result == outlook.due and not outlook.is_published and not outlook.is_overdue)
+    }
+
   var wake_at = @timetable.next_start(now)
   for run in @runs { wake_at = min(wake_at, @give_up_time(run)) }
   for outlook in outlooks {

@@ -92,9 +92,10 @@ pub fn Timetable.open_starts(self, now: Moment) -> List<Moment> {
 
 // Returns the first starting hour after `now`.
 pub fn Timetable.next_start(self, now: Moment) -> Moment {
+  claim if @problem() is none and rules.is_in_era(now) { now < result }
   claim if @problem() is none and rules.is_in_era(now) {
     every start: Moment {
-      if rules.is_starting_hour(self, start) and start > now { now < result <= start }
+      if rules.is_starting_hour(self, start) and start > now { result <= start }
     }
   }
 
