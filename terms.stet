@@ -1,0 +1,77 @@
+// The terms that the claims use for a decider's state. Those for plans and orders are in
+// rules.stet.
+
+part of surge
+
+// Says that nothing from strictly older inputs will be published for this edition's period. The
+// claims of `run_finished` show that it does mean that, whatever `staleness` works out.
+spec fn Decider.protects(self, edition: Plan) -> Bool {
+  @published.get(edition.period.from) is some(current)
+    and current.staleness() <= edition.staleness()
+}
+
+spec fn Decider.is_restorable(self, edition: Plan, start: Moment, used: [Input]) -> Bool {
+  plans.is_runnable(edition, @timetable, @sources)
+    and edition.period.from == start
+    and rules.is_record_of(used, edition)
+}
+
+spec fn Decider.is_running(self, start: Moment) -> Bool {
+  any run in @runs { run.plan.period.from == start }
+}
+
+// When a forecast's pause will end, or none if it isn't pausing.
+spec fn Decider.pause_end(self, start: Moment, now: Moment) -> Moment? {
+  until = @retry_at.get(start) else return none
+  if now < until { min(until, policy.retry_time(@timetable, start, now)) } else { none }
+}
+
+// The forecast is open, and there are files enough to run it.
+spec fn Decider.is_ready(self, start: Moment, now: Moment) -> Bool {
+  rules.is_in_era(start)
+    and rules.is_in_era(now)
+    and rules.is_open(@timetable, start, now)
+    and rules.are_enough(@inputs, start, @timetable.span_hours)
+}
+
+// After its last launch, an unpublished forecast's run is left to finish, unless it's stuck.
+spec fn Decider.keeps_urgent_runs(self, before: [Run], now: Moment) -> Bool {
+  every run in before {
+    @runs.has(run)
+      or @published.has(run.plan.period.from)
+      or now <= rules.last_launch(@timetable, run.plan.period.from)
+      or now >= run.began + @timetable.run_limit
+  }
+}
+
+// The activity is true of this forecast, and gives a good reason if it isn't running.
+spec fn Decider.is_doing(self, start: Moment, activity: Activity, now: Moment) -> Bool {
+  match activity {
+    :blocked(_) => not rules.are_enough(@inputs, start, @timetable.span_hours)
+    :waiting(until) => now < until
+      and (until <= rules.last_launch(@timetable, start) or @retry_at.get(start) == until)
+    :running(_) => @is_running(start)
+    :settled => @published.has(start)
+  }
+}
+
+// These are sound orders, which lead from `before` to this decider.
+spec fn Decider.follows(self, before: Decider, orders: [Order]) -> Bool {
+  rules.starts_are_sound(orders, @inputs, @timetable)
+    and @given == before.given + orders
+    and @next_run >= before.next_run
+    and (every run in @runs { before.runs.has(run) or run.id >= before.next_run })
+    and rules.numbers_are_from(orders, before.next_run)
+    and rules.can_be_obeyed(before.runs, orders)
+    and @runs == rules.runs_after(before.runs, orders)
+}
+
+spec fn Decider.has_ended(self, id: RunId) -> Bool {
+  id < @next_run and every run in @runs { run.id != id }
+}
+
+spec fn Decider.has_ended_canceled_runs(self, orders: [Order]) -> Bool {
+  every order in orders {
+    if order is :cancel(cancellation) { @has_ended(cancellation.run) }
+  }
+}
