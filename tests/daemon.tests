@@ -1,10 +1,12 @@
 // Drives the library from a daemon that has bad luck at random. The daemon keeps its own records,
-// and judges each order by those alone.
+// and judges each order by those alone, and by the plain version of the weights in model.tests.
 
 import random
 import /helpers { at, coast, four_a_day }
 import /inputs { Input, Source, Span }
-import /orders { Decision, Outlook, Run }
+import ./model { Choice, normal_age }
+import /needs { Sources, Station, Weighting }
+import /orders { Decision, Order, Outlook, Run }
 import /plans { Plan, Substitute }
 import /surge { Decider }
 import /timetable { Timetable }
@@ -16,30 +18,61 @@ type Daemon {
   files: List<Input> = [],
   files_seen: u64 = 0,
   runs: List<Run> = [],
-  runs_seen: u32 = 0,
+  runs_seen: u32,
   // Every forecast that was ever published, including those that were replaced.
   editions: List<Plan> = [],
   last_failure: Moment = Moment.epoch(),
+  // When each forecast that's pausing failed, by starting hour.
+  failed_at: Map<Moment, Moment> = Map(),
   happenings: Set<Happening> = Set(),
 }
 
-type Happening = blocked | restarted | overran | replaced | had_no_substitutes
+type Happening =
+  | blocked
+  | restarted
+  | overran
+  | replaced
+  | had_no_substitutes
+  | paused_a_rerun
+  | paused_two_at_once
+  | set_back_in_a_pause
 
 // Each forecast is open for nine hours, so that they overlap.
 fn new_decider(first_run: u32) -> Decider {
-  Decider.new(Timetable { ..four_a_day(), open_for: 9h }, coast(), first_run)
+  stations = model.stations.map(source => Station {
+    source,
+    weighting: Weighting {
+      normal_age: normal_age(source),
+      minutes_per_hour: model.minutes_per_hour(source),
+    },
+    max_age: model.max_age(source),
+  })
+
+  Decider.new(
+    Timetable { ..four_a_day(), open_for: 9h },
+    Sources { ..coast(), stations },
+    first_run,
+  )
 }
 
 fn live_through(seed: u64, events: Int) -> Set<Happening> {
-  var daemon = Daemon { rng: random.new(seed), decider: new_decider(0), now: at(0h) }
+  runs_seen = u32(seed % 4_000_000_000)
+  var daemon = Daemon {
+    rng: random.new(seed),
+    decider: new_decider(runs_seen),
+    now: at(0h),
+    runs_seen,
+  }
+
   for _ in 0..events {
-    match daemon.rng.below(40) {
+    match daemon.rng.below(41) {
       0..=13 => daemon.receive_file()
       14..=20 => daemon.lose_file()
       21..=24 => daemon.finish_run()
       25 => daemon.fail_run()
       26 => daemon.reboot()
       27 => daemon.now -= 20m
+      28 => while not daemon.runs.is_empty() { daemon.fail_run() }
       else => daemon.sleep()
     }
 
@@ -58,10 +91,10 @@ test "random days reach every kind of decision" {
 }
 
 fn Daemon.receive_file(edit self) {
-  sources: [Source; 5] = [:sea_state, :wind, :wind, :gauge(1), :river(1)]
+  sources: [Source; 7] = [:sea_state, :wind, :wind, :gauge(1), :river(1), :gauge(2), :river(2)]
   as_of = @now.round_down(1h) - 2h * @rng.below(5)
   covers = Span { from: as_of - 1h * @rng.below(6), to: as_of + 30m * @rng.below(60) }
-  file = Input { id: @files_seen, source: sources[@rng.below(5)], as_of, covers }
+  file = Input { id: @files_seen, source: sources[@rng.below(7)], as_of, covers }
   @files_seen += 1
   @files.push(file)
   @decider.input_arrived(file, @now)
@@ -83,6 +116,7 @@ fn Daemon.fail_run(edit self) {
   run = @take_run() else return
   @decider.run_failed(run.id, @now)
   @last_failure = max(@last_failure, @now)
+  @failed_at[run.plan.period.from] = @now
   expect @decider.run_finished(run.id) is none
 }
 
@@ -104,6 +138,7 @@ fn Daemon.finish_run(edit self) {
 
 fn Daemon.reboot(edit self) {
   @runs.clear()
+  @failed_at.clear()
   @decider = new_decider(@runs_seen)
   for edition in @editions {
     @decider.restore_published(edition.period.from, edition.picks.filter_map(pick => pick.input))
@@ -129,7 +164,9 @@ fn Daemon.sleep(edit self) {
 }
 
 fn Daemon.obey(edit self) -> Decision {
+  @review_pauses()
   decision = @decider.decide(@now)
+  expect decision.orders.map(describe) == @expected_orders()
   for order in decision.orders {
     match order {
       :start(run) => @start(run)
@@ -147,17 +184,94 @@ fn Daemon.obey(edit self) -> Decision {
     }
   }
 
-  latest = @now.round_down(6h)
-  open = [latest - 6h, latest].filter(start => @now < start + 9h)
-  expect decision.outlooks.map(outlook => outlook.period.from) == open
+  expect decision.outlooks.map(outlook => outlook.period.from) == @open_starts()
   for outlook in decision.outlooks { @check_outlook(outlook) }
+  expect decision.wake_at == @expected_wake()
   decision
+}
+
+fn Daemon.open_starts(self) -> List<Moment> {
+  latest = @now.round_down(6h)
+  [latest - 6h, latest].filter(start => @now < start + 9h)
+}
+
+fn Daemon.review_pauses(edit self) {
+  if @failed_at.any((_, failed) => failed > @now) { @happenings.add(:set_back_in_a_pause) }
+  now = @now
+  for _, edit failed in @failed_at { failed = min(failed, now) }
+  @failed_at.retain((start, failed) => now < pause_end(start, failed))
+  if @failed_at.size > 1 { @happenings.add(:paused_two_at_once) }
+}
+
+fn pause_end(start: Moment, failed: Moment) -> Moment {
+  if failed < start + 3h < failed + 5m { start + 3h } else { failed + 5m }
+}
+
+fn describe(order: Order) -> Text {
+  match order {
+    :start(run) => "start for {run.plan.period.from}"
+    :cancel(cancellation) => "cancel {cancellation.run}: {cancellation.reason.name}"
+  }
+}
+
+fn Daemon.expected_orders(self) -> List<Text> {
+  var orders = @runs.filter(run => @now - run.began >= 90m).map(run => "cancel {run.id}: overran")
+  alive = @runs.filter(run => @now - run.began < 90m)
+  for start in @open_starts() {
+    if alive.first_where(run => run.plan.period.from == start) is some(run) {
+      if not @wants_restart(run) { continue }
+      orders.push("cancel {run.id}: better_inputs")
+      orders.push("start for {start}")
+    } else if @launch_time(start) is some(time) and time <= @now {
+      orders.push("start for {start}")
+    }
+  }
+
+  orders
+}
+
+fn Daemon.wants_restart(self, run: Run) -> Bool {
+  start = run.plan.period.from
+  is_enough(@files, start)
+    and (@is_published(run.plan.period) or @now <= start + 3h)
+    and @gain_over(run.plan) > max(@now - run.began, 0s)
+}
+
+// Returns when a forecast that isn't running should be started, if nothing else happens.
+fn Daemon.launch_time(self, start: Moment) -> Moment? {
+  if not is_enough(@files, start) { return none }
+  earliest = @failed_at.get(start).map(failed => pause_end(start, failed)) else start
+  if @editions.last_where(edition => edition.period.from == start) is some(latest) {
+    return if @gain_over(latest) >= 45m { earliest } else { none }
+  }
+
+  max(earliest, start + min(model.patience(model.choose(@files, start), start), 3h))
+}
+
+fn Daemon.gain_over(self, plan: Plan) -> Duration {
+  model.gain(model.choose(@files, plan.period.from), choices(plan), plan.period.from)
+}
+
+fn choices(plan: Plan) -> List<Choice> {
+  plan.picks.map(pick => Choice { source: pick.need.source, file: pick.input })
+}
+
+fn Daemon.expected_wake(self) -> Moment? {
+  var times = @runs.map(run => run.began + 90m) + [@now.round_down(6h) + 6h]
+  for start in @open_starts() {
+    if @editions.all(edition => edition.period.from != start) { times.push(start + 4h) }
+    if @runs.any(run => run.plan.period.from == start) { continue }
+    if @launch_time(start) is some(time) { times.push(time) }
+  }
+
+  times.filter(time => time > @now).min()
 }
 
 fn Daemon.start(edit self, run: Run) {
   used = run.plan.picks.filter_map(pick => pick.input)
   expect used.all(file => @files.has(file)) and is_enough(used, run.plan.period.from)
-  expect run.id == @runs_seen
+  expect choices(run.plan) == model.choose(@files, run.plan.period.from)
+  expect run.id == @runs_seen and run.began == @now
   expect @runs.all(other => other.plan.period != run.plan.period)
   @runs_seen += 1
   @runs.push(run)
@@ -170,6 +284,20 @@ fn Daemon.check_outlook(edit self, outlook: Outlook) {
   expect outlook.is_published == is_published
   expect outlook.is_overdue == (not is_published and @now >= start + 4h)
   expect (outlook.activity is :running(_)) == is_running
+  expect outlook.due == start + 4h and outlook.period.to == start + 12h
+  match outlook.activity {
+    :running(id) => expect @runs.any(run => run.id == id and run.plan.period == outlook.period)
+    :settled => expect is_published and @launch_time(start) is none
+    :blocked(need) => {
+      expect not is_published and need.source is :sea_state | :wind
+      expect not covers(@files, need.source, need.span.from, need.span.to)
+    }
+    :waiting(until) => {
+      expect until == @launch_time(start)
+      if is_published { @happenings.add(:paused_a_rerun) }
+    }
+  }
+
   if is_published or is_running { return }
 
   if is_enough(@files, start) {
@@ -194,12 +322,6 @@ fn is_enough(files: [Input], start: Moment) -> Bool {
 
 fn covers(files: [Input], source: Source, from: Moment, to: Moment) -> Bool {
   files.any(file => file.source == source and file.covers.from <= from and to <= file.covers.to)
-}
-
-table normal_age(source: Source) -> Duration {
-  :sea_state => 6h
-  :river(_)  => 12h
-  else       => 0h
 }
 
 fn expected_substitutes(plan: Plan) -> List<Substitute> {

@@ -1,0 +1,75 @@
+// A plain version of how files are chosen and weighed, from README.md and NOTES.md, for the random
+// daemon's settings. It calls none of the library's code.
+
+import /inputs { Input, Source }
+
+pub table normal_age(source: Source) -> Duration {
+  :sea_state => 6h
+  :river(_)  => 12h
+  :gauge(2)  => 4h
+  else       => 0h
+}
+
+pub table minutes_per_hour(source: Source) -> u16 {
+  :wind     => 60
+  :river(1) => 1
+  :river(2) => 2
+  :gauge(2) => 7
+  else      => 10
+}
+
+pub table max_age(station: Source) -> Duration {
+  :river(_) => 48h
+  else      => 6h
+}
+
+pub const stations: List<Source> = [:gauge(1), :river(1), :gauge(2), :river(2)]
+
+pub data Choice { source: Source, file: Input? }
+
+// Returns the sea state, the wind for each of twelve hours, and then each station.
+pub fn choose(files: [Input], start: Moment) -> List<Choice> {
+  var choices: List<Choice> = [newest(covering(files, start, start), :sea_state)]
+  for hour in 0..12 {
+    choices.push(newest(covering(files, start + 1h * hour, start + 1h * (hour + 1)), :wind))
+  }
+
+  for station in stations {
+    usable =
+      files.filter(file => file.covers.from <= start and start - file.as_of <= max_age(station))
+    choices.push(newest(usable, station))
+  }
+
+  choices
+}
+
+fn covering(files: [Input], from: Moment, to: Moment) -> List<Input> {
+  files.filter(file => file.covers.from <= from and to <= file.covers.to)
+}
+
+// The sort is stable, so a tie goes to the file that came last.
+fn newest(files: [Input], source: Source) -> Choice {
+  by_age = files.filter(file => file.source == source).sorted_by(file => file.as_of)
+  Choice { source, file: by_age.last() }
+}
+
+// What it would be worth to have this input at its normal age.
+fn worth(choice: Choice, start: Moment) -> Duration {
+  source = choice.source
+  age = if choice.file is some(file) { start - file.as_of } else { max_age(source) }
+  extra = if source is :wind {
+    (age - normal_age(source)) / 12
+  } else {
+    max(age, 0s) - normal_age(source)
+  }
+
+  extra * minutes_per_hour(source) / 60
+}
+
+pub fn gain(better: [Choice], worse: [Choice], start: Moment) -> Duration {
+  worse.sum(choice => worth(choice, start)) - better.sum(choice => worth(choice, start))
+}
+
+pub fn patience(choices: [Choice], start: Moment) -> Duration {
+  choices.sum(choice => max(worth(choice, start), 0s))
+}
