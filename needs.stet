@@ -29,6 +29,14 @@ pub type BadSources =
   | bad_station_ages(Size)  // Its normal age has to be from 0 to less than its `max_age`.
 
 pub fn Sources.problem(self) -> BadSources? {
+  // No source can have two normal ages.
+  claim if result is none {
+    every i, station in @stations {
+      station.source is :gauge(_) | :river(_)
+        and every other in @stations[..i] { other.source != station.source }
+    }
+  }
+
   if @sea_state.normal_age < 0s or @wind.normal_age < 0s { return :negative_age }
 
   for index, station in @stations {
@@ -95,6 +103,8 @@ pub fn Sources.needs(self, start: Moment, span_hours: u16) -> List<Need> {
   claim every station in @stations {
     any need in result {
       wants(need, station.source, start - station.weighting.normal_age)
+        and need.span.from == start
+        and need.oldest_as_of == start - station.max_age
     }
   }
 

@@ -57,6 +57,7 @@ test "sources that make no sense are refused" {
   expect problem_with(station) is none
   expect problem_with(Station { ..station, source: :wind }) == :not_a_station(2)
   expect problem_with(Station { ..station, source: :river(1) }) == :repeated_station(2)
+  expect problem_with(Station { ..station, source: :gauge(1) }) == :repeated_station(2)
   expect problem_with(Station { ..station, max_age: 0h }) == :bad_station_ages(2)
   expect problem_with(Station { ..station, weighting: negative }) == :bad_station_ages(2)
   expect Sources { ..coast(), wind: negative }.problem() == :negative_age

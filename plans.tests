@@ -61,6 +61,17 @@ test "wind counts by the share of the span that it supplies" {
   expect after.is_better_than(before) and not before.is_better_than(after)
 }
 
+test "wind that's an hour behind costs its weight, whatever the span" (weight: u16) {
+  timetable = Timetable { ..four_a_day(), span_hours: each(1, 7, 48, 240) }
+  var sources = coast()
+  sources.wind.minutes_per_hour = weight
+  inputs = [sea_state(1, -6h), wind(2, -1h, 241h), gauge(3, 0h), river(4, -12h)]
+
+  // Each hour's share is rounded down to a microsecond.
+  lost = 1m * weight - best_plan(timetable, sources, at(0h), inputs).staleness()
+  expect 0s <= lost < 1us * timetable.span_hours
+}
+
 test "wind from after the starting hour is better, but readings from after it aren't" {
   plan = plan_from([sea_state(1, -6h), wind(2, 0h), gauge(3, 0h)])
   expect plan_from([sea_state(1, -6h), wind(2, 0h), gauge(3, 0h), wind(4, 3h)]).is_better_than(plan)

@@ -151,6 +151,16 @@ test "a published forecast is rerun when the late wind comes" {
   expect decider.run_finished(2) is some(publication) and publication.substitutes.is_empty()
 }
 
+test "better wind reruns every open forecast at once" {
+  hourly = Timetable { ..four_a_day(), start_hours: [20, 21, 22, 23, 0], open_for: 12h }
+  var decider = decider_with([sea_state(1, -6h), wind(2, -12h)], hourly)
+  expect decider.orders_at(3h).size == 5
+  for id in 1..=5 { expect decider.run_finished(u64(id)) is not none }
+
+  decider.input_arrived(wind(3, -6h), at(4h))
+  expect decider.orders_at(4h) == ["start 6", "start 7", "start 8", "start 9", "start 10"]
+}
+
 test "small gains aren't worth a rerun until they add up" {
   var decider = decider_with([sea_state(1, -6h), wind(2, 0h), gauge(3, -1h)])
   expect decider.orders_at(1h) == ["start 1"]
@@ -324,6 +334,7 @@ test "a record that can't be of a published forecast is refused" {
   used = [sea_state(1, -6h), wind(9, 0h)]
   expect decider.restore_published(at(1h), used) fails :not_a_starting_hour
   expect decider.restore_published(at(0h), used[..1]) fails :incomplete
+  expect decider.restore_published(at(0h), used[1..]) fails :incomplete
   expect decider.orders_at(3h) == ["start 1"]
 }
 

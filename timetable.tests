@@ -23,6 +23,13 @@ test "starting hours may be uneven, unsorted and repeated" {
   expect timetable.next_start(at(23h)) == at(26h)
 }
 
+test "one forecast a day, with no time to spare, is a good timetable" {
+  timetable = Timetable { ..four_a_day(), start_hours: [0], margin: 0s, due_after: 45m }
+  expect timetable.problem() is none
+  expect timetable.last_launch(at(0h)) == at(0h)
+  expect timetable.next_start(at(0h)) == at(24h)
+}
+
 test "a timetable that can't be kept is refused" {
   good = four_a_day()
   expect good.problem() is none
