@@ -151,7 +151,6 @@ pub proof fn rebuilt_plan_is_as_good(
   claim rebuilt.unmet_need() is none
   claim rebuilt.staleness() == plan.staleness()
 
-  unfold is_runnable(plan, timetable, sources)
   older_picks_cost_no_less(plan.picks, rebuilt.picks)
   older_picks_cost_no_less(rebuilt.picks, plan.picks)
 }

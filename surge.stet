@@ -299,6 +299,8 @@ export fn Decider.decide(edit self, now: Moment) -> Decision {
   starts = @timetable.open_starts(now)
   for index, start in starts {
     invariant @follows(old self, orders)
+
+    // No run is given up too late to be replaced in time, and none that's left is stuck.
     invariant @keeps_urgent_runs(old @runs, now)
     invariant if rules.is_in_era(now) {
       every run in @runs { now < @give_up_time(run) }
