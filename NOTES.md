@@ -10,7 +10,7 @@
 ## Rules that must always hold
 1. No run starts without a saved sea state that reaches its starting hour.
 2. No run starts without wind for every moment of its span.
-3. A published forecast is never replaced by one for the same period built from strictly older inputs.
+3. A published forecast is never replaced by one for the same period built from strictly older inputs, whether directly or by way of other editions.
 4. Every forecast lists all the substitutes it used, and nothing else.
 5. Hoping for better data never makes a forecast late, whether by waiting or by starting over.
 6. A run that was canceled or failed is never published, and no run is published twice.

@@ -25,7 +25,7 @@ out/surge.h describes every type and call. Times are in **microseconds**, and mo
 | `surge_Decider_…` | When to call it |
 |-|-|
 | `new` | At startup, with the timetable, the stations and the weights. |
-| `restore_published` | Next, for each forecast that's already published and may still be open. |
+| `restore_published` | Next, for each published edition of a forecast that may still be open. The latest edition is enough only if the settings haven't changed. |
 | `input_arrived`, `input_removed` | For each sea state, wind field, gauge series or river series. Include those on disk at startup, and the sea states that runs save. |
 | `run_finished` | When a run succeeds. It returns the order to publish, with the list of substitutes. |
 | `run_failed` | When a run fails, or can't be started. |
@@ -49,12 +49,25 @@ Each source has a normal age, and an input that's older than that at the startin
 
 ## What's proved
 
-The terms are defined in [rules.stet](rules.stet).
+The terms are defined in [rules.stet](rules.stet) and [terms.stet](terms.stet). The claims are about calls that return. They take the daemon's word for its files and its clock, and suppose that it carries out each order.
 
-- Every run that's ordered has a sea state that reaches its starting hour, and wind for every moment of its span, from the decider's list of files. Keeping that list is only tested.
-- A forecast that a decider has published is never replaced by one for the same period from strictly older inputs, whatever the weights. Carrying that across a restart is only tested.
-- A publication lists every input in its plan that was missing or older than normal, and nothing else. That this is the plan which the start order gave is only tested, here and for the rule above.
-- A run that was canceled, has failed or was already reported isn't published. One that finishes is only held back if its period already has a forecast.
-- From its last launch on, the choice for an unpublished forecast whose plan has a sea state and wind is to start it, unless it's running or pausing after a failure. After its last launch, the choice is never to restart it for better inputs. That `decide` makes and carries out this choice for every open forecast, and asks to be woken in time, is only tested.
+- **Files.** A decider's list of files is just what was reported and not removed, in order of arrival. Every sound report is accepted, and one that's refused leaves the list alone.
+- **Sea state and wind.** Every run that's ordered has a sea state that reaches its starting hour, and wind for every moment of its span, from that list.
+- **The right file.** Each input of a run is the newest that will do from its own source, and of equally new ones, the last reported. A station is only left out if no file will do.
+- **No older replacement.** No publication has strictly older inputs than any earlier edition for its period, whatever the weights.
+- **Restarts.** A decider with the same settings accepts any publication's inputs, in any order, and then protects that edition as before. Restoring under other weights is only tested. Other changes to the settings aren't covered, and a record that's refused protects nothing.
+- **Substitutes.** A publication has the plan that its start order gave. It lists every input in that plan that was missing or older than normal, and nothing else. That it lists each just once is only tested.
+- **Runs.** Their numbers rise, and none is below `first_run`. A period never has two under way, and only a run that's under way is canceled. One that was canceled, has failed or was already reported isn't published. One that finishes is only held back if its period has a forecast that's at least as good by the weights.
+- **On time.** After `decide`, every open forecast that has a sea state and a wind file for each hour is published or running, or else `wake_at` is no later than its last launch. From then on, only the pause after a failure holds it up, and the daemon is woken within `retry_after`. After its last launch, an unpublished forecast's run is only canceled for reaching `run_limit`.
+- **Waking.** `wake_at` is after `now`, and no later than the next starting hour or the time limit of any run that's under way. So no decision leaves a run going past its limit. This and the rule above are proved for the years 1970 to 9999.
+- **Pauses.** A failure pauses its own period, published or not, and leaves other pauses alone. No run is under way for a period while it pauses, and a decision never leaves more than `retry_after` of a pause to go, even if the clock was set back.
 
-The timetable, the size of each gain, retries and time limits are only tested. Besides examples, the tests have a daemon that meets random arrivals, losses, failures, restarts and clock changes, and a C caller that runs a year of forecasts and checks for leaks. The library has to trust what the daemon says about its files.
+## What's only tested
+
+- The size of each gain, and so how long a forecast waits before its last launch, and whether a restart or a rerun is ordered.
+- That nothing is started for a forecast that isn't open.
+- The outlooks, being woken when a forecast becomes overdue, and the reason given for a cancellation or a refusal.
+- Just which settings and records are refused.
+- The C interface, by a caller that runs a year of forecasts and checks for leaks.
+
+Besides examples, the tests have a daemon that meets random arrivals, losses, failures, restarts and clock changes. It compares every order, outlook and wake-up time with a [plain model](tests/model.tests), for one timetable and one set of weights.
