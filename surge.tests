@@ -329,6 +329,16 @@ test "every edition that's restored is protected, even if the weights have chang
   expect decider.orders_at(5h).is_empty()
 }
 
+test "a published forecast is still protected once the span has been made longer" {
+  longer = Timetable { ..four_a_day(), span_hours: 18 }
+  var decider = decider_with([sea_state(3, -12h), wind(4, -12h, 48h)], longer)
+  decider.restore_published(at(0h), [sea_state(1, -6h), wind(2, -6h, 18h)])
+  expect decider.orders_at(4h).is_empty()
+
+  decider.input_arrived(wind(5, 0h), at(4h))
+  expect decider.orders_at(4h) == ["start 1"]
+}
+
 test "a record that can't be of a published forecast is refused" {
   var decider = short_of_wind()
   used = [sea_state(1, -6h), wind(9, 0h)]
