@@ -1,0 +1,75 @@
+// Tries the rules under settings that are drawn at random.
+
+import random
+import /helpers { at, coast, four_a_day, sea_state, span, wind }
+import /inputs { Input, Source }
+import /needs { Sources, Station, Weighting }
+import /plans { Pick, Plan }
+import /surge { Decider }
+import /timetable { Timetable }
+
+const stations: List<Source> = [:gauge(1), :gauge(2), :river(1)]
+
+fn any_weighting(edit rng: random.Rng) -> Weighting {
+  Weighting { normal_age: 1h * rng.below(4), minutes_per_hour: u16(rng.below(200)) }
+}
+
+// Its settings and files are drawn at random, but are enough to run the midnight forecast.
+fn any_decider(edit rng: random.Rng) -> Decider {
+  var sources = Sources {
+    sea_state: any_weighting(edit rng),
+    wind: any_weighting(edit rng),
+    stations: [],
+  }
+
+  for source in stations {
+    if rng.below(3) == 0 { continue }
+    max_age = 4h + 1h * rng.below(9)
+    sources.stations.push(Station { source, weighting: any_weighting(edit rng), max_age })
+  }
+
+  rng.shuffle(edit sources.stations)
+  span_hours = 6 + rng.below(24)
+  var decider = Decider.new(Timetable { ..four_a_day(), span_hours: u16(span_hours) }, sources, 1)
+  decider.input_arrived(sea_state(0, -12h), at(0h))
+  decider.input_arrived(wind(1, -12h, 12h + 1h * span_hours), at(0h))
+
+  kinds = sources.stations.map(station => station.source) + [:sea_state, :wind, :wind]
+  for id in 2..10 {
+    from = 30m * rng.below(24) - 8h
+    covers = span(from, from + 30m * rng.below(60))
+    source = kinds[rng.below(kinds.size)]
+    file = Input { id: u64(id), source, as_of: at(-1h * rng.below(12)), covers }
+    decider.input_arrived(file, at(0h))
+  }
+
+  decider
+}
+
+// Runs the midnight forecast at this time, if that's ordered, and returns what's published.
+fn publish_at(edit decider: Decider, time: Duration) -> Plan? {
+  [:start(run)] = decider.decide(at(time)).orders else return none
+  decider.run_finished(run.id)?.plan
+}
+
+// An hour that the edition didn't cover is compared with all of its wind.
+fn is_newer(pick: Pick, edition: Plan) -> Bool {
+  file = pick.input else return false
+  rivals = edition.picks
+    .filter(other => other.need.source == pick.need.source)
+    .filter(other => other.need.span == pick.need.span or pick.need.span.to > edition.period.to)
+    .filter_map(other => other.input)
+
+  rivals.is_empty() or rivals.any(rival => rival.as_of < file.as_of)
+}
+
+test "whatever settings change in a restart, a replacement needs a newer input" (seed: u64) {
+  var rng = random.new(seed)
+  var before = any_decider(edit rng), after = any_decider(edit rng)
+  edition = publish_at(edit before, 3h) else panic("it had files enough")
+
+  after.restore_published(at(0h), edition.picks.filter_map(pick => pick.input))
+  if publish_at(edit after, 4h) is some(replacement) {
+    expect replacement.picks.any(pick => is_newer(pick, edition))
+  }
+}
