@@ -55,7 +55,7 @@ The terms are defined in [rules.stet](rules.stet) and [terms.stet](terms.stet). 
 - **Sea state and wind.** Every run that's ordered has a sea state that reaches its starting hour, and wind for every moment of its span, from that list.
 - **The right file.** Each input of a run is the newest that will do from its own source, and of equally new ones, the last reported. A station is only left out if no file will do.
 - **No older replacement.** No publication has strictly older inputs than any earlier edition for its period, whatever the weights.
-- **Restarts.** A decider with the same settings accepts any publication's inputs, in any order, and then protects that edition as before. Restoring under other weights is only tested. Other changes to the settings aren't covered, and a record that's refused protects nothing.
+- **Restarts.** A decider with the same settings accepts any publication's inputs, in any order, and then protects that edition as before. Restoring under another span, or other stations, ages or weights, is only tested.
 - **Substitutes.** A publication has the plan that its start order gave. It lists every input in that plan that was missing or older than normal, and nothing else. That it lists each just once is only tested.
 - **Runs.** Their numbers rise, and none is below `first_run`. A period never has two under way, and only a run that's under way is canceled. One that was canceled, has failed or was already reported isn't published. One that finishes is only held back if its period has a forecast that's at least as good by the weights.
 - **On time.** After `decide`, every open forecast that has a sea state and a wind file for each hour is published or running, or else `wake_at` is no later than its last launch. From then on, only the pause after a failure holds it up, and the daemon is woken within `retry_after`. After its last launch, an unpublished forecast's run is only canceled for reaching `run_limit`.

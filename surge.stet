@@ -6,7 +6,7 @@ part terms
 // A panic would take the daemon down with it.
 must only panic explicitly
 
-import ./inputs { Input, InputId }
+import ./inputs { Input, InputId, extend_wind }
 import ./needs { BadSources, Sources }
 import ./orders {
   Activity, Cancellation, Decision, Order, Outlook, Publication, Reason, Run, RunId,
@@ -108,7 +108,7 @@ export fn Decider.new(timetable: Timetable, sources: Sources, first_run: u32) ->
 
 pub type BadRecord =
   | not_a_starting_hour
-  | incomplete  // No run could have started from these inputs.
+  | incomplete  // No run could have started from these inputs, whatever its span.
 
 // Tells a new decider of a forecast that was published before the daemon restarted. `used` is the
 // inputs in its plan, with or without repeats, whether or not their files still exist. Do this
@@ -130,13 +130,19 @@ export fn Decider.restore_published(edit self, start: Moment, used: [Input]) fai
 
   if not @timetable.is_start(start) { fail :not_a_starting_hour }
 
-  plan = best_plan(@timetable, @sources, start, used)
+  var plan = best_plan(@timetable, @sources, start, used)
   prove every edition: Plan {
     if @is_restorable(edition, start, used) {
       plan.unmet_need() is none and plan.staleness() == edition.staleness()
     }
   } by {
     plans.rebuilt_plan_is_as_good(plan, edition, used, @timetable, @sources)
+  }
+
+  // The span may have been shorter then. The added hours count as having the wind that lasted
+  // longest, since if they counted as missing, any wind at all would be worth a rerun.
+  if plan.unmet_need() is some(need) and need.span.from > start {
+    plan = best_plan(@timetable, @sources, start, extend_wind(used, plan.period.to))
   }
 
   if plan.unmet_need() is not none { fail :incomplete }

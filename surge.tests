@@ -345,6 +345,11 @@ test "a record that can't be of a published forecast is refused" {
   expect decider.restore_published(at(1h), used) fails :not_a_starting_hour
   expect decider.restore_published(at(0h), used[..1]) fails :incomplete
   expect decider.restore_published(at(0h), used[1..]) fails :incomplete
+
+  too_early = [used[0], wind(9, -6h, 7h - 1us)]
+  with_hole = [used[0], wind(8, 0h, 2h), wind(9, 3h, 4h)]
+  expect decider.restore_published(at(0h), too_early) fails :incomplete
+  expect decider.restore_published(at(0h), with_hole) fails :incomplete
   expect decider.orders_at(3h) == ["start 1"]
 }
 
