@@ -291,6 +291,13 @@ test "a stuck run is canceled, and replaced if its forecast is still open" {
   expect decider.orders_at(7h) == ["cancel 2: overran"]
 }
 
+test "a stuck run that began while the clock was fast is still replaced in time" {
+  var decider = decider_with([sea_state(1, -6h), wind(2, 0h), gauge(3, 0h), river(4, -12h)])
+  expect decider.orders_at(5h + 30m) == ["start 1"]
+  expect decider.decide(at(30m)).wake_at == at(2h)
+  expect decider.orders_at(2h) == ["cancel 1: overran", "start 2"]
+}
+
 test "after a restart, a published forecast is only rerun for better inputs" {
   var decider = short_of_wind()
   decider.restore_published(at(0h), [sea_state(1, -6h), wind(9, 0h), wind(9, 0h)])
