@@ -297,6 +297,9 @@ export fn Decider.decide(edit self, now: Moment) -> Decision {
       }
   }
 
+  // No run has more than `run_limit` to go, whatever the clock has done.
+  claim every run in @runs { run.began + @timetable.run_limit <= now + @timetable.run_limit }
+
   // **Pauses.**
   claim every start: Moment { @retry_at.get(start) == (old self).pause_end(start, now) }
 
