@@ -26,6 +26,7 @@
 - Removing an input neither cancels a run nor withdraws a forecast. If its data was bad, the daemon stops the run and reports it as failed.
 - A failed run is tried again after `retry_after`, or at its last launch if that falls within the pause, for as long as the forecast is open.
 - A run is canceled once it has taken `run_limit`, and the next needs no pause.
-- The clock may be set back. What's published is still remembered, and an input from after `now` is refused. A failure from after `now` counts as happening at the next decision, so its pause isn't stretched. A run's age is read from the clock, so a stuck one is canceled that much later.
+- The clock may be set back. What's published is still remembered, and an input from after `now` is refused. A failure or a start from after `now` counts as happening at the next decision, so no more than a whole pause or `run_limit` is ever left to go.
+- Setting the clock forward, even to undo setting it back, ages the runs that are under way. One that then seems past `run_limit` is canceled, though it may be healthy.
 - A forecast stays published if its span is changed in a restart, and isn't rerun just for that. Added hours that its wind didn't cover count as having the wind that lasted longest.
 - If no sea state reaches the starting hour, as after a long outage, the forecast stays blocked until the daemon supplies one. The library never orders a cold start.

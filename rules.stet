@@ -148,6 +148,11 @@ pub spec fn was_started_with(orders: [Order], id: RunId, plan: Plan) -> Bool {
   }
 }
 
+// The same runs, but none counts as having begun after `now`.
+pub spec fn begun_by(runs: [Run], now: Moment) -> [Run] {
+  runs.map(run => Run { ..run, began: min(run.began, now) })
+}
+
 // The runs that a daemon has under way once it has carried out these orders.
 pub spec fn runs_after(runs: [Run], orders: [Order]) -> [Run] {
   last = orders.last() else return runs

@@ -56,9 +56,10 @@ pub type Decider {
   }
   // Any run's plan can be rebuilt from its inputs, after a restart.
   claim every run in @runs { plans.is_runnable(run.plan, @timetable, @sources) }
-  // **Orders.** Each run is just as its start order gave it, and no other start had its number.
+  // **Orders.** Each run has the plan that its start order gave it, and no other start had its
+  // number.
   claim every pub method except [decide] { @given == old @given and @next_run == old @next_run }
-  claim every run in @runs { @given.has(:start(run)) }
+  claim every run in @runs { rules.was_started_with(@given, run.id, run.plan) }
   claim rules.numbers_rise(@given, below: @next_run)
   // **One run at a time.** A run only comes and goes by an order, or by a report of its end.
   claim every i, run in @runs {
@@ -270,8 +271,10 @@ export fn Decider.decide(edit self, now: Moment) -> Decision {
   claim rules.numbers_are_from(result.orders, old @next_run)
 
   // **One run at a time.** A daemon that obeys the orders in turn has the same runs as the decider.
-  claim rules.can_be_obeyed(old @runs, result.orders)
-  claim @runs == rules.runs_after(old @runs, result.orders)
+  spec under_way = rules.begun_by(old @runs, now)
+
+  claim rules.can_be_obeyed(under_way, result.orders)
+  claim @runs == rules.runs_after(under_way, result.orders)
 
   // **On time.** A forecast that could run is published or running, or else the daemon is woken by
   // its last launch. From then on, only the pause after a failure holds it up.
@@ -286,7 +289,7 @@ export fn Decider.decide(edit self, now: Moment) -> Decision {
     }
   }
 
-  claim @keeps_urgent_runs(old @runs, now)
+  claim @keeps_urgent_runs(under_way, now)
 
   // The daemon doesn't spin, and sleeps through neither a run's limit nor a forecast's opening.
   claim if rules.is_in_era(now) {
@@ -298,19 +301,25 @@ export fn Decider.decide(edit self, now: Moment) -> Decision {
   }
 
   // No run has more than `run_limit` to go, whatever the clock has done.
-  claim every run in @runs { run.began + @timetable.run_limit <= now + @timetable.run_limit }
+  claim every run in @runs {
+    run.began + @timetable.run_limit <= now + @timetable.run_limit
+  }
 
   // **Pauses.**
   claim every start: Moment { @retry_at.get(start) == (old self).pause_end(start, now) }
 
   @update_pauses(now)
+  @update_run_ages(now)
+  spec before = self
+
   var orders = @cancel_stuck_runs(now), outlooks = List<Outlook>()
   starts = @timetable.open_starts(now)
   for index, start in starts {
-    invariant @follows(old self, orders)
+    invariant @follows(before, orders)
 
     // No run is given up too late to be replaced in time, and none that's left is stuck.
-    invariant @keeps_urgent_runs(old @runs, now)
+    invariant @keeps_urgent_runs(before.runs, now)
+    invariant every run in @runs { run.began <= now }
     invariant if rules.is_in_era(now) {
       every run in @runs { now < @give_up_time(run) }
     }
@@ -322,7 +331,7 @@ export fn Decider.decide(edit self, now: Moment) -> Decision {
 
     invariant every i in 0..index { @is_doing(starts[i], outlooks[i].activity, now) }
 
-    activity = @advance(start, now, edit orders, proof_only(old self))
+    activity = @advance(start, now, edit orders, proof_only(before))
     outlooks.push(@outlook(start, activity, now))
   }
 
@@ -360,6 +369,14 @@ fn Decider.update_pauses(edit self, now: Moment) {
   for start, edit until in @retry_at {
     until = min(until, policy.retry_time(@timetable, start, now))
   }
+}
+
+// If the clock was set back, a run may seem to begin in the future. It counts as beginning now.
+fn Decider.update_run_ages(edit self, now: Moment) {
+  claim identical(self, Decider { ..old self, runs: @runs })
+  claim @runs == rules.begun_by(old @runs, now)
+
+  for edit run in @runs { run.began = min(run.began, now) }
 }
 
 // Gives the orders for one open forecast. `before` is how the decider stood before any of `orders`.

@@ -36,6 +36,7 @@ type Happening =
   | paused_a_rerun
   | paused_two_at_once
   | set_back_in_a_pause
+  | set_back_in_a_run
 
 // Each forecast is open for nine hours, so that they overlap.
 fn new_decider(first_run: u32) -> Decider {
@@ -165,6 +166,7 @@ fn Daemon.sleep(edit self) {
 
 fn Daemon.obey(edit self) -> Decision {
   @review_pauses()
+  @review_runs()
   decision = @decider.decide(@now)
   expect decision.orders.map(describe) == @expected_orders()
   for order in decision.orders {
@@ -201,6 +203,12 @@ fn Daemon.review_pauses(edit self) {
   for _, edit failed in @failed_at { failed = min(failed, now) }
   @failed_at.retain((start, failed) => now < pause_end(start, failed))
   if @failed_at.size > 1 { @happenings.add(:paused_two_at_once) }
+}
+
+fn Daemon.review_runs(edit self) {
+  if @runs.any(run => run.began > @now) { @happenings.add(:set_back_in_a_run) }
+  now = @now
+  for edit run in @runs { run.began = min(run.began, now) }
 }
 
 fn pause_end(start: Moment, failed: Moment) -> Moment {
