@@ -17,7 +17,8 @@ static void *count_zeros(size_t size) { return live_blocks++, calloc(1, size); }
 static void count_release(void *block) { live_blocks -= block != NULL, free(block); }
 
 // The settings are on the stack, so the decider has to make its own copy.
-static surge_DeciderOrBadSettings try_new(int64_t last_start_hour, uint32_t gauges) {
+static surge_DeciderOrBadSettings try_new(int64_t last_start_hour, uint32_t gauges,
+                                          uint64_t first_run) {
   int64_t start_hours[] = {0, 6, 12, last_start_hour};
   surge_Timetable timetable = {
       .start_hours = {start_hours, 4, 0},
@@ -36,11 +37,11 @@ static surge_DeciderOrBadSettings try_new(int64_t last_start_hour, uint32_t gaug
   }
 
   surge_Sources sources = {{6 * HOUR, 10}, {0, 60}, {stations, gauges, 0}};
-  return surge_Decider_new(&timetable, &sources, 1);
+  return surge_Decider_new(&timetable, &sources, first_run);
 }
 
-static surge_Decider new_decider(uint32_t gauges) {
-  surge_DeciderOrBadSettings made = try_new(18, gauges);
+static surge_Decider new_decider(uint32_t gauges, uint64_t first_run) {
+  surge_DeciderOrBadSettings made = try_new(18, gauges, first_run);
   assert(made.kind == surge_DeciderOrBadSettings_ok);
   return made.ok;
 }
@@ -69,12 +70,12 @@ static uint64_t decide(surge_Decider *decider, surge_Moment now) {
 }
 
 static void refusals_say_why(void) {
-  surge_DeciderOrBadSettings made = try_new(24, 0);
+  surge_DeciderOrBadSettings made = try_new(24, 0, 1);
   assert(made.kind == surge_DeciderOrBadSettings_failed);
   assert(made.failed.kind == surge_BadSettings_timetable);
   assert(made.failed.timetable == surge_BadTimetable_bad_start_hours);
 
-  surge_Decider decider = new_decider(0);
+  surge_Decider decider = new_decider(0, 1);
   surge_Input wind = file(1, surge_Source_wind, MIDNIGHT + HOUR);
   surge_NothingOrBadInput answer = surge_Decider_input_arrived(&decider, &wind, MIDNIGHT);
   assert(answer.kind == surge_NothingOrBadInput_failed);
@@ -89,7 +90,7 @@ static void a_restored_forecast_only_gives_way_to_a_better_one(void) {
       file(2, surge_Source_wind, MIDNIGHT - 6 * HOUR),
   };
 
-  surge_Decider decider = new_decider(0);
+  surge_Decider decider = new_decider(0, 1);
   surge_NothingOrBadRecord answer =
       surge_Decider_restore_published(&decider, MIDNIGHT, (surge_InputSlice){used, 2});
   assert(answer.kind == surge_NothingOrBadRecord_ok);
@@ -102,10 +103,19 @@ static void a_restored_forecast_only_gives_way_to_a_better_one(void) {
   surge_drop_Decider(&decider);
 }
 
+// The time at startup is an easy way to get a number above all that were used before.
+static void runs_may_be_numbered_from_the_clock(void) {
+  surge_Decider decider = new_decider(0, MIDNIGHT);
+  replace_file(&decider, file(1, surge_Source_sea_state, MIDNIGHT), MIDNIGHT);
+  replace_file(&decider, file(2, surge_Source_wind, MIDNIGHT), MIDNIGHT);
+  assert(decide(&decider, MIDNIGHT) == MIDNIGHT);
+  surge_drop_Decider(&decider);
+}
+
 // Every gauge reports every ten minutes, and the wind always comes just too late. So each forecast
 // should go out on time with one substitute, and then again with none.
 static void a_year_of_late_wind(void) {
-  surge_Decider decider = new_decider(MAX_GAUGES);
+  surge_Decider decider = new_decider(MAX_GAUGES, 1);
   replace_file(&decider, file(100, surge_Source_wind, MIDNIGHT - 6 * HOUR), MIDNIGHT);
 
   uint64_t run = 0, publications = 0;
@@ -145,6 +155,7 @@ int main(void) {
 
   refusals_say_why();
   a_restored_forecast_only_gives_way_to_a_better_one();
+  runs_may_be_numbered_from_the_clock();
   a_year_of_late_wind();
   assert(live_blocks == 0);
   return 0;
