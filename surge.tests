@@ -370,3 +370,15 @@ test "runs are numbered from the first number up, so a report of an earlier one 
   expect decider.run_finished(first - 1) is none
   expect decider.orders_at(4h + 30m) == ["cancel {first}: overran", "start {Int(first) + 1}"]
 }
+
+test "numbering resumes from any number that leaves room to count on" (drawn: RunId) {
+  first: RunId = each(drawn, 1 << 63, (1 << 63) + 1)
+  if first > 1 << 63 {
+    expect Decider.new(four_a_day(), coast(), first) fails _
+    return
+  }
+
+  var decider = Decider.new(four_a_day(), coast(), first)
+  for input in short_of_wind().inputs { decider.input_arrived(input, at(0h)) }
+  expect decider.run_at(3h).id == first
+}
