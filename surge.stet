@@ -84,13 +84,19 @@ pub type Decider {
     }
   }
 
-pub type BadSettings = timetable(BadTimetable) | sources(BadSources)
+pub type BadSettings =
+  | timetable(BadTimetable)
+  | sources(BadSources)
+  | first_run_too_high  // It's above 2^63, so the numbers might run out.
+
+const max_first_run: RunId = 1 << 63
 
 // Runs are numbered from `first_run` up. After a restart, pass a number above all that were used
 // before, so that a stray report of an old run can't be taken for a new one.
-export fn Decider.new(timetable: Timetable, sources: Sources, first_run: u32) -> Decider
+export fn Decider.new(timetable: Timetable, sources: Sources, first_run: RunId) -> Decider
     fails BadSettings {
-  claim succeeds == (timetable.problem() is none and sources.problem() is none)
+  claim succeeds
+    == (timetable.problem() is none and sources.problem() is none and first_run <= max_first_run)
   claim if succeeds {
     result.timetable == timetable and result.sources == sources and result.next_run == first_run
   }
@@ -104,6 +110,7 @@ export fn Decider.new(timetable: Timetable, sources: Sources, first_run: u32) ->
 
   if timetable.problem() is some(problem) { fail :timetable(problem) }
   if sources.problem() is some(problem) { fail :sources(problem) }
+  if first_run > max_first_run { fail :first_run_too_high }
   Decider { timetable, sources, next_run: first_run }
 }
 

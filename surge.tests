@@ -374,7 +374,7 @@ test "runs are numbered from the first number up, so a report of an earlier one 
 test "numbering resumes from any number that leaves room to count on" (drawn: RunId) {
   first: RunId = each(drawn, 1 << 63, (1 << 63) + 1)
   if first > 1 << 63 {
-    expect Decider.new(four_a_day(), coast(), first) fails _
+    expect Decider.new(four_a_day(), coast(), first) fails :first_run_too_high
     return
   }
 

@@ -6,7 +6,7 @@ import /helpers { at, coast, four_a_day }
 import /inputs { Input, Source, Span }
 import ./model { Choice, normal_age }
 import /needs { Sources, Station, Weighting }
-import /orders { Decision, Order, Outlook, Run }
+import /orders { Decision, Order, Outlook, Run, RunId }
 import /plans { Plan, Substitute }
 import /surge { Decider }
 import /timetable { Timetable }
@@ -18,7 +18,7 @@ type Daemon {
   files: List<Input> = [],
   files_seen: u64 = 0,
   runs: List<Run> = [],
-  runs_seen: u32,
+  runs_seen: RunId,
   // Every forecast that was ever published, including those that were replaced.
   editions: List<Plan> = [],
   last_failure: Moment = Moment.epoch(),
@@ -39,7 +39,7 @@ type Happening =
   | set_back_in_a_run
 
 // Each forecast is open for nine hours, so that they overlap.
-fn new_decider(first_run: u32) -> Decider {
+fn new_decider(first_run: RunId) -> Decider {
   stations = model.stations.map(source => Station {
     source,
     weighting: Weighting {
@@ -57,7 +57,7 @@ fn new_decider(first_run: u32) -> Decider {
 }
 
 fn live_through(seed: u64, events: Int) -> Set<Happening> {
-  runs_seen = u32(seed % 4_000_000_000)
+  runs_seen = seed / 4
   var daemon = Daemon {
     rng: random.new(seed),
     decider: new_decider(runs_seen),
