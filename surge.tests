@@ -247,6 +247,14 @@ test "a failed run is tried again after a pause" {
   expect decider.run_finished(1) is none
 }
 
+test "a retry isn't promised for after the forecast has closed" {
+  var decider = short_of_wind()
+  expect decider.orders_at(5h + 30m) == ["start 1"]
+  decider.run_failed(1, at(5h + 55m))
+  expect decider.decide(at(5h + 55m)).outlooks[0].activity is not :waiting(_)
+  expect decider.orders_at(6h).is_empty()
+}
+
 test "each period has its own pause" {
   var decider =
     decider_with([sea_state(1, -12h), wind(2, -6h)], Timetable { ..four_a_day(), open_for: 12h })
