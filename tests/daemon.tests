@@ -301,7 +301,7 @@ fn Daemon.check_outlook(edit self, outlook: Outlook) {
       expect not covers(@files, need.source, need.span.from, need.span.to)
     }
     :waiting(until) => {
-      expect until == @launch_time(start)
+      expect until == @launch_time(start) and @would_start(start, until)
       if is_published { @happenings.add(:paused_a_rerun) }
     }
   }
@@ -314,6 +314,12 @@ fn Daemon.check_outlook(edit self, outlook: Outlook) {
     expect outlook.activity is :blocked(_)
     @happenings.add(:blocked)
   }
+}
+
+// Says whether the forecast would be started at this time, if nothing happened until then.
+fn Daemon.would_start(self, start: Moment, time: Moment) -> Bool {
+  var decider = copy @decider
+  decider.decide(time).orders.any(order => order is :start(run) and run.plan.period.from == start)
 }
 
 fn Daemon.is_published(self, period: Span) -> Bool {
