@@ -24,7 +24,7 @@
 - Wind from after the starting hour counts as better. For other sources, nothing is gained by being newer than the starting hour.
 - Wind's weight is spread evenly over the hours of the span.
 - Removing an input neither cancels a run nor withdraws a forecast. If its data was bad, the daemon stops the run and reports it as failed.
-- A failed run is tried again after `retry_after`, or at its last launch if that falls within the pause, for as long as the forecast is open.
+- A failed run is tried again after `retry_after`, or at its last launch if that falls within the pause, for as long as the forecast is open. If it will close first, its outlook says `out_of_time`.
 - A run is canceled once it has taken `run_limit`, and the next needs no pause.
 - The clock may be set back. What's published is still remembered, and an input from after `now` is refused. A failure or a start from after `now` counts as happening at the next decision, so no more than a whole pause or `run_limit` is ever left to go.
 - Setting the clock forward, even to undo setting it back, ages the runs that are under way. One that then seems past `run_limit` is canceled, though it may be healthy.

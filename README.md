@@ -58,7 +58,7 @@ The terms are defined in [rules.stet](rules.stet) and [terms.stet](terms.stet). 
 - **Restarts.** A decider with the same settings accepts any publication's inputs, in any order, and then protects that edition as before. Restoring under another span, or other stations, ages or weights, is only tested.
 - **Substitutes.** A publication has the plan that its start order gave. It lists every input in that plan that was missing or older than normal, and nothing else. That it lists each just once is only tested.
 - **Runs.** Their numbers rise, and none is below `first_run`. A period never has two under way, and only a run that's under way is canceled. One that was canceled, has failed or was already reported isn't published. One that finishes is only held back if its period has a forecast that's at least as good by the weights.
-- **On time.** After `decide`, every open forecast that has a sea state and a wind file for each hour is published or running, or else `wake_at` is no later than its last launch. From then on, only the pause after a failure holds it up, and the daemon is woken within `retry_after`. After its last launch, an unpublished forecast's run is only canceled for reaching `run_limit`.
+- **On time.** After `decide`, every open forecast that has a sea state and a wind file for each hour is published or running, or else `wake_at` is no later than its last launch. From then on, only the pause after a failure holds it up, and the daemon is woken within `retry_after`, unless the forecast will have closed. After its last launch, an unpublished forecast's run is only canceled for reaching `run_limit`.
 - **Waking.** `wake_at` is after `now`, and no later than the next starting hour or the time limit of any run that's under way. So no decision leaves a run going past its limit. This and the rule above are proved for the years 1970 to 9999.
 - **Pauses.** A failure pauses its own period, published or not, and leaves other pauses alone. No run is under way for a period while it pauses, and a decision never leaves more than `retry_after` of a pause to go, even if the clock was set back.
 

@@ -20,7 +20,8 @@ pub type Activity =
   | blocked(Need)    // It can't start until an input arrives for this need.
   | waiting(Moment)  // It will start then, unless the inputs change.
   | running(RunId)
-  | settled  // It's published, and nothing has arrived that's worth a rerun.
+  | settled      // It's published, and nothing has arrived that's worth a rerun.
+  | out_of_time  // A run has failed, and the forecast will close before it can be tried again.
 
 // How an open forecast stands, once the orders are carried out.
 pub data Outlook {

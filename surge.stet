@@ -291,7 +291,8 @@ export fn Decider.decide(edit self, now: Moment) -> Decision {
         result.wake_at <= rules.last_launch(@timetable, start)
       } else {
         @retry_at.get(start) is some(until)
-          and result.wake_at <= until <= now + @timetable.retry_after
+          and until <= now + @timetable.retry_after
+          and (if rules.is_open(@timetable, start, until) { result.wake_at <= until })
       }
     }
   }
@@ -449,7 +450,9 @@ fn Decider.next_move(self, plan: Plan, now: Moment) -> Move {
     launch_at = max(launch_at, policy.launch_time(@timetable, start, plan.patience()))
   }
 
-  if now < launch_at { :carry_on(:waiting(launch_at)) } else { :start }
+  if now >= launch_at { return :start }
+  if @timetable.has_closed(start, launch_at) { return :carry_on(:out_of_time) }
+  :carry_on(:waiting(launch_at))
 }
 
 fn Decider.should_restart(self, run: Run, plan: Plan, now: Moment) -> Bool {

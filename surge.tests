@@ -250,8 +250,13 @@ test "a failed run is tried again after a pause" {
 test "a retry isn't promised for after the forecast has closed" {
   var decider = short_of_wind()
   expect decider.orders_at(5h + 30m) == ["start 1"]
+
+  var sooner = copy decider
+  sooner.run_failed(1, at(5h + 55m - 1us))
+  expect sooner.decide(at(5h + 55m)).outlooks[0].activity == :waiting(at(6h - 1us))
+
   decider.run_failed(1, at(5h + 55m))
-  expect decider.decide(at(5h + 55m)).outlooks[0].activity is not :waiting(_)
+  expect decider.decide(at(5h + 55m)).outlooks[0].activity == :out_of_time
   expect decider.orders_at(6h).is_empty()
 }
 

@@ -52,6 +52,7 @@ spec fn Decider.is_doing(self, start: Moment, activity: Activity, now: Moment) -
       and (until <= rules.last_launch(@timetable, start) or @retry_at.get(start) == until)
     :running(_) => @is_running(start)
     :settled => @published.has(start)
+    :out_of_time => @retry_at.get(start) is some(until) and until - start >= @timetable.open_for
   }
 }
 

@@ -54,6 +54,8 @@ pub fn Timetable.due(self, start: Moment) -> Moment { start + @due_after }
 // Returns the last moment at which a run can begin and still be on time, with its margin.
 pub fn Timetable.last_launch(self, start: Moment) -> Moment { @due(start) - @run_time - @margin }
 
+pub fn Timetable.has_closed(self, start: Moment, time: Moment) -> Bool { time - start >= @open_for }
+
 pub fn Timetable.is_start(self, moment: Moment) -> Bool {
   claim if @problem() is none and rules.is_in_era(moment) {
     result == rules.is_starting_hour(self, moment)
@@ -84,7 +86,7 @@ pub fn Timetable.open_starts(self, now: Moment) -> List<Moment> {
     }
 
     start = now.round_down(1h) - 1h * hours_ago
-    if @is_start(start) and now - start < @open_for { starts.push(start) }
+    if @is_start(start) and not @has_closed(start, now) { starts.push(start) }
   }
 
   starts

@@ -35,6 +35,7 @@ type Happening =
   | had_no_substitutes
   | paused_a_rerun
   | paused_two_at_once
+  | ran_out_of_time
   | set_back_in_a_pause
   | set_back_in_a_run
 
@@ -66,7 +67,7 @@ fn live_through(seed: u64, events: Int) -> Set<Happening> {
   }
 
   for _ in 0..events {
-    match daemon.rng.below(41) {
+    match daemon.rng.below(42) {
       0..=13 => daemon.receive_file()
       14..=20 => daemon.lose_file()
       21..=24 => daemon.finish_run()
@@ -74,6 +75,7 @@ fn live_through(seed: u64, events: Int) -> Set<Happening> {
       26 => daemon.reboot()
       27 => daemon.now -= 20m
       28 => while not daemon.runs.is_empty() { daemon.fail_run() }
+      29 => daemon.fail_run_before_the_hour()
       else => daemon.sleep()
     }
 
@@ -119,6 +121,13 @@ fn Daemon.fail_run(edit self) {
   @last_failure = max(@last_failure, @now)
   @failed_at[run.plan.period.from] = @now
   expect @decider.run_finished(run.id) is none
+}
+
+// Last launches and closing times are on the hour.
+fn Daemon.fail_run_before_the_hour(edit self) {
+  decision = @obey()
+  @now = min(decision.wake_at, max(@now, @now.round_down(1h) + 55m))
+  @fail_run()
 }
 
 fn Daemon.finish_run(edit self) {
@@ -269,7 +278,7 @@ fn Daemon.expected_wake(self) -> Moment? {
   for start in @open_starts() {
     if @editions.all(edition => edition.period.from != start) { times.push(start + 4h) }
     if @runs.any(run => run.plan.period.from == start) { continue }
-    if @launch_time(start) is some(time) { times.push(time) }
+    if @launch_time(start) is some(time) and time < start + 9h { times.push(time) }
   }
 
   times.filter(time => time > @now).min()
@@ -303,6 +312,11 @@ fn Daemon.check_outlook(edit self, outlook: Outlook) {
     :waiting(until) => {
       expect until == @launch_time(start) and @would_start(start, until)
       if is_published { @happenings.add(:paused_a_rerun) }
+    }
+    :out_of_time => {
+      expect @launch_time(start) is some(time) and time >= start + 9h
+      @happenings.add(:ran_out_of_time)
+      return
     }
   }
 
