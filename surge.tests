@@ -200,6 +200,24 @@ test "a rerun may start over after the forecast was due, but not once it has clo
   expect decider.run_finished(3) is not none
 }
 
+test "a stream of new wind doesn't make a rerun start over again and again" {
+  var sources = coast()
+  sources.wind.minutes_per_hour = 120
+  var decider = Decider.new(four_a_day(), sources, 1)
+  for input in short_of_wind().inputs { decider.input_arrived(input, at(0h)) }
+  expect decider.orders_at(3h) == ["start 1"]
+  expect decider.run_finished(1) is not none
+
+  var orders = List<Text>()
+  for update in 0..4 {
+    decider.input_arrived(wind(u64(5 + update), 30m * update), at(4h + 30m * update))
+    orders += decider.orders_at(4h + 30m * update)
+  }
+
+  expect orders.filter(order => order.starts_with("start")) == ["start 2", "start 3", "start 4"]
+  expect decider.run_finished(4) is not none
+}
+
 test "nothing is given up for better wind once the sea state is gone" {
   var decider = short_of_wind()
   expect decider.orders_at(3h) == ["start 1"]
