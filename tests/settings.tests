@@ -4,6 +4,7 @@ import random
 import /helpers { at, coast, four_a_day, sea_state, span, wind }
 import /inputs { Input, Source }
 import /needs { Sources, Station, Weighting }
+import /orders { Run }
 import /plans { Pick, Plan }
 import /surge { Decider }
 import /timetable { Timetable }
@@ -72,4 +73,30 @@ test "whatever settings change in a restart, a replacement needs a newer input" 
   if publish_at(edit after, 4h) is some(replacement) {
     expect replacement.picks.any(pick => is_newer(pick, edition))
   }
+}
+
+test "however often newer wind comes, a rerun is out within three runs' time" (seed: u64) {
+  var rng = random.new(seed), sources = Sources { ..coast(), stations: [] }
+  sources.wind.minutes_per_hour = u16(10 + rng.below(300))
+  minutes_apart = 1 + rng.below(60)
+  timetable = Timetable { ..four_a_day(), run_time: 5m + 1m * rng.below(60) }
+
+  var decider = Decider.new(timetable, sources, 1), latest: Run? = none
+  decider.restore_published(at(0h), [sea_state(0, -6h), wind(1, -12h)])
+  decider.input_arrived(sea_state(0, -6h), at(0h))
+  for minute in 0..timetable.run_time * 3 / 1m {
+    now = at(1m * minute)
+    if latest is some(run) and now == run.began + timetable.run_time {
+      expect decider.run_finished(run.id) is not none
+      return
+    }
+
+    if minute % minutes_apart == 0 {
+      decider.input_arrived(wind(u64(2 + minute), 1m * minute - 6h), now)
+    }
+
+    if decider.decide(now).orders.last() is some(:start(run)) { latest = run }
+  }
+
+  panic("no rerun was left to finish")
 }
