@@ -44,7 +44,7 @@ Each source has a normal age, and an input that's older than that at the startin
 | A forecast that's | Is |
 |-|-|
 | not yet started | started as soon as it needs no substitutes. Otherwise it waits, from its starting hour, as long as the late inputs are worth, but not past its *last launch*: the time it's due, less a run and a margin. |
-| running | restarted if newer inputs are worth more than the time it has run. If nothing is published yet, that stops after its last launch. |
+| running | restarted if newer inputs are worth more than the time it has run. If nothing is published yet, that stops after its last launch. For a rerun, it stops once a whole `run_time` has been thrown away. |
 | published | rerun if newer inputs are worth at least a whole run. |
 
 ## What's proved

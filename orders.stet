@@ -6,7 +6,13 @@ import ./plans { Plan, Substitute }
 
 pub type RunId = u64
 
-pub data Run { id: RunId, plan: Plan, began: Moment }
+pub data Run {
+  id: RunId,
+  plan: Plan,
+  began: Moment,
+  // The computing time that was thrown away by starting over, once or more, to get to this run.
+  discarded: Duration,
+}
 
 pub type Reason = better_inputs | overran
 pub data Cancellation { run: RunId, reason: Reason }

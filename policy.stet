@@ -29,14 +29,16 @@ pub fn is_worth_restart(gain: Duration, elapsed: Duration) -> Bool {
   gain > 0s and gain > elapsed
 }
 
-// Until something is published, a run is only given up for one that will still be on time.
+// Until something is published, a run is only given up for one that will still be on time. A
+// rerun has no deadline, so it has a budget, or a stream of new wind could keep it from finishing.
 pub fn has_time_to_restart(
   timetable: Timetable,
   start: Moment,
   now: Moment,
   is_published: Bool,
+  discarded: Duration,
 ) -> Bool {
-  is_published or now <= timetable.last_launch(start)
+  if is_published { discarded < timetable.run_time } else { now <= timetable.last_launch(start) }
 }
 
 pub fn is_worth_rerun(timetable: Timetable, gain: Duration) -> Bool { gain >= timetable.run_time }

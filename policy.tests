@@ -13,9 +13,20 @@ test is_worth_restart {
 }
 
 test "only a published forecast may start over after its last launch" {
-  expect has_time_to_restart(four_a_day(), at(0h), at(3h), is_published: false)
-  expect not has_time_to_restart(four_a_day(), at(0h), at(3h + 1us), is_published: false)
-  expect has_time_to_restart(four_a_day(), at(0h), at(5h), is_published: true)
+  expect has_time_to_restart(four_a_day(), at(0h), at(3h), is_published: false, discarded: 2h)
+  expect not has_time_to_restart(
+    four_a_day(),
+    at(0h),
+    at(3h + 1us),
+    is_published: false,
+    discarded: 2h,
+  )
+  expect has_time_to_restart(four_a_day(), at(0h), at(5h), is_published: true, discarded: 0s)
+}
+
+test "a rerun may start over until that has cost a whole run" {
+  expect has_time_to_restart(four_a_day(), at(0h), at(1h), true, discarded: 45m - 1us)
+  expect not has_time_to_restart(four_a_day(), at(0h), at(1h), true, discarded: 45m)
 }
 
 test "a rerun has to gain as much time as it takes" {

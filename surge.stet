@@ -407,16 +407,20 @@ fn Decider.advance(
   claim every run in @runs { (old @runs).has(run) or run.began == now }
 
   plan = best_plan(@timetable, @sources, start, @inputs)
+  var discarded = 0s
   match @next_move(plan, now) {
     :carry_on(activity) => return activity
-    :restart(id) => @cancel(id, :better_inputs, edit orders)
+    :restart(run) => {
+      @cancel(run.id, :better_inputs, edit orders)
+      discarded = run.discarded + (now - run.began)
+    }
     :start => {}
   }
 
-  :running(@launch(plan, now, edit orders))
+  :running(@launch(plan, now, discarded, edit orders))
 }
 
-type Move = carry_on(Activity) | start | restart(RunId)
+type Move = carry_on(Activity) | start | restart(Run)
 
 // Decides what to do about a forecast, given the best plan that there is for it now.
 fn Decider.next_move(self, plan: Plan, now: Moment) -> Move {
@@ -435,11 +439,7 @@ fn Decider.next_move(self, plan: Plan, now: Moment) -> Move {
 
   start = plan.period.from
   if @runs.first_where(run => run.plan.period.from == start) is some(run) {
-    return if @should_restart(run, plan, now) {
-      :restart(run.id)
-    } else {
-      :carry_on(:running(run.id))
-    }
+    return if @should_restart(run, plan, now) { :restart(run) } else { :carry_on(:running(run.id)) }
   }
 
   var launch_at = @retry_at.get(start) else now
@@ -458,7 +458,7 @@ fn Decider.next_move(self, plan: Plan, now: Moment) -> Move {
 fn Decider.should_restart(self, run: Run, plan: Plan, now: Moment) -> Bool {
   start = plan.period.from
   plan.unmet_need() is none
-    and policy.has_time_to_restart(@timetable, start, now, @published.has(start))
+    and policy.has_time_to_restart(@timetable, start, now, @published.has(start), run.discarded)
     and policy.is_worth_restart(plan.gain_over(run.plan), now - run.began)
 }
 
@@ -466,12 +466,18 @@ fn Decider.should_rerun(self, current: Plan, plan: Plan) -> Bool {
   plan.unmet_need() is none and policy.is_worth_rerun(@timetable, plan.gain_over(current))
 }
 
-fn Decider.launch(edit self, take plan: Plan, now: Moment, edit orders: List<Order>) -> RunId {
+fn Decider.launch(
+  edit self,
+  take plan: Plan,
+  now: Moment,
+  discarded: Duration,
+  edit orders: List<Order>,
+) -> RunId {
   proved require rules.has_needs(plan, @sources.needs(plan.period.from, @timetable.span_hours))
   proved require plans.is_runnable(plan, @timetable, @sources)
   proved require not @is_running(plan.period.from) and not @retry_at.has(plan.period.from)
 
-  run = Run { id: @next_run, plan, began: now }
+  run = Run { id: @next_run, plan, began: now, discarded }
   @next_run += 1
   @runs.push(run)
   orders.push(:start(run))

@@ -30,6 +30,7 @@ type Daemon {
 type Happening =
   | blocked
   | restarted
+  | spent_a_reruns_budget
   | overran
   | replaced
   | had_no_substitutes
@@ -178,9 +179,10 @@ fn Daemon.obey(edit self) -> Decision {
   @review_runs()
   decision = @decider.decide(@now)
   expect decision.orders.map(describe) == @expected_orders()
+  var discarded = 0s
   for order in decision.orders {
     match order {
-      :start(run) => @start(run)
+      :start(run) => @start(run, replace(edit discarded, 0s))
       :cancel(cancellation) => {
         index = @runs.find_where(run => run.id == cancellation.run) else panic("no such run")
         run = @runs.remove(index)
@@ -189,6 +191,7 @@ fn Daemon.obey(edit self) -> Decision {
           @happenings.add(:overran)
         } else {
           expect @is_published(run.plan.period) or @now <= run.plan.period.from + 3h
+          discarded = run.discarded + (@now - run.began)
           @happenings.add(:restarted)
         }
       }
@@ -250,7 +253,7 @@ fn Daemon.expected_orders(self) -> List<Text> {
 fn Daemon.wants_restart(self, run: Run) -> Bool {
   start = run.plan.period.from
   is_enough(@files, start)
-    and (@is_published(run.plan.period) or @now <= start + 3h)
+    and (if @is_published(run.plan.period) { run.discarded < 45m } else { @now <= start + 3h })
     and @gain_over(run.plan) > max(@now - run.began, 0s)
 }
 
@@ -284,12 +287,13 @@ fn Daemon.expected_wake(self) -> Moment? {
   times.filter(time => time > @now).min()
 }
 
-fn Daemon.start(edit self, run: Run) {
+fn Daemon.start(edit self, run: Run, discarded: Duration) {
   used = run.plan.picks.filter_map(pick => pick.input)
   expect used.all(file => @files.has(file)) and is_enough(used, run.plan.period.from)
   expect choices(run.plan) == model.choose(@files, run.plan.period.from)
-  expect run.id == @runs_seen and run.began == @now
+  expect run.id == @runs_seen and run.began == @now and run.discarded == discarded
   expect @runs.all(other => other.plan.period != run.plan.period)
+  if discarded >= 45m and @is_published(run.plan.period) { @happenings.add(:spent_a_reruns_budget) }
   @runs_seen += 1
   @runs.push(run)
 }
