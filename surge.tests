@@ -151,6 +151,18 @@ test "a published forecast is rerun when the late wind comes" {
   expect decider.run_finished(2) is some(publication) and publication.substitutes.is_empty()
 }
 
+test "late wind causes a rerun even if no wind is too old to be normal" {
+  var sources = coast()
+  sources.wind.normal_age = 24h * 365_000
+  var decider = Decider.new(four_a_day(), sources, 1)
+  for input in short_of_wind().inputs { decider.input_arrived(input, at(0h)) }
+  expect decider.orders_at(0h) == ["start 1"]
+  expect decider.run_finished(1) is not none
+
+  decider.input_arrived(wind(5, 0h), at(3h))
+  expect decider.orders_at(3h) == ["start 2"]
+}
+
 test "better wind reruns every open forecast at once" {
   hourly = Timetable { ..four_a_day(), start_hours: [20, 21, 22, 23, 0], open_for: 12h }
   var decider = decider_with([sea_state(1, -6h), wind(2, -12h)], hourly)
