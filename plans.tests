@@ -1,5 +1,5 @@
 import ./helpers { at, coast, four_a_day, gauge, river, sea_state, span, wind }
-import ./needs { Station }
+import ./needs { Station, Weighting }
 
 fn plan_from(inputs: [Input]) -> Plan { best_plan(four_a_day(), coast(), at(0h), inputs) }
 
@@ -70,6 +70,26 @@ test "wind that's an hour behind costs its weight, whatever the span" (weight: u
   // Each hour's share is rounded down to a microsecond.
   lost = 1m * weight - best_plan(timetable, sources, at(0h), inputs).staleness()
   expect 0s <= lost < 1us * timetable.span_hours
+}
+
+test "newer wind gains as much, whatever the other ages are" (age: Duration, weight: u16) {
+  weighting = Weighting { normal_age: 0s, minutes_per_hour: weight }
+  max_age = max(each(age, 1us * (1 << 60)), 1us)
+  sources = Sources {
+    sea_state: Weighting { ..weighting, normal_age: age.abs() },
+    wind: Weighting { normal_age: each(0s, age.abs()), minutes_per_hour: 60 },
+    stations: List.filled_by(each(0, 100), i => Station {
+      source: :gauge(u32(i)),
+      weighting,
+      max_age,
+    }),
+  }
+
+  before = best_plan(four_a_day(), sources, at(0h), [sea_state(1, -6h), wind(2, -6h)])
+  after = best_plan(four_a_day(), sources, at(0h), [sea_state(1, -6h), wind(3, 0h)])
+
+  // Each hour's share is rounded to a microsecond.
+  expect 6h - 12us <= after.gain_over(before) <= 6h
 }
 
 test "wind from after the starting hour is better, but readings from after it aren't" {
