@@ -177,10 +177,16 @@ pub fn Need.newest(self, inputs: [Input]) -> Input? {
   newest
 }
 
+// An amount of time in microseconds. It's wider than a Duration, which would cut off a huge age
+// once it's weighed, and so make old and new inputs tie.
+pub type Cost = i128 where -max_cost <= it <= max_cost
+pub const max_cost: i128 = 1 << 71
+
 // Returns how much time it would be worth to have an input of the normal age in place of this one.
 // That's negative for wind that's newer than normal.
-pub fn Need.cost(self, input: Input?) -> Duration {
-  (@wanted_as_of - @counted_as_of(input)) * @minutes_per_hour / (60 * Int(@shares))
+pub fn Need.cost(self, input: Input?) -> Cost {
+  extra_age = @wanted_as_of - @counted_as_of(input)
+  i128(extra_age.micros()) * @minutes_per_hour / (60 * Int(@shares))
 }
 
 fn Need.counted_as_of(self, input: Input?) -> Moment {

@@ -1,7 +1,7 @@
 // Chooses the inputs of a run.
 
 import ./inputs { Input, Source, Span }
-import ./needs { Need, Sources }
+import ./needs { Need, Sources, max_cost }
 import ./rules
 import ./timetable { Timetable }
 
@@ -94,15 +94,37 @@ pub fn Plan.substitutes(self) -> List<Substitute> {
   substitutes
 }
 
-// Returns the ages of all the inputs as one amount of time. Less is better.
-pub fn Plan.staleness(self) -> Duration { @picks.sum(pick => pick.need.cost(pick.input)) }
+// Returns the ages of all the inputs as one amount of time, in microseconds. Less is better.
+pub fn Plan.staleness(self) -> i128 { total_cost(@picks) }
 
 // Returns how long it's worth waiting for the inputs that the substitutes stand in for.
 pub fn Plan.patience(self) -> Duration {
-  @picks.sum(pick => if pick.is_substitute() { pick.need.cost(pick.input) } else { 0s })
+  to_duration(total_cost(@picks.filter(pick => pick.is_substitute())))
 }
 
-pub fn Plan.gain_over(self, other: Plan) -> Duration { other.staleness() - @staleness() }
+pub fn Plan.gain_over(self, other: Plan) -> Duration {
+  to_duration(other.staleness() - @staleness())
+}
+
+fn total_cost(picks: [Pick]) -> i128 {
+  claim result == picks.sum(pick => pick.need.cost(pick.input))
+  claim -max_cost * picks.size <= result <= max_cost * picks.size
+
+  var total: i128 = 0
+  for index, pick in picks {
+    invariant -max_cost * index <= total <= max_cost * index
+    invariant total == picks[..index].sum(done => done.need.cost(done.input))
+
+    total += pick.need.cost(pick.input)
+  }
+
+  total
+}
+
+// A wait or a gain that's too long for a Duration is as good as forever.
+fn to_duration(micros: i128) -> Duration {
+  1us * Int(micros.clamp(Int.min_value(), Int.max_value()))
+}
 
 pub fn Plan.is_better_than(self, other: Plan) -> Bool {
   // Whatever the weights are, they never prefer strictly older inputs.

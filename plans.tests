@@ -47,17 +47,17 @@ test "a plan can't be run without a sea state, or with a hole in its wind" {
 
 test "staleness adds up each input's extra age, by its weight" {
   normal = [sea_state(1, -6h), wind(2, 0h), gauge(3, 0h), river(4, -12h)]
-  expect plan_from(normal).staleness() == 0s
-  expect plan_from(normal[..3]).staleness() == 36m
+  expect to_duration(plan_from(normal).staleness()) == 0s
+  expect to_duration(plan_from(normal[..3]).staleness()) == 36m
 
   old_ones = [sea_state(1, -12h), wind(2, -6h), gauge(3, -30m), river(4, -14h)]
-  expect plan_from(old_ones).staleness() == 1h + 6h + 5m + 2m
+  expect to_duration(plan_from(old_ones).staleness()) == 1h + 6h + 5m + 2m
 }
 
 test "wind counts by the share of the span that it supplies" {
   before = plan_from([sea_state(1, -6h), wind(2, -6h)])
   after = plan_from([sea_state(1, -6h), wind(2, -6h), wind(3, 0h, 4h)])
-  expect before.staleness() - after.staleness() == 2h
+  expect after.gain_over(before) == 2h
   expect after.is_better_than(before) and not before.is_better_than(after)
 }
 
@@ -68,7 +68,7 @@ test "wind that's an hour behind costs its weight, whatever the span" (weight: u
   inputs = [sea_state(1, -6h), wind(2, -1h, 241h), gauge(3, 0h), river(4, -12h)]
 
   // Each hour's share is rounded down to a microsecond.
-  lost = 1m * weight - best_plan(timetable, sources, at(0h), inputs).staleness()
+  lost = 1m * weight - to_duration(best_plan(timetable, sources, at(0h), inputs).staleness())
   expect 0s <= lost < 1us * timetable.span_hours
 }
 
@@ -100,5 +100,5 @@ test "wind from after the starting hour is better, but readings from after it ar
 
 test "an unusually new input doesn't shorten the wait for another" {
   plan = plan_from([sea_state(1, -6h), wind(2, 0h), river(4, 0h)])
-  expect plan.staleness() == 48m and plan.patience() == 1h
+  expect to_duration(plan.staleness()) == 48m and plan.patience() == 1h
 }
