@@ -299,6 +299,19 @@ export fn Decider.decide(edit self, now: Moment) -> Decision {
 
   claim @keeps_urgent_runs(under_way, now)
 
+  // **Overdue.** An open forecast never falls due unpublished without the daemon being told.
+  claim every start: Moment {
+    if @is_open(start, now) and not @published.has(start) {
+      if now < start + @timetable.due_after {
+        result.wake_at <= start + @timetable.due_after
+      } else {
+        any outlook in result.outlooks { outlook.period.from == start and outlook.is_overdue }
+      }
+    }
+  }
+
+  claim every outlook in result.outlooks { @is_truthful(outlook, now) }
+
   // The daemon doesn't spin, and sleeps through neither a run's limit nor a forecast's opening.
   claim if rules.is_in_era(now) {
     now < result.wake_at
@@ -333,10 +346,8 @@ export fn Decider.decide(edit self, now: Moment) -> Decision {
     }
 
     invariant outlooks.size == index
-    invariant every outlook in outlooks {
-      outlook.is_published or outlook.is_overdue or now < outlook.due
-    }
-
+    invariant every outlook in outlooks { @is_truthful(outlook, now) }
+    invariant every i in 0..index { outlooks[i].period.from == starts[i] }
     invariant every i in 0..index { @is_doing(starts[i], outlooks[i].activity, now) }
 
     activity = @advance(start, now, edit orders, proof_only(before))
@@ -413,6 +424,9 @@ fn Decider.advance(
     :restart(run) => {
       @cancel(run.id, :better_inputs, edit orders)
       discarded = run.discarded + (now - run.began)
+
+      // Taking the two orders one at a time saves the prover a long search.
+      prove @follows(before, orders)
     }
     :start => {}
   }
@@ -523,6 +537,10 @@ fn Decider.wake_time(self, outlooks: [Outlook], now: Moment) -> Moment {
   claim every run in @runs { result <= @give_up_time(run) }
   claim every outlook in outlooks {
     if outlook.activity is :waiting(until) { result <= until }
+  }
+
+  claim every outlook in outlooks {
+    outlook.is_published or outlook.is_overdue or result <= outlook.due
   }
 
   // The daemon is only woken for a reason.

@@ -26,12 +26,13 @@ spec fn Decider.pause_end(self, start: Moment, now: Moment) -> Moment? {
   if now < until { min(until, policy.retry_time(@timetable, start, now)) } else { none }
 }
 
+spec fn Decider.is_open(self, start: Moment, now: Moment) -> Bool {
+  rules.is_in_era(start) and rules.is_in_era(now) and rules.is_open(@timetable, start, now)
+}
+
 // The forecast is open, and there are files enough to run it.
 spec fn Decider.is_ready(self, start: Moment, now: Moment) -> Bool {
-  rules.is_in_era(start)
-    and rules.is_in_era(now)
-    and rules.is_open(@timetable, start, now)
-    and rules.are_enough(@inputs, start, @timetable.span_hours)
+  @is_open(start, now) and rules.are_enough(@inputs, start, @timetable.span_hours)
 }
 
 // After its last launch, an unpublished forecast's run is left to finish, unless it's stuck.
@@ -42,6 +43,12 @@ spec fn Decider.keeps_urgent_runs(self, before: [Run], now: Moment) -> Bool {
       or now <= rules.last_launch(@timetable, run.plan.period.from)
       or now >= run.began + @timetable.run_limit
   }
+}
+
+spec fn Decider.is_truthful(self, outlook: Outlook, now: Moment) -> Bool {
+  outlook.due == outlook.period.from + @timetable.due_after
+    and outlook.is_published == @published.has(outlook.period.from)
+    and outlook.is_overdue == (not outlook.is_published and now >= outlook.due)
 }
 
 // The activity is true of this forecast, and gives a good reason if it isn't running.
