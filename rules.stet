@@ -194,6 +194,14 @@ pub spec fn is_open(timetable: Timetable, start: Moment, now: Moment) -> Bool {
   is_starting_hour(timetable, start) and 0s <= now - start < timetable.open_for
 }
 
+pub spec fn starts_are_open(orders: [Order], timetable: Timetable, now: Moment) -> Bool {
+  every order in orders {
+    if order is :start(run) and is_in_era(run.plan.period.from) {
+      is_open(timetable, run.plan.period.from, now)
+    }
+  }
+}
+
 // There's a sea state that reaches the starting hour, and a file of wind for each whole hour.
 pub spec fn are_enough(inputs: [Input], start: Moment, span_hours: u16) -> Bool {
   has_cover(inputs, :sea_state, start, start) and every hour in 0..Int(span_hours) {

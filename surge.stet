@@ -299,6 +299,17 @@ export fn Decider.decide(edit self, now: Moment) -> Decision {
 
   claim @keeps_urgent_runs(under_way, now)
 
+  // **Reruns.** A published forecast is only left alone if the best files gain less than a run
+  // takes.
+  claim every start: Moment {
+    if @is_ready(start, now) and @published.has(start) {
+      @is_running(start) or @retry_at.has(start) or @is_good_enough(start)
+    }
+  }
+
+  // Nothing is started for a forecast that isn't open.
+  claim if rules.is_in_era(now) { rules.starts_are_open(result.orders, @timetable, now) }
+
   // **Overdue.** An open forecast never falls due unpublished without the daemon being told.
   claim every start: Moment {
     if @is_open(start, now) and not @published.has(start) {
@@ -337,6 +348,7 @@ export fn Decider.decide(edit self, now: Moment) -> Decision {
   starts = @timetable.open_starts(now)
   for index, start in starts {
     invariant @follows(before, orders)
+    invariant if rules.is_in_era(now) { rules.starts_are_open(orders, @timetable, now) }
 
     // No run is given up too late to be replaced in time, and none that's left is stuck.
     invariant @keeps_urgent_runs(before.runs, now)
@@ -361,6 +373,7 @@ export fn Decider.decide(edit self, now: Moment) -> Decision {
 fn Decider.cancel_stuck_runs(edit self, now: Moment) -> List<Order> {
   claim identical(self, Decider { ..old self, runs: @runs, given: @given })
   claim @follows(old self, result)
+  claim every order in result { order is :cancel(_) }
   claim every run in @runs { now < @give_up_time(run) }
   claim every run in old @runs { now >= @give_up_time(run) or @runs.has(run) }
 
@@ -368,6 +381,7 @@ fn Decider.cancel_stuck_runs(edit self, now: Moment) -> List<Order> {
   stuck = @runs.filter(run => now >= @give_up_time(run))
   for index, run in stuck {
     invariant @follows(old self, orders)
+    invariant every order in orders { order is :cancel(_) }
     invariant every later in stuck[index..] { @runs.has(later) }
     invariant every other in @runs { now < @give_up_time(other) or stuck[index..].has(other) }
     invariant every other in old @runs { now >= @give_up_time(other) or @runs.has(other) }
@@ -412,6 +426,10 @@ fn Decider.advance(
 
   claim identical(self, Decider { ..old self, runs: @runs, given: @given, next_run: @next_run })
   claim @follows(before, orders)
+  claim every order in orders {
+    if order is :start(run) { (old orders).has(order) or run.plan.period.from == start }
+  }
+
   claim @is_doing(start, result, now)
   claim @keeps_urgent_runs(old @runs, now)
   claim every run in old @runs { @is_running(run.plan.period.from) }

@@ -35,6 +35,13 @@ spec fn Decider.is_ready(self, start: Moment, now: Moment) -> Bool {
   @is_open(start, now) and rules.are_enough(@inputs, start, @timetable.span_hours)
 }
 
+// What's published is less than a run's time behind the best that the files allow, by the weights.
+spec fn Decider.is_good_enough(self, start: Moment) -> Bool {
+  best = best_plan(@timetable, @sources, start, @inputs)
+  @published.get(start) is some(current)
+    and current.staleness() - best.staleness() < @timetable.run_time.micros()
+}
+
 // After its last launch, an unpublished forecast's run is left to finish, unless it's stuck.
 spec fn Decider.keeps_urgent_runs(self, before: [Run], now: Moment) -> Bool {
   every run in before {
@@ -56,9 +63,11 @@ spec fn Decider.is_doing(self, start: Moment, activity: Activity, now: Moment) -
   match activity {
     :blocked(_) => not rules.are_enough(@inputs, start, @timetable.span_hours)
     :waiting(until) => now < until
-      and (until <= rules.last_launch(@timetable, start) or @retry_at.get(start) == until)
+      and ((not @published.has(start) and until <= rules.last_launch(@timetable, start))
+        or @retry_at.get(start) == until)
     :running(_) => @is_running(start)
     :settled => @published.has(start)
+      and (if rules.are_enough(@inputs, start, @timetable.span_hours) { @is_good_enough(start) })
     :out_of_time => @retry_at.get(start) is some(until) and until - start >= @timetable.open_for
   }
 }
