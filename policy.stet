@@ -24,10 +24,7 @@ pub fn retry_time(timetable: Timetable, start: Moment, failed_at: Moment) -> Mom
 }
 
 // Starting over throws away the work done so far, so it has to gain more than that.
-pub fn is_worth_restart(gain: Duration, elapsed: Duration) -> Bool {
-  // `elapsed` is negative if the clock was set back.
-  gain > 0s and gain > elapsed
-}
+pub fn is_worth_restart(gain: Duration, elapsed: Duration) -> Bool { gain > elapsed }
 
 // Until something is published, a run is only given up for one that will still be on time. A
 // rerun has no deadline, so it has a budget, or a stream of new wind could keep it from finishing.

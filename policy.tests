@@ -9,7 +9,7 @@ test "a forecast waits as long as its late inputs are worth, but not past its la
 test is_worth_restart {
   11m, 10m => true
   10m, 10m => false
-  0m, -10m => false
+  0m, 0m   => false
 }
 
 test "only a published forecast may start over after its last launch" {

@@ -104,6 +104,12 @@ test "a correction causes neither a restart nor a rerun" {
   expect decider.orders_at(4h).is_empty()
 }
 
+test "setting the clock back doesn't make a run start over for nothing" {
+  var decider = short_of_wind()
+  expect decider.orders_at(3h) == ["start 1"]
+  expect decider.orders_at(2h + 50m).is_empty()
+}
+
 test "bad settings are refused" {
   hurried = Timetable { ..four_a_day(), due_after: 1m }
   expect Decider.new(hurried, coast(), 1) fails :timetable(:due_too_soon)
