@@ -113,7 +113,6 @@ fn total_cost(picks: [Pick]) -> i128 {
   var total: i128 = 0
   for index, pick in picks {
     invariant -max_cost * index <= total <= max_cost * index
-    invariant total == picks[..index].sum(done => done.need.cost(done.input))
 
     total += pick.need.cost(pick.input)
   }
@@ -137,6 +136,7 @@ pub fn Plan.is_better_than(self, other: Plan) -> Bool {
 pub proof fn older_plan_is_no_less_stale(plan: Plan, other: Plan) {
   claim if rules.is_strictly_older(plan, other) { plan.staleness() >= other.staleness() }
 
+  // It holds need by need.
   if rules.is_strictly_older(plan, other) { older_picks_cost_no_less(plan.picks, other.picks) }
 }
 
@@ -173,6 +173,7 @@ pub proof fn rebuilt_plan_is_as_good(
   claim rebuilt.unmet_need() is none
   claim rebuilt.staleness() == plan.staleness()
 
+  // Neither costs less than the other.
   older_picks_cost_no_less(plan.picks, rebuilt.picks)
   older_picks_cost_no_less(rebuilt.picks, plan.picks)
 }

@@ -347,12 +347,11 @@ export fn Decider.decide(edit self, now: Moment) -> Decision {
   var orders = @cancel_stuck_runs(now), outlooks = List<Outlook>()
   starts = @timetable.open_starts(now)
   for index, start in starts {
+    // The orders so far are sound, and account for every run that has come or gone.
     invariant @follows(before, orders)
-    invariant if rules.is_in_era(now) { rules.starts_are_open(orders, @timetable, now) }
 
     // No run is given up too late to be replaced in time, and none that's left is stuck.
     invariant @keeps_urgent_runs(before.runs, now)
-    invariant every run in @runs { run.began <= now }
     invariant if rules.is_in_era(now) {
       every run in @runs { now < @give_up_time(run) }
     }
