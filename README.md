@@ -26,16 +26,18 @@ out/surge.h describes every type and call. Times are in **microseconds**, and mo
 |-|-|
 | `new` | At startup, with the timetable, the stations and the weights. |
 | `restore_published` | Next, for each published edition of a forecast that may still be open. The latest edition is enough only if the settings haven't changed. |
-| `input_arrived`, `input_removed` | For each sea state, wind field, gauge series or river series. Include those on disk at startup, and the sea states that runs save. |
+| `input_arrived`, `input_removed` | For each sea state, wind field, gauge series or river series. Include the sea states that runs save, and at startup those on disk, in the order that they came. |
 | `run_finished` | When a run succeeds. It returns the order to publish, with the list of substitutes. |
 | `run_failed` | When a run fails, or can't be started. |
-| `decide` | After each batch of reports, and at the `wake_at` that it last gave. It returns the starts and cancellations, and says which forecasts are waiting, blocked or overdue. |
+| `decide` | After each batch of reports, and at the `wake_at` that it last gave. It returns the starts and cancellations, and says which forecasts are waiting, blocked, overdue or out of time. |
 
-Each order is given once, and counts as carried out. So save a publication's inputs before you publish it, to restore them after a restart, and keep trying if publishing fails.
+Each order is given once, and counts as carried out. So save a publication's inputs before you publish it, to restore them after a restart, and keep trying if publishing fails. Stop trying once a later edition for that period is ordered, or the older one could overwrite it.
 
 Free a decider, a decision and a publication with their `surge_drop_…` functions. Use a decider from one thread at a time. Bad settings and reports are refused with a reason. A value that's outside its type, such as an unknown `kind` or a time more than 18,000 years from 1970, aborts the process unless the call is inside `surge_TRY`.
 
 The library remembers every publication's inputs. That's about 15 MB a year, for four 48-hour forecasts a day with 50 stations.
+
+Report files as removed once they're of no more use, since each report searches all that are known. Reporting 7,000 files takes 0.02 s, 50,000 take a second, and 200,000 take about a minute.
 
 ## How it decides
 
@@ -49,7 +51,7 @@ Each source has a normal age, and an input that's older than that at the startin
 
 ## What's proved
 
-The terms are defined in [rules.stet](rules.stet) and [terms.stet](terms.stet). The claims are about calls that return. They take the daemon's word for its files and its clock, and suppose that it carries out each order.
+The terms are defined in [rules.stet](rules.stet) and [terms.stet](terms.stet). The claims are about calls that return. They take the daemon's word for its files and its clock, and suppose that it carries out each order. Those about open forecasts and wake-up times are for the years 1970 to 9999.
 
 - **Files.** A decider's list of files is just what was reported and not removed, in order of arrival. Every sound report is accepted, and one that's refused leaves the list alone.
 - **Sea state and wind.** Every run that's ordered has a sea state that reaches its starting hour, and wind for every moment of its span, from that list.
@@ -57,17 +59,19 @@ The terms are defined in [rules.stet](rules.stet) and [terms.stet](terms.stet). 
 - **No older replacement.** No publication has strictly older inputs than any earlier edition for its period, whatever the weights.
 - **Restarts.** A decider with the same settings accepts any publication's inputs, in any order, and then protects that edition as before. Restoring under another span, or other stations, ages or weights, is only tested.
 - **Substitutes.** A publication has the plan that its start order gave. It lists every input in that plan that was missing or older than normal, and nothing else. That it lists each just once is only tested.
-- **Runs.** Their numbers rise, and none is below `first_run`. A period never has two under way, and only a run that's under way is canceled. One that was canceled, has failed or was already reported isn't published. One that finishes is only held back if its period has a forecast that's at least as good by the weights.
+- **Runs.** They're only started for open forecasts. Their numbers rise, and none is below `first_run`. A period never has two under way, and only a run that's under way is canceled. One that was canceled, has failed or was already reported isn't published. One that finishes is only held back if its period has a forecast that's at least as good by the weights.
 - **On time.** After `decide`, every open forecast that has a sea state and a wind file for each hour is published or running, or else `wake_at` is no later than its last launch. From then on, only the pause after a failure holds it up, and the daemon is woken within `retry_after`, unless the forecast will have closed. After its last launch, an unpublished forecast's run is only canceled for reaching `run_limit`.
-- **Waking.** `wake_at` is after `now`, and no later than the next starting hour or the time limit of any run that's under way. So no decision leaves a run going past its limit. This and the rule above are proved for the years 1970 to 9999.
+- **Reruns.** After `decide`, an open forecast that's published is running again, or pausing after a failure, if the best files are enough for a run and gain at least `run_time` by the weights.
+- **Overdue.** The daemon is woken by the time an open, unpublished forecast is due. From then until it closes or is published, its outlook says that it's overdue. No outlook says so wrongly.
+- **Waking.** `wake_at` is after `now`, and no later than the next starting hour or the time limit of any run that's under way. No decision leaves a run more than `run_limit` to go, even if the clock was set back.
 - **Pauses.** A failure pauses its own period, published or not, and leaves other pauses alone. No run is under way for a period while it pauses, and a decision never leaves more than `retry_after` of a pause to go, even if the clock was set back.
 
 ## What's only tested
 
-- The size of each gain, and so how long a forecast waits before its last launch, and whether a restart or a rerun is ordered.
-- That nothing is started for a forecast that isn't open.
-- The outlooks, being woken when a forecast becomes overdue, and the reason given for a cancellation or a refusal.
+- The size of each gain, and so how long a forecast waits before its last launch, and whether a restart or a rerun is worth it.
+- That nothing is restarted or rerun for too small a gain, and that a rerun is left to finish in the end.
+- An outlook's activity, and the reason given for a cancellation or a refusal.
 - Just which settings and records are refused.
 - The C interface, by a caller that runs a year of forecasts and checks for leaks.
 
-Besides examples, the tests have a daemon that meets random arrivals, losses, failures, restarts and clock changes. It compares every order, outlook and wake-up time with a [plain model](tests/model.tests), for one timetable and one set of weights.
+Besides examples, the tests have a daemon that meets random arrivals, losses, failures, restarts and clock changes. It compares every order, outlook and wake-up time with a [plain model](tests/model.tests), for one timetable and one set of weights. [Other tests](tests/settings.tests) draw the settings at random.

@@ -10,8 +10,7 @@ pub fn launch_time(timetable: Timetable, start: Moment, patience: Duration) -> M
   min(start + patience, timetable.last_launch(start))
 }
 
-// Returns when to try again after a failure. The pause is cut short if it would make the forecast
-// late.
+// Returns when to try again after a failure. A pause that would span the last launch ends there.
 pub fn retry_time(timetable: Timetable, start: Moment, failed_at: Moment) -> Moment {
   claim if failed_at < timetable.last_launch(start) { result <= timetable.last_launch(start) }
   claim result == failed_at + timetable.retry_after
