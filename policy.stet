@@ -10,16 +10,21 @@ pub fn launch_time(timetable: Timetable, start: Moment, patience: Duration) -> M
   min(start + patience, timetable.last_launch(start))
 }
 
-// Returns when to try again after a failure. A pause that would span the last launch ends there.
+// Returns when to try again after a failure. A pause that would span the last launch or the last
+// chance ends there.
 pub fn retry_time(timetable: Timetable, start: Moment, failed_at: Moment) -> Moment {
   claim if failed_at < timetable.last_launch(start) { result <= timetable.last_launch(start) }
+  claim if failed_at < timetable.last_chance(start) { result <= timetable.last_chance(start) }
   claim result == failed_at + timetable.retry_after
-    or (result == timetable.last_launch(start)
+    or ((result == timetable.last_launch(start) or result == timetable.last_chance(start))
       and failed_at < result < failed_at + timetable.retry_after)
 
-  last_launch = timetable.last_launch(start)
-  after_pause = failed_at + timetable.retry_after
-  if failed_at < last_launch { min(after_pause, last_launch) } else { after_pause }
+  var until = failed_at + timetable.retry_after
+  for deadline in [timetable.last_launch(start), timetable.last_chance(start)] {
+    if failed_at < deadline { until = min(until, deadline) }
+  }
+
+  until
 }
 
 // Starting over throws away the work done so far, so it has to gain more than that.

@@ -39,3 +39,9 @@ test "the pause after a failure never spans the last launch" {
   expect retry_time(four_a_day(), at(0h), at(2h + 58m)) == at(3h)
   expect retry_time(four_a_day(), at(0h), at(3h)) == at(3h + 5m)
 }
+
+test "the pause after a failure never spans the last chance" {
+  expect retry_time(four_a_day(), at(0h), at(3h + 10m - 1us)) == at(3h + 15m - 1us)
+  expect retry_time(four_a_day(), at(0h), at(3h + 15m - 1us)) == at(3h + 15m)
+  expect retry_time(four_a_day(), at(0h), at(3h + 15m)) == at(3h + 20m)
+}

@@ -18,7 +18,8 @@ pub data Timetable {
   margin: Duration,
   // A run that has taken this long is presumed stuck, and is canceled.
   run_limit: Duration,
-  // How long to pause after a run fails, before the forecast is tried again.
+  // How long to pause after a run fails, before the forecast is tried again. A pause ends early if
+  // it reaches the last moment at which a run would be on time, either with its margin or without.
   retry_after: Duration,
 }
 
@@ -51,8 +52,11 @@ pub fn Timetable.period(self, start: Moment) -> Span {
 
 pub fn Timetable.due(self, start: Moment) -> Moment { start + @due_after }
 
+// Returns the last moment at which a run can begin and still be on time, with nothing to spare.
+pub fn Timetable.last_chance(self, start: Moment) -> Moment { @due(start) - @run_time }
+
 // Returns the last moment at which a run can begin and still be on time, with its margin.
-pub fn Timetable.last_launch(self, start: Moment) -> Moment { @due(start) - @run_time - @margin }
+pub fn Timetable.last_launch(self, start: Moment) -> Moment { @last_chance(start) - @margin }
 
 pub fn Timetable.has_closed(self, start: Moment, time: Moment) -> Bool { time - start >= @open_for }
 

@@ -3,6 +3,7 @@ import ./helpers { at, four_a_day }
 test "a forecast's times follow from its starting hour" {
   expect four_a_day().period(at(6h)) == Span { from: at(6h), to: at(18h) }
   expect four_a_day().due(at(6h)) == at(10h)
+  expect four_a_day().last_chance(at(6h)) == at(9h + 15m)
   expect four_a_day().last_launch(at(6h)) == at(9h)
 }
 

@@ -36,6 +36,7 @@ type Happening =
   | had_no_substitutes
   | paused_a_rerun
   | paused_two_at_once
+  | hurried_to_the_last_chance
   | ran_out_of_time
   | set_back_in_a_pause
   | set_back_in_a_run
@@ -68,7 +69,7 @@ fn live_through(seed: u64, events: Int) -> Set<Happening> {
   }
 
   for _ in 0..events {
-    match daemon.rng.below(42) {
+    match daemon.rng.below(43) {
       0..=13 => daemon.receive_file()
       14..=20 => daemon.lose_file()
       21..=24 => daemon.finish_run()
@@ -76,7 +77,8 @@ fn live_through(seed: u64, events: Int) -> Set<Happening> {
       26 => daemon.reboot()
       27 => daemon.now -= 20m
       28 => while not daemon.runs.is_empty() { daemon.fail_run() }
-      29 => daemon.fail_run_before_the_hour()
+      29 => daemon.fail_run_at(55m)  // Last launches and closing times are on the hour.
+      30 => daemon.fail_run_at(12m)  // Last chances are at a quarter past.
       else => daemon.sleep()
     }
 
@@ -124,10 +126,9 @@ fn Daemon.fail_run(edit self) {
   expect @decider.run_finished(run.id) is none
 }
 
-// Last launches and closing times are on the hour.
-fn Daemon.fail_run_before_the_hour(edit self) {
+fn Daemon.fail_run_at(edit self, past_the_hour: Duration) {
   decision = @obey()
-  @now = min(decision.wake_at, max(@now, @now.round_down(1h) + 55m))
+  @now = min(decision.wake_at, max(@now, @now.round_down(1h) + past_the_hour))
   @fail_run()
 }
 
@@ -224,8 +225,12 @@ fn Daemon.review_runs(edit self) {
 }
 
 fn pause_end(start: Moment, failed: Moment) -> Moment {
-  if failed < start + 3h < failed + 5m { start + 3h } else { failed + 5m }
+  if failed < start + 3h < failed + 5m { return start + 3h }
+  if failed < last_chance(start) < failed + 5m { return last_chance(start) }
+  failed + 5m
 }
+
+fn last_chance(start: Moment) -> Moment { start + 4h - 45m }
 
 fn describe(order: Order) -> Text {
   match order {
@@ -316,6 +321,7 @@ fn Daemon.check_outlook(edit self, outlook: Outlook) {
     :waiting(until) => {
       expect until == @launch_time(start) and @would_start(start, until)
       if is_published { @happenings.add(:paused_a_rerun) }
+      if until == last_chance(start) { @happenings.add(:hurried_to_the_last_chance) }
     }
     :out_of_time => {
       expect @launch_time(start) is some(time) and time >= start + 9h

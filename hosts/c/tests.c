@@ -112,6 +112,23 @@ static void runs_may_be_numbered_from_the_clock(void) {
   surge_drop_Decider(&decider);
 }
 
+// Runs take 40 minutes here, so the last chance is at 03:20.
+static void a_pause_ends_at_the_last_chance(void) {
+  surge_Moment last_chance = MIDNIGHT + 3 * HOUR + 20 * MINUTE, failed = last_chance - MINUTE;
+  surge_Decider decider = new_decider(0, 1);
+  replace_file(&decider, file(1, surge_Source_sea_state, MIDNIGHT - 6 * HOUR), MIDNIGHT);
+  replace_file(&decider, file(2, surge_Source_wind, MIDNIGHT - 6 * HOUR), MIDNIGHT);
+  assert(decide(&decider, MIDNIGHT + 3 * HOUR) == 1);
+
+  surge_Decider_run_failed(&decider, 1, failed);
+  surge_Decision decision = surge_Decider_decide(&decider, failed);
+  assert(decision.orders.size == 0 && decision.wake_at == last_chance);
+  surge_drop_Decision(&decision);
+
+  assert(decide(&decider, last_chance) == 2);
+  surge_drop_Decider(&decider);
+}
+
 // Every gauge reports every ten minutes, and the wind always comes just too late. So each forecast
 // should go out on time with one substitute, and then again with none.
 static void a_year_of_late_wind(void) {
@@ -156,6 +173,7 @@ int main(void) {
   refusals_say_why();
   a_restored_forecast_only_gives_way_to_a_better_one();
   runs_may_be_numbered_from_the_clock();
+  a_pause_ends_at_the_last_chance();
   a_year_of_late_wind();
   assert(live_blocks == 0);
   return 0;

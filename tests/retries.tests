@@ -1,0 +1,98 @@
+// Follows the midnight forecast through failures around its last launch, at 03:00, and its last
+// chance, at 03:15.
+
+import /helpers { at, coast, four_a_day, sea_state, wind }
+import /needs { Sources }
+import /orders { RunId }
+import /surge { Decider }
+import /timetable { Timetable }
+
+// Its wind is six hours old, so it waits until its last launch.
+fn new_decider(retry_after: Duration = 5m, margin: Duration = 15m) -> Decider {
+  timetable = Timetable { ..four_a_day(), run_limit: 2h, retry_after, margin }
+  var decider = Decider.new(timetable, Sources { ..coast(), stations: [] }, 1)
+  for input in [sea_state(1, -6h), wind(2, -6h)] { decider.input_arrived(input, at(0h)) }
+  decider
+}
+
+// Returns the run that's started at this time, which has to be the only order.
+fn start_at(edit decider: Decider, time: Duration) -> RunId {
+  decision = decider.decide(at(time))
+  expect not decision.outlooks[0].is_overdue
+  [:start(run)] = decision.orders else panic("expected just a start")
+  run.id
+}
+
+// Checks that the forecast waits from `now` until `until`, and returns the run that starts then.
+fn wait_for_start(edit decider: Decider, now: Duration, until: Duration) -> RunId {
+  for time in [now, until - 1us] {
+    decision = decider.decide(at(time))
+    expect decision.orders.is_empty() and decision.wake_at == at(until)
+    expect decision.outlooks.map(outlook => outlook.activity) == [:waiting(at(until))]
+    expect not decision.outlooks[0].is_overdue
+  }
+
+  start_at(edit decider, until)
+}
+
+fn fail_and_retry(edit decider: Decider, run: RunId, failed: Duration, retried: Duration) -> RunId {
+  decider.run_failed(run, at(failed))
+  wait_for_start(edit decider, failed, retried)
+}
+
+test "a failure within the margin doesn't make the forecast late" {
+  var decider = new_decider()
+  var run = wait_for_start(edit decider, now: 0h, until: 3h)
+  run = fail_and_retry(edit decider, run, failed: 3h + 12m, retried: 3h + 15m)
+  expect not decider.decide(at(4h - 1us)).outlooks[0].is_overdue
+  expect decider.run_finished(run) is not none
+  expect not decider.decide(at(4h)).outlooks[0].is_overdue
+}
+
+test "a pause that's longer than the margin ends at the last chance" {
+  var decider = new_decider(retry_after: 30m)
+  run = start_at(edit decider, 3h)
+  _ = fail_and_retry(edit decider, run, failed: 3h + 1m, retried: 3h + 15m)
+}
+
+test "of several pauses, only the one that would span the last chance is cut short" {
+  var decider = new_decider()
+  var run = start_at(edit decider, 3h)
+  run = fail_and_retry(edit decider, run, failed: 3h + 5m, retried: 3h + 10m)
+  run = fail_and_retry(edit decider, run, failed: 3h + 11m, retried: 3h + 15m)
+  _ = fail_and_retry(edit decider, run, failed: 3h + 15m, retried: 3h + 20m)
+}
+
+test "a forecast is tried again at its last launch, and then at its last chance" {
+  var decider = new_decider(retry_after: 30m)
+  decider.input_arrived(wind(3, 0h), at(2h + 30m))
+  var run = start_at(edit decider, 2h + 30m)
+  run = fail_and_retry(edit decider, run, failed: 2h + 58m, retried: 3h)
+  _ = fail_and_retry(edit decider, run, failed: 3h, retried: 3h + 15m)
+}
+
+test "with no margin, a failure at the last launch gets its whole pause" {
+  var decider = new_decider(margin: 0s)
+  run = wait_for_start(edit decider, now: 0h, until: 3h + 15m)
+  _ = fail_and_retry(edit decider, run, failed: 3h + 15m, retried: 3h + 20m)
+}
+
+test "setting the clock back to before the last chance ends the pause there" {
+  var decider = new_decider()
+  run = start_at(edit decider, 3h)
+  decider.run_failed(run, at(3h + 16m))
+  expect decider.decide(at(3h + 16m)).outlooks[0].activity == :waiting(at(3h + 21m))
+  _ = wait_for_start(edit decider, now: 3h + 12m, until: 3h + 15m)
+}
+
+test "a failed rerun is tried again at the last chance too" {
+  var decider = new_decider()
+  decider.input_arrived(wind(3, -1h), at(1h))
+  run = start_at(edit decider, 1h)
+  expect decider.run_finished(run) is not none
+  expect decider.decide(at(1h + 45m)).outlooks[0].activity == :settled
+
+  decider.input_arrived(wind(4, 0h), at(3h + 5m))
+  rerun = start_at(edit decider, 3h + 5m)
+  _ = fail_and_retry(edit decider, rerun, failed: 3h + 12m, retried: 3h + 15m)
+}
