@@ -27,6 +27,19 @@ pub fn retry_time(timetable: Timetable, start: Moment, failed_at: Moment) -> Mom
   until
 }
 
+// Each decision limits a pause to what a failure at that moment would get. This shows that doing so
+// takes nothing off it, unless the clock was set back.
+pub proof fn later_failure_is_retried_no_sooner(
+  timetable: Timetable,
+  start: Moment,
+  earlier: Moment,
+  later: Moment,
+) {
+  require earlier <= later
+
+  claim retry_time(timetable, start, earlier) <= retry_time(timetable, start, later)
+}
+
 // Starting over throws away the work done so far, so it has to gain more than that.
 pub fn is_worth_restart(gain: Duration, elapsed: Duration) -> Bool { gain > elapsed }
 

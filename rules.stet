@@ -190,6 +190,10 @@ pub spec fn last_launch(timetable: Timetable, start: Moment) -> Moment {
   start + timetable.due_after - timetable.run_time - timetable.margin
 }
 
+pub spec fn last_chance(timetable: Timetable, start: Moment) -> Moment {
+  start + timetable.due_after - timetable.run_time
+}
+
 pub spec fn is_open(timetable: Timetable, start: Moment, now: Moment) -> Bool {
   is_starting_hour(timetable, start) and 0s <= now - start < timetable.open_for
 }

@@ -260,6 +260,14 @@ export fn Decider.run_failed(edit self, id: RunId, now: Moment) {
     }
   }
 
+  // **Retries.** Every failure gets some pause, but never one that costs the last chance.
+  claim every run in old @runs {
+    if run.id == id {
+      @retry_at.get(run.plan.period.from) is some(until)
+        and @is_fair_pause(run.plan.period.from, now, until)
+    }
+  }
+
   run = @end_run(id) else return
   start = run.plan.period.from
   @retry_at[start] = policy.retry_time(@timetable, start, now)
@@ -339,6 +347,33 @@ export fn Decider.decide(edit self, now: Moment) -> Decision {
 
   // **Pauses.**
   claim every start: Moment { @retry_at.get(start) == (old self).pause_end(start, now) }
+
+  // **Retries.** A pause holds until its end, which never gets later. If the clock was set back,
+  // what's left of it still doesn't cost the last chance.
+  claim every start, until in old @retry_at {
+    if now < until {
+      not @is_running(start)
+        and @retry_at.get(start) is some(end)
+        and end <= until
+        and @is_fair_pause(start, now, end)
+    }
+  }
+
+  // Once it's over, a forecast that needs a run gets one, unless it's early enough to wait for
+  // better inputs.
+  claim every start, until in old @retry_at {
+    if until <= now and @needs_run(start, now) {
+      @is_running(start)
+        or (not @published.has(start) and now < rules.last_launch(@timetable, start))
+    }
+  }
+
+  // The daemon doesn't sleep through the last chance of a forecast that needs a run.
+  claim every start: Moment {
+    if @needs_run(start, now) and now < rules.last_chance(@timetable, start) {
+      @is_running(start) or result.wake_at <= rules.last_chance(@timetable, start)
+    }
+  }
 
   @update_pauses(now)
   @update_run_ages(now)

@@ -26,6 +26,12 @@ spec fn Decider.pause_end(self, start: Moment, now: Moment) -> Moment? {
   if now < until { min(until, policy.retry_time(@timetable, start, now)) } else { none }
 }
 
+// A pause from `now` to `until` takes some time, but doesn't span the forecast's last chance.
+spec fn Decider.is_fair_pause(self, start: Moment, now: Moment, until: Moment) -> Bool {
+  (if rules.is_in_era(now) { now < until })
+    and not now < rules.last_chance(@timetable, start) < until
+}
+
 spec fn Decider.is_open(self, start: Moment, now: Moment) -> Bool {
   rules.is_in_era(start) and rules.is_in_era(now) and rules.is_open(@timetable, start, now)
 }
@@ -40,6 +46,11 @@ spec fn Decider.is_good_enough(self, start: Moment) -> Bool {
   best = best_plan(@timetable, @sources, start, @inputs)
   @published.get(start) is some(current)
     and current.staleness() - best.staleness() < @timetable.run_time.micros()
+}
+
+// The forecast could be run, and is either unpublished or worth a rerun.
+spec fn Decider.needs_run(self, start: Moment, now: Moment) -> Bool {
+  @is_ready(start, now) and not @is_good_enough(start)
 }
 
 // After its last launch, an unpublished forecast's run is left to finish, unless it's stuck.

@@ -1,6 +1,7 @@
 // Follows the midnight forecast through failures around its last launch, at 03:00, and its last
 // chance, at 03:15.
 
+import random
 import /helpers { at, coast, four_a_day, sea_state, wind }
 import /needs { Sources }
 import /orders { RunId }
@@ -95,4 +96,38 @@ test "a failed rerun is tried again at the last chance too" {
   decider.input_arrived(wind(4, 0h), at(3h + 5m))
   rerun = start_at(edit decider, 3h + 5m)
   _ = fail_and_retry(edit decider, rerun, failed: 3h + 12m, retried: 3h + 15m)
+}
+
+// Returns when runs are started, if each fails at once and the daemon only wakes when it's told to.
+fn starts_of_a_broken_model(take decider: Decider) -> List<Moment> {
+  var starts = List<Moment>(), now = at(0h)
+  while now < at(6h) {
+    if decider.decide(now).orders is [:start(run)] {
+      starts.push(now)
+      decider.run_failed(run.id, now)
+    }
+
+    decision = decider.decide(now)
+    expect decision.orders.is_empty() and decision.wake_at > now
+    now = decision.wake_at
+  }
+
+  starts
+}
+
+test "a model that always fails at once gets its last chance, and doesn't spin" (seed: u64) {
+  var rng = random.new(seed)
+  retry_after = each(1m + 1s * rng.below(3600), 1us * (1 << 60))
+  margin = each(0s, 1us, 1s * rng.below(3600))
+  var decider = new_decider(retry_after, margin)
+  decider.input_arrived(wind(3, -1m * rng.below(240)), at(0h))
+
+  last_chance = at(3h + 15m)
+  deadlines = [last_chance - margin, last_chance]
+  starts = starts_of_a_broken_model(decider)
+  expect deadlines.all(deadline => starts.has(deadline))
+  for i in 1..starts.size {
+    pause = starts[i] - starts[i - 1]
+    expect pause == retry_after or (pause < retry_after and deadlines.has(starts[i]))
+  }
 }
