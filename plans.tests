@@ -45,6 +45,17 @@ test "a plan can't be run without a sea state, or with a hole in its wind" {
   expect too_short.unmet_need()?.span == span(11h, 12h)
 }
 
+test "wind files that meet in mid-hour, or hold one time step each, aren't enough" {
+  on_the_hour = plan_from([sea_state(1, -6h), wind(2, 0h, 5h), wind(3, 5h)])
+  expect on_the_hour.unmet_need() is none
+
+  mid_hour = plan_from([sea_state(1, -6h), wind(2, 0h, 5h + 30m), wind(3, 5h + 30m)])
+  expect mid_hour.unmet_need()?.span == span(5h, 6h)
+
+  steps = List.filled_by(13, hour => wind(u64(2 + hour), 1h * hour, lasts: 0s))
+  expect plan_from(steps + [sea_state(1, -6h)]).unmet_need()?.span == span(0h, 1h)
+}
+
 test "staleness adds up each input's extra age, by its weight" {
   normal = [sea_state(1, -6h), wind(2, 0h), gauge(3, 0h), river(4, -12h)]
   expect to_duration(plan_from(normal).staleness()) == 0s
@@ -52,6 +63,21 @@ test "staleness adds up each input's extra age, by its weight" {
 
   old_ones = [sea_state(1, -12h), wind(2, -6h), gauge(3, -30m), river(4, -14h)]
   expect to_duration(plan_from(old_ones).staleness()) == 1h + 6h + 5m + 2m
+}
+
+test "stations together may outweigh wind" {
+  (count, gain) = each((4, -12m), (5, 0s), (50, 9h))
+  stations = List.filled_by(count, i => Station {
+    source: :gauge(u32(i)),
+    weighting: Weighting { normal_age: 0s, minutes_per_hour: 2 },
+    max_age: 6h,
+  })
+
+  sources = Sources { ..coast(), stations }
+  readings = List.filled_by(count, i => Input { ..gauge(u64(4 + i), 0h), source: :gauge(u32(i)) })
+  before = best_plan(four_a_day(), sources, at(0h), [sea_state(1, -6h), wind(2, 0h)])
+  after = best_plan(four_a_day(), sources, at(0h), readings + [sea_state(1, -6h), wind(3, -1h)])
+  expect after.gain_over(before) == gain
 }
 
 test "wind counts by the share of the span that it supplies" {

@@ -169,6 +169,17 @@ test "late wind causes a rerun even if no wind is too old to be normal" {
   expect decider.orders_at(3h) == ["start 2"]
 }
 
+test "a forecast is only rerun from its own sea state if that's said to reach its starting hour" {
+  var decider = decider_with([sea_state(1, -6h), wind(2, 0h), gauge(3, 0h), river(4, -12h)])
+  expect decider.orders_at(0h) == ["start 1"]
+  expect decider.run_finished(1) is not none
+
+  decider.input_arrived(Input { ..sea_state(5, 0h), covers: span(1h, 12h) }, at(45m))
+  expect decider.orders_at(45m).is_empty()
+  decider.input_arrived(Input { ..sea_state(6, 0h), covers: span(0h, 12h) }, at(45m))
+  expect ids_used(decider.run_at(45m)) == [6, 2, 3, 4]
+}
+
 test "better wind reruns every open forecast at once" {
   hourly = Timetable { ..four_a_day(), start_hours: [20, 21, 22, 23, 0], open_for: 12h }
   var decider = decider_with([sea_state(1, -6h), wind(2, -12h)], hourly)
