@@ -1,6 +1,7 @@
 // Weighs better inputs against the time that they'd take. A gain is how much less stale the best
 // plan is than the one that it would replace.
 
+import ./rules
 import ./timetable { Timetable }
 
 // Returns when to stop waiting for late inputs, and start a forecast's first run.
@@ -13,10 +14,13 @@ pub fn launch_time(timetable: Timetable, start: Moment, patience: Duration) -> M
 // Returns when to try again after a failure. A pause that would span the last launch or the last
 // chance ends there.
 pub fn retry_time(timetable: Timetable, start: Moment, failed_at: Moment) -> Moment {
-  claim if failed_at < timetable.last_launch(start) { result <= timetable.last_launch(start) }
-  claim if failed_at < timetable.last_chance(start) { result <= timetable.last_chance(start) }
+  spec last_launch = rules.last_launch(timetable, start)
+  spec last_chance = rules.last_chance(timetable, start)
+
+  claim if failed_at < last_launch { result <= last_launch }
+  claim if failed_at < last_chance { result <= last_chance }
   claim result == failed_at + timetable.retry_after
-    or ((result == timetable.last_launch(start) or result == timetable.last_chance(start))
+    or ((result == last_launch or result == last_chance)
       and failed_at < result < failed_at + timetable.retry_after)
 
   var until = failed_at + timetable.retry_after
