@@ -33,6 +33,12 @@ out/surge.h describes every type and call. Times are in **microseconds**, and mo
 
 Each order is given once, and counts as carried out. So save a publication's inputs before you publish it, to restore them after a restart, and keep trying if publishing fails. Stop trying once a later edition for that period is ordered, or the older one could overwrite it.
 
+Three things can catch you out:
+
+- **Report wind files joined** if they meet in mid-hour, or hold one time step each. Each hour has to lie within one file, or the forecast stays blocked.
+- **Leave the starting hour of the run that saved a sea state out of its span,** or that forecast can be rerun from its own output.
+- **Stations' weights add up,** so choose their total with the wind's weight in mind. Fifty gauges at a weight of 2 outweigh wind at 60.
+
 Free a decider, a decision and a publication with their `surge_drop_…` functions. Use a decider from one thread at a time. Bad settings and reports are refused with a reason. A value that's outside its type, such as an unknown `kind` or a time more than 18,000 years from 1970, aborts the process unless the call is inside `surge_TRY`.
 
 The library remembers every publication's inputs. That's about 15 MB a year, for four 48-hour forecasts a day with 50 stations.
@@ -48,10 +54,11 @@ Each source has a normal age, and an input that's older than that at the startin
 | not yet started | started as soon as it needs no substitutes. Otherwise it waits, from its starting hour, as long as the late inputs are worth, but not past its *last launch*: the time it's due, less a run and a margin. |
 | running | restarted if newer inputs are worth more than the time it has run. If nothing is published yet, that stops after its last launch. For a rerun, it stops once a whole `run_time` has been thrown away. |
 | published | rerun if newer inputs are worth at least a whole run. |
+| pausing after a failure | tried again after `retry_after`, whether or not it's published. The pause ends early if it reaches the last launch, or the *last chance*: the time it's due, less a run. A failure at or after the last chance gets its whole pause. |
 
 ## What's proved
 
-The terms are defined in [rules.stet](rules.stet) and [terms.stet](terms.stet). The claims are about calls that return. They take the daemon's word for its files and its clock, and suppose that it carries out each order. Those about open forecasts and wake-up times are for the years 1970 to 9999.
+The terms are defined in [rules.stet](rules.stet) and [terms.stet](terms.stet). The claims are about calls that return. They take the daemon's word for its files and its clock, and suppose that it carries out each order. Those about open forecasts, pauses and wake-up times are for the years 1970 to 9999.
 
 - **Files.** A decider's list of files is just what was reported and not removed, in order of arrival. Every sound report is accepted, and one that's refused leaves the list alone.
 - **Sea state and wind.** Every run that's ordered has a sea state that reaches its starting hour, and wind for every moment of its span, from that list.
@@ -64,14 +71,16 @@ The terms are defined in [rules.stet](rules.stet) and [terms.stet](terms.stet). 
 - **Reruns.** After `decide`, an open forecast that's published is running again, or pausing after a failure, if the best files are enough for a run and gain at least `run_time` by the weights.
 - **Overdue.** The daemon is woken by the time an open, unpublished forecast is due. From then until it closes or is published, its outlook says that it's overdue. No outlook says so wrongly.
 - **Waking.** `wake_at` is after `now`, and no later than the next starting hour or the time limit of any run that's under way. No decision leaves a run more than `run_limit` to go, even if the clock was set back.
-- **Pauses.** A failure pauses its own period, published or not, and leaves other pauses alone. No run is under way for a period while it pauses, and a decision never leaves more than `retry_after` of a pause to go, even if the clock was set back.
+- **Pauses.** A failure pauses its own period, published or not, and leaves other pauses alone. No run is under way for a period while it pauses, and a decision never leaves more than `retry_after` of a pause to go, even if the clock was set back. Every failure gets some pause, which ends just as the table above says. A decision never lengthens it, and only shortens it if the clock was set back. A new decider knows of no pauses.
+- **Retries.** If a run fails before its last chance, or a decision in its pause finds the clock set back to before then, the pause is over by the last chance. The daemon is woken by then for any open forecast that isn't running but needs a run, meaning that it has files enough, and is unpublished or worth a rerun. The first decision after the pause starts that run, though an unpublished forecast may still wait for inputs until its last launch.
 
 ## What's only tested
 
 - The size of each gain, and so how long a forecast waits before its last launch, and whether a restart or a rerun is worth it.
 - That nothing is restarted or rerun for too small a gain, and that a rerun is left to finish in the end.
+- That the daemon is woken just when a pause ends, and not only within the limits above.
 - An outlook's activity, and the reason given for a cancellation or a refusal.
 - Just which settings and records are refused.
 - The C interface, by a caller that runs a year of forecasts and checks for leaks.
 
-Besides examples, the tests have a daemon that meets random arrivals, losses, failures, restarts and clock changes. It compares every order, outlook and wake-up time with a [plain model](tests/model.tests), for one timetable and one set of weights. [Other tests](tests/settings.tests) draw the settings at random.
+Besides examples, the tests have a daemon that meets random arrivals, losses, failures, restarts and clock changes. It compares every order, outlook and wake-up time with a [plain model](tests/model.tests), for one timetable and one set of weights. [Other tests](tests/settings.tests) draw the settings at random, and [some](tests/retries.tests) follow a model that always fails, with random pauses and margins.
