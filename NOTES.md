@@ -27,6 +27,7 @@ None.
 - Removing an input neither cancels a run nor withdraws a forecast. If its data was bad, the daemon stops the run and reports it as failed.
 - A failed run is tried again after a pause, for as long as the forecast is open. If it will close first, its outlook says `out_of_time`.
 - A pause ends at the earliest of `retry_after` after the failure, the last launch if the failure came before it, and the last chance if the failure came before it. So a failure at or after the last chance gets its whole pause. That goes for published and unpublished forecasts, and for a failure that counts as happening now because the clock was set back.
+- A rerun stops starting over once that has cost a whole `run_time`. A retry after a failure or a stuck run begins that count again.
 - A run is canceled once it has taken `run_limit`, and the next needs no pause.
 - The clock may be set back. What's published is still remembered, and an input from after `now` is refused. A failure or a start from after `now` counts as happening at the next decision, so no more than a whole pause or `run_limit` is ever left to go.
 - Setting the clock forward, even to undo setting it back, ages the runs that are under way. One that then seems past `run_limit` is canceled, though it may be healthy.
