@@ -1,22 +1,25 @@
 # Notes
 
 ## Open questions about the spec
-None.
+- Should a run start over while another forecast is queued behind it? The ticket says that it keeps its computer, and that waiting doesn't look ahead to a queue, so starting over doesn't either. That can make the queued forecast late, but only if there aren't computers enough for rule 5.
 
 ## Rules that must always hold
 1. No run starts without a saved sea state that reaches its starting hour. A state reaches an hour that's within its span, ends included.
 2. No run starts without wind for every moment of its span. Wind may come from several files, but each hour has to lie within one.
 3. A published forecast is never replaced by one for the same period built from strictly older inputs, whether directly or by way of other editions. That compares like with like: the sea state, the wind of each hour, and each station. Inputs are strictly older if none is newer and at least one is older, and a missing input is older than any.
 4. Every forecast lists all the substitutes it used, and nothing else.
-5. Hoping for better data never makes a forecast late, whether by waiting or by starting over.
+5. Hoping for better data never makes a forecast late, whether by waiting or by starting over, so long as there are computers enough for every forecast to start at its last launch.
 6. A run that was canceled or failed is never published, and no run is published twice.
-7. If a run fails before its forecast's *last chance*, which is the time it's due less `run_time`, the pause is over by then, and the daemon is woken in time for the retry.
+7. If a run fails before its forecast's *last chance*, which is the time it's due less `run_time`, the pause is over by then, and the daemon is woken in time for the retry. The retry may then be queued like any other start.
 8. Every failure gets some pause, so a model that fails at once never makes the daemon spin.
+9. A daemon that carries out the orders in turn never starts a run without a free computer, and no decision leaves more runs than computers.
+10. After a decision, nothing is queued while a computer is free, nothing unpublished while a rerun is under way, and nothing urgent while a run that isn't urgent is.
+11. With no limit on computers, or with enough of them, nothing is queued or displaced, and the number changes no answer.
 
 ## Other rules that a user would notice
-- A forecast is open from its starting hour until `open_for` has passed. After that nothing is started for it and it has no outlook, even if it was never published. A run that's under way may still finish and be published.
+- A forecast is open from its starting hour until `open_for` has passed. After that nothing is started for it and it has no outlook, even if it was never published. A run that's under way may still finish and be published. It holds its computer and ranks like any other, and if it's displaced, it isn't started again.
 - An overdue forecast still starts as soon as it can, while it's open.
-- A period has at most one run at a time. Runs for different periods go side by side.
+- A period has at most one run at a time. Runs for different periods go side by side, as far as the computers allow.
 - When some inputs are older and some newer, the weights decide, so stations together may outweigh wind.
 - Each hour gets the newest wind file that covers all of it, even if its neighbors' are from other weather runs. Smoothing the seams is up to the model.
 - A run may do without a gauge or a river. The gap is listed among the substitutes.
@@ -27,8 +30,13 @@ None.
 - Removing an input neither cancels a run nor withdraws a forecast. If its data was bad, the daemon stops the run and reports it as failed.
 - A failed run is tried again after a pause, for as long as the forecast is open. If it will close first, its outlook says `out_of_time`.
 - A pause ends at the earliest of `retry_after` after the failure, the last launch if the failure came before it, and the last chance if the failure came before it. So a failure at or after the last chance gets its whole pause. That goes for published and unpublished forecasts, and for a failure that counts as happening now because the clock was set back.
-- A rerun stops starting over once that has cost a whole `run_time`. A retry after a failure or a stuck run begins that count again.
+- A rerun stops starting over once that has cost a whole `run_time`. A retry after a failure, a stuck run or a displacement begins that count again.
 - A run is canceled once it has taken `run_limit`, and the next needs no pause.
+- A displaced forecast gets no pause, and is judged in the same decision like any without a run. So it's usually queued, but may be waiting, blocked or settled if its files have gone.
+- A run that starts over for better inputs keeps its computer. If it's displaced too, it's only displaced.
+- Orders come in this sequence: cancellations of stuck runs, then displacements, last-ranked first, then the rest by period.
+- A queued forecast reserves no files, and gets the best there are when it starts. It can be overdue, and closes as usual. If it's early, the daemon is woken at its last launch.
+- A forecast that's waiting, pausing or blocked holds no computer, and isn't queued.
 - The clock may be set back. What's published is still remembered, and an input from after `now` is refused. A failure or a start from after `now` counts as happening at the next decision, so no more than a whole pause or `run_limit` is ever left to go.
 - Setting the clock forward, even to undo setting it back, ages the runs that are under way. One that then seems past `run_limit` is canceled, though it may be healthy.
 - A period stays the same when its span changes in a restart. Its forecast stays published and protected, and isn't rerun just for its new length. Added hours that its wind didn't cover count as having the wind that lasted longest.
