@@ -14,7 +14,11 @@ pub data Run {
   discarded: Duration,
 }
 
-pub type Reason = better_inputs | overran
+pub type Reason =
+  | better_inputs
+  | overran
+  | displaced  // Its computer is gone, or is wanted for a forecast that ranks higher.
+
 pub data Cancellation { run: RunId, reason: Reason }
 
 pub type Order = start(Run) | cancel(Cancellation)
@@ -24,10 +28,11 @@ pub data Publication { run: RunId, plan: Plan, substitutes: List<Substitute> }
 
 pub type Activity =
   | blocked(Need)    // It can't start until an input arrives for this need.
-  | waiting(Moment)  // It will start then, unless the inputs change.
+  | waiting(Moment)  // It will start then, unless the inputs change or it's queued.
   | running(RunId)
-  | settled      // It's published, and nothing has arrived that's worth a rerun.
-  | out_of_time  // A run has failed, and the forecast will close before it can be tried again.
+  | settled       // It's published, and nothing has arrived that's worth a rerun.
+  | out_of_time   // A run has failed, and the forecast will close before it can be tried again.
+  | queued(Size)  // It only lacks a computer. This is its place in the queue, from 1.
 
 // How an open forecast stands, once the orders are carried out.
 pub data Outlook {

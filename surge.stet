@@ -1,7 +1,7 @@
 // Decides when storm surge forecasts are started, canceled and published. The daemon keeps the
 // files, the models and the clock. It reports what has happened, and then calls `decide`.
 
-part terms
+part sharing, terms
 
 // A panic would take the daemon down with it.
 must only panic explicitly
@@ -13,6 +13,7 @@ import ./orders {
 }
 import ./plans { Plan, best_plan }
 import ./policy
+import ./ranks { Group, Rank }
 import ./rules
 import ./timetable { BadTimetable, Timetable }
 
@@ -20,6 +21,8 @@ pub type Decider {
   timetable: Timetable,
   sources: Sources,
   next_run: RunId,
+  // How many runs may be under way at once, or none if there's no limit.
+  computers: u32? = none,
   // In order of arrival.
   inputs: List<Input> = [],
   // Those that are under way, with at most one for each period.
@@ -156,6 +159,10 @@ export fn Decider.restore_published(edit self, start: Moment, used: [Input]) fai
   if plan.unmet_need() is not none { fail :incomplete }
   _ = @publish_if_better(plan)
 }
+
+// Says how many computers the daemon has, each of which holds one run. It takes effect at the next
+// decision. A new decider has no limit, so call this again after a restart.
+export fn Decider.set_computers(edit self, count: u32) { @computers = count }
 
 pub type BadInput =
   | id_in_use  // A different input has this id. A file that has changed needs a new one.
@@ -381,6 +388,7 @@ export fn Decider.decide(edit self, now: Moment) -> Decision {
 
   var orders = @cancel_stuck_runs(now), outlooks = List<Outlook>()
   starts = @timetable.open_starts(now)
+  queue = @share_computers(starts, now, edit orders)
   for index, start in starts {
     // The orders so far are sound, and account for every run that has come or gone.
     invariant @follows(before, orders)
@@ -396,7 +404,7 @@ export fn Decider.decide(edit self, now: Moment) -> Decision {
     invariant every i in 0..index { outlooks[i].period.from == starts[i] }
     invariant every i in 0..index { @is_doing(starts[i], outlooks[i].activity, now) }
 
-    activity = @advance(start, now, edit orders, proof_only(before))
+    activity = @advance(start, queue, now, edit orders, proof_only(before))
     outlooks.push(@outlook(start, activity, now))
   }
 
@@ -450,6 +458,7 @@ fn Decider.update_run_ages(edit self, now: Moment) {
 fn Decider.advance(
   edit self,
   start: Moment,
+  queue: [Moment],
   now: Moment,
   edit orders: List<Order>,
   before: ProofOnly<Decider>,
@@ -468,6 +477,8 @@ fn Decider.advance(
   claim @keeps_urgent_runs(old @runs, now)
   claim every run in old @runs { @is_running(run.plan.period.from) }
   claim every run in @runs { (old @runs).has(run) or run.began == now }
+
+  if queue.find(start) is some(index) { return :queued(index + 1) }
 
   plan = best_plan(@timetable, @sources, start, @inputs)
   var discarded = 0s
@@ -508,17 +519,23 @@ fn Decider.next_move(self, plan: Plan, now: Moment) -> Move {
     return if @should_restart(run, plan, now) { :restart(run) } else { :carry_on(:running(run.id)) }
   }
 
+  if @reason_not_to_start(plan, now) is some(activity) { :carry_on(activity) } else { :start }
+}
+
+// Says what keeps a forecast that has no run from starting now, other than the lack of a computer.
+fn Decider.reason_not_to_start(self, plan: Plan, now: Moment) -> Activity? {
+  start = plan.period.from
   var launch_at = @retry_at.get(start) else now
   if @published.get(start) is some(current) {
-    if not @should_rerun(current, plan) { return :carry_on(:settled) }
+    if not @should_rerun(current, plan) { return :settled }
   } else {
-    if plan.unmet_need() is some(need) { return :carry_on(:blocked(need)) }
+    if plan.unmet_need() is some(need) { return :blocked(need) }
     launch_at = max(launch_at, policy.launch_time(@timetable, start, plan.patience()))
   }
 
-  if now >= launch_at { return :start }
-  if @timetable.has_closed(start, launch_at) { return :carry_on(:out_of_time) }
-  :carry_on(:waiting(launch_at))
+  if now >= launch_at { return none }
+  if @timetable.has_closed(start, launch_at) { return :out_of_time }
+  :waiting(launch_at)
 }
 
 fn Decider.should_restart(self, run: Run, plan: Plan, now: Moment) -> Bool {
@@ -608,6 +625,12 @@ fn Decider.wake_time(self, outlooks: [Outlook], now: Moment) -> Moment {
   for outlook in outlooks {
     if outlook.activity is :waiting(until) { wake_at = min(wake_at, until) }
     if not outlook.is_published and not outlook.is_overdue { wake_at = min(wake_at, outlook.due) }
+
+    // It will then be urgent, and may displace a run that it can't now.
+    start = outlook.period.from
+    if outlook.activity is :queued(_) and @group(start, now, now) is :early {
+      wake_at = min(wake_at, @timetable.last_launch(start))
+    }
   }
 
   wake_at

@@ -80,6 +80,7 @@ spec fn Decider.is_doing(self, start: Moment, activity: Activity, now: Moment) -
     :settled => @published.has(start)
       and (if rules.are_enough(@inputs, start, @timetable.span_hours) { @is_good_enough(start) })
     :out_of_time => @retry_at.get(start) is some(until) and until - start >= @timetable.open_for
+    :queued(_) => not @is_running(start) and not @retry_at.has(start)
   }
 }
 

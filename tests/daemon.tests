@@ -323,6 +323,7 @@ fn Daemon.check_outlook(edit self, outlook: Outlook) {
       if is_published { @happenings.add(:paused_a_rerun) }
       if until == last_chance(start) { @happenings.add(:hurried_to_the_last_chance) }
     }
+    :queued(_) => panic("there's no limit on computers")
     :out_of_time => {
       expect @launch_time(start) is some(time) and time >= start + 9h
       @happenings.add(:ran_out_of_time)

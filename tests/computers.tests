@@ -1,0 +1,161 @@
+// Follows forecasts that have to share computers. Each is open for twelve hours, so they overlap.
+
+import /helpers { at, four_a_day, span, wind }
+import /inputs { Input }
+import /needs { Sources, Weighting }
+import /orders { Activity, Decision, RunId }
+import /surge { Decider }
+import /timetable { Timetable }
+
+fn timetable() -> Timetable {
+  Timetable { ..four_a_day(), span_hours: 48, open_for: 12h, run_limit: 2h }
+}
+
+fn new_decider(computers: u32?, settings: Timetable = timetable()) -> Decider {
+  sources = Sources {
+    sea_state: Weighting { normal_age: 0h, minutes_per_hour: 0 },
+    wind: Weighting { normal_age: 0h, minutes_per_hour: 60 },
+    stations: [],
+  }
+
+  var decider = Decider.new(settings, sources, 1)
+  if computers is some(count) { decider.set_computers(count) }
+  decider
+}
+
+// A sea state that reaches every starting hour from this one on.
+fn sea_state_from(first: Duration) -> Input {
+  Input { id: u64(first / 1h), source: :sea_state, as_of: at(-6h), covers: span(first, 48h) }
+}
+
+fn wind_of(as_of: Duration) -> Input { wind(u64(1000 + as_of / 1m), as_of, 72h) }
+
+// The midnight forecast is published from wind of 00:00, which is the only wind so far.
+fn published_at_midnight(computers: u32? = 1) -> Decider {
+  var decider = new_decider(computers)
+  used = [sea_state_from(0h), wind_of(0h)]
+  decider.restore_published(at(0h), used)
+  for input in used { decider.input_arrived(input, at(0h)) }
+  decider
+}
+
+fn wind_arrives(edit decider: Decider, as_of: Duration, now: Duration) -> Decision {
+  decider.input_arrived(wind_of(as_of), at(now))
+  decider.decide(at(now))
+}
+
+fn finishes(edit decider: Decider, run: RunId, now: Duration) -> Decision {
+  expect decider.run_finished(run) is not none
+  decider.decide(at(now))
+}
+
+fn orders_in(decision: Decision) -> List<Text> {
+  decision.orders.map(order => match order {
+    :start(run) => "start {run.id} for {((run.plan.period.from - at(0h)) / 1h).zero_pad(2)}:00"
+    :cancel(cancellation) => "cancel {cancellation.run}: {cancellation.reason.name}"
+  })
+}
+
+// They're in order of period.
+fn activities(decision: Decision) -> List<Activity> {
+  decision.outlooks.map(outlook => outlook.activity)
+}
+
+test "a new forecast goes ahead of a rerun, which starts when the computer is free" {
+  var decider = published_at_midnight()
+  var decision = wind_arrives(edit decider, 6h, now: 8h + 30m)
+  expect orders_in(decision) == ["start 1 for 06:00"]
+  expect activities(decision) == [:queued(1), :running(1)]
+
+  decision = finishes(edit decider, 1, now: 9h + 15m)
+  expect orders_in(decision) == ["start 2 for 00:00"]
+  expect activities(decision) == [:running(2), :settled]
+}
+
+test "with computers enough, or no number given, runs start in order of period" {
+  computers: u32? = each(2, u32.max_value(), none)
+  var decider = published_at_midnight(computers)
+  expect orders_in(wind_arrives(edit decider, 6h, now: 8h + 30m))
+    == ["start 1 for 00:00", "start 2 for 06:00"]
+}
+
+test "a run that starts over keeps its computer" {
+  var decider = published_at_midnight()
+  _ = wind_arrives(edit decider, 6h, now: 8h + 30m)
+  decision = wind_arrives(edit decider, 7h, now: 8h + 40m)
+  expect orders_in(decision) == ["cancel 1: better_inputs", "start 2 for 06:00"]
+  expect activities(decision) == [:queued(1), :running(2)]
+}
+
+test "the number of computers may fall to none, and rise again" {
+  var decider = published_at_midnight(computers: 2)
+  _ = wind_arrives(edit decider, 6h, now: 8h + 30m)
+  decider.set_computers(1)
+  expect orders_in(decider.decide(at(8h + 40m))) == ["cancel 1: displaced"]
+
+  decider.set_computers(0)
+  decision = decider.decide(at(8h + 50m))
+  expect orders_in(decision) == ["cancel 2: displaced"]
+  expect activities(decision) == [:queued(2), :queued(1)] and decision.wake_at == at(9h)
+
+  decider.set_computers(2)
+  expect orders_in(decider.decide(at(8h + 55m))) == ["start 3 for 00:00", "start 4 for 06:00"]
+}
+
+test "a new number only takes effect at the next decision" {
+  var decider = published_at_midnight(computers: 2)
+  _ = wind_arrives(edit decider, 6h, now: 8h + 30m)
+  decider.set_computers(0)
+  expect decider.run_finished(1) is not none
+  decider.set_computers(1)
+  expect decider.decide(at(8h + 40m)).orders.is_empty()
+}
+
+test "an urgent forecast waits for an urgent run, and takes its place once that's stuck" {
+  var decider = new_decider(1, Timetable { ..timetable(), start_hours: [0, 1] })
+  for input in [sea_state_from(0h), wind_of(-6h)] { decider.input_arrived(input, at(0h)) }
+  var decision = wind_arrives(edit decider, 1h, now: 2h + 50m)
+  expect orders_in(decision) == ["start 1 for 00:00"]
+  expect activities(decision) == [:running(1), :queued(1)]
+  expect decider.decide(at(4h)).orders.is_empty()
+
+  decision = decider.decide(at(4h + 50m))
+  expect orders_in(decision) == ["cancel 1: overran", "start 2 for 01:00"]
+  expect activities(decision) == [:queued(1), :running(2)] and decision.outlooks[0].is_overdue
+}
+
+test "a queued forecast gets the best files that there are when it starts" {
+  var decider = published_at_midnight(computers: 0)
+  _ = wind_arrives(edit decider, 6h, now: 8h + 30m)
+  decider.input_removed(wind_of(6h).id)
+  expect activities(decider.decide(at(8h + 35m))) == [:settled, :waiting(at(9h))]
+
+  _ = wind_arrives(edit decider, 7h, now: 8h + 40m)
+  decider.set_computers(1)
+  [:start(run)] = decider.decide(at(8h + 45m)).orders else panic("expected just a start")
+  expect run.plan.picks.last()?.input == wind_of(7h)
+}
+
+test "a run that would start over and is displaced is only displaced" {
+  var decider = published_at_midnight(computers: 2)
+  _ = wind_arrives(edit decider, 6h, now: 8h + 30m)
+  decider.set_computers(1)
+  expect orders_in(wind_arrives(edit decider, 7h, now: 8h + 40m))
+    == ["cancel 1: displaced", "cancel 2: better_inputs", "start 3 for 06:00"]
+
+  // Its count of the time that's lost by starting over begins again.
+  decider.set_computers(0)
+  expect orders_in(decider.decide(at(8h + 45m))) == ["cancel 3: displaced"]
+  decider.set_computers(1)
+  expect decider.decide(at(8h + 45m)).orders is [:start(run)] and run.discarded == 0s
+}
+
+test "a displaced forecast whose files have gone isn't queued" {
+  var decider = published_at_midnight(computers: 2)
+  _ = wind_arrives(edit decider, 6h, now: 8h + 30m)
+  decider.input_removed(wind_of(6h).id)
+  decider.set_computers(0)
+  decision = decider.decide(at(8h + 40m))
+  expect orders_in(decision) == ["cancel 1: displaced", "cancel 2: displaced"]
+  expect activities(decision) == [:settled, :waiting(at(9h))]
+}
