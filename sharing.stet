@@ -14,16 +14,27 @@ fn Decider.share_computers(
 
   // This includes forecasts that are running, since they may be displaced.
   startable = starts.filter(start => @is_startable(start, now))
-  @make_room(computers, now, edit orders)
+  @make_room(computers, @without_run(startable), now, edit orders)
 
   wanting = @without_run(startable).sorted_by(start => @rank(start, now, now))
   free = computers - @runs.size
   copy wanting[min(free, wanting.size)..]
 }
 
-fn Decider.make_room(edit self, computers: u32, now: Moment, edit orders: List<Order>) {
+// Displaces the last-ranked run, until it fits along with all the forecasts that may displace it.
+// One that's displaced needn't join `wanting`, since it may displace none of the runs that are
+// left.
+fn Decider.make_room(
+  edit self,
+  computers: u32,
+  wanting: [Moment],
+  now: Moment,
+  edit orders: List<Order>,
+) {
   while @runs.max_by(run => @rank(run.plan.period.from, run.began, now)) is some(last) {
-    if @runs.size <= computers { return }
+    group = @group(last.plan.period.from, last.began, now)
+    rivals = wanting.count(start => ranks.may_displace(@group(start, now, now), group))
+    if @runs.size + rivals <= computers { return }
     @cancel(last.id, :displaced, edit orders)
   }
 }
