@@ -1,5 +1,5 @@
 // Drives the library from a daemon that has bad luck at random. The daemon keeps its own records,
-// and judges each order by those alone, and by the plain version of the weights in model.tests.
+// and judges each order by those alone, and by the plain versions in model.tests and rota.tests.
 
 import random
 import /helpers { at, coast, four_a_day }
@@ -8,6 +8,7 @@ import ./model { Choice, normal_age }
 import /needs { Sources, Station, Weighting }
 import /orders { Decision, Order, Outlook, Run, RunId }
 import /plans { Plan, Substitute }
+import ./rota { Entry, Rota, Standing }
 import /surge { Decider }
 import /timetable { Timetable }
 
@@ -15,6 +16,9 @@ type Daemon {
   rng: random.Rng,
   decider: Decider,
   now: Moment,
+  // The time between starting hours.
+  gap: Duration,
+  computers: u32? = none,
   files: List<Input> = [],
   files_seen: u64 = 0,
   runs: List<Run> = [],
@@ -25,6 +29,7 @@ type Daemon {
   // When each forecast that's pausing failed, by starting hour.
   failed_at: Map<Moment, Moment> = Map(),
   happenings: Set<Happening> = Set(),
+  shortages: Set<Shortage> = Set(),
 }
 
 type Happening =
@@ -41,8 +46,19 @@ type Happening =
   | set_back_in_a_pause
   | set_back_in_a_run
 
+type Shortage =
+  | queued_an_urgent_forecast
+  | queued_an_early_forecast
+  | queued_three_at_once
+  | displaced_an_urgent_run
+  | displaced_a_first_run_for_another
+  | displaced_two_for_others
+  | displaced_a_closed_forecast
+  | displaced_a_run_that_would_start_over
+  | displaced_without_queuing
+
 // Each forecast is open for nine hours, so that they overlap.
-fn new_decider(first_run: RunId) -> Decider {
+fn new_decider(gap: Duration, first_run: RunId) -> Decider {
   stations = model.stations.map(source => Station {
     source,
     weighting: Weighting {
@@ -52,19 +68,21 @@ fn new_decider(first_run: RunId) -> Decider {
     max_age: model.max_age(source),
   })
 
+  start_hours = List.filled_by(24h / gap, index => gap * index / 1h)
   Decider.new(
-    Timetable { ..four_a_day(), open_for: 9h },
+    Timetable { ..four_a_day(), start_hours, open_for: 9h },
     Sources { ..coast(), stations },
     first_run,
   )
 }
 
-fn live_through(seed: u64, events: Int) -> Set<Happening> {
+fn live_through(seed: u64, events: Int, gap: Duration = 6h, is_limited: Bool = false) -> Daemon {
   runs_seen = seed / 4
   var daemon = Daemon {
     rng: random.new(seed),
-    decider: new_decider(runs_seen),
+    decider: new_decider(gap, runs_seen),
     now: at(0h),
+    gap,
     runs_seen,
   }
 
@@ -82,10 +100,11 @@ fn live_through(seed: u64, events: Int) -> Set<Happening> {
       else => daemon.sleep()
     }
 
+    if is_limited and daemon.rng.below(8) == 0 { daemon.count_computers() }
     _ = daemon.obey()
   }
 
-  daemon.happenings
+  daemon
 }
 
 test "the rules hold whatever arrives, vanishes or fails" (seed: u64) {
@@ -93,7 +112,28 @@ test "the rules hold whatever arrives, vanishes or fails" (seed: u64) {
 }
 
 test "random days reach every kind of decision" {
-  expect live_through(1, 5000) == Set.of(Happening.all)
+  expect live_through(1, 5000).happenings == Set.of(Happening.all)
+}
+
+test "the rules hold while computers come and go" (seed: u64) {
+  set_time_limit(120s)
+  _ = live_through(seed, 100, gap: each(1h, 3h), is_limited: true)
+}
+
+test "random days reach every kind of shortage" {
+  set_time_limit(120s)
+  var shortages = Set<Shortage>()
+  for seed in 0..8 {
+    shortages.add_all(live_through(u64(seed), 400, gap: 1h, is_limited: true).shortages)
+  }
+
+  expect shortages == Set.of(Shortage.all)
+}
+
+fn Daemon.count_computers(edit self) {
+  count = u32(@rng.below(5))
+  @computers = count
+  @decider.set_computers(count)
 }
 
 fn Daemon.receive_file(edit self) {
@@ -151,7 +191,8 @@ fn Daemon.finish_run(edit self) {
 fn Daemon.reboot(edit self) {
   @runs.clear()
   @failed_at.clear()
-  @decider = new_decider(@runs_seen)
+  @computers = none
+  @decider = new_decider(@gap, @runs_seen)
   for edition in @editions {
     @decider.restore_published(edition.period.from, edition.picks.filter_map(pick => pick.input))
   }
@@ -178,8 +219,12 @@ fn Daemon.sleep(edit self) {
 fn Daemon.obey(edit self) -> Decision {
   @review_pauses()
   @review_runs()
+  shared = @expected_sharing()
+  with_enough = @decide_with_just_enough(shared)
   decision = @decider.decide(@now)
-  expect decision.orders.map(describe) == @expected_orders()
+  expect decision.orders.map(describe) == @expected_orders(shared)
+  if with_enough is some(same) { expect decision == same }
+  @note_shortages(shared)
   var discarded = 0s
   for order in decision.orders {
     match order {
@@ -190,6 +235,8 @@ fn Daemon.obey(edit self) -> Decision {
         if cancellation.reason is :overran {
           expect @now - run.began == 90m
           @happenings.add(:overran)
+        } else if cancellation.reason is :displaced {
+          expect @decider.run_finished(run.id) is none
         } else {
           expect @is_published(run.plan.period) or @now <= run.plan.period.from + 3h
           discarded = run.discarded + (@now - run.began)
@@ -200,14 +247,88 @@ fn Daemon.obey(edit self) -> Decision {
   }
 
   expect decision.outlooks.map(outlook => outlook.period.from) == @open_starts()
-  for outlook in decision.outlooks { @check_outlook(outlook) }
-  expect decision.wake_at == @expected_wake()
+  for outlook in decision.outlooks { @check_outlook(outlook, shared.queue) }
+  expect decision.wake_at == @expected_wake(shared.queue)
+  @check_fairness(decision)
   decision
 }
 
+// If nothing has to give way, the answer is the same with no computer to spare.
+fn Daemon.decide_with_just_enough(self, shared: Rota) -> Decision? {
+  if not shared.queue.is_empty() or not shared.displaced.is_empty() { return none }
+  var decider = copy @decider
+  decider.set_computers(u32(shared.holders.size))
+  decider.decide(@now)
+}
+
+fn Daemon.entry(self, start: Moment, run: Run?) -> Entry {
+  is_published = @editions.any(edition => edition.period.from == start)
+  standing = rota.standing(start, run?.began else @now, @now, is_published)
+  Entry { start, standing, run: run?.id }
+}
+
+fn Daemon.expected_sharing(self) -> Rota {
+  alive = @runs.filter(run => @now - run.began < 90m)
+  var shared = Rota {
+    holders: alive.map(run => @entry(run.plan.period.from, run)),
+    wanting: [],
+    returning: [],
+  }
+
+  for start in @open_starts() {
+    time = @launch_time(start) else continue
+    if time > @now { continue }
+    is_running = alive.any(run => run.plan.period.from == start)
+    edit entries = if is_running { shared.returning } else { shared.wanting }
+    entries.push(@entry(start, none))
+  }
+
+  shared.share(@computers else u32.max_value())
+  shared
+}
+
+fn Daemon.note_shortages(edit self, shared: Rota) {
+  queued = shared.queue.map(start => @entry(start, none).standing)
+  if queued.has(:urgent) { @shortages.add(:queued_an_urgent_forecast) }
+  if queued.has(:early) { @shortages.add(:queued_an_early_forecast) }
+  if queued.size >= 3 { @shortages.add(:queued_three_at_once) }
+
+  newcomers = shared.holders.count(entry => entry.run is none)
+  if min(newcomers, shared.displaced.size) >= 2 { @shortages.add(:displaced_two_for_others) }
+  for run in @runs.filter(run => shared.displaced.has(run.id)) {
+    start = run.plan.period.from
+    standing = @entry(start, run).standing
+    if standing is :urgent { @shortages.add(:displaced_an_urgent_run) }
+    if standing is not :rerun and newcomers > 0 {
+      @shortages.add(:displaced_a_first_run_for_another)
+    }
+
+    if @now >= start + 9h {
+      @shortages.add(:displaced_a_closed_forecast)
+      continue
+    }
+
+    if @wants_restart(run) { @shortages.add(:displaced_a_run_that_would_start_over) }
+    if not shared.queue.has(start) { @shortages.add(:displaced_without_queuing) }
+  }
+}
+
+// These have to hold whatever the plain version says.
+fn Daemon.check_fairness(self, decision: Decision) {
+  if @computers is some(count) { expect @runs.size <= count }
+  running = @runs.map(run => @entry(run.plan.period.from, run).standing)
+  for outlook in decision.outlooks.filter(outlook => outlook.activity is :queued(_)) {
+    expect @computers is some(count) and @runs.size == count
+    expect outlook.is_published or not running.has(:rerun)
+    if @entry(outlook.period.from, none).standing is :urgent {
+      expect running.all(standing => standing is :urgent)
+    }
+  }
+}
+
 fn Daemon.open_starts(self) -> List<Moment> {
-  latest = @now.round_down(6h)
-  [latest - 6h, latest].filter(start => @now < start + 9h)
+  latest = @now.round_down(@gap)
+  List.filled_by(9, back => latest - @gap * back).reversed().filter(start => @now < start + 9h)
 }
 
 fn Daemon.review_pauses(edit self) {
@@ -239,15 +360,16 @@ fn describe(order: Order) -> Text {
   }
 }
 
-fn Daemon.expected_orders(self) -> List<Text> {
+fn Daemon.expected_orders(self, shared: Rota) -> List<Text> {
   var orders = @runs.filter(run => @now - run.began >= 90m).map(run => "cancel {run.id}: overran")
-  alive = @runs.filter(run => @now - run.began < 90m)
+  orders += shared.displaced.map(id => "cancel {id}: displaced")
+  alive = @runs.filter(run => @now - run.began < 90m and not shared.displaced.has(run.id))
   for start in @open_starts() {
     if alive.first_where(run => run.plan.period.from == start) is some(run) {
       if not @wants_restart(run) { continue }
       orders.push("cancel {run.id}: better_inputs")
       orders.push("start for {start}")
-    } else if @launch_time(start) is some(time) and time <= @now {
+    } else if @launch_time(start) is some(time) and time <= @now and not shared.queue.has(start) {
       orders.push("start for {start}")
     }
   }
@@ -281,11 +403,12 @@ fn choices(plan: Plan) -> List<Choice> {
   plan.picks.map(pick => Choice { source: pick.need.source, file: pick.input })
 }
 
-fn Daemon.expected_wake(self) -> Moment? {
-  var times = @runs.map(run => run.began + 90m) + [@now.round_down(6h) + 6h]
+fn Daemon.expected_wake(self, queue: [Moment]) -> Moment? {
+  var times = @runs.map(run => run.began + 90m) + [@now.round_down(@gap) + @gap]
   for start in @open_starts() {
     if @editions.all(edition => edition.period.from != start) { times.push(start + 4h) }
     if @runs.any(run => run.plan.period.from == start) { continue }
+    if queue.has(start) and @entry(start, none).standing is :early { times.push(start + 3h) }
     if @launch_time(start) is some(time) and time < start + 9h { times.push(time) }
   }
 
@@ -298,18 +421,20 @@ fn Daemon.start(edit self, run: Run, discarded: Duration) {
   expect choices(run.plan) == model.choose(@files, run.plan.period.from)
   expect run.id == @runs_seen and run.began == @now and run.discarded == discarded
   expect @runs.all(other => other.plan.period != run.plan.period)
+  if @computers is some(count) { expect @runs.size < count }
   if discarded >= 45m and @is_published(run.plan.period) { @happenings.add(:spent_a_reruns_budget) }
   @runs_seen += 1
   @runs.push(run)
 }
 
-fn Daemon.check_outlook(edit self, outlook: Outlook) {
+fn Daemon.check_outlook(edit self, outlook: Outlook, queue: [Moment]) {
   start = outlook.period.from
   is_published = @is_published(outlook.period)
   is_running = @runs.any(run => run.plan.period == outlook.period)
   expect outlook.is_published == is_published
   expect outlook.is_overdue == (not is_published and @now >= start + 4h)
   expect (outlook.activity is :running(_)) == is_running
+  expect (outlook.activity is :queued(_)) == queue.has(start)
   expect outlook.due == start + 4h and outlook.period.to == start + 12h
   match outlook.activity {
     :running(id) => expect @runs.any(run => run.id == id and run.plan.period == outlook.period)
@@ -323,7 +448,10 @@ fn Daemon.check_outlook(edit self, outlook: Outlook) {
       if is_published { @happenings.add(:paused_a_rerun) }
       if until == last_chance(start) { @happenings.add(:hurried_to_the_last_chance) }
     }
-    :queued(_) => panic("there's no limit on computers")
+    :queued(place) => {
+      expect queue[place - 1] == start
+      return
+    }
     :out_of_time => {
       expect @launch_time(start) is some(time) and time >= start + 9h
       @happenings.add(:ran_out_of_time)
@@ -341,9 +469,11 @@ fn Daemon.check_outlook(edit self, outlook: Outlook) {
   }
 }
 
-// Says whether the forecast would be started at this time, if nothing happened until then.
+// Says whether the forecast would be started at this time, if nothing happened until then and
+// there were computers enough.
 fn Daemon.would_start(self, start: Moment, time: Moment) -> Bool {
   var decider = copy @decider
+  if @computers is not none { decider.set_computers(u32.max_value()) }
   decider.decide(time).orders.any(order => order is :start(run) and run.plan.period.from == start)
 }
 
