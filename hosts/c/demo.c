@@ -60,7 +60,7 @@ static const struct {
 static surge_Decider decider;
 static surge_Moment now = MIDNIGHT;
 
-// This morning's runs never overlap. A real daemon would keep a table of child processes.
+// This daemon has one computer. With more, it would keep a table of child processes.
 static struct {
   bool is_running;
   uint64_t run;
@@ -107,11 +107,18 @@ static void start_model(const surge_Run *run) {
   print_time(" for ", model.start_hour, "\n");
 }
 
+static const char *describe_reason(surge_Reason reason) {
+  switch (reason) {
+    case surge_Reason_overran: return "stuck";
+    case surge_Reason_displaced: return "displaced";
+    default: return "better inputs";
+  }
+}
+
 static void cancel_model(const surge_Cancellation *cancellation) {
   model.is_running = false;
   print_time("", now, " ");
-  printf("CANCEL run %" PRIu64 ": %s\n", cancellation->run,
-         cancellation->reason == surge_Reason_overran ? "stuck" : "better inputs");
+  printf("CANCEL run %" PRIu64 ": %s\n", cancellation->run, describe_reason(cancellation->reason));
 }
 
 static void publish(const surge_Publication *publication) {
@@ -153,6 +160,8 @@ static surge_Moment obey(void) {
     if (outlook->is_overdue) print_time("        overdue since ", outlook->due, "\n");
     if (outlook->activity.kind == surge_Activity_waiting) {
       print_time("        waiting until ", outlook->activity.waiting, "\n");
+    } else if (outlook->activity.kind == surge_Activity_queued) {
+      printf("        queued in place %" PRId64 "\n", outlook->activity.queued);
     }
   }
 
@@ -168,6 +177,7 @@ int main(void) {
     return 1;
   }
   decider = made.ok;
+  surge_Decider_set_computers(&decider, 1);
 
   size_t next = 0;
   while (now < AT(12, 0)) {

@@ -18,13 +18,13 @@ static void count_release(void *block) { live_blocks -= block != NULL, free(bloc
 
 // The settings are on the stack, so the decider has to make its own copy.
 static surge_DeciderOrBadSettings try_new(int64_t last_start_hour, uint32_t gauges,
-                                          uint64_t first_run) {
+                                          uint64_t first_run, int64_t open_for) {
   int64_t start_hours[] = {0, 6, 12, last_start_hour};
   surge_Timetable timetable = {
       .start_hours = {start_hours, 4, 0},
       .span_hours = SPAN_HOURS,
       .due_after = 4 * HOUR,
-      .open_for = 6 * HOUR,
+      .open_for = open_for,
       .run_time = 40 * MINUTE,
       .margin = 20 * MINUTE,
       .run_limit = 2 * HOUR,
@@ -41,7 +41,7 @@ static surge_DeciderOrBadSettings try_new(int64_t last_start_hour, uint32_t gaug
 }
 
 static surge_Decider new_decider(uint32_t gauges, uint64_t first_run) {
-  surge_DeciderOrBadSettings made = try_new(18, gauges, first_run);
+  surge_DeciderOrBadSettings made = try_new(18, gauges, first_run, 6 * HOUR);
   assert(made.kind == surge_DeciderOrBadSettings_ok);
   return made.ok;
 }
@@ -70,7 +70,7 @@ static uint64_t decide(surge_Decider *decider, surge_Moment now) {
 }
 
 static void refusals_say_why(void) {
-  surge_DeciderOrBadSettings made = try_new(24, 0, 1);
+  surge_DeciderOrBadSettings made = try_new(24, 0, 1, 6 * HOUR);
   assert(made.kind == surge_DeciderOrBadSettings_failed);
   assert(made.failed.kind == surge_BadSettings_timetable);
   assert(made.failed.timetable == surge_BadTimetable_bad_start_hours);
@@ -166,6 +166,62 @@ static void a_year_of_late_wind(void) {
   surge_drop_Decider(&decider);
 }
 
+// Forecasts overlap, and new wind comes from two to four hours after the starting hour. It's worth
+// a rerun of the old period too, but that should never make the new one late.
+static void a_year_on_one_computer(void) {
+  surge_DeciderOrBadSettings made = try_new(18, 0, 1, 12 * HOUR);
+  assert(made.kind == surge_DeciderOrBadSettings_ok);
+  surge_Decider decider = made.ok;
+  surge_Decider_set_computers(&decider, 1);
+  replace_file(&decider, file(100, surge_Source_wind, MIDNIGHT - 6 * HOUR), MIDNIGHT);
+
+  uint64_t run = 0, on_time = 0, displaced = 0, queued = 0;
+  surge_Moment ends = 0, latest_published = 0;
+  for (surge_Moment now = MIDNIGHT; now < MIDNIGHT + 365 * 24 * HOUR; now += 10 * MINUTE) {
+    surge_Moment start = now - now % (6 * HOUR);
+    int64_t minute = (now - start) / MINUTE, wind_minute = 120 + 10 * (start / (6 * HOUR) % 13);
+    if (minute == 0) replace_file(&decider, file(101, surge_Source_sea_state, now - 6 * HOUR), now);
+    if (minute == 150) replace_file(&decider, file(102, surge_Source_wind, start - 3 * HOUR), now);
+    if (minute == wind_minute) replace_file(&decider, file(100, surge_Source_wind, start), now);
+
+    if (run != 0 && now == ends) {
+      surge_PublicationOrNone publication = surge_Decider_run_finished(&decider, run);
+      assert(publication.is_some);
+      if (publication.value.plan.period.from == start && latest_published != start) {
+        latest_published = start;
+        on_time += minute <= 4 * 60;
+      }
+      surge_drop_PublicationOrNone(&publication);
+      run = 0;
+    }
+
+    surge_Decision decision = surge_Decider_decide(&decider, now);
+    for (size_t i = 0; i < decision.orders.size; i++) {
+      const surge_Order *order = &decision.orders.data[i];
+      if (order->kind == surge_Order_start) {
+        assert(run == 0);
+        run = order->start.id;
+        ends = now + 40 * MINUTE;
+      } else {
+        assert(order->cancel.run == run);
+        run = 0;
+        displaced += order->cancel.reason == surge_Reason_displaced;
+      }
+    }
+
+    for (size_t i = 0; i < decision.outlooks.size; i++) {
+      const surge_Activity *activity = &decision.outlooks.data[i].activity;
+      if (activity->kind != surge_Activity_queued) continue;
+      assert(run != 0 && activity->queued == 1);
+      queued++;
+    }
+    surge_drop_Decision(&decision);
+  }
+
+  assert(on_time == 365 * 4 && displaced > 0 && queued > 0);
+  surge_drop_Decider(&decider);
+}
+
 int main(void) {
   static const surge_Allocator counting = {count_allocation, count_zeros, realloc, count_release};
   surge_use_allocator(&counting);
@@ -175,6 +231,7 @@ int main(void) {
   runs_may_be_numbered_from_the_clock();
   a_pause_ends_at_the_last_chance();
   a_year_of_late_wind();
+  a_year_on_one_computer();
   assert(live_blocks == 0);
   return 0;
 }
