@@ -2,7 +2,7 @@
 
 import ./inputs { Input, Source }
 import ./needs { Need, Sources }
-import ./orders { Order, Run, RunId }
+import ./orders { Order, Outlook, Run, RunId }
 import ./plans { Pick, Plan, Substitute }
 import ./timetable { Timetable }
 
@@ -172,6 +172,67 @@ pub spec fn can_be_obeyed(runs: [Run], orders: [Order]) -> Bool {
     :start(run) => every other in before { other.plan.period.from != run.plan.period.from }
     :cancel(cancellation) => any run in before { run.id == cancellation.run }
   }
+}
+
+// When its turn comes, each start finds a free computer.
+pub spec fn starts_fit(runs: [Run], orders: [Order], computers: u32) -> Bool {
+  last = orders.last() else return true
+  earlier = orders[..orders.size - 1]
+  starts_fit(runs, earlier, computers)
+    and (if last is :start(_) { runs_after(runs, earlier).size < computers })
+}
+
+pub spec fn displaces(orders: [Order], id: RunId) -> Bool {
+  any order in orders {
+    order is :cancel(cancellation) and cancellation.run == id and cancellation.reason is :displaced
+  }
+}
+
+pub spec fn is_queued(outlooks: [Outlook], start: Moment) -> Bool {
+  any outlook in outlooks {
+    outlook.period.from == start and outlook.activity is :queued(_)
+  }
+}
+
+pub spec fn has_no_repeats(starts: [Moment]) -> Bool {
+  every j in 0..starts.size {
+    every i in 0..j { starts[i] != starts[j] }
+  }
+}
+
+// All that a rank depends on, besides the forecast and when its run began.
+pub spec data Ranking { timetable: Timetable, published: Map<Moment, Plan>, now: Moment }
+
+// 1 is urgent, 2 is early, 3 is behind and 4 is a rerun. `began` is `now` if there's no run.
+pub spec fn Ranking.tier(self, start: Moment, began: Moment) -> Int {
+  if @published.has(start) { return 4 }
+  if @now < last_launch(@timetable, start) { return 2 }
+  if began < start + @timetable.due_after { 1 } else { 3 }
+}
+
+pub spec fn Ranking.run_tier(self, run: Run) -> Int { @tier(run.plan.period.from, run.began) }
+
+spec fn comes_first(tier: Int, start: Moment, other_tier: Int, other: Moment) -> Bool {
+  if tier != other_tier { return tier < other_tier }
+  if tier <= 2 { start < other } else { start > other }
+}
+
+pub spec fn Ranking.outranks(self, run: Run, other: Run) -> Bool {
+  comes_first(@run_tier(run), run.plan.period.from, @run_tier(other), other.plan.period.from)
+}
+
+// The same, for two forecasts that have no runs.
+pub spec fn Ranking.is_ahead(self, start: Moment, other: Moment) -> Bool {
+  comes_first(@tier(start, @now), start, @tier(other, @now), other)
+}
+
+pub spec fn Ranking.may_displace(self, start: Moment, run: Run) -> Bool {
+  (@tier(start, @now) == 1 and @run_tier(run) != 1)
+    or (not @published.has(start) and @published.has(run.plan.period.from))
+}
+
+pub spec fn Ranking.rivals(self, wanting: [Moment], run: Run) -> Int {
+  wanting.count(start => @may_displace(start, run))
 }
 
 // It's in the years from 1970 to 9999. The claims about the timetable keep to those, since sums of

@@ -1,7 +1,7 @@
 // Decides when storm surge forecasts are started, canceled and published. The daemon keeps the
 // files, the models and the clock. It reports what has happened, and then calls `decide`.
 
-part sharing, terms
+part proofs/sharing, sharing, terms
 
 // A panic would take the daemon down with it.
 must only panic explicitly
@@ -39,6 +39,8 @@ pub type Decider {
   claim every pub method { @timetable == old @timetable and @sources == old @sources }
   // **Files.** Only the daemon's reports change the list.
   claim every pub method except [input_arrived, input_removed] { @inputs == old @inputs }
+  // **Computers.** Only the daemon changes their number.
+  claim every pub method except [set_computers] { @computers == old @computers }
   // All the plans for a period have the same needs, so their inputs can be compared one by one.
   claim every run in @runs {
     rules.has_needs(run.plan, @sources.needs(run.plan.period.from, @timetable.span_hours))
@@ -110,6 +112,7 @@ export fn Decider.new(timetable: Timetable, sources: Sources, first_run: RunId) 
   }
 
   claim if succeeds { result.retry_at.is_empty() and result.published.is_empty() }
+  claim if succeeds { result.computers is none }
 
   if timetable.problem() is some(problem) { fail :timetable(problem) }
   if sources.problem() is some(problem) { fail :sources(problem) }
@@ -162,7 +165,11 @@ export fn Decider.restore_published(edit self, start: Moment, used: [Input]) fai
 
 // Says how many computers the daemon has, each of which holds one run. It takes effect at the next
 // decision. A new decider has no limit, so call this again after a restart.
-export fn Decider.set_computers(edit self, count: u32) { @computers = count }
+export fn Decider.set_computers(edit self, count: u32) {
+  claim @computers == count
+
+  @computers = count
+}
 
 pub type BadInput =
   | id_in_use  // A different input has this id. A file that has changed needs a new one.
@@ -298,27 +305,56 @@ export fn Decider.decide(edit self, now: Moment) -> Decision {
   claim rules.can_be_obeyed(under_way, result.orders)
   claim @runs == rules.runs_after(under_way, result.orders)
 
+  // **Computers.** Each start finds a free one, and no more runs are left than there are computers.
+  claim if @computers is some(count) {
+    rules.starts_fit(under_way, result.orders, count) and @runs.size <= count
+  }
+
+  // **Giving way.** A forecast is only queued, and a run only displaced, if it has to be.
+  claim if @computers is none {
+    (every outlook in result.outlooks { outlook.activity is not :queued(_) })
+      and every run in under_way { not rules.displaces(result.orders, run.id) }
+  }
+
+  claim every outlook in result.outlooks {
+    if rules.is_in_era(now) and outlook.activity is :queued(_) {
+      @has_to_queue(outlook.period.from, under_way, now)
+    }
+  }
+
+  claim every run in under_way {
+    if rules.is_in_era(now) and rules.displaces(result.orders, run.id) {
+      @had_to_give_way(run, under_way, now)
+    }
+  }
+
   // **On time.** A forecast that could run is published or running, or else the daemon is woken by
-  // its last launch. From then on, only the pause after a failure holds it up.
+  // its last launch. From then on, only the queue or the pause after a failure holds it up.
   claim every start: Moment {
     if @is_ready(start, now) and not @published.has(start) and not @is_running(start) {
       if now < rules.last_launch(@timetable, start) {
         result.wake_at <= rules.last_launch(@timetable, start)
       } else {
-        @retry_at.get(start) is some(until)
-          and until <= now + @timetable.retry_after
-          and (if rules.is_open(@timetable, start, until) { result.wake_at <= until })
+        rules.is_queued(result.outlooks, start)
+          or (@retry_at.get(start) is some(until)
+            and until <= now + @timetable.retry_after
+            and (if rules.is_open(@timetable, start, until) { result.wake_at <= until }))
       }
     }
   }
 
-  claim @keeps_urgent_runs(under_way, now)
+  claim every run in under_way {
+    @keeps_if_urgent(run, now) or rules.displaces(result.orders, run.id)
+  }
 
   // **Reruns.** A published forecast is only left alone if the best files gain less than a run
-  // takes.
+  // takes, or it's queued.
   claim every start: Moment {
     if @is_ready(start, now) and @published.has(start) {
-      @is_running(start) or @retry_at.has(start) or @is_good_enough(start)
+      @is_running(start)
+        or @retry_at.has(start)
+        or @is_good_enough(start)
+        or rules.is_queued(result.outlooks, start)
     }
   }
 
@@ -366,19 +402,23 @@ export fn Decider.decide(edit self, now: Moment) -> Decision {
     }
   }
 
-  // Once it's over, a forecast that needs a run gets one, unless it's early enough to wait for
-  // better inputs.
+  // Once it's over, a forecast that needs a run gets one, unless it's queued, or early enough to
+  // wait for better inputs.
   claim every start, until in old @retry_at {
     if until <= now and @needs_run(start, now) {
       @is_running(start)
+        or rules.is_queued(result.outlooks, start)
         or (not @published.has(start) and now < rules.last_launch(@timetable, start))
     }
   }
 
-  // The daemon doesn't sleep through the last chance of a forecast that needs a run.
+  // The daemon doesn't sleep through the last chance of a forecast that needs a run, unless all
+  // that it lacks is a computer.
   claim every start: Moment {
     if @needs_run(start, now) and now < rules.last_chance(@timetable, start) {
-      @is_running(start) or result.wake_at <= rules.last_chance(@timetable, start)
+      @is_running(start)
+        or rules.is_queued(result.outlooks, start)
+        or result.wake_at <= rules.last_chance(@timetable, start)
     }
   }
 
@@ -386,44 +426,170 @@ export fn Decider.decide(edit self, now: Moment) -> Decision {
   @update_run_ages(now)
   spec before = self
 
-  var orders = @cancel_stuck_runs(now), outlooks = List<Outlook>()
+  var orders = @cancel_stuck_runs(now), admitted: ProofOnly<List<Moment>> = proof_only([])
+  spec alive = @runs
+
   starts = @timetable.open_starts(now)
-  queue = @share_computers(starts, now, edit orders)
-  for index, start in starts {
-    // The orders so far are sound, and account for every run that has come or gone.
-    invariant @follows(before, orders)
+  queue = @share_computers(starts, now, edit orders, proof_only(before), edit admitted)
+  spec kept = @runs
+  spec cancellations = orders
 
-    // No run is given up too late to be replaced in time, and none that's left is stuck.
-    invariant @keeps_urgent_runs(before.runs, now)
-    invariant if rules.is_in_era(now) {
-      every run in @runs { now < @give_up_time(run) }
+  prove every count: u32 { rules.starts_fit(before.runs, orders, count) } by {
+    cancellations_fit(before.runs, orders, count)
+  }
+
+  outlooks = @advance_all(starts, queue, now, edit orders, proof_only(before), admitted)
+  prove if @computers is not none and rules.has_no_repeats(admitted) {
+    @runs.size >= kept.size + admitted.size
+  } by {
+    runs_fill_their_slots(@runs, kept, admitted)
+  }
+
+  // Starting over leaves a run's rank as it was.
+  spec ranking = @ranking(now)
+  prove every run in @runs {
+    every earlier in kept {
+      if rules.is_in_era(now) and earlier.plan.period.from == run.plan.period.from {
+        ranking.run_tier(run) == ranking.run_tier(earlier)
+      }
     }
+  }
 
-    invariant outlooks.size == index
-    invariant every outlook in outlooks { @is_truthful(outlook, now) }
-    invariant every i in 0..index { outlooks[i].period.from == starts[i] }
-    invariant every i in 0..index { @is_doing(starts[i], outlooks[i].activity, now) }
+  prove every run in @runs { has_run(kept, run.plan.period.from) or run.began == now }
+  prove every run in @runs {
+    if has_run(kept, run.plan.period.from) { @kept_computer(run, under_way, now) }
+  }
 
-    activity = @advance(start, queue, now, edit orders, proof_only(before))
-    outlooks.push(@outlook(start, activity, now))
+  prove every start, _ in @retry_at { not @is_running(start) }
+  prove every start, until in old @retry_at {
+    if now < until { @retry_at.has(start) }
+  }
+
+  prove every start, until in old @retry_at {
+    if now < until { not @is_running(start) }
+  }
+
+  prove every run in under_way {
+    rules.displaces(orders, run.id) == rules.displaces(cancellations, run.id)
+  }
+
+  prove every run in under_way {
+    rules.displaces(orders, run.id) == (alive.has(run) and not kept.has(run))
+  }
+
+  prove every gone in alive {
+    every run in @runs {
+      if rules.is_in_era(now) and not kept.has(gone) and has_run(kept, run.plan.period.from) {
+        ranking.outranks(run, gone)
+      }
+    }
+  }
+
+  prove every gone in alive {
+    every run in @runs {
+      if not kept.has(gone) and not has_run(kept, run.plan.period.from) {
+        ranking.may_displace(run.plan.period.from, gone) and ranking.outranks(run, gone)
+      }
+    }
   }
 
   wake_at = @wake_time(outlooks, now)
   Decision { orders, outlooks, wake_at }
 }
 
+// Gives the orders for each open forecast in turn, once room has been made for those `admitted`.
+fn Decider.advance_all(
+  edit self,
+  starts: [Moment],
+  queue: [Moment],
+  now: Moment,
+  edit orders: List<Order>,
+  before: ProofOnly<Decider>,
+  admitted: ProofOnly<List<Moment>>,
+) -> List<Outlook> {
+  proved require @follows(before, orders)
+  proved require every start in starts { @timetable.is_start(start) }
+  proved require every _, until in @retry_at { now < until }
+  proved require every run in @runs { run.began <= now < @give_up_time(run) }
+  proved require every start in queue { @wants_computer(start, now) }
+  proved require if @computers is some(count) {
+    rules.starts_fit(before.runs, orders, count)
+      and @runs.size + admitted.size <= count
+      and @is_split(starts, admitted, queue, now)
+  }
+
+  claim identical(self, Decider { ..old self, runs: @runs, given: @given, next_run: @next_run })
+  claim @follows(before, orders)
+  claim @has_advanced(old @runs, admitted, now)
+  claim only_adds_starts(orders, old orders, starts)
+
+  claim if @computers is some(count) {
+    rules.starts_fit(before.runs, orders, count)
+      and @runs.size <= count
+      and every start in admitted { @is_running(start) }
+  }
+
+  claim result.size == starts.size
+  claim every outlook in result { @is_truthful(outlook, now) }
+  claim every outlook in result {
+    if outlook.activity is :queued(_) { queue.has(outlook.period.from) }
+  }
+
+  claim every i in 0..starts.size { result[i].period.from == starts[i] }
+  claim every i in 0..starts.size { @is_doing(starts[i], result[i].activity, now) }
+
+  var outlooks = List<Outlook>()
+  for index, start in starts {
+    // The orders so far are sound, and account for every run that has come or gone.
+    invariant @follows(before, orders)
+    invariant @has_advanced(old @runs, admitted, now)
+    invariant only_adds_starts(orders, old orders, starts)
+
+    invariant if @computers is some(count) {
+      rules.starts_fit(before.runs, orders, count) and @runs.size <= count and every i in 0..index {
+        if admitted.has(starts[i]) { @is_running(starts[i]) }
+      }
+    }
+
+    invariant outlooks.size == index
+    invariant every outlook in outlooks { @is_truthful(outlook, now) }
+    invariant every outlook in outlooks {
+      if outlook.activity is :queued(_) { queue.has(outlook.period.from) }
+    }
+
+    invariant every i in 0..index { outlooks[i].period.from == starts[i] }
+    invariant every i in 0..index { @is_doing(starts[i], outlooks[i].activity, now) }
+
+    prove @is_startable(start, now) == (old self).is_startable(start, now)
+    activity = if queue.find(start) is some(ahead) {
+      Activity.queued(ahead + 1)
+    } else {
+      @advance(start, now, edit orders, before)
+    }
+
+    prove @has_advanced(old @runs, admitted, now)
+    prove if @computers is not none { @runs.size <= (old @runs).size + admitted.size } by {
+      runs_fit_their_slots(@runs, old @runs, admitted)
+    }
+
+    outlooks.push(@outlook(start, activity, now))
+  }
+
+  outlooks
+}
+
 fn Decider.cancel_stuck_runs(edit self, now: Moment) -> List<Order> {
   claim identical(self, Decider { ..old self, runs: @runs, given: @given })
   claim @follows(old self, result)
-  claim every order in result { order is :cancel(_) }
-  claim every run in @runs { now < @give_up_time(run) }
+  claim every order in result { order is :cancel(Cancellation { reason: :overran, .. }) }
+  claim every run in @runs { now < @give_up_time(run) and (old @runs).has(run) }
   claim every run in old @runs { now >= @give_up_time(run) or @runs.has(run) }
 
   var orders = List<Order>()
   stuck = @runs.filter(run => now >= @give_up_time(run))
   for index, run in stuck {
     invariant @follows(old self, orders)
-    invariant every order in orders { order is :cancel(_) }
+    invariant every order in orders { order is :cancel(Cancellation { reason: :overran, .. }) }
     invariant every later in stuck[index..] { @runs.has(later) }
     invariant every other in @runs { now < @give_up_time(other) or stuck[index..].has(other) }
     invariant every other in old @runs { now >= @give_up_time(other) or @runs.has(other) }
@@ -458,7 +624,6 @@ fn Decider.update_run_ages(edit self, now: Moment) {
 fn Decider.advance(
   edit self,
   start: Moment,
-  queue: [Moment],
   now: Moment,
   edit orders: List<Order>,
   before: ProofOnly<Decider>,
@@ -469,16 +634,21 @@ fn Decider.advance(
 
   claim identical(self, Decider { ..old self, runs: @runs, given: @given, next_run: @next_run })
   claim @follows(before, orders)
-  claim every order in orders {
-    if order is :start(run) { (old orders).has(order) or run.plan.period.from == start }
+  claim only_adds_starts(orders, old orders, [start])
+
+  claim if @computers is some(count)
+      and @runs.size <= count
+      and rules.starts_fit(before.runs, old orders, count) {
+    rules.starts_fit(before.runs, orders, count)
   }
 
-  claim @is_doing(start, result, now)
-  claim @keeps_urgent_runs(old @runs, now)
+  claim @is_doing(start, result, now) and result is not :queued(_)
+  claim @is_running(start) == ((old self).is_running(start) or (old self).is_startable(start, now))
+  claim every run in old @runs { @keeps_if_urgent(run, now) }
   claim every run in old @runs { @is_running(run.plan.period.from) }
-  claim every run in @runs { (old @runs).has(run) or run.began == now }
-
-  if queue.find(start) is some(index) { return :queued(index + 1) }
+  claim every run in @runs {
+    (old @runs).has(run) or (run.began == now and run.plan.period.from == start)
+  }
 
   plan = best_plan(@timetable, @sources, start, @inputs)
   var discarded = 0s
@@ -571,6 +741,10 @@ fn Decider.launch(
 fn Decider.cancel(edit self, id: RunId, reason: Reason, edit orders: List<Order>) {
   proved require id < @next_run
 
+  claim identical(self, Decider { ..old self, runs: @runs, given: @given })
+  claim @runs == (old @runs).filter(run => run.id != id)
+  claim if (old @runs).any(run => run.id == id) { @runs.size == old @runs.size - 1 }
+
   _ = @end_run(id)
   order = Order.cancel(Cancellation { run: id, reason })
   @given = proof_only(@given + [order])
@@ -612,12 +786,20 @@ fn Decider.wake_time(self, outlooks: [Outlook], now: Moment) -> Moment {
     outlook.is_published or outlook.is_overdue or result <= outlook.due
   }
 
+  claim every outlook in outlooks {
+    if @is_queued_early(outlook, now) {
+      result <= rules.last_launch(@timetable, outlook.period.from)
+    }
+  }
+
   // The daemon is only woken for a reason.
   claim result == @timetable.next_start(now)
     or (any run in @runs { result == @give_up_time(run) })
     or any outlook in outlooks {
       outlook.activity == :waiting(result)
         or (result == outlook.due and not outlook.is_published and not outlook.is_overdue)
+        or (result == rules.last_launch(@timetable, outlook.period.from)
+          and @is_queued_early(outlook, now))
     }
 
   var wake_at = @timetable.next_start(now)

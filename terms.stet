@@ -54,13 +54,45 @@ spec fn Decider.needs_run(self, start: Moment, now: Moment) -> Bool {
 }
 
 // After its last launch, an unpublished forecast's run is left to finish, unless it's stuck.
-spec fn Decider.keeps_urgent_runs(self, before: [Run], now: Moment) -> Bool {
-  every run in before {
-    @runs.has(run)
-      or @published.has(run.plan.period.from)
-      or now <= rules.last_launch(@timetable, run.plan.period.from)
-      or now >= run.began + @timetable.run_limit
+spec fn Decider.keeps_if_urgent(self, run: Run, now: Moment) -> Bool {
+  @runs.has(run)
+    or @published.has(run.plan.period.from)
+    or now <= rules.last_launch(@timetable, run.plan.period.from)
+    or now >= run.began + @timetable.run_limit
+}
+
+spec fn Decider.ranking(self, now: Moment) -> rules.Ranking {
+  rules.Ranking { timetable: @timetable, published: @published, now }
+}
+
+spec fn Decider.is_full(self) -> Bool { @computers is some(count) and @runs.size == count }
+
+// This run's forecast already had a computer `before`, for a run that wasn't stuck.
+spec fn Decider.kept_computer(self, run: Run, before: [Run], now: Moment) -> Bool {
+  any earlier in before {
+    earlier.plan.period.from == run.plan.period.from and now < earlier.began + @timetable.run_limit
   }
+}
+
+// No computer is free, this forecast may displace none of the runs, and it wasn't passed over.
+spec fn Decider.has_to_queue(self, start: Moment, before: [Run], now: Moment) -> Bool {
+  @is_full() and every run in @runs {
+    not @ranking(now).may_displace(start, run)
+      and (@kept_computer(run, before, now) or @ranking(now).is_ahead(run.plan.period.from, start))
+  }
+}
+
+// Every computer has a run that outranks this one, and each newcomer was allowed to displace it.
+spec fn Decider.had_to_give_way(self, displaced: Run, before: [Run], now: Moment) -> Bool {
+  @is_full() and every run in @runs {
+    @ranking(now).outranks(run, displaced)
+      and (@kept_computer(run, before, now)
+        or @ranking(now).may_displace(run.plan.period.from, displaced))
+  }
+}
+
+spec fn Decider.is_queued_early(self, outlook: Outlook, now: Moment) -> Bool {
+  outlook.activity is :queued(_) and @ranking(now).tier(outlook.period.from, now) == 2
 }
 
 spec fn Decider.is_truthful(self, outlook: Outlook, now: Moment) -> Bool {
@@ -80,7 +112,7 @@ spec fn Decider.is_doing(self, start: Moment, activity: Activity, now: Moment) -
     :settled => @published.has(start)
       and (if rules.are_enough(@inputs, start, @timetable.span_hours) { @is_good_enough(start) })
     :out_of_time => @retry_at.get(start) is some(until) and until - start >= @timetable.open_for
-    :queued(_) => not @is_running(start) and not @retry_at.has(start)
+    :queued(_) => not @retry_at.has(start)
   }
 }
 

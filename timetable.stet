@@ -71,6 +71,7 @@ pub fn Timetable.is_start(self, moment: Moment) -> Bool {
 // Returns the starting hours of the forecasts that may be run now, earliest first.
 pub fn Timetable.open_starts(self, now: Moment) -> List<Moment> {
   claim every start in result { @is_start(start) }
+  claim if rules.is_in_era(now) { rules.has_no_repeats(result) }
   claim if @problem() is none and rules.is_in_era(now) {
     every start: Moment {
       if rules.is_in_era(start) { result.has(start) == rules.is_open(self, start, now) }
@@ -79,6 +80,7 @@ pub fn Timetable.open_starts(self, now: Moment) -> List<Moment> {
 
   var starts = List<Moment>()
   for hours_ago in reverse 0..Int(@span_hours) {
+    invariant if rules.is_in_era(now) { rules.has_no_repeats(starts) }
     invariant if rules.is_in_era(now) {
       every moment: Moment {
         starts.has(moment)
