@@ -231,6 +231,7 @@ pub spec fn Ranking.may_displace(self, start: Moment, run: Run) -> Bool {
     or (not @published.has(start) and @published.has(run.plan.period.from))
 }
 
+// How many of the forecasts that want a computer may displace this run.
 pub spec fn Ranking.rivals(self, wanting: [Moment], run: Run) -> Int {
   wanting.count(start => @may_displace(start, run))
 }

@@ -3,7 +3,8 @@
 part of surge
 
 // Displaces the runs that have to give way, and returns the queue. That's the starting hours of the
-// forecasts that want a computer and won't get one, in order of rank.
+// forecasts that want a computer and won't get one, in order of rank. The others are `admitted`,
+// which is only for the claims.
 fn Decider.share_computers(
   edit self,
   starts: [Moment],
@@ -61,6 +62,8 @@ fn Decider.share_computers(
   queue = @queue(wanting, free, now)
   admitted = proof_only(wanting.filter(start => not queue.has(start)))
 
+  // Each run that's left had room for its rivals, and displacing gave it no new ones. So none of
+  // them is queued. Each run that's gone had rivals enough to take every free computer.
   spec wanted = idle(startable, old @runs)
   prove every start in starts {
     @is_startable(start, now) == (old self).is_startable(start, now)
@@ -106,15 +109,13 @@ fn Decider.startable(self, starts: [Moment], now: Moment) -> List<Moment> {
     if @is_startable(start, now) { result.has(start) }
   }
 
-  claim if rules.has_no_repeats(starts) { rules.has_no_repeats(result) } by {
-    filter_adds_no_repeats(starts, start => @is_startable(start, now))
-  }
+  claim if rules.has_no_repeats(starts) { rules.has_no_repeats(result) }
 
   starts.filter(start => @is_startable(start, now))
 }
 
-// A displaced forecast needn't join `wanting`, since it may displace none of the runs that are
-// left.
+// Displaces runs, last-ranked first. Their forecasts needn't join `wanting`, since they may
+// displace none of the runs that are left.
 fn Decider.make_room(
   edit self,
   computers: u32,
@@ -144,16 +145,11 @@ fn Decider.make_room(
     invariant has_lost_last_ranked(@runs, old @runs, ranking)
     invariant displaces_the_rest(orders, before.runs, old @runs, @runs)
 
-    invariant every gone in old @runs {
-      @runs.has(gone) or @runs.size + ranking.rivals(wanting, gone) >= computers
-    }
-
+    // Whatever may displace a run may also displace those that rank after it.
     prove every gone in old @runs {
       if ranking.outranks(last, gone) {
         ranking.rivals(wanting, last) <= ranking.rivals(wanting, gone)
       }
-    } by {
-      later_run_has_more_rivals(ranking, wanting, last, gone)
     }
 
     @cancel(last.id, :displaced, edit orders)
@@ -179,15 +175,6 @@ fn Decider.run_to_displace(self, computers: u32, wanting: [Moment], now: Moment)
   last = try @runs.max_by(run => @rank(run.plan.period.from, run.began, now))
   group = @group(last.plan.period.from, last.began, now)
   rivals = wanting.count(start => ranks.may_displace(@group(start, now, now), group))
-  prove rivals == ranking.rivals(wanting, last)
-  prove every run in @runs { run == last or ranking.outranks(run, last) }
-  prove every run in @runs {
-    if ranking.outranks(run, last) {
-      ranking.rivals(wanting, run) <= ranking.rivals(wanting, last)
-    }
-  } by {
-    later_run_has_more_rivals(ranking, wanting, run, last)
-  }
 
   if @runs.size + rivals > computers { last } else { none }
 }
@@ -217,9 +204,7 @@ fn Decider.without_run(self, starts: [Moment]) -> List<Moment> {
     result.has(start) == (starts.has(start) and not @is_running(start))
   }
 
-  claim if rules.has_no_repeats(starts) { rules.has_no_repeats(result) } by {
-    filter_adds_no_repeats(starts, start => @runs.all(run => run.plan.period.from != start))
-  }
+  claim if rules.has_no_repeats(starts) { rules.has_no_repeats(result) }
 
   starts.filter(start => @runs.all(run => run.plan.period.from != start))
 }

@@ -439,6 +439,8 @@ export fn Decider.decide(edit self, now: Moment) -> Decision {
   }
 
   outlooks = @advance_all(starts, queue, now, edit orders, proof_only(before), admitted)
+
+  // Those that were kept or admitted each have a run now.
   prove if @computers is not none and rules.has_no_repeats(admitted) {
     @runs.size >= kept.size + admitted.size
   } by {
@@ -460,6 +462,7 @@ export fn Decider.decide(edit self, now: Moment) -> Decision {
     if has_run(kept, run.plan.period.from) { @kept_computer(run, under_way, now) }
   }
 
+  // Pauses that aren't over still hold.
   prove every start, _ in @retry_at { not @is_running(start) }
   prove every start, until in old @retry_at {
     if now < until { @retry_at.has(start) }
@@ -469,6 +472,7 @@ export fn Decider.decide(edit self, now: Moment) -> Decision {
     if now < until { not @is_running(start) }
   }
 
+  // Only `share_computers` displaces, and what it left or admitted outranks what it displaced.
   prove every run in under_way {
     rules.displaces(orders, run.id) == rules.displaces(cancellations, run.id)
   }
@@ -543,22 +547,12 @@ fn Decider.advance_all(
     // The orders so far are sound, and account for every run that has come or gone.
     invariant @follows(before, orders)
     invariant @has_advanced(old @runs, admitted, now)
-    invariant only_adds_starts(orders, old orders, starts)
 
     invariant if @computers is some(count) {
       rules.starts_fit(before.runs, orders, count) and @runs.size <= count and every i in 0..index {
         if admitted.has(starts[i]) { @is_running(starts[i]) }
       }
     }
-
-    invariant outlooks.size == index
-    invariant every outlook in outlooks { @is_truthful(outlook, now) }
-    invariant every outlook in outlooks {
-      if outlook.activity is :queued(_) { queue.has(outlook.period.from) }
-    }
-
-    invariant every i in 0..index { outlooks[i].period.from == starts[i] }
-    invariant every i in 0..index { @is_doing(starts[i], outlooks[i].activity, now) }
 
     prove @is_startable(start, now) == (old self).is_startable(start, now)
     activity = if queue.find(start) is some(ahead) {

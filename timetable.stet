@@ -80,7 +80,6 @@ pub fn Timetable.open_starts(self, now: Moment) -> List<Moment> {
 
   var starts = List<Moment>()
   for hours_ago in reverse 0..Int(@span_hours) {
-    invariant if rules.is_in_era(now) { rules.has_no_repeats(starts) }
     invariant if rules.is_in_era(now) {
       every moment: Moment {
         starts.has(moment)

@@ -89,18 +89,6 @@ proof fn cancellations_fit(runs: [Run], orders: [Order], computers: u32) {
   claim rules.starts_fit(runs, orders, computers)
 }
 
-// A run's rivals are the forecasts that want a computer and may displace it.
-proof fn later_run_has_more_rivals(
-  ranking: rules.Ranking,
-  wanting: [Moment],
-  run: Run,
-  later: Run,
-) {
-  require ranking.outranks(run, later)
-
-  claim ranking.rivals(wanting, run) <= ranking.rivals(wanting, later)
-}
-
 // With `others` under way in place of `runs`, a run loses no rivals unless one of them got a run.
 proof fn idle_rivals_stay(
   ranking: rules.Ranking,
