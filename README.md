@@ -26,15 +26,17 @@ out/surge.h describes every type and call. Times are in **microseconds**, and mo
 |-|-|
 | `new` | At startup, with the timetable, the stations and the weights. |
 | `restore_published` | Next, for each published edition of a forecast that may still be open. The latest edition is enough only if the settings haven't changed. |
+| `set_computers` | At startup, and whenever the number changes. Each computer holds one run, and there may be none. The number takes effect at the next decision. A new decider has no limit, so **give it again after a restart.** |
 | `input_arrived`, `input_removed` | For each sea state, wind field, gauge series or river series. Include the sea states that runs save, and at startup those on disk, in the order that they came. |
 | `run_finished` | When a run succeeds. It returns the order to publish, with the list of substitutes. |
 | `run_failed` | When a run fails, or can't be started. |
-| `decide` | After each batch of reports, and at the `wake_at` that it last gave. It returns the starts and cancellations, and says which forecasts are waiting, blocked, overdue or out of time. |
+| `decide` | After each batch of reports, and at the `wake_at` that it last gave. It returns the starts and cancellations, and says which forecasts are waiting, queued, blocked, overdue or out of time. |
 
 Each order is given once, and counts as carried out. So save a publication's inputs before you publish it, to restore them after a restart, and keep trying if publishing fails. Stop trying once a later edition for that period is ordered, or the older one could overwrite it.
 
-Three things can catch you out:
+Four things can catch you out:
 
+- **Being on time takes computers enough** for every forecast to start at its last launch. Neither waiting for inputs nor starting over looks ahead to a queue.
 - **Report wind files joined** if they meet in mid-hour, or hold one time step each. Each hour has to lie within one file, or the forecast stays blocked.
 - **Leave the starting hour of the run that saved a sea state out of its span,** or that forecast can be rerun from its own output.
 - **Stations' weights add up,** so choose their total with the wind's weight in mind. Fifty gauges at a weight of 2 outweigh wind at 60.
@@ -56,9 +58,22 @@ Each source has a normal age, and an input that's older than that at the startin
 | published | rerun if newer inputs are worth at least a whole run. |
 | pausing after a failure | tried again after `retry_after`, whether or not it's published. The pause ends early if it reaches the last launch, or the *last chance*: the time it's due, less a run. A failure at or after the last chance gets its whole pause. |
 
+### Sharing computers
+
+A forecast *wants* a computer if it has no run, and the table above would start it now. Such forecasts, and the runs under way, rank in four groups, from first to last:
+
+| Group | It's | First in the group | It may displace |
+|-|-|-|-|
+| urgent | unpublished, its last launch has come, and its run began, or would begin, before it's due | the earliest period | any run that isn't urgent |
+| early | unpublished, and its last launch hasn't come | the earliest period | a rerun |
+| behind | any other that's unpublished | the latest period | a rerun |
+| rerun | published | the latest period | nothing |
+
+Each decision first cancels stuck runs. If there are still more runs than computers, it *displaces* the last-ranked until they fit, which cancels them with the reason `displaced`. Then each forecast that wants a computer, in order of rank, takes a free one, or else displaces the last-ranked run if it may, or else is `queued`. Its outlook then gives its place in the queue, from 1.
+
 ## What's proved
 
-The terms are defined in [rules.stet](rules.stet) and [terms.stet](terms.stet). The claims are about calls that return. They take the daemon's word for its files and its clock, and suppose that it carries out each order. Those about open forecasts, pauses and wake-up times are for the years 1970 to 9999.
+The terms are defined in [rules.stet](rules.stet) and [terms.stet](terms.stet). The claims are about calls that return. They take the daemon's word for its files and its clock, and suppose that it carries out each order. Those about open forecasts, pauses, giving way and wake-up times are for the years 1970 to 9999.
 
 - **Files.** A decider's list of files is just what was reported and not removed, in order of arrival. Every sound report is accepted, and one that's refused leaves the list alone.
 - **Sea state and wind.** Every run that's ordered has a sea state that reaches its starting hour, and wind for every moment of its span, from that list.
@@ -67,20 +82,23 @@ The terms are defined in [rules.stet](rules.stet) and [terms.stet](terms.stet). 
 - **Restarts.** A decider with the same settings accepts any publication's inputs, in any order, and then protects that edition as before. Restoring under another span, or other stations, ages or weights, is only tested.
 - **Substitutes.** A publication has the plan that its start order gave. It lists every input in that plan that was missing or older than normal, and nothing else. That it lists each just once is only tested.
 - **Runs.** They're only started for open forecasts. Their numbers rise, and none is below `first_run`. A period never has two under way, and only a run that's under way is canceled. One that was canceled, has failed or was already reported isn't published. One that finishes is only held back if its period has a forecast that's at least as good by the weights.
-- **On time.** After `decide`, every open forecast that has a sea state and a wind file for each hour is published or running, or else `wake_at` is no later than its last launch. From then on, only the pause after a failure holds it up, and the daemon is woken within `retry_after`, unless the forecast will have closed. After its last launch, an unpublished forecast's run is only canceled for reaching `run_limit`.
-- **Reruns.** After `decide`, an open forecast that's published is running again, or pausing after a failure, if the best files are enough for a run and gain at least `run_time` by the weights.
+- **Computers.** A daemon that carries out the orders in turn never starts a run without a free computer, and no decision leaves more runs than computers. Only `set_computers` changes the number. With no limit, nothing is queued or displaced.
+- **Giving way.** A forecast is only queued if every computer is in use, by runs that it may not displace. So nothing unpublished is queued while a rerun is under way, and nothing urgent while a run that isn't urgent is. No forecast that ranks after it got a computer in that decision. A run is only displaced if that decision leaves every computer with a run that outranks it, and each forecast that got a computer was allowed to displace it.
+- **On time.** After `decide`, every open forecast that has a sea state and a wind file for each hour is published or running, or else `wake_at` is no later than its last launch. From then on, only the queue or the pause after a failure holds it up. In a pause, the daemon is woken within `retry_after`, unless the forecast will have closed. After its last launch, an unpublished forecast's run is only canceled for reaching `run_limit`, or by being displaced.
+- **Reruns.** After `decide`, an open forecast that's published is running again, queued, or pausing after a failure, if the best files are enough for a run and gain at least `run_time` by the weights.
 - **Overdue.** The daemon is woken by the time an open, unpublished forecast is due. From then until it closes or is published, its outlook says that it's overdue. No outlook says so wrongly.
 - **Waking.** `wake_at` is after `now`, and no later than the next starting hour or the time limit of any run that's under way. No decision leaves a run more than `run_limit` to go, even if the clock was set back.
 - **Pauses.** A failure pauses its own period, published or not, and leaves other pauses alone. No run is under way for a period while it pauses, and a decision never leaves more than `retry_after` of a pause to go, even if the clock was set back. Every failure gets some pause, which ends just as the table above says. A decision never lengthens it, and only shortens it if the clock was set back. A new decider knows of no pauses.
-- **Retries.** If a run fails before its last chance, or a decision in its pause finds the clock set back to before then, the pause is over by the last chance. The daemon is woken by then for any open forecast that isn't running but needs a run, meaning that it has files enough, and is unpublished or worth a rerun. The first decision after the pause starts that run, though an unpublished forecast may still wait for inputs until its last launch.
+- **Retries.** If a run fails before its last chance, or a decision in its pause finds the clock set back to before then, the pause is over by the last chance. The daemon is woken by then for any open forecast that isn't running or queued but needs a run, meaning that it has files enough, and is unpublished or worth a rerun. The first decision after the pause starts or queues that run, though an unpublished forecast may still wait for inputs until its last launch.
 
 ## What's only tested
 
 - The size of each gain, and so how long a forecast waits before its last launch, and whether a restart or a rerun is worth it.
 - That nothing is restarted or rerun for too small a gain, and that a rerun is left to finish in the end.
 - That the daemon is woken just when a pause ends, and not only within the limits above.
-- An outlook's activity, and the reason given for a cancellation or a refusal.
+- The rest of an outlook's activity, including its place in the queue, and the reason given for a refusal or for any other cancellation.
+- The sequence of the orders, and that with computers enough, every answer is the same as with no limit.
 - Just which settings and records are refused.
-- The C interface, by a caller that runs a year of forecasts and checks for leaks.
+- The C interface, by a caller that runs a year of forecasts, with no limit and on one computer, and checks for leaks.
 
-Besides examples, the tests have a daemon that meets random arrivals, losses, failures, restarts and clock changes. It compares every order, outlook and wake-up time with a [plain model](tests/model.tests), for one timetable and one set of weights. [Other tests](tests/settings.tests) draw the settings at random, and [some](tests/retries.tests) follow a model that always fails, with random pauses and margins.
+Besides examples, the tests have a daemon that meets random arrivals, losses, failures, restarts, clock changes and shortages of computers. It compares every order, outlook and wake-up time with plain models of the [weights](tests/model.tests) and the [queue](tests/rota.tests), for forecasts that are one, three or six hours apart and one set of weights. [Other tests](tests/settings.tests) draw the settings at random, and [some](tests/retries.tests) follow a model that always fails, with random pauses and margins.
