@@ -1,12 +1,13 @@
 # Notes
 
 ## Open questions about the spec
-- Should a run start over while another forecast is queued behind it? The ticket says that it keeps its computer, and that waiting doesn't look ahead to a queue, so starting over doesn't either. That can make the queued forecast late, but only if there aren't computers enough for rule 5.
+- Should a request be able to replace a forecast with one from strictly older inputs, as when bad wind is removed and only older wind is left? The ticket has a requested run published whatever it gains, but SPEC.md and rule 3 forbid this one, and they win. Nothing is started, the outlook says blocked, and the request stands until better files come. Meanwhile the forecast from the bad file stays published.
+- If a requested edition is worse by the weights than the one that it replaced, should later files be weighed against it? They are, since it's what the public sees. So a file that arrives later can cause a rerun that it wouldn't have otherwise. That edition is put down to the file, and not to the request, for rule 12.
 
 ## Rules that must always hold
 1. No run starts without a saved sea state that reaches its starting hour. A state reaches an hour that's within its span, ends included.
 2. No run starts without wind for every moment of its span. Wind may come from several files, but each hour has to lie within one.
-3. A published forecast is never replaced by one for the same period built from strictly older inputs, whether directly or by way of other editions. That compares like with like: the sea state, the wind of each hour, and each station. Inputs are strictly older if none is newer and at least one is older, and a missing input is older than any.
+3. A published forecast is never replaced by one for the same period built from strictly older inputs, whether directly or by way of other editions. That compares like with like: the sea state, the wind of each hour, and each station. Inputs are strictly older if none is newer and at least one is older, and a missing input is older than any. A request makes no exception.
 4. Every forecast lists all the substitutes it used, and nothing else.
 5. Hoping for better data never makes a forecast late, whether by waiting or by starting over, so long as there are computers enough for every forecast to start at its last launch.
 6. A run that was canceled or failed is never published, and no run is published twice.
@@ -15,15 +16,17 @@
 9. A daemon that carries out the orders in turn never starts a run without a free computer, and no decision leaves more runs than computers.
 10. After a decision, nothing is queued while a computer is free, nothing unpublished while a rerun is under way, and nothing urgent while a run that isn't urgent is.
 11. With no limit on computers, or with enough of them, nothing is queued or displaced, and the number changes no answer.
+12. A request for a rerun leads to one extra edition at most.
+13. Until a rerun is requested, the rules about requests change no answer. Nor does a request that's refused.
 
 ## Other rules that a user would notice
 - A forecast is open from its starting hour until `open_for` has passed. After that nothing is started for it and it has no outlook, even if it was never published. A run that's under way may still finish and be published. It holds its computer and ranks like any other, and if it's displaced, it isn't started again.
 - An overdue forecast still starts as soon as it can, while it's open.
 - A period has at most one run at a time. Runs for different periods go side by side, as far as the computers allow.
-- When some inputs are older and some newer, the weights decide, so stations together may outweigh wind.
+- When some inputs are older and some newer, the weights decide, so stations together may outweigh wind. A requested run is published whichever way they fall.
 - Each hour gets the newest wind file that covers all of it, even if its neighbors' are from other weather runs. Smoothing the seams is up to the model.
 - A run may do without a gauge or a river. The gap is listed among the substitutes.
-- Of two equally new inputs, the one reported last is used. Such a correction doesn't cause a rerun by itself, so a forecast from bad wind stays published until something newer arrives.
+- Of two equally new inputs, the one reported last is used. Such a correction doesn't cause a rerun by itself, so a forecast from bad wind stays published until something newer arrives or a rerun is requested.
 - A station's input is its whole series so far, since a run gets one file for each station. It isn't used if it's older than `max_age`, or only begins after the starting hour. Doing without it weighs the same as `max_age`.
 - Wind from after the starting hour counts as better. For other sources, nothing is gained by being newer than the starting hour.
 - Wind's weight is spread evenly over the hours of the span.
@@ -35,9 +38,16 @@
 - A displaced forecast gets no pause, and is judged in the same decision like any without a run. So it's usually queued, but may be waiting, blocked or settled if its files have gone.
 - A run that starts over for better inputs keeps its computer. If it's displaced too, it's only displaced.
 - Orders come in this sequence: cancellations of stuck runs, then displacements, last-ranked first, then the rest by period.
+- A run starts over even if that makes a queued forecast late, which can only happen if there aren't computers enough for rule 5.
 - A queued forecast reserves no files, and gets the best there are when it starts. It can be overdue, and closes as usual. If it's early, the daemon is woken at its last launch.
 - A forecast that's waiting, pausing or blocked holds no computer, and isn't queued.
 - The clock may be set back. What's published is still remembered, and an input from after `now` is refused. A failure or a start from after `now` counts as happening at the next decision, so no more than a whole pause or `run_limit` is ever left to go.
 - Setting the clock forward, even to undo setting it back, ages the runs that are under way. One that then seems past `run_limit` is canceled, though it may be healthy.
 - A period stays the same when its span changes in a restart. Its forecast stays published and protected, and isn't rerun just for its new length. Added hours that its wind didn't cover count as having the wind that lasted longest.
 - If no sea state reaches the starting hour, as after a long outage, the forecast stays blocked until the daemon supplies one. The library never orders a cold start.
+- A request is refused if no forecast for that hour is open, or else if that forecast is unpublished.
+- While a request stands, its forecast is worth a rerun whatever the gain, or is blocked if the files aren't enough. The rerun ranks, queues, pauses and starts over like any other.
+- A request stands until a run that was ordered after it has finished, and that run answers all the requests made before it was ordered. A run that was already under way carries on, but if it starts over, the new run answers the request.
+- A request isn't answered if its forecast closes first, unless the clock is set back to when it was open. A new decider knows of no requests.
+- If the best files are strictly older than any edition of a forecast, it isn't rerun, and a run that would be published doesn't start over with them. With a request it's blocked, for the first need that has an older input than that edition had, and the need's `oldest_as_of` says how new that one was.
+- Editions are restored in any order, so after a restart, new files are weighed against the best of them, even if a requested one replaced it.

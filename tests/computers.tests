@@ -218,7 +218,6 @@ test "the latest rerun goes first, and a closed forecast's run holds its compute
   expect activities(decision) == [:queued(1), :running(5)]
 }
 
-// NOTES.md asks the owner about this.
 test "starting over doesn't look ahead to the queue" {
   slow = Timetable { ..timetable(), start_hours: [0, 1], run_time: 90m }
   var decider = new_decider(1, slow)
