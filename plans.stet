@@ -133,6 +133,29 @@ pub fn Plan.is_better_than(self, other: Plan) -> Bool {
   @staleness() < other.staleness()
 }
 
+// Returns the position of the first need for which `other` has a newer input.
+pub fn Plan.first_older_pick(self, other: Plan) -> Size? {
+  proved require rules.have_same_needs(self, other)
+
+  for index, pick in @picks {
+    theirs = other.picks[index].input else continue
+    ours = pick.input else return index
+    if ours.as_of < theirs.as_of { return index }
+  }
+
+  none
+}
+
+// If this plan is strictly older than `edition`, returns the first need in which it's behind,
+// narrowed to inputs that are as new as the edition's.
+pub fn Plan.shortfall(self, edition: Plan) -> Need? {
+  proved require rules.have_same_needs(self, edition)
+
+  if edition.first_older_pick(self) is not none { return none }
+  pick = edition.picks[try @first_older_pick(edition)]
+  Need { ..pick.need, oldest_as_of: pick.input?.as_of }
+}
+
 pub proof fn older_plan_is_no_less_stale(plan: Plan, other: Plan) {
   claim if rules.is_strictly_older(plan, other) { plan.staleness() >= other.staleness() }
 

@@ -1,13 +1,13 @@
 // Decides when storm surge forecasts are started, canceled and published. The daemon keeps the
 // files, the models and the clock. It reports what has happened, and then calls `decide`.
 
-part proofs/sharing, sharing, terms
+part editions, proofs/sharing, sharing, terms
 
 // A panic would take the daemon down with it.
 must only panic explicitly
 
 import ./inputs { Input, InputId, extend_wind }
-import ./needs { BadSources, Sources }
+import ./needs { BadSources, Need, Sources }
 import ./orders {
   Activity, Cancellation, Decision, Order, Outlook, Publication, Reason, Run, RunId,
 }
@@ -31,6 +31,8 @@ pub type Decider {
   retry_at: Map<Moment, Moment> = Map(),
   // The plans behind the forecasts that the public now sees, by starting hour.
   published: Map<Moment, Plan> = Map(),
+  // Their other editions, apart from those that had no newer input.
+  other_editions: Map<Moment, List<Plan>> = Map(),
   // Every order that `decide` has returned. It's only for the claims, and is never stored.
   given: ProofOnly<List<Order>> = proof_only([]),
 }
@@ -160,7 +162,9 @@ export fn Decider.restore_published(edit self, start: Moment, used: [Input]) fai
   }
 
   if plan.unmet_need() is not none { fail :incomplete }
-  _ = @publish_if_better(plan)
+
+  // Editions may come in any order, so the best counts as the one that's published.
+  if @is_improvement(plan) { @publish(plan) } else { @set_aside(start, plan) }
 }
 
 // Says how many computers the daemon has, each of which holds one run. It takes effect at the next
@@ -254,7 +258,8 @@ export fn Decider.run_finished(edit self, id: RunId) -> Publication? {
     plans.older_plan_is_no_less_stale(run.plan, edition)
   }
 
-  if not @publish_if_better(run.plan) { return none }
+  if not @is_improvement(run.plan) { return none }
+  @publish(run.plan)
   Publication { run: id, plan: run.plan, substitutes: run.plan.substitutes() }
 }
 
@@ -751,13 +756,9 @@ fn Decider.end_run(edit self, id: RunId) -> Run? {
   ended
 }
 
-fn Decider.publish_if_better(edit self, plan: Plan) -> Bool {
-  proved require rules.has_needs(plan, @sources.needs(plan.period.from, @timetable.span_hours))
-
-  start = plan.period.from
-  if @published.get(start) is some(current) and not plan.is_better_than(current) { return false }
-  @published[start] = plan
-  true
+fn Decider.is_improvement(self, plan: Plan) -> Bool {
+  current = @published.get(plan.period.from) else return true
+  plan.is_better_than(current)
 }
 
 fn Decider.outlook(self, start: Moment, activity: Activity, now: Moment) -> Outlook {

@@ -396,6 +396,21 @@ test "every edition that's restored is protected, even if the weights have chang
   expect decider.orders_at(5h).is_empty()
 }
 
+test "an edition is only set aside if it has a newer input than the published one" {
+  traded = [sea_state(1, -6h), wind(2, -1h), gauge(3, -1h)]
+  outdone = [sea_state(1, -6h), wind(2, -1h), gauge(5, -2h)]
+  best = [sea_state(1, -6h), wind(4, 0h), gauge(5, -2h)]
+  var decider = decider_with([])
+  for used in each([outdone, outdone, traded, best], [best, traded, outdone, traded]) {
+    decider.restore_published(at(0h), used)
+  }
+
+  expect decider.other_editions[at(0h)].size == 1
+  between = [sea_state(1, -6h), wind(2, -1h), gauge(6, -90m)]
+  expect decider.shortfall(best_plan(four_a_day(), coast(), at(0h), between)) is some(need)
+    and need.source == :gauge(1)
+}
+
 test "a published forecast is still protected once the span has been made longer" {
   longer = Timetable { ..four_a_day(), span_hours: 18 }
   var decider = decider_with([sea_state(3, -12h), wind(4, -12h, 48h)], longer)

@@ -10,6 +10,11 @@ spec fn Decider.protects(self, edition: Plan) -> Bool {
     and current.staleness() <= edition.staleness()
 }
 
+// The plan has the needs of the forecast that begins at `start`.
+spec fn Decider.fits(self, plan: Plan, start: Moment) -> Bool {
+  rules.has_needs(plan, @sources.needs(start, @timetable.span_hours))
+}
+
 spec fn Decider.is_restorable(self, edition: Plan, start: Moment, used: [Input]) -> Bool {
   plans.is_runnable(edition, @timetable, @sources)
     and edition.period.from == start
