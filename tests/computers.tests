@@ -1,65 +1,11 @@
 // Follows forecasts that have to share computers. Each is open for twelve hours, so they overlap.
 
-import /helpers { at, four_a_day, span, wind }
-import /inputs { Input }
-import /needs { Sources, Weighting }
-import /orders { Activity, Decision, RunId }
-import /surge { Decider }
+import /helpers { at }
+import ./overlapping {
+  activities, finishes, new_decider, orders_in, published_at_midnight, sea_state_from,
+  overlapping_day, wind_arrives, wind_of,
+}
 import /timetable { Timetable }
-
-fn timetable() -> Timetable {
-  Timetable { ..four_a_day(), span_hours: 48, open_for: 12h, run_limit: 2h }
-}
-
-fn new_decider(computers: u32?, settings: Timetable = timetable()) -> Decider {
-  sources = Sources {
-    sea_state: Weighting { normal_age: 0h, minutes_per_hour: 0 },
-    wind: Weighting { normal_age: 0h, minutes_per_hour: 60 },
-    stations: [],
-  }
-
-  var decider = Decider.new(settings, sources, 1)
-  if computers is some(count) { decider.set_computers(count) }
-  decider
-}
-
-// A sea state that reaches every starting hour from this one on.
-fn sea_state_from(first: Duration) -> Input {
-  Input { id: u64(first / 1h), source: :sea_state, as_of: at(-6h), covers: span(first, 48h) }
-}
-
-fn wind_of(as_of: Duration) -> Input { wind(u64(1000 + as_of / 1m), as_of, 72h) }
-
-// The midnight forecast is published from wind of 00:00, which is the only wind so far.
-fn published_at_midnight(computers: u32? = 1) -> Decider {
-  var decider = new_decider(computers)
-  used = [sea_state_from(0h), wind_of(0h)]
-  decider.restore_published(at(0h), used)
-  for input in used { decider.input_arrived(input, at(0h)) }
-  decider
-}
-
-fn wind_arrives(edit decider: Decider, as_of: Duration, now: Duration) -> Decision {
-  decider.input_arrived(wind_of(as_of), at(now))
-  decider.decide(at(now))
-}
-
-fn finishes(edit decider: Decider, run: RunId, now: Duration) -> Decision {
-  expect decider.run_finished(run) is not none
-  decider.decide(at(now))
-}
-
-fn orders_in(decision: Decision) -> List<Text> {
-  decision.orders.map(order => match order {
-    :start(run) => "start {run.id} for {((run.plan.period.from - at(0h)) / 1h).zero_pad(2)}:00"
-    :cancel(cancellation) => "cancel {cancellation.run}: {cancellation.reason.name}"
-  })
-}
-
-// They're in order of period.
-fn activities(decision: Decision) -> List<Activity> {
-  decision.outlooks.map(outlook => outlook.activity)
-}
 
 test "a new forecast goes ahead of a rerun, which starts when the computer is free" {
   var decider = published_at_midnight()
@@ -112,7 +58,7 @@ test "a new number only takes effect at the next decision" {
 }
 
 test "an urgent forecast waits for an urgent run, and takes its place once that's stuck" {
-  var decider = new_decider(1, Timetable { ..timetable(), start_hours: [0, 1] })
+  var decider = new_decider(1, Timetable { ..overlapping_day(), start_hours: [0, 1] })
   for input in [sea_state_from(0h), wind_of(-6h)] { decider.input_arrived(input, at(0h)) }
   var decision = wind_arrives(edit decider, 1h, now: 2h + 50m)
   expect orders_in(decision) == ["start 1 for 00:00"]
@@ -219,7 +165,7 @@ test "the latest rerun goes first, and a closed forecast's run holds its compute
 }
 
 test "starting over doesn't look ahead to the queue" {
-  slow = Timetable { ..timetable(), start_hours: [0, 1], run_time: 90m }
+  slow = Timetable { ..overlapping_day(), start_hours: [0, 1], run_time: 90m }
   var decider = new_decider(1, slow)
   for input in [sea_state_from(0h), wind_of(-1h)] { decider.input_arrived(input, at(0h)) }
   expect orders_in(decider.decide(at(1h))) == ["start 1 for 00:00"]
