@@ -2,6 +2,19 @@
 
 part of surge
 
+// Says whether this run would be published if it finished now.
+fn Decider.would_publish(self, run: Run) -> Bool {
+  proved require @fits(run.plan, run.plan.period.from)
+
+  @shortfall(run.plan) is none
+    and (@is_improvement(run.plan) or @requests.any(request => request.is_answered_by(run)))
+}
+
+fn Decider.is_improvement(self, plan: Plan) -> Bool {
+  current = @published.get(plan.period.from) else return true
+  plan.is_better_than(current)
+}
+
 // Makes this the edition that the public sees.
 fn Decider.publish(edit self, plan: Plan) {
   proved require @fits(plan, plan.period.from)

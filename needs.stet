@@ -64,7 +64,8 @@ pub data Need {
   span: Span,
   // An input from before this is a substitute.
   wanted_as_of: Moment,
-  // An input from before this is useless. Only a station has such a limit.
+  // An input from before this is useless. In a plan, only a station has such a limit. An outlook
+  // also gives one if a requested rerun is blocked because its files are too old.
   oldest_as_of: Moment?,
   // The source's weight, which is divided evenly among its `shares` needs.
   minutes_per_hour: u16,

@@ -30,7 +30,7 @@ pub type Activity =
   | blocked(Need)    // It can't start until an input arrives for this need.
   | waiting(Moment)  // It will start then, unless the inputs change or it's queued.
   | running(RunId)
-  | settled       // It's published, and nothing has arrived that's worth a rerun.
+  | settled       // It's published, no request stands, and nothing is worth a rerun.
   | out_of_time   // A run has failed, and the forecast will close before it can be tried again.
   | queued(Size)  // It only lacks a computer. This is its place in the queue, from 1.
 

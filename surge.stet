@@ -17,6 +17,14 @@ import ./ranks { Group, Rank }
 import ./rules
 import ./timetable { BadTimetable, Timetable }
 
+// A request to rerun the forecast that begins at `start`. Runs are numbered in order, so those from
+// `first_run` up were ordered after it.
+data Request { start: Moment, first_run: RunId }
+
+fn Request.is_answered_by(self, run: Run) -> Bool {
+  run.plan.period.from == @start and run.id >= @first_run
+}
+
 pub type Decider {
   timetable: Timetable,
   sources: Sources,
@@ -33,6 +41,8 @@ pub type Decider {
   published: Map<Moment, Plan> = Map(),
   // Their other editions, apart from those that had no newer input.
   other_editions: Map<Moment, List<Plan>> = Map(),
+  // Those that still stand.
+  requests: List<Request> = [],
   // Every order that `decide` has returned. It's only for the claims, and is never stored.
   given: ProofOnly<List<Order>> = proof_only([]),
 }
@@ -209,8 +219,21 @@ export fn Decider.input_removed(edit self, id: InputId) {
   @inputs.retain(input => input.id != id)
 }
 
+pub type BadRequest =
+  | not_open  // No forecast begins at that hour, or it hasn't opened, or it has closed.
+  | unpublished
+
+// Asks for a published forecast to be run again, whatever that gains. The request stands until a
+// run that's ordered after it has finished. A new decider knows of no requests.
+export fn Decider.request_rerun(edit self, start: Moment, now: Moment) fails BadRequest {
+  if not @timetable.is_open(start, now) { fail :not_open }
+  if not @published.has(start) { fail :unpublished }
+  @requests.push_unique(Request { start, first_run: @next_run })
+}
+
 // Reports that a run has succeeded, and returns the order to publish it. There's none if the run
-// was canceled or already reported, or if what's published is at least as good.
+// was canceled or already reported, if it's strictly older than an earlier edition, or if it wasn't
+// requested and what's published is at least as good.
 export fn Decider.run_finished(edit self, id: RunId) -> Publication? {
   // **No older replacement.** The record of what's published follows the orders exactly.
   claim every start: Moment {
@@ -258,7 +281,9 @@ export fn Decider.run_finished(edit self, id: RunId) -> Publication? {
     plans.older_plan_is_no_less_stale(run.plan, edition)
   }
 
-  if not @is_improvement(run.plan) { return none }
+  should_publish = @would_publish(run)
+  @requests.retain(request => not request.is_answered_by(run))
+  if not should_publish { return none }
   @publish(run.plan)
   Publication { run: id, plan: run.plan, substitutes: run.plan.substitutes() }
 }
@@ -696,7 +721,14 @@ fn Decider.reason_not_to_start(self, plan: Plan, now: Moment) -> Activity? {
   start = plan.period.from
   var launch_at = @retry_at.get(start) else now
   if @published.get(start) is some(current) {
-    if not @should_rerun(current, plan) { return :settled }
+    is_requested = @requests.any(request => request.start == start)
+    if not is_requested and not policy.is_worth_rerun(@timetable, plan.gain_over(current)) {
+      return :settled
+    }
+
+    if (plan.unmet_need() else @shortfall(plan)) is some(need) {
+      return if is_requested { :blocked(need) } else { :settled }
+    }
   } else {
     if plan.unmet_need() is some(need) { return :blocked(need) }
     launch_at = max(launch_at, policy.launch_time(@timetable, start, plan.patience()))
@@ -712,10 +744,8 @@ fn Decider.should_restart(self, run: Run, plan: Plan, now: Moment) -> Bool {
   plan.unmet_need() is none
     and policy.has_time_to_restart(@timetable, start, now, @published.has(start), run.discarded)
     and policy.is_worth_restart(plan.gain_over(run.plan), now - run.began)
-}
-
-fn Decider.should_rerun(self, current: Plan, plan: Plan) -> Bool {
-  plan.unmet_need() is none and policy.is_worth_rerun(@timetable, plan.gain_over(current))
+    // A run that would be published isn't given up for one that couldn't be.
+    and not (@shortfall(plan) is not none and @would_publish(run))
 }
 
 fn Decider.launch(
@@ -754,11 +784,6 @@ fn Decider.end_run(edit self, id: RunId) -> Run? {
   ended = try @runs.first_where(run => run.id == id)
   @runs.retain(run => run.id != id)
   ended
-}
-
-fn Decider.is_improvement(self, plan: Plan) -> Bool {
-  current = @published.get(plan.period.from) else return true
-  plan.is_better_than(current)
 }
 
 fn Decider.outlook(self, start: Moment, activity: Activity, now: Moment) -> Outlook {

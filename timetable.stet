@@ -68,6 +68,10 @@ pub fn Timetable.is_start(self, moment: Moment) -> Bool {
   @start_hours.any(hour => moment == moment.round_down(24h) + 1h * hour)
 }
 
+pub fn Timetable.is_open(self, start: Moment, now: Moment) -> Bool {
+  @is_start(start) and start <= now and not @has_closed(start, now)
+}
+
 // Returns the starting hours of the forecasts that may be run now, earliest first.
 pub fn Timetable.open_starts(self, now: Moment) -> List<Moment> {
   claim every start in result { @is_start(start) }

@@ -13,7 +13,7 @@ pub fn overlapping_day() -> Timetable {
 
 pub fn new_decider(computers: u32?, settings: Timetable = overlapping_day()) -> Decider {
   sources = Sources {
-    sea_state: Weighting { normal_age: 0h, minutes_per_hour: 0 },
+    sea_state: Weighting { normal_age: 6h, minutes_per_hour: 0 },
     wind: Weighting { normal_age: 0h, minutes_per_hour: 60 },
     stations: [],
   }

@@ -1,0 +1,156 @@
+// Follows the reruns that the daemon asks for.
+
+import /helpers { at, span }
+import /inputs { Input }
+import /orders { Activity, Decision, RunId }
+import ./overlapping {
+  activities, finishes, orders_in, published_at_midnight, sea_state_from, wind_arrives, wind_of,
+}
+import /plans { Plan }
+import /surge { Decider }
+
+fn corrected_wind() -> Input { Input { ..wind_of(0h), id: 2000 } }
+
+fn asks(edit decider: Decider, now: Duration) -> Decision {
+  decider.request_rerun(at(0h), at(now))
+  decider.decide(at(now))
+}
+
+fn midnight(decision: Decision) -> Activity? {
+  decision.outlooks.first_where(outlook => outlook.period.from == at(0h))?.activity
+}
+
+fn is_settled(decision: Decision) -> Bool {
+  decision.orders.is_empty() and midnight(decision) == :settled
+}
+
+fn files(plan: Plan) -> List<Input> {
+  var used = plan.picks.filter_map(pick => pick.input)
+  used.dedup()
+  used
+}
+
+// Says whether the only order is to start this run of the midnight forecast, with this wind.
+fn starts_with(decision: Decision, id: RunId, wind: [Input]) -> Bool {
+  decision.orders is [:start(run)]
+    and run.id == id
+    and run.plan.period.from == at(0h)
+    and files(run.plan)[1..] == wind
+}
+
+test "a correction is run and published once that's requested" {
+  var decider = published_at_midnight(none)
+  decider.input_arrived(corrected_wind(), at(2h))
+  expect is_settled(decider.decide(at(2h)))
+  expect starts_with(asks(edit decider, 2h + 10m), 1, [corrected_wind()])
+
+  expect decider.run_finished(1) is some(publication)
+    and files(publication.plan) == [sea_state_from(0h), corrected_wind()]
+    and publication.substitutes.is_empty()
+  expect is_settled(decider.decide(at(2h + 55m)))
+}
+
+test "one run answers all the requests before it, even with the same files" {
+  var decider = published_at_midnight(none)
+  decider.request_rerun(at(0h), at(2h))
+  expect starts_with(asks(edit decider, 2h), 1, [wind_of(0h)])
+  expect is_settled(finishes(edit decider, 1, now: 2h + 45m))
+}
+
+test "a request is refused unless its forecast is open and published" {
+  var decider = published_at_midnight(none)
+  expect decider.request_rerun(at(6h), at(7h)) fails :unpublished
+  for start in [3h, 12h] {
+    expect decider.request_rerun(at(start), at(7h)) fails :not_open
+  }
+
+  expect decider.decide(at(7h)).orders.is_empty()
+
+  expect decider.request_rerun(at(0h), at(each(12h, -1us))) fails :not_open
+  expect is_settled(decider.decide(at(7h)))
+}
+
+test "a request is accepted from the starting hour until just before closing" {
+  var decider = published_at_midnight(none)
+  expect orders_in(asks(edit decider, each(0h, 12h - 1us))).has("start 1 for 00:00")
+}
+
+test "a request outlasts a failure" {
+  var decider = published_at_midnight(none)
+  decider.input_arrived(corrected_wind(), at(2h))
+  _ = asks(edit decider, 2h + 10m)
+  decider.run_failed(1, at(2h + 20m))
+  decision = decider.decide(at(2h + 20m))
+  expect decision.orders.is_empty() and decision.wake_at == at(2h + 25m)
+  expect midnight(decision) == :waiting(at(2h + 25m))
+
+  expect starts_with(decider.decide(at(2h + 25m)), 2, [corrected_wind()])
+  expect is_settled(finishes(edit decider, 2, now: 3h + 10m))
+}
+
+test "a request outlasts a stuck run" {
+  var decider = published_at_midnight(none)
+  _ = asks(edit decider, 2h)
+  expect orders_in(decider.decide(at(4h))) == ["cancel 1: overran", "start 2 for 00:00"]
+  expect decider.run_finished(1) is none
+  expect is_settled(finishes(edit decider, 2, now: 4h + 45m))
+}
+
+test "a requested rerun is displaced and queued like any other" {
+  var decider = published_at_midnight(computers: 1)
+  var decision = asks(edit decider, 8h + 40m)
+  expect orders_in(decision) == ["start 1 for 00:00"]
+  expect activities(decision) == [:running(1), :waiting(at(9h))]
+
+  decision = decider.decide(at(9h))
+  expect orders_in(decision) == ["cancel 1: displaced", "start 2 for 06:00"]
+  expect activities(decision) == [:queued(1), :running(2)]
+  expect orders_in(finishes(edit decider, 2, now: 9h + 45m)) == ["start 3 for 00:00"]
+  expect is_settled(finishes(edit decider, 3, now: 10h + 30m))
+}
+
+test "a run that's under way carries on, and the requested one follows it" {
+  var decider = published_at_midnight(none)
+  expect starts_with(wind_arrives(edit decider, 3h, now: 4h), 1, [wind_of(0h), wind_of(3h)])
+  expect asks(edit decider, 4h + 10m).orders.is_empty()
+  expect starts_with(finishes(edit decider, 1, now: 4h + 45m), 2, [wind_of(0h), wind_of(3h)])
+  expect is_settled(finishes(edit decider, 2, now: 5h + 30m))
+}
+
+test "a run that starts over after a request answers it" {
+  var decider = published_at_midnight(none)
+  _ = wind_arrives(edit decider, 3h, now: 4h)
+  _ = asks(edit decider, 4h + 10m)
+  expect orders_in(wind_arrives(edit decider, 4h, now: 4h + 20m))
+    == ["cancel 1: better_inputs", "start 2 for 00:00"]
+  expect is_settled(finishes(edit decider, 2, now: 5h + 5m))
+}
+
+test "a requested rerun is blocked until there are files enough" {
+  var decider = published_at_midnight(none)
+  decider.input_removed(wind_of(0h).id)
+  decision = asks(edit decider, 2h)
+  expect decision.orders.is_empty()
+  expect midnight(decision) is some(:blocked(need))
+    and need.source is :wind
+    and need.span == span(0h, 1h)
+
+  decider.input_arrived(corrected_wind(), at(2h + 30m))
+  expect starts_with(decider.decide(at(2h + 30m)), 1, [corrected_wind()])
+  expect is_settled(finishes(edit decider, 1, now: 3h + 15m))
+}
+
+test "a request during a requested run gets a run of its own" {
+  var decider = published_at_midnight(none)
+  expect starts_with(asks(edit decider, 2h), 1, [wind_of(0h)])
+  expect asks(edit decider, 2h + 20m).orders.is_empty()
+  expect starts_with(finishes(edit decider, 1, now: 2h + 45m), 2, [wind_of(0h)])
+  expect is_settled(finishes(edit decider, 2, now: 3h + 30m))
+}
+
+test "a requested run may finish after closing, but none starts then" {
+  var decider = published_at_midnight(none)
+  _ = asks(edit decider, 11h + 30m)
+  _ = asks(edit decider, 11h + 40m)
+  expect finishes(edit decider, 1, now: 12h + 15m).orders.is_empty()
+}
