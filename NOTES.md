@@ -51,3 +51,4 @@
 - A request isn't answered if its forecast closes first, unless the clock is set back to when it was open. A new decider knows of no requests.
 - If the best files are strictly older than any edition of a forecast, it isn't rerun, and a run that would be published doesn't start over with them. With a request it's blocked, for the first need that has an older input than that edition had, and the need's `oldest_as_of` says how new that one was.
 - Editions are restored in any order, so after a restart, new files are weighed against the best of them, even if a requested one replaced it.
+- If the settings change in a restart, a station or an hour that's no longer needed isn't compared, so a requested edition may do without it. Readings that are only too old for a new `max_age` still count as newer than none.

@@ -153,7 +153,19 @@ pub fn Plan.shortfall(self, edition: Plan) -> Need? {
 
   if edition.first_older_pick(self) is not none { return none }
   pick = edition.picks[try @first_older_pick(edition)]
-  Need { ..pick.need, oldest_as_of: pick.input?.as_of }
+  as_of = try pick.input?.as_of
+  Need { ..pick.need, oldest_as_of: max(as_of, pick.need.oldest_as_of else as_of) }
+}
+
+// Gives each need that has no input the newest that's only too old for it. That weighs the same as
+// having none, but still counts as newer.
+pub fn Plan.with_expired(self, inputs: [Input]) -> Plan {
+  picks = @picks.map(pick => Pick {
+    ..pick,
+    input: pick.input else Need { ..pick.need, oldest_as_of: none }.newest(inputs),
+  })
+
+  Plan { period: @period, picks }
 }
 
 pub proof fn older_plan_is_no_less_stale(plan: Plan, other: Plan) {

@@ -173,6 +173,9 @@ export fn Decider.restore_published(edit self, start: Moment, used: [Input]) fai
 
   if plan.unmet_need() is not none { fail :incomplete }
 
+  // A station's `max_age` may have been longer then, too.
+  plan = plan.with_expired(used)
+
   // Editions may come in any order, so the best counts as the one that's published.
   if @is_improvement(plan) { @publish(plan) } else { @set_aside(start, plan) }
 }

@@ -16,7 +16,7 @@ fn any_weighting(edit rng: random.Rng) -> Weighting {
 }
 
 // Its settings and files are drawn at random, but are enough to run the midnight forecast.
-fn any_decider(edit rng: random.Rng) -> Decider {
+fn any_decider(edit rng: random.Rng, max_age_step: Duration = 1h) -> Decider {
   var sources = Sources {
     sea_state: any_weighting(edit rng),
     wind: any_weighting(edit rng),
@@ -25,7 +25,7 @@ fn any_decider(edit rng: random.Rng) -> Decider {
 
   for source in stations {
     if rng.below(3) == 0 { continue }
-    max_age = 4h + 1h * rng.below(9)
+    max_age = 4h + max_age_step * rng.below(9)
     sources.stations.push(Station { source, weighting: any_weighting(edit rng), max_age })
   }
 
@@ -99,4 +99,30 @@ test "however often newer wind comes, a rerun is out within three runs' time" (s
   }
 
   panic("no rerun was left to finish")
+}
+
+test "whatever settings change in a restart, a request brings in nothing older" (seed: u64) {
+  var rng = random.new(seed), twin = random.new(seed)
+  var before = any_decider(edit rng)
+  edition = publish_at(edit before, 3h) else panic("it had files enough")
+
+  // The twin has the same settings and files, so only a change in `max_age` sets it apart.
+  var after = if each(true, false) { any_decider(edit rng) } else { any_decider(edit twin, 0h) }
+  after.restore_published(at(0h), edition.picks.filter_map(pick => pick.input))
+  after.request_rerun(at(0h), at(4h))
+  if publish_at(edit after, 4h) is some(replacement) {
+    expect replacement.picks.any(pick => is_newer(pick, edition))
+      or edition.picks.all(pick => not is_newer_than_its_like(pick, replacement))
+  }
+}
+
+// A station or an hour that the other plan has no need of isn't compared.
+fn is_newer_than_its_like(pick: Pick, other: Plan) -> Bool {
+  file = pick.input else return false
+  like = other.picks.first_where(candidate => {
+    candidate.need.source == pick.need.source and candidate.need.span == pick.need.span
+  }) else return false
+
+  rival = like.input else return true
+  rival.as_of < file.as_of
 }
