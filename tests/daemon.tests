@@ -28,6 +28,17 @@ type Daemon {
   last_failure: Moment = Moment.epoch(),
   // When each forecast that's pausing failed, by starting hour.
   failed_at: Map<Moment, Moment> = Map(),
+  // The edition that new files are weighed against, by starting hour.
+  current: Map<Moment, Plan> = Map(),
+  // The forecasts that a request stands for, and those of them that were asked for again since
+  // their last run was ordered.
+  requested: Set<Moment> = Set(),
+  unordered: Set<Moment> = Set(),
+  // The runs that were ordered while a request stood.
+  requested_runs: Set<RunId> = Set(),
+  // The requests that were accepted, less the editions that gained too little to need none.
+  spare_requests: Map<Moment, Int> = Map(),
+  outcomes: Set<Outcome> = Set(),
   happenings: Set<Happening> = Set(),
   shortages: Set<Shortage> = Set(),
 }
@@ -57,6 +68,20 @@ type Shortage =
   | displaced_a_run_that_would_start_over
   | displaced_without_queuing
 
+// What may come of a request.
+type Outcome =
+  | not_open
+  | unpublished
+  | gained_nothing
+  | lost_by_the_weights
+  | followed_another_run
+  | lacked_files
+  | had_only_older_files
+  | was_queued
+  | outlasted_a_failure
+  | outlasted_a_cancellation
+  | was_forgotten
+
 // Each forecast is open for nine hours, so that they overlap.
 fn new_decider(gap: Duration, first_run: RunId) -> Decider {
   stations = model.stations.map(source => Station {
@@ -76,7 +101,13 @@ fn new_decider(gap: Duration, first_run: RunId) -> Decider {
   )
 }
 
-fn live_through(seed: u64, events: Int, gap: Duration = 6h, is_limited: Bool = false) -> Daemon {
+fn live_through(
+  seed: u64,
+  events: Int,
+  gap: Duration = 6h,
+  is_limited: Bool = false,
+  asks: Bool = false,
+) -> Daemon {
   runs_seen = seed / 4
   var daemon = Daemon {
     rng: random.new(seed),
@@ -101,6 +132,7 @@ fn live_through(seed: u64, events: Int, gap: Duration = 6h, is_limited: Bool = f
     }
 
     if is_limited and daemon.rng.below(8) == 0 { daemon.count_computers() }
+    while asks and daemon.rng.below(6) == 0 { daemon.request_rerun() }
     _ = daemon.obey()
   }
 
@@ -128,6 +160,38 @@ test "random days reach every kind of shortage" {
   }
 
   expect shortages == Set.of(Shortage.all)
+}
+
+test "the rules hold while reruns are requested" (seed: u64) {
+  set_time_limit(120s)
+  _ = live_through(seed, 120, gap: 3h, is_limited: each(false, true), asks: true)
+}
+
+test "random days reach every outcome of a request" {
+  set_time_limit(120s)
+  var outcomes = Set<Outcome>()
+  for seed in 0..8 {
+    days = live_through(u64(seed), 600, gap: 3h, is_limited: seed % 2 == 0, asks: true)
+    outcomes.add_all(days.outcomes)
+  }
+
+  expect outcomes == Set.of(Outcome.all)
+}
+
+fn Daemon.request_rerun(edit self) {
+  start = @now.round_down(if @rng.below(8) == 0 { 30m } else { @gap }) - @gap * (@rng.below(5) - 1)
+  if not @open_starts().has(start) {
+    expect @decider.request_rerun(start, @now) fails :not_open
+    @outcomes.add(:not_open)
+  } else if not @current.has(start) {
+    expect @decider.request_rerun(start, @now) fails :unpublished
+    @outcomes.add(:unpublished)
+  } else {
+    @decider.request_rerun(start, @now)
+    @requested.add(start)
+    @unordered.add(start)
+    @spare_requests.increment(start)
+  }
 }
 
 fn Daemon.count_computers(edit self) {
@@ -163,6 +227,7 @@ fn Daemon.fail_run(edit self) {
   @decider.run_failed(run.id, @now)
   @last_failure = max(@last_failure, @now)
   @failed_at[run.plan.period.from] = @now
+  if @requested_runs.has(run.id) { @outcomes.add(:outlasted_a_failure) }
   expect @decider.run_finished(run.id) is none
 }
 
@@ -174,27 +239,57 @@ fn Daemon.fail_run_at(edit self, past_the_hour: Duration) {
 
 fn Daemon.finish_run(edit self) {
   run = @take_run() else return
+  start = run.plan.period.from
   publication = @decider.run_finished(run.id) else panic("a run was ordered for nothing")
   expect publication.plan == run.plan
   expect publication.substitutes == expected_substitutes(run.plan)
   if publication.substitutes.is_empty() { @happenings.add(:had_no_substitutes) }
 
   for earlier in @editions.filter(edition => edition.period == run.plan.period) {
-    expect has_a_newer_input(run.plan, earlier)
+    expect has_a_newer_input(choices(run.plan), choices(earlier))
+      or (@spare_requests.has(start) and not has_a_newer_input(choices(earlier), choices(run.plan)))
     @happenings.add(:replaced)
   }
 
+  @count_extra_edition(run)
+  if @unordered.has(start) {
+    @outcomes.add(:followed_another_run)
+  } else {
+    _ = @requested.swap_remove(start)
+  }
+
   @editions.push(run.plan)
+  @current[start] = run.plan
   expect @decider.run_finished(run.id) is none
+}
+
+// An edition that gains less than a run takes has to have a request of its own.
+fn Daemon.count_extra_edition(edit self, run: Run) {
+  start = run.plan.period.from
+  replaced = @current.get(start) else return
+  gain = model.gain(choices(run.plan), choices(replaced), start)
+  if gain >= 45m { return }
+
+  expect @requested_runs.has(run.id) and @spare_requests[start] > 0
+  @spare_requests[start] -= 1
+  if gain == 0s { @outcomes.add(:gained_nothing) }
+  if gain < 0s { @outcomes.add(:lost_by_the_weights) }
 }
 
 fn Daemon.reboot(edit self) {
   @runs.clear()
   @failed_at.clear()
   @computers = none
+  if not @requested.is_empty() { @outcomes.add(:was_forgotten) }
+  @requested = Set()
+  @unordered = Set()
   @decider = new_decider(@gap, @runs_seen)
   for edition in @editions {
-    @decider.restore_published(edition.period.from, edition.picks.filter_map(pick => pick.input))
+    start = edition.period.from
+    @decider.restore_published(start, edition.picks.filter_map(pick => pick.input))
+    if model.gain(choices(edition), choices(@current[start]), start) > 0s {
+      @current[start] = edition
+    }
   }
 
   // If the clock was set back, the newest files are refused.
@@ -232,6 +327,7 @@ fn Daemon.obey(edit self) -> Decision {
       :cancel(cancellation) => {
         index = @runs.find_where(run => run.id == cancellation.run) else panic("no such run")
         run = @runs.remove(index)
+        if @requested_runs.has(run.id) { @outcomes.add(:outlasted_a_cancellation) }
         if cancellation.reason is :overran {
           expect @now - run.began == 90m
           @happenings.add(:overran)
@@ -380,19 +476,28 @@ fn Daemon.expected_orders(self, shared: Rota) -> List<Text> {
 fn Daemon.wants_restart(self, run: Run) -> Bool {
   start = run.plan.period.from
   is_enough(@files, start)
+    and not @has_only_older_files(start)
     and (if @is_published(run.plan.period) { run.discarded < 45m } else { @now <= start + 3h })
     and @gain_over(run.plan) > max(@now - run.began, 0s)
 }
 
 // Returns when a forecast that isn't running should be started, if nothing else happens.
 fn Daemon.launch_time(self, start: Moment) -> Moment? {
-  if not is_enough(@files, start) { return none }
+  if not is_enough(@files, start) or @has_only_older_files(start) { return none }
   earliest = @failed_at.get(start).map(failed => pause_end(start, failed)) else start
-  if @editions.last_where(edition => edition.period.from == start) is some(latest) {
-    return if @gain_over(latest) >= 45m { earliest } else { none }
+  if @current.get(start) is some(latest) {
+    return if @requested.has(start) or @gain_over(latest) >= 45m { earliest } else { none }
   }
 
   max(earliest, start + min(model.patience(model.choose(@files, start), start), 3h))
+}
+
+// The best files are strictly older than those of some edition.
+fn Daemon.has_only_older_files(self, start: Moment) -> Bool {
+  @editions.filter(edition => edition.period.from == start).any(edition => {
+    best = model.choose(@files, start)
+    has_a_newer_input(choices(edition), best) and not has_a_newer_input(best, choices(edition))
+  })
 }
 
 fn Daemon.gain_over(self, plan: Plan) -> Duration {
@@ -423,6 +528,8 @@ fn Daemon.start(edit self, run: Run, discarded: Duration) {
   expect @runs.all(other => other.plan.period != run.plan.period)
   if @computers is some(count) { expect @runs.size < count }
   if discarded >= 45m and @is_published(run.plan.period) { @happenings.add(:spent_a_reruns_budget) }
+  if @requested.has(run.plan.period.from) { @requested_runs.add(run.id) }
+  _ = @unordered.swap_remove(run.plan.period.from)
   @runs_seen += 1
   @runs.push(run)
 }
@@ -438,10 +545,16 @@ fn Daemon.check_outlook(edit self, outlook: Outlook, queue: [Moment]) {
   expect outlook.due == start + 4h and outlook.period.to == start + 12h
   match outlook.activity {
     :running(id) => expect @runs.any(run => run.id == id and run.plan.period == outlook.period)
-    :settled => expect is_published and @launch_time(start) is none
+    :settled => expect is_published and @launch_time(start) is none and not @requested.has(start)
+    :blocked(need) if is_enough(@files, start) => {
+      expect @requested.has(start) and @has_only_older_files(start)
+      expect not @files.any(file => need.accepts(file))
+      @outcomes.add(:had_only_older_files)
+    }
     :blocked(need) => {
-      expect not is_published and need.source is :sea_state | :wind
+      expect (not is_published or @requested.has(start)) and need.source is :sea_state | :wind
       expect not covers(@files, need.source, need.span.from, need.span.to)
+      if is_published { @outcomes.add(:lacked_files) }
     }
     :waiting(until) => {
       expect until == @launch_time(start) and @would_start(start, until)
@@ -450,6 +563,7 @@ fn Daemon.check_outlook(edit self, outlook: Outlook, queue: [Moment]) {
     }
     :queued(place) => {
       expect queue[place - 1] == start
+      if @requested.has(start) { @outcomes.add(:was_queued) }
       return
     }
     :out_of_time => {
@@ -504,11 +618,11 @@ fn expected_substitutes(plan: Plan) -> List<Substitute> {
   expected
 }
 
-fn has_a_newer_input(plan: Plan, earlier: Plan) -> Bool {
-  for index, pick in plan.picks {
-    file = pick.input else continue
-    replaced = earlier.picks[index].input else return true
-    if file.as_of > replaced.as_of { return true }
+fn has_a_newer_input(chosen: [Choice], others: [Choice]) -> Bool {
+  for index, choice in chosen {
+    file = choice.file else continue
+    other = others[index].file else return true
+    if file.as_of > other.as_of { return true }
   }
 
   false
