@@ -103,6 +103,37 @@ static void a_restored_forecast_only_gives_way_to_a_better_one(void) {
   surge_drop_Decider(&decider);
 }
 
+static void a_requested_rerun_publishes_a_correction(void) {
+  surge_Moment now = MIDNIGHT + 4 * HOUR;
+  surge_Decider decider = new_decider(0, 1);
+  surge_NothingOrBadRequest answer = surge_Decider_request_rerun(&decider, MIDNIGHT + HOUR, now);
+  assert(answer.kind == surge_NothingOrBadRequest_failed);
+  assert(answer.failed == surge_BadRequest_not_open);
+  answer = surge_Decider_request_rerun(&decider, MIDNIGHT, now);
+  assert(answer.kind == surge_NothingOrBadRequest_failed);
+  assert(answer.failed == surge_BadRequest_unpublished);
+
+  surge_Input used[] = {
+      file(1, surge_Source_sea_state, MIDNIGHT - 6 * HOUR),
+      file(2, surge_Source_wind, MIDNIGHT),
+  };
+  surge_NothingOrBadRecord restored =
+      surge_Decider_restore_published(&decider, MIDNIGHT, (surge_InputSlice){used, 2});
+  assert(restored.kind == surge_NothingOrBadRecord_ok);
+  replace_file(&decider, used[0], now);
+  replace_file(&decider, file(3, surge_Source_wind, MIDNIGHT), now);
+  assert(decide(&decider, now) == 0);
+
+  answer = surge_Decider_request_rerun(&decider, MIDNIGHT, now);
+  assert(answer.kind == surge_NothingOrBadRequest_ok);
+  assert(decide(&decider, now) == 1);
+  surge_PublicationOrNone publication = surge_Decider_run_finished(&decider, 1);
+  assert(publication.is_some && publication.value.plan.picks.data[1].input.value.id == 3);
+  surge_drop_PublicationOrNone(&publication);
+  assert(decide(&decider, now + 40 * MINUTE) == 0);
+  surge_drop_Decider(&decider);
+}
+
 // The time at startup is an easy way to get a number above all that were used before.
 static void runs_may_be_numbered_from_the_clock(void) {
   surge_Decider decider = new_decider(0, MIDNIGHT);
@@ -228,6 +259,7 @@ int main(void) {
 
   refusals_say_why();
   a_restored_forecast_only_gives_way_to_a_better_one();
+  a_requested_rerun_publishes_a_correction();
   runs_may_be_numbered_from_the_clock();
   a_pause_ends_at_the_last_chance();
   a_year_of_late_wind();
