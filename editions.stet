@@ -6,6 +6,9 @@ part of surge
 fn Decider.would_publish(self, run: Run) -> Bool {
   proved require @fits(run.plan, run.plan.period.from)
 
+  claim result
+    == (not @is_outdated(run.plan) and (@was_requested(run) or not @has_as_good(run.plan)))
+
   @shortfall(run.plan) is none
     and (@is_improvement(run.plan) or @requests.any(request => request.is_answered_by(run)))
 }
@@ -19,6 +22,10 @@ fn Decider.is_improvement(self, plan: Plan) -> Bool {
 fn Decider.publish(edit self, plan: Plan) {
   proved require @fits(plan, plan.period.from)
 
+  claim every earlier: Plan {
+    if (old self).protects(earlier) { @protects(earlier) }
+  }
+
   start = plan.period.from
   if @published.put(start, plan) is some(replaced) { @set_aside(start, replaced) }
 }
@@ -27,6 +34,11 @@ fn Decider.publish(edit self, plan: Plan) {
 // since otherwise whatever is strictly older than it is strictly older than the published one too.
 fn Decider.set_aside(edit self, start: Moment, edition: Plan) {
   proved require @fits(edition, start) and @published.has(start)
+
+  claim @protects_at(start, edition)
+  claim every earlier: Plan {
+    if (old self).protects(earlier) { @protects(earlier) }
+  }
 
   if @published[start].first_older_pick(edition) is none { return }
   @other_editions.get_or_insert(start, []).push_unique(edition)
@@ -37,6 +49,8 @@ fn Decider.set_aside(edit self, start: Moment, edition: Plan) {
 fn Decider.shortfall(self, plan: Plan) -> Need? {
   proved require @fits(plan, plan.period.from)
 
+  claim (result is not none) == @is_outdated(plan)
+
   start = plan.period.from
   if plan.shortfall(try @published.get(start)) is some(need) { return need }
   for edition in try @other_editions.get(start) {
@@ -44,4 +58,31 @@ fn Decider.shortfall(self, plan: Plan) -> Need? {
   }
 
   none
+}
+
+// Until a rerun is requested, the weights alone decide. Whatever is better by them than what's
+// published isn't strictly older than any edition, so that test holds nothing back.
+proof fn weights_decide_until_asked(decider: Decider, plan: Plan) {
+  require decider.is_unasked()
+
+  claim if decider.is_outdated(plan) { decider.has_as_good(plan) }
+
+  prove every edition: Plan {
+    if rules.is_strictly_older(plan, edition) { plan.staleness() >= edition.staleness() }
+  } by {
+    plans.older_plan_is_no_less_stale(plan, edition)
+  }
+}
+
+// So what `decide` claims of a forecast that needs a run then holds of any that would gain enough.
+pub proof fn gain_is_enough_until_asked(decider: Decider, start: Moment, now: Moment) {
+  require decider.is_unasked()
+
+  claim decider.needs_run(start, now)
+    == (decider.is_ready(start, now) and not decider.is_good_enough(start))
+
+  weights_decide_until_asked(
+    decider,
+    best_plan(decider.timetable, decider.sources, start, decider.inputs),
+  )
 }

@@ -137,6 +137,11 @@ pub fn Plan.is_better_than(self, other: Plan) -> Bool {
 pub fn Plan.first_older_pick(self, other: Plan) -> Size? {
   proved require rules.have_same_needs(self, other)
 
+  claim (result is none) == rules.is_as_new(self, other)
+  claim if result is some(index) {
+    index < @picks.size and rules.is_older(@picks[index].input, other.picks[index].input)
+  }
+
   for index, pick in @picks {
     theirs = other.picks[index].input else continue
     ours = pick.input else return index
@@ -151,6 +156,8 @@ pub fn Plan.first_older_pick(self, other: Plan) -> Size? {
 pub fn Plan.shortfall(self, edition: Plan) -> Need? {
   proved require rules.have_same_needs(self, edition)
 
+  claim (result is not none) == rules.is_strictly_older(self, edition)
+
   if edition.first_older_pick(self) is not none { return none }
   pick = edition.picks[try @first_older_pick(edition)]
   as_of = try pick.input?.as_of
@@ -160,10 +167,23 @@ pub fn Plan.shortfall(self, edition: Plan) -> Need? {
 // Gives each need that has no input the newest that's only too old for it. That weighs the same as
 // having none, but still counts as newer.
 pub fn Plan.with_expired(self, inputs: [Input]) -> Plan {
+  proved require every pick in @picks {
+    if pick.input is none and not pick.need.is_essential() {
+      rules.is_best(none, pick.need, inputs)
+    }
+  }
+
+  claim result.period == @period and rules.is_as_new(result, self)
+  claim if @unmet_need() is none { result.staleness() == @staleness() }
+
   picks = @picks.map(pick => Pick {
     ..pick,
     input: pick.input else Need { ..pick.need, oldest_as_of: none }.newest(inputs),
   })
+
+  prove if @unmet_need() is none { total_cost(picks) == total_cost(@picks) } by {
+    same_costs(picks, @picks)
+  }
 
   Plan { period: @period, picks }
 }
@@ -191,6 +211,21 @@ proof fn older_picks_cost_no_less(picks: [Pick], others: [Pick]) {
   }
 }
 
+proof fn same_costs(picks: [Pick], others: [Pick]) {
+  require picks.size == others.size
+  require every i in 0..picks.size {
+    picks[i].need.cost(picks[i].input) == others[i].need.cost(others[i].input)
+  }
+
+  claim picks.sum(pick => pick.need.cost(pick.input))
+    == others.sum(pick => pick.need.cost(pick.input))
+
+  if picks.size > 0 {
+    last = picks.size - 1
+    same_costs(picks[..last], others[..last])
+  }
+}
+
 // Each input was the newest for its need, so it's also the newest of those that were used. A plan
 // that's rebuilt from them may settle a tie another way, but has the same ages.
 pub proof fn rebuilt_plan_is_as_good(
@@ -206,7 +241,7 @@ pub proof fn rebuilt_plan_is_as_good(
 
   claim timetable.is_start(plan.period.from)
   claim rebuilt.unmet_need() is none
-  claim rebuilt.staleness() == plan.staleness()
+  claim rebuilt.staleness() == plan.staleness() and rules.is_as_new(rebuilt, plan)
 
   // Neither costs less than the other.
   older_picks_cost_no_less(plan.picks, rebuilt.picks)

@@ -110,6 +110,12 @@ pub spec fn is_strictly_older(plan: Plan, other: Plan) -> Bool {
     and (every i in 0..plan.picks.size { not is_older(other.picks[i].input, plan.picks[i].input) })
 }
 
+// Need for need, no input is older.
+pub spec fn is_as_new(plan: Plan, other: Plan) -> Bool {
+  have_same_needs(plan, other)
+    and every i in 0..plan.picks.size { not is_older(plan.picks[i].input, other.picks[i].input) }
+}
+
 // The list has the plan's inputs and no others, in any order and with any repeats.
 pub spec fn is_record_of(used: [Input], plan: Plan) -> Bool {
   uses_only(plan, used) and every input in used {

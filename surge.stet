@@ -60,16 +60,30 @@ pub type Decider {
   claim every start, plan in @published {
     rules.has_needs(plan, @sources.needs(start, @timetable.span_hours))
   }
+  claim every start, others in @other_editions {
+    @published.has(start) and every other in others {
+      rules.has_needs(other, @sources.needs(start, @timetable.span_hours))
+    }
+  }
   // **No older replacement.** What's published is never forgotten, and only changes in two ways.
   claim every pub method { rules.never_older(@published, old @published) }
   claim every pub method except [run_finished, restore_published] {
-    identical(@published, old @published)
+    identical(@published, old @published) and identical(@other_editions, old @other_editions)
   }
   // An edition stays protected, however often it's replaced.
   claim every pub method {
     every edition: Plan {
       if (old self).protects(edition) { @protects(edition) }
     }
+  }
+  // **Requests.** Any run that's ordered from now on answers those for its forecast. A request
+  // outlasts failures and cancellations, and until one is made, the weights alone decide.
+  claim every request in @requests {
+    request.first_run <= @next_run and @published.has(request.start)
+  }
+  claim every pub method except [request_rerun, run_finished] { @requests == old @requests }
+  claim every pub method except [request_rerun] {
+    if (old self).is_unasked() { @is_unasked() }
   }
   // Any run's plan can be rebuilt from its inputs, after a restart.
   claim every run in @runs { plans.is_runnable(run.plan, @timetable, @sources) }
@@ -124,7 +138,7 @@ export fn Decider.new(timetable: Timetable, sources: Sources, first_run: RunId) 
   }
 
   claim if succeeds { result.retry_at.is_empty() and result.published.is_empty() }
-  claim if succeeds { result.computers is none }
+  claim if succeeds { result.computers is none and result.is_unasked() }
 
   if timetable.problem() is some(problem) { fail :timetable(problem) }
   if sources.problem() is some(problem) { fail :sources(problem) }
@@ -146,8 +160,14 @@ export fn Decider.restore_published(edit self, start: Moment, used: [Input]) fai
     if @is_restorable(edition, start, used) {
       succeeds
         and @protects(edition)
-        and ((old self).protects(edition) or @published[start].staleness() == edition.staleness())
+        and @has_as_good(edition)
+        and ((old self).has_as_good(edition)
+          or @published[start].staleness() == edition.staleness())
     }
+  }
+
+  claim every plan: Plan {
+    if (old self).has_as_good(plan) { @has_as_good(plan) }
   }
 
   claim every other: Moment {
@@ -159,7 +179,9 @@ export fn Decider.restore_published(edit self, start: Moment, used: [Input]) fai
   var plan = best_plan(@timetable, @sources, start, used)
   prove every edition: Plan {
     if @is_restorable(edition, start, used) {
-      plan.unmet_need() is none and plan.staleness() == edition.staleness()
+      plan.unmet_need() is none
+        and plan.staleness() == edition.staleness()
+        and rules.is_as_new(plan, edition)
     }
   } by {
     plans.rebuilt_plan_is_as_good(plan, edition, used, @timetable, @sources)
@@ -176,8 +198,13 @@ export fn Decider.restore_published(edit self, start: Moment, used: [Input]) fai
   // A station's `max_age` may have been longer then, too.
   plan = plan.with_expired(used)
 
+  prove every edition: Plan {
+    if @is_restorable(edition, start, used) { rules.is_as_new(plan, edition) }
+  }
+
   // Editions may come in any order, so the best counts as the one that's published.
   if @is_improvement(plan) { @publish(plan) } else { @set_aside(start, plan) }
+  prove @protects_at(start, plan)
 }
 
 // Says how many computers the daemon has, each of which holds one run. It takes effect at the next
@@ -229,6 +256,28 @@ pub type BadRequest =
 // Asks for a published forecast to be run again, whatever that gains. The request stands until a
 // run that's ordered after it has finished. A new decider knows of no requests.
 export fn Decider.request_rerun(edit self, start: Moment, now: Moment) fails BadRequest {
+  // **Requests.** One is accepted just if its forecast is open and published.
+  claim if rules.is_in_era(start) and rules.is_in_era(now) {
+    if not @is_open(start, now) {
+      fails :not_open
+    } else if not @published.has(start) {
+      fails :unpublished
+    } else {
+      succeeds
+    }
+  }
+
+  claim if fails { identical(self, old self) }
+
+  // It adds one request at most, which none of the runs that are under way answers.
+  spec made = Request { start, first_run: old @next_run }
+
+  claim if succeeds {
+    @requests == if (old @requests).has(made) { old @requests } else { old @requests + [made] }
+  }
+
+  claim every run in @runs { not answers(run, made) }
+
   if not @timetable.is_open(start, now) { fail :not_open }
   if not @published.has(start) { fail :unpublished }
   @requests.push_unique(Request { start, first_run: @next_run })
@@ -272,16 +321,41 @@ export fn Decider.run_finished(edit self, id: RunId) -> Publication? {
   claim if (old self).has_ended(id) { result is none }
   claim if id < @next_run { @has_ended(id) }
 
-  // A run is only held back if its period already has a forecast that's at least as good.
-  claim if result is none and (old @runs).any(run => run.id == id) {
-    any run in old @runs { run.id == id and (old self).protects(run.plan) }
+  // A run is only held back if it's strictly older than an edition, or if it wasn't requested and
+  // its period already has a forecast that's at least as good. Until a request, it's just the last.
+  claim every run in old @runs {
+    if run.id == id {
+      (result is none)
+        == ((old self).is_outdated(run.plan)
+          or ((old self).has_as_good(run.plan) and not (old self).was_requested(run)))
+    }
+  }
+
+  claim every run in old @runs {
+    if run.id == id and (old self).is_unasked() {
+      (result is none) == (old self).has_as_good(run.plan)
+    }
+  }
+
+  // **Requests.** A run ends just those that it answers.
+  claim every run in old @runs {
+    if run.id == id {
+      @requests == (old @requests).filter(request => not answers(run, request))
+    }
+  }
+
+  claim if not (old @runs).any(run => run.id == id) { @requests == old @requests }
+
+  // An edition that's no better than the last uses up a request for its period.
+  claim if result is some(publication) and (old self).has_as_good(publication.plan) {
+    any request in old @requests {
+      request.start == publication.plan.period.from and not @requests.has(request)
+    }
   }
 
   run = try @end_run(id)
-  prove every edition: Plan {
-    if rules.is_strictly_older(run.plan, edition) { run.plan.staleness() >= edition.staleness() }
-  } by {
-    plans.older_plan_is_no_less_stale(run.plan, edition)
+  prove if @is_unasked() and @is_outdated(run.plan) { @has_as_good(run.plan) } by {
+    weights_decide_until_asked(self, run.plan)
   }
 
   should_publish = @would_publish(run)
@@ -380,15 +454,17 @@ export fn Decider.decide(edit self, now: Moment) -> Decision {
     @keeps_if_urgent(run, now) or rules.displaces(result.orders, run.id)
   }
 
-  // **Reruns.** A published forecast is only left alone if the best files gain less than a run
-  // takes, or it's queued.
+  // **Reruns.** A published forecast that's requested, or would gain as much as a run takes, is
+  // only left alone if it's pausing or queued, or its files couldn't be run and published.
   claim every start: Moment {
-    if @is_ready(start, now) and @published.has(start) {
-      @is_running(start)
-        or @retry_at.has(start)
-        or @is_good_enough(start)
-        or rules.is_queued(result.outlooks, start)
+    if @needs_run(start, now) and @published.has(start) {
+      @is_running(start) or @retry_at.has(start) or rules.is_queued(result.outlooks, start)
     }
+  }
+
+  // **Requests.** A forecast never passes for settled while one stands.
+  claim every outlook in result.outlooks {
+    if outlook.activity is :settled { not @is_requested(outlook.period.from) }
   }
 
   // Nothing is started for a forecast that isn't open.
@@ -580,6 +656,8 @@ fn Decider.advance_all(
     // The orders so far are sound, and account for every run that has come or gone.
     invariant @follows(before, orders)
     invariant @has_advanced(old @runs, admitted, now)
+    invariant outlooks.size == index
+    invariant every i in 0..index { @is_doing(starts[i], outlooks[i].activity, now) }
 
     invariant if @computers is some(count) {
       rules.starts_fit(before.runs, orders, count) and @runs.size <= count and every i in 0..index {
@@ -698,6 +776,8 @@ type Move = carry_on(Activity) | start | restart(Run)
 
 // Decides what to do about a forecast, given the best plan that there is for it now.
 fn Decider.next_move(self, plan: Plan, now: Moment) -> Move {
+  proved require @fits(plan, plan.period.from)
+
   // **On time.** From its last launch on, a forecast that has yet to be published stops waiting for
   // better inputs, and after that it isn't restarted for them.
   spec starts_at = plan.period.from
@@ -721,6 +801,8 @@ fn Decider.next_move(self, plan: Plan, now: Moment) -> Move {
 
 // Says what keeps a forecast that has no run from starting now, other than the lack of a computer.
 fn Decider.reason_not_to_start(self, plan: Plan, now: Moment) -> Activity? {
+  proved require @fits(plan, plan.period.from)
+
   start = plan.period.from
   var launch_at = @retry_at.get(start) else now
   if @published.get(start) is some(current) {
@@ -743,6 +825,8 @@ fn Decider.reason_not_to_start(self, plan: Plan, now: Moment) -> Activity? {
 }
 
 fn Decider.should_restart(self, run: Run, plan: Plan, now: Moment) -> Bool {
+  proved require @fits(plan, plan.period.from) and @runs.has(run)
+
   start = plan.period.from
   plan.unmet_need() is none
     and policy.has_time_to_restart(@timetable, start, now, @published.has(start), run.discarded)

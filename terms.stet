@@ -4,10 +4,51 @@
 part of surge
 
 // Says that nothing from strictly older inputs will be published for this edition's period. The
-// claims of `run_finished` show that it does mean that, whatever `staleness` works out.
-spec fn Decider.protects(self, edition: Plan) -> Bool {
-  @published.get(edition.period.from) is some(current)
-    and current.staleness() <= edition.staleness()
+// claims of `run_finished` show that it does mean that.
+spec fn Decider.protects(self, edition: Plan) -> Bool { @protects_at(edition.period.from, edition) }
+
+spec fn Decider.protects_at(self, start: Moment, edition: Plan) -> Bool {
+  @published.get(start) is some(current)
+    and (rules.is_as_new(current, edition)
+      or (@other_editions.get(start) is some(others)
+        and any other in others { rules.is_as_new(other, edition) }))
+}
+
+// The plan is strictly older than an edition of its forecast.
+spec fn Decider.is_outdated(self, plan: Plan) -> Bool {
+  @published.get(plan.period.from) is some(current)
+    and (rules.is_strictly_older(plan, current)
+      or (@other_editions.get(plan.period.from) is some(others)
+        and any other in others { rules.is_strictly_older(plan, other) }))
+}
+
+// What's published for this plan's period is at least as good, by the weights.
+spec fn Decider.has_as_good(self, plan: Plan) -> Bool {
+  @published.get(plan.period.from) is some(current) and current.staleness() <= plan.staleness()
+}
+
+spec fn Decider.is_requested(self, start: Moment) -> Bool {
+  any request in @requests { request.start == start }
+}
+
+// The run is for the request's forecast, and was ordered after it.
+spec fn answers(run: Run, request: Request) -> Bool {
+  request.start == run.plan.period.from and request.first_run <= run.id
+}
+
+spec fn Decider.was_requested(self, run: Run) -> Bool {
+  any request in @requests { answers(run, request) }
+}
+
+// How a decider stays until it accepts a request: the published editions are the best there were.
+spec fn Decider.is_unasked(self) -> Bool { @requests.is_empty() and @has_best_editions() }
+
+spec fn Decider.has_best_editions(self) -> Bool {
+  every start, others in @other_editions {
+    every other in others {
+      @published.get(start) is some(current) and current.staleness() <= other.staleness()
+    }
+  }
 }
 
 // The plan has the needs of the forecast that begins at `start`.
@@ -53,9 +94,15 @@ spec fn Decider.is_good_enough(self, start: Moment) -> Bool {
     and current.staleness() - best.staleness() < @timetable.run_time.micros()
 }
 
-// The forecast could be run, and is either unpublished or worth a rerun.
+spec fn Decider.has_only_older_files(self, start: Moment) -> Bool {
+  @is_outdated(best_plan(@timetable, @sources, start, @inputs))
+}
+
+// The forecast could be run and published, and is unpublished, requested or worth a rerun.
 spec fn Decider.needs_run(self, start: Moment, now: Moment) -> Bool {
-  @is_ready(start, now) and not @is_good_enough(start)
+  @is_ready(start, now)
+    and (@is_requested(start) or not @is_good_enough(start))
+    and not @has_only_older_files(start)
 }
 
 // After its last launch, an unpublished forecast's run is left to finish, unless it's stuck.
@@ -110,12 +157,16 @@ spec fn Decider.is_truthful(self, outlook: Outlook, now: Moment) -> Bool {
 spec fn Decider.is_doing(self, start: Moment, activity: Activity, now: Moment) -> Bool {
   match activity {
     :blocked(_) => not rules.are_enough(@inputs, start, @timetable.span_hours)
+      or (@is_requested(start) and @has_only_older_files(start))
     :waiting(until) => now < until
       and ((not @published.has(start) and until <= rules.last_launch(@timetable, start))
         or @retry_at.get(start) == until)
     :running(_) => @is_running(start)
     :settled => @published.has(start)
-      and (if rules.are_enough(@inputs, start, @timetable.span_hours) { @is_good_enough(start) })
+      and not @is_requested(start)
+      and (if rules.are_enough(@inputs, start, @timetable.span_hours) {
+        @is_good_enough(start) or @has_only_older_files(start)
+      })
     :out_of_time => @retry_at.get(start) is some(until) and until - start >= @timetable.open_for
     :queued(_) => not @retry_at.has(start)
   }

@@ -69,6 +69,10 @@ pub fn Timetable.is_start(self, moment: Moment) -> Bool {
 }
 
 pub fn Timetable.is_open(self, start: Moment, now: Moment) -> Bool {
+  claim if @problem() is none and rules.is_in_era(start) and rules.is_in_era(now) {
+    result == rules.is_open(self, start, now)
+  }
+
   @is_start(start) and start <= now and not @has_closed(start, now)
 }
 
