@@ -67,6 +67,7 @@ proof fn weights_decide_until_asked(decider: Decider, plan: Plan) {
 
   claim if decider.is_outdated(plan) { decider.has_as_good(plan) }
 
+  // It's no better than the edition that it's older than, and that's no better than the published.
   prove every edition: Plan {
     if rules.is_strictly_older(plan, edition) { plan.staleness() >= edition.staleness() }
   } by {

@@ -243,7 +243,9 @@ pub proof fn rebuilt_plan_is_as_good(
   claim rebuilt.unmet_need() is none
   claim rebuilt.staleness() == plan.staleness() and rules.is_as_new(rebuilt, plan)
 
-  // Neither costs less than the other.
+  // The plan costs no less than the rebuilt one.
   older_picks_cost_no_less(plan.picks, rebuilt.picks)
+
+  // Nor does it cost more.
   older_picks_cost_no_less(rebuilt.picks, plan.picks)
 }

@@ -543,10 +543,6 @@ export fn Decider.decide(edit self, now: Moment) -> Decision {
   spec kept = @runs
   spec cancellations = orders
 
-  prove every count: u32 { rules.starts_fit(before.runs, orders, count) } by {
-    cancellations_fit(before.runs, orders, count)
-  }
-
   outlooks = @advance_all(starts, queue, now, edit orders, proof_only(before), admitted)
 
   // Those that were kept or admitted each have a run now.
@@ -566,7 +562,6 @@ export fn Decider.decide(edit self, now: Moment) -> Decision {
     }
   }
 
-  prove every run in @runs { has_run(kept, run.plan.period.from) or run.began == now }
   prove every run in @runs {
     if has_run(kept, run.plan.period.from) { @kept_computer(run, under_way, now) }
   }
@@ -577,17 +572,9 @@ export fn Decider.decide(edit self, now: Moment) -> Decision {
     if now < until { @retry_at.has(start) }
   }
 
-  prove every start, until in old @retry_at {
-    if now < until { not @is_running(start) }
-  }
-
   // Only `share_computers` displaces, and what it left or admitted outranks what it displaced.
   prove every run in under_way {
     rules.displaces(orders, run.id) == rules.displaces(cancellations, run.id)
-  }
-
-  prove every run in under_way {
-    rules.displaces(orders, run.id) == (alive.has(run) and not kept.has(run))
   }
 
   prove every gone in alive {
@@ -598,6 +585,7 @@ export fn Decider.decide(edit self, now: Moment) -> Decision {
     }
   }
 
+  // Each forecast that got a computer was allowed to displace them.
   prove every gone in alive {
     every run in @runs {
       if not kept.has(gone) and not has_run(kept, run.plan.period.from) {

@@ -83,12 +83,6 @@ proof fn filter_adds_no_repeats(starts: [Moment], keep: fn(Moment) -> Bool) {
   claim if rules.has_no_repeats(starts) { rules.has_no_repeats(starts.filter(keep)) }
 }
 
-proof fn cancellations_fit(runs: [Run], orders: [Order], computers: u32) {
-  require every order in orders { order is :cancel(_) }
-
-  claim rules.starts_fit(runs, orders, computers)
-}
-
 // With `others` under way in place of `runs`, a run loses no rivals unless one of them got a run.
 proof fn idle_rivals_stay(
   ranking: rules.Ranking,
