@@ -25,9 +25,10 @@ out/surge.h describes every type and call. Times are in **microseconds**, and mo
 | `surge_Decider_…` | When to call it |
 |-|-|
 | `new` | At startup, with the timetable, the stations and the weights. |
-| `restore_published` | Next, for each published edition of a forecast that may still be open. The latest edition is enough only if the settings haven't changed. |
+| `restore_published` | Next, for **every** published edition of a forecast that may still be open, in any order. The latest isn't enough, since a requested rerun could then bring back older inputs than an earlier one had. |
 | `set_computers` | At startup, and whenever the number changes. Each computer holds one run, and there may be none. The number takes effect at the next decision. A new decider has no limit, so **give it again after a restart.** |
 | `input_arrived`, `input_removed` | For each sea state, wind field, gauge series or river series. Include the sea states that runs save, and at startup those on disk, in the order that they came. |
+| `request_rerun` | To run a published forecast again, as after a correction to a file or a repair to the model. Give its starting hour and the time now. It's refused as `not_open`, or else as `unpublished`. A new decider knows of no requests, so **ask again after a restart.** |
 | `run_finished` | When a run succeeds. It returns the order to publish, with the list of substitutes. |
 | `run_failed` | When a run fails, or can't be started. |
 | `decide` | After each batch of reports, and at the `wake_at` that it last gave. It returns the starts and cancellations, and says which forecasts are waiting, queued, blocked, overdue or out of time. |
@@ -43,7 +44,7 @@ Four things can catch you out:
 
 Free a decider, a decision and a publication with their `surge_drop_…` functions. Use a decider from one thread at a time. Bad settings and reports are refused with a reason. A value that's outside its type, such as an unknown `kind` or a time more than 18,000 years from 1970, aborts the process unless the call is inside `surge_TRY`.
 
-The library remembers every publication's inputs. That's about 15 MB a year, for four 48-hour forecasts a day with 50 stations.
+The library remembers the inputs of each forecast's latest edition, and of any earlier one that had a newer input. With one edition kept for each, that's about 15 MB a year, for four 48-hour forecasts a day with 50 stations.
 
 Report files as removed once they're of no more use, since each report searches all that are known. Reporting 7,000 files takes 0.02 s, 50,000 take a second, and 200,000 take about a minute.
 
@@ -55,8 +56,14 @@ Each source has a normal age, and an input that's older than that at the startin
 |-|-|
 | not yet started | started as soon as it needs no substitutes. Otherwise it waits, from its starting hour, as long as the late inputs are worth, but not past its *last launch*: the time it's due, less a run and a margin. |
 | running | restarted if newer inputs are worth more than the time it has run. If nothing is published yet, that stops after its last launch. For a rerun, it stops once a whole `run_time` has been thrown away. |
-| published | rerun if newer inputs are worth at least a whole run. |
+| published | rerun if newer inputs are worth at least a whole run, or if that's requested. But never with files that are strictly older than one of its editions had. |
 | pausing after a failure | tried again after `retry_after`, whether or not it's published. The pause ends early if it reaches the last launch, or the *last chance*: the time it's due, less a run. A failure at or after the last chance gets its whole pause. |
+
+### Requesting a rerun
+
+While a request stands, its forecast is worth a rerun whatever the gain. The run gets the best files there are when it starts, and ranks, queues, pauses and starts over like any rerun. It's published even if it gains nothing. The request stands until a run that was ordered after it has finished, so it outlasts failures and cancellations, and a run that's already under way is followed by another. One run answers all the requests made before it was ordered.
+
+The forecast is `blocked` if the files aren't enough for a run. **It's also blocked if they're strictly older than those of one of its editions,** as when bad wind has been removed and only older wind is left. The need's `oldest_as_of` then says how new a file would do. Report a correction with the same `as_of` as the file that it corrects, and the run starts.
 
 ### Sharing computers
 
@@ -73,32 +80,35 @@ Each decision first cancels stuck runs. If there are still more runs than comput
 
 ## What's proved
 
-The terms are defined in [rules.stet](rules.stet) and [terms.stet](terms.stet). The claims are about calls that return. They take the daemon's word for its files and its clock, and suppose that it carries out each order. Those about open forecasts, pauses, giving way and wake-up times are for the years 1970 to 9999.
+The terms are defined in [rules.stet](rules.stet) and [terms.stet](terms.stet). The claims are about calls that return. They take the daemon's word for its files and its clock, and suppose that it carries out each order. Those about open forecasts, accepting requests, pauses, giving way and wake-up times are for the years 1970 to 9999.
 
 - **Files.** A decider's list of files is just what was reported and not removed, in order of arrival. Every sound report is accepted, and one that's refused leaves the list alone.
 - **Sea state and wind.** Every run that's ordered has a sea state that reaches its starting hour, and wind for every moment of its span, from that list.
 - **The right file.** Each input of a run is the newest that will do from its own source, and of equally new ones, the last reported. A station is only left out if no file will do.
-- **No older replacement.** No publication has strictly older inputs than any earlier edition for its period, whatever the weights.
+- **No older replacement.** No publication has strictly older inputs than any earlier edition for its period, whatever the weights, and whether or not it was requested.
 - **Restarts.** A decider with the same settings accepts any publication's inputs, in any order, and then protects that edition as before. Restoring under another span, or other stations, ages or weights, is only tested.
 - **Substitutes.** A publication has the plan that its start order gave. It lists every input in that plan that was missing or older than normal, and nothing else. That it lists each just once is only tested.
-- **Runs.** They're only started for open forecasts. Their numbers rise, and none is below `first_run`. A period never has two under way, and only a run that's under way is canceled. One that was canceled, has failed or was already reported isn't published. One that finishes is only held back if its period has a forecast that's at least as good by the weights.
+- **Runs.** They're only started for open forecasts. Their numbers rise, and none is below `first_run`. A period never has two under way, and only a run that's under way is canceled. One that was canceled, has failed or was already reported isn't published. One that finishes is held back just if it's strictly older than a remembered edition, or if it wasn't requested and what's published is at least as good by the weights.
 - **Computers.** A daemon that carries out the orders in turn never starts a run without a free computer, and no decision leaves more runs than computers. Only `set_computers` changes the number. With no limit, nothing is queued or displaced.
 - **Giving way.** A forecast is only queued if every computer is in use, by runs that it may not displace. So nothing unpublished is queued while a rerun is under way, and nothing urgent while a run that isn't urgent is. No forecast that ranks after it got a computer in that decision. A run is only displaced if that decision leaves every computer with a run that outranks it, and each forecast that got a computer was allowed to displace it.
 - **On time.** After `decide`, every open forecast that has a sea state and a wind file for each hour is published or running, or else `wake_at` is no later than its last launch. From then on, only the queue or the pause after a failure holds it up. In a pause, the daemon is woken within `retry_after`, unless the forecast will have closed. After its last launch, an unpublished forecast's run is only canceled for reaching `run_limit`, or by being displaced.
-- **Reruns.** After `decide`, an open forecast that's published is running again, queued, or pausing after a failure, if the best files are enough for a run and gain at least `run_time` by the weights.
+- **Reruns.** After `decide`, an open forecast that's published is running again, queued, or pausing after a failure, if it needs a run. That means that a request stands or the best files gain at least `run_time` by the weights, and that they're enough for a run and aren't strictly older than a remembered edition's.
+- **Requests.** One is accepted just if its forecast is open and published, and a refusal has the right reason and changes nothing. It stands until a run for that forecast that was ordered after it finishes, and no longer. Meanwhile the outlook never says settled. Each edition that's no better by the weights than the last uses up a request for its period. A new decider knows of none. Until one is accepted, the weights alone say whether a forecast needs a rerun and whether a run is published.
 - **Overdue.** The daemon is woken by the time an open, unpublished forecast is due. From then until it closes or is published, its outlook says that it's overdue. No outlook says so wrongly.
 - **Waking.** `wake_at` is after `now`, and no later than the next starting hour or the time limit of any run that's under way. No decision leaves a run more than `run_limit` to go, even if the clock was set back.
 - **Pauses.** A failure pauses its own period, published or not, and leaves other pauses alone. No run is under way for a period while it pauses, and a decision never leaves more than `retry_after` of a pause to go, even if the clock was set back. Every failure gets some pause, which ends just as the table above says. A decision never lengthens it, and only shortens it if the clock was set back. A new decider knows of no pauses.
-- **Retries.** If a run fails before its last chance, or a decision in its pause finds the clock set back to before then, the pause is over by the last chance. The daemon is woken by then for any open forecast that isn't running or queued but needs a run, meaning that it has files enough, and is unpublished or worth a rerun. The first decision after the pause starts or queues that run, though an unpublished forecast may still wait for inputs until its last launch.
+- **Retries.** If a run fails before its last chance, or a decision in its pause finds the clock set back to before then, the pause is over by the last chance. The daemon is woken by then for any open forecast that isn't running or queued but needs a run, as under Reruns or because it's unpublished and has files enough. The first decision after the pause starts or queues that run, though an unpublished forecast may still wait for inputs until its last launch.
 
 ## What's only tested
 
 - The size of each gain, and so how long a forecast waits before its last launch, and whether a restart or a rerun is worth it.
-- That nothing is restarted or rerun for too small a gain, and that a rerun is left to finish in the end.
+- That nothing is restarted, or rerun without a request, for too small a gain, and that a rerun is left to finish in the end. So it's partly by tests that a request leads to one extra edition at most.
+- That without a request, the rest of each answer is as it was before there were requests.
+- That no run is started with files too old to be published, and that every remembered edition really was published or restored.
 - That the daemon is woken just when a pause ends, and not only within the limits above.
-- The rest of an outlook's activity, including its place in the queue, and the reason given for a refusal or for any other cancellation.
+- The rest of an outlook's activity, including its place in the queue, and the reason given for a refusal other than a request's, or for any other cancellation.
 - The sequence of the orders, and that with computers enough, every answer is the same as with no limit.
 - Just which settings and records are refused.
 - The C interface, by a caller that runs a year of forecasts, with no limit and on one computer, and checks for leaks.
 
-Besides examples, the tests have a daemon that meets random arrivals, losses, failures, restarts, clock changes and shortages of computers. It compares every order, outlook and wake-up time with plain models of the [weights](tests/model.tests) and the [queue](tests/rota.tests), for forecasts that are one, three or six hours apart and one set of weights. [Other tests](tests/settings.tests) draw the settings at random, and [some](tests/retries.tests) follow a model that always fails, with random pauses and margins.
+Besides examples, the tests have a daemon that meets random arrivals, losses, failures, restarts, clock changes, requests and shortages of computers. It compares every order, outlook and wake-up time with plain models of the [weights](tests/model.tests) and the [queue](tests/rota.tests), for forecasts that are one, three or six hours apart and one set of weights. [Other tests](tests/settings.tests) draw the settings at random, and [some](tests/retries.tests) follow a model that always fails, with random pauses and margins.
