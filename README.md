@@ -63,7 +63,9 @@ Each source has a normal age, and an input that's older than that at the startin
 
 While a request stands, its forecast is worth a rerun whatever the gain. The run gets the best files there are when it starts, and ranks, queues, pauses and starts over like any rerun. It's published even if it gains nothing. The request stands until a run that was ordered after it has finished, so it outlasts failures and cancellations, and a run that's already under way is followed by another. One run answers all the requests made before it was ordered.
 
-The forecast is `blocked` if the files aren't enough for a run. **It's also blocked if they're strictly older than those of one of its editions,** as when bad wind has been removed and only older wind is left. The need's `oldest_as_of` then says how new a file would do. Report a correction with the same `as_of` as the file that it corrects, and the run starts.
+The forecast is `blocked` if the files aren't enough for a run. **It's also blocked if they're strictly older than those of one of its editions,** which means that none is newer and at least one is older or missing. The need's `oldest_as_of` then says how new a file would do. Report a correction with the same `as_of` as the file that it corrects, and the run starts.
+
+So if bad wind has been removed and only older wind is left, a request waits for the correction only while nothing else is newer. **One new gauge reading is enough for the older wind to be run and published.**
 
 ### Sharing computers
 
@@ -82,29 +84,38 @@ Each decision first cancels stuck runs. If there are still more runs than comput
 
 The terms are defined in [rules.stet](rules.stet) and [terms.stet](terms.stet). The claims are about calls that return. They take the daemon's word for its files and its clock, and suppose that it carries out each order. Those about open forecasts, accepting requests, pauses, giving way and wake-up times are for the years 1970 to 9999.
 
+Several rules share two gaps:
+
+- **"By the weights" means by the library's own sums,** which are only tested. They're rounded, so a gain of exactly `run_time` can fall short. After a restart, they take the best restored edition for the published one, even if a worse one replaced it. Either can leave a forecast `settled` when it's worth a rerun, as [REVIEWS.md](REVIEWS.md) shows.
+- **"Older than an edition" goes by the library's own record.** It's proved that the record misses nothing that matters. It's only tested that it has nothing extra, which could hold back a good rerun.
+
+The rules:
+
 - **Files.** A decider's list of files is just what was reported and not removed, in order of arrival. Every sound report is accepted, and one that's refused leaves the list alone.
 - **Sea state and wind.** Every run that's ordered has a sea state that reaches its starting hour, and wind for every moment of its span, from that list.
 - **The right file.** Each input of a run is the newest that will do from its own source, and of equally new ones, the last reported. A station is only left out if no file will do.
-- **No older replacement.** No publication has strictly older inputs than any earlier edition for its period, whatever the weights, and whether or not it was requested.
-- **Restarts.** A decider with the same settings accepts any publication's inputs, in any order, and then protects that edition as before. Restoring under another span, or other stations, ages or weights, is only tested.
+- **No older replacement.** No publication has strictly older inputs than any earlier edition for its period, whatever the weights, and whether or not it was requested. Inputs aren't strictly older if even one is newer, so an edition may still have older wind than the last.
+- **Restarts.** That rule holds after a restart for each edition that's restored, if the settings are the same. Any publication's inputs are then accepted, in any order. Restoring under other settings is only tested, and a station or an hour that's no longer needed isn't protected.
 - **Substitutes.** A publication has the plan that its start order gave. It lists every input in that plan that was missing or older than normal, and nothing else. That it lists each just once is only tested.
-- **Runs.** They're only started for open forecasts. Their numbers rise, and none is below `first_run`. A period never has two under way, and only a run that's under way is canceled. One that was canceled, has failed or was already reported isn't published. One that finishes is held back just if it's strictly older than a remembered edition, or if it wasn't requested and what's published is at least as good by the weights.
+- **Runs.** They're only started for open forecasts. Their numbers rise, and none is below `first_run`. A period never has two under way, and only a run that's under way is canceled.
+- **Publishing.** A run that was canceled, has failed or was already reported isn't published. Any other that finishes is, with two exceptions: its inputs are strictly older than an edition's, or it wasn't requested and is no better by the weights than what's published.
 - **Computers.** A daemon that carries out the orders in turn never starts a run without a free computer, and no decision leaves more runs than computers. Only `set_computers` changes the number. With no limit, nothing is queued or displaced.
 - **Giving way.** A forecast is only queued if every computer is in use, by runs that it may not displace. So nothing unpublished is queued while a rerun is under way, and nothing urgent while a run that isn't urgent is. No forecast that ranks after it got a computer in that decision. A run is only displaced if that decision leaves every computer with a run that outranks it, and each forecast that got a computer was allowed to displace it.
 - **On time.** After `decide`, every open forecast that has a sea state and a wind file for each hour is published or running, or else `wake_at` is no later than its last launch. From then on, only the queue or the pause after a failure holds it up. In a pause, the daemon is woken within `retry_after`, unless the forecast will have closed. After its last launch, an unpublished forecast's run is only canceled for reaching `run_limit`, or by being displaced.
-- **Reruns.** After `decide`, an open forecast that's published is running again, queued, or pausing after a failure, if it needs a run. That means that a request stands or the best files gain at least `run_time` by the weights, and that they're enough for a run and aren't strictly older than a remembered edition's.
-- **Requests.** One is accepted just if its forecast is open and published, and a refusal has the right reason and changes nothing. It stands until a run for that forecast that was ordered after it finishes, and no longer. Meanwhile the outlook never says settled. Each edition that's no better by the weights than the last uses up a request for its period. A new decider knows of none. Until one is accepted, the weights alone say whether a forecast needs a rerun and whether a run is published.
+- **Reruns.** An open, published forecast *needs a run* if a request stands, or the best files gain at least `run_time` by the weights. Those files must also be enough for a run, and not strictly older than an edition's. After `decide`, each forecast that needs a run is running, queued, or pausing after a failure.
+- **Requests.** One is accepted just if its forecast is open and published, and a refusal has the right reason and changes nothing. It stands until a run for that forecast that was ordered after it finishes, and no longer. Meanwhile the outlook never says settled, but the forecast may close with the request unanswered. A new decider knows of no requests.
+- **Extra editions.** Each edition that's no better by the weights than the last uses up a request for its period. Until a request is accepted, nothing that's better by the weights is held back for being strictly older.
 - **Overdue.** The daemon is woken by the time an open, unpublished forecast is due. From then until it closes or is published, its outlook says that it's overdue. No outlook says so wrongly.
 - **Waking.** `wake_at` is after `now`, and no later than the next starting hour or the time limit of any run that's under way. No decision leaves a run more than `run_limit` to go, even if the clock was set back.
 - **Pauses.** A failure pauses its own period, published or not, and leaves other pauses alone. No run is under way for a period while it pauses, and a decision never leaves more than `retry_after` of a pause to go, even if the clock was set back. Every failure gets some pause, which ends just as the table above says. A decision never lengthens it, and only shortens it if the clock was set back. A new decider knows of no pauses.
-- **Retries.** If a run fails before its last chance, or a decision in its pause finds the clock set back to before then, the pause is over by the last chance. The daemon is woken by then for any open forecast that isn't running or queued but needs a run, as under Reruns or because it's unpublished and has files enough. The first decision after the pause starts or queues that run, though an unpublished forecast may still wait for inputs until its last launch.
+- **Retries.** If a run fails before its last chance, the pause is over by then. That also holds if a decision in the pause finds the clock set back to before the last chance. An open, unpublished forecast needs a run if it has files enough. For any forecast that needs one, and isn't running or queued, the daemon is woken by the last chance. The first decision after the pause starts or queues that run, though an unpublished forecast may still wait for inputs until its last launch.
 
 ## What's only tested
 
 - The size of each gain, and so how long a forecast waits before its last launch, and whether a restart or a rerun is worth it.
-- That nothing is restarted, or rerun without a request, for too small a gain, and that a rerun is left to finish in the end. So it's partly by tests that a request leads to one extra edition at most.
+- That nothing is restarted, or rerun without a request, for too small a gain, and that a rerun is left to finish in the end. So it's partly by tests that a request leads to one extra edition at most. That count leaves out reruns that gain enough by themselves, such as one that only gains because the requested edition was worse.
 - That without a request, the rest of each answer is as it was before there were requests.
-- That no run is started with files too old to be published, and that every remembered edition really was published or restored.
+- That no run is started with files too old to be published.
 - That the daemon is woken just when a pause ends, and not only within the limits above.
 - The rest of an outlook's activity, including its place in the queue, and the reason given for a refusal other than a request's, or for any other cancellation.
 - The sequence of the orders, and that with computers enough, every answer is the same as with no limit.
