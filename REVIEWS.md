@@ -43,3 +43,33 @@ README.md, NOTES.md or the ticket allows each of these. I saw them all, and each
 5. **A request can be accepted and lapse without a word.** A requested run starts at 11:30. At 11:40, corrected wind arrives and another request is accepted. The outlook says `running`, the run from the bad file is published at 12:15, and none follows. A restart also forgets a request, and the outlook goes back to `settled`.
 6. **A correction during the first run is ignored, and can't be requested yet.** The run starts at 00:00. At 00:10 its wind is removed and corrected, and a request is refused as `unpublished`. At 00:45 the run from the removed file is published, with no substitutes, and is `settled`. The daemon has to report the run as failed, or ask again.
 7. **Wind files that meet in mid-hour block the forecast,** though together they cover its span, as SPEC.md asks. One ended at hour 24.5 and the next began there, and the forecast was still blocked when it fell due.
+
+## 2027-01-08, of 293a76f
+
+The code is as it was for the review above, so its findings stand. I looked elsewhere, again from C callers that aren't committed:
+
+- 5,000 random days and a half in which each run saves the sea state for later forecasts, with uneven starting hours among the settings. Each was played again with one thing changed. The orders stayed the same with extra decisions, a restart whenever nothing was running (without requests), dates in 1970 and past 3000, settings in reverse order, and every file reported again. Playing them with weights of 0, so that nothing waits, found the bug below. These days had no failures or lost files.
+- 360,000 streams of wind, each with and without one request. With no file removed, the request never led to more than one extra edition.
+- The C interface: settings freed after `new`, junk in unions and padding, a decider passed between threads and across `fork`, four deciders at once, huge durations, and a bad time inside `surge_TRY`. It behaved as README.md says, and the sanitizers found nothing.
+- Ten years with 50 stations and a request for every forecast: 15 MB a year, and no slower at the end. With 50,000 files and 12 open forecasts, a decision took 0.2 s.
+
+The cases have the settings given above, unless they say otherwise.
+
+### Bugs
+
+**1. Waiting for better wind makes the next forecast late, if that needs this run's sea state.** It takes runs that last longer than the gap between starting hours plus the margin, and no other sea state that reaches the next hour, as after an outage. The ticket's settings can't show it.
+
+- Input: a forecast every hour, 90-minute runs, no stations and no limit on computers. At 00:00 there's wind of 18:00, and a sea state that reaches only 00:00. Each run saves a state for the next 12 hours, which is reported when it ends. Nothing else arrives, and nothing fails.
+- Right answer: the 01:00 forecast is published by 05:00, when it's due. NOTES.md's rule 5 says that hoping for better data never makes a forecast late if there are computers enough. With wind of weight 0, the 00:00 run starts at once, and 01:00 is published at 03:00.
+- What it did: 00:00 waited until 02:15, though 01:00 was already `blocked` for a sea state. Its run ended at 03:45, so 01:00 was overdue at 05:00, and its run ended at 05:15. Starting over does the same: when a 00:00 run from 01:00 was restarted at 02:10 for newer wind, 01:00 couldn't start until 03:40.
+
+### For the owner to decide
+
+I saw each of these. The documents allow them or say nothing, and each could hurt.
+
+1. **Bad wind or a broken model lives on in the next forecast, even if that's requested too.** The 00:00 run saves a sea state, and 06:00 is published from it. The sea state has normal age 6 h and weight 10. At 10:00 the wind is corrected and both are requested. They start together, so 06:00 gets the bad run's sea state again. The good state comes at 10:45, but is no newer, so 06:00 stays `settled`. It works if the daemon first removes the bad run's state, and README.md doesn't say to.
+2. **A new wind file that crashes the model can cost the whole forecast.** A run from wind of 23:00 starts at 01:00. At 01:40, five minutes from its end, it's canceled for wind of 00:00, on which the model fails after a minute. All 105 tries until closing got that file, and nothing was published, though the older wind was still there. Only a daemon that can tell which file is to blame, and removes it, gets out of this.
+3. **A restart throws away the runs under way.** A run starts at its last launch, 03:00, and the daemon restarts at 03:40. A second run is ordered, even with one computer. The first finishes at 03:45 and isn't published, so the forecast is overdue at 04:00. There's no call to restore a run, and README.md doesn't say to stop those that outlive the daemon.
+4. **A run that can't be on time makes the next one late too.** Take a forecast every hour, one computer, and wind of 18:00. The 00:00 run fails at 03:40, and its retry at 03:45 counts as urgent, though it can't end before 04:30. So 01:00, which has had its files for three hours, is queued at its last launch and overdue at 05:00.
+5. **After a longer span is set, newer wind is weighed against wind that never existed.** Publish from 48 hours of wind of 00:00, with ten days of wind of 12:00 the day before on disk. Restart with a 72-hour span. Wind of 03:00 for 48 hours then leaves the forecast `settled`, though it's newer for 45 of the published hours and none gets older. With the span left at 48, it's rerun. The outlook also shows all 72 hours as published.
+6. **A record that was cut short is restored without complaint.** Leave off its last input, the gauge's, and a request can publish the same wind with no readings, which is strictly older. Or publish from 6 hours of wind of 00:00 and the rest of 18:00, and cut the record after the first wind. The forecast then passes for having wind of 00:00 throughout, and isn't rerun when that arrives.
