@@ -4,6 +4,7 @@ import /helpers { at, four_a_day, span, wind }
 import /inputs { Input }
 import /needs { Sources, Weighting }
 import /orders { Activity, Decision, RunId }
+import /plans { Plan }
 import /surge { Decider }
 import /timetable { Timetable }
 
@@ -29,6 +30,8 @@ pub fn sea_state_from(first: Duration) -> Input {
 }
 
 pub fn wind_of(as_of: Duration) -> Input { wind(u64(1000 + as_of / 1m), as_of, 72h) }
+
+pub fn corrected_wind() -> Input { Input { ..wind_of(0h), id: 2000 } }
 
 // The midnight forecast is published from wind of 00:00, which is the only wind so far.
 pub fn published_at_midnight(computers: u32? = 1) -> Decider {
@@ -59,4 +62,26 @@ pub fn orders_in(decision: Decision) -> List<Text> {
 // They're in order of period.
 pub fn activities(decision: Decision) -> List<Activity> {
   decision.outlooks.map(outlook => outlook.activity)
+}
+
+pub fn midnight(decision: Decision) -> Activity? {
+  decision.outlooks.first_where(outlook => outlook.period.from == at(0h))?.activity
+}
+
+pub fn is_settled(decision: Decision) -> Bool {
+  decision.orders.is_empty() and midnight(decision) == :settled
+}
+
+pub fn files(plan: Plan) -> List<Input> {
+  var used = plan.picks.filter_map(pick => pick.input)
+  used.dedup()
+  used
+}
+
+// Says whether the only order is to start this run of the midnight forecast, with this wind.
+pub fn starts_with(decision: Decision, id: RunId, wind: [Input]) -> Bool {
+  decision.orders is [:start(run)]
+    and run.id == id
+    and run.plan.period.from == at(0h)
+    and files(run.plan)[1..] == wind
 }

@@ -1,41 +1,16 @@
 // Follows the reruns that the daemon asks for.
 
 import /helpers { at, span }
-import /inputs { Input }
-import /orders { Activity, Decision, RunId }
+import /orders { Decision }
 import ./overlapping {
-  activities, finishes, orders_in, published_at_midnight, sea_state_from, wind_arrives, wind_of,
+  activities, corrected_wind, files, finishes, is_settled, midnight, orders_in,
+  published_at_midnight, sea_state_from, starts_with, wind_arrives, wind_of,
 }
-import /plans { Plan }
 import /surge { Decider }
-
-fn corrected_wind() -> Input { Input { ..wind_of(0h), id: 2000 } }
 
 fn asks(edit decider: Decider, now: Duration) -> Decision {
   decider.request_rerun(at(0h), at(now))
   decider.decide(at(now))
-}
-
-fn midnight(decision: Decision) -> Activity? {
-  decision.outlooks.first_where(outlook => outlook.period.from == at(0h))?.activity
-}
-
-fn is_settled(decision: Decision) -> Bool {
-  decision.orders.is_empty() and midnight(decision) == :settled
-}
-
-fn files(plan: Plan) -> List<Input> {
-  var used = plan.picks.filter_map(pick => pick.input)
-  used.dedup()
-  used
-}
-
-// Says whether the only order is to start this run of the midnight forecast, with this wind.
-fn starts_with(decision: Decision, id: RunId, wind: [Input]) -> Bool {
-  decision.orders is [:start(run)]
-    and run.id == id
-    and run.plan.period.from == at(0h)
-    and files(run.plan)[1..] == wind
 }
 
 test "a correction is run and published once that's requested" {
