@@ -1,0 +1,60 @@
+// Follows the midnight forecast when the model crashes on its newest wind.
+
+import /helpers { at }
+import /orders { Decision, RunId }
+import ./overlapping {
+  corrected_wind, midnight, new_decider, orders_in, sea_state_from, starts_with, wind_arrives,
+  wind_of,
+}
+import /surge { Decider }
+
+// Checks that a failure gets its whole pause and no more, and returns the decision at its end.
+fn retry(edit decider: Decider, run: RunId, failed: Duration) -> Decision {
+  decider.run_failed(run, at(failed))
+  pausing = decider.decide(at(failed))
+  expect pausing.orders.is_empty() and midnight(pausing) == :waiting(at(failed + 5m))
+  decider.decide(at(failed + 5m))
+}
+
+// Run 1 had wind of 23:00, and was given up for wind of 00:00. Runs 2 and 3 failed on that, and the
+// pause lasts until 01:52.
+fn failed_twice() -> Decider {
+  var decider = new_decider(none)
+  decider.input_arrived(sea_state_from(0h), at(0h))
+  expect wind_arrives(edit decider, -1h, now: 0h).wake_at == at(1h)
+  expect starts_with(decider.decide(at(1h)), 1, [wind_of(-1h)])
+  expect orders_in(wind_arrives(edit decider, 0h, now: 1h + 40m))
+    == ["cancel 1: better_inputs", "start 2 for 00:00"]
+  expect starts_with(retry(edit decider, 2, failed: 1h + 41m), 3, [wind_of(0h)])
+  decider.run_failed(3, at(1h + 47m))
+  expect midnight(decider.decide(at(1h + 47m))) == :waiting(at(1h + 52m))
+  decider
+}
+
+test "after two failures, the forecast is published from older wind, and then rerun" {
+  var decider = failed_twice()
+  expect starts_with(decider.decide(at(1h + 52m)), 4, [wind_of(-1h)])
+  expect decider.decide(at(1h + 53m)).orders.is_empty()
+  expect decider.run_finished(4) is some(publication)
+    and publication.substitutes.map(substitute => substitute.used) == [wind_of(-1h)]
+  expect starts_with(decider.decide(at(2h + 37m)), 5, [wind_of(0h)])
+}
+
+test "if the older wind fails too, the two take turns" {
+  var decider = failed_twice()
+  expect starts_with(decider.decide(at(1h + 52m)), 4, [wind_of(-1h)])
+  expect starts_with(retry(edit decider, 4, failed: 1h + 53m), 5, [wind_of(0h)])
+  expect starts_with(retry(edit decider, 5, failed: 1h + 59m), 6, [wind_of(-1h)])
+}
+
+test "a correction isn't set aside with the wind that failed" {
+  var decider = failed_twice()
+  decider.input_arrived(corrected_wind(), at(1h + 50m))
+  expect starts_with(decider.decide(at(1h + 52m)), 4, [corrected_wind()])
+}
+
+test "the wind that failed is tried again if there's no other" {
+  var decider = failed_twice()
+  decider.input_removed(wind_of(-1h).id)
+  expect starts_with(decider.decide(at(1h + 52m)), 4, [wind_of(0h)])
+}
