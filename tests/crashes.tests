@@ -1,10 +1,12 @@
 // Follows the midnight forecast when the model crashes on its newest wind.
 
-import /helpers { at }
-import /orders { Decision, RunId }
+import random
+import /helpers { at, span }
+import /inputs { Input }
+import /orders { Decision, Run, RunId }
 import ./overlapping {
-  corrected_wind, midnight, new_decider, orders_in, sea_state_from, starts_with, wind_arrives,
-  wind_of,
+  corrected_wind, files, midnight, new_decider, orders_in, sea_state_from, starts_with,
+  wind_arrives, wind_of,
 }
 import /surge { Decider }
 
@@ -57,4 +59,51 @@ test "the wind that failed is tried again if there's no other" {
   var decider = failed_twice()
   decider.input_removed(wind_of(-1h).id)
   expect starts_with(decider.decide(at(1h + 52m)), 4, [wind_of(0h)])
+}
+
+// The weather run of 00:00, in up to three files, which may leave some hours to older wind.
+fn any_bad_wind(edit rng: random.Rng) -> List<Input> {
+  var pieces = List<Input>(), from = 1h * rng.below(12)
+  for id in 0..1 + rng.below(3) {
+    to = from + 1h * (1 + rng.below(30))
+    pieces.push(Input { ..wind_of(0h), id: u64(3000 + id), covers: span(from, to) })
+    from = to
+  }
+
+  pieces
+}
+
+test "whenever bad wind comes, and whatever else fails, the forecast gets out" (seed: u64) {
+  var rng = random.new(seed), decider = new_decider(none)
+  decider.input_arrived(sea_state_from(0h), at(0h))
+  decider.input_arrived(wind_of(-10m * (1 + rng.below(36))), at(0h))
+  bad = any_bad_wind(edit rng)
+  arrives = rng.below(180)
+
+  // A mishap is a failure that has nothing to do with the wind.
+  var running: Run? = none, crashes = 0, mishaps = 0
+  for minute in 0..360 {
+    now = at(1m * minute)
+    if minute == arrives {
+      for file in bad { decider.input_arrived(file, now) }
+    }
+
+    if running is some(run) {
+      is_doomed = files(run.plan).any(file => bad.has(file))
+      has_mishap = not is_doomed and mishaps < 2 and rng.below(60) == 0
+      if has_mishap or (is_doomed and (rng.below(3) == 0 or now - run.began == 10m)) {
+        if has_mishap { mishaps += 1 } else { crashes += 1 }
+        expect crashes <= 2 + mishaps
+        decider.run_failed(run.id, now)
+        running = none
+      } else if now - run.began == 45m {
+        expect decider.run_finished(run.id) is not none
+        return
+      }
+    }
+
+    if decider.decide(now).orders.last() is some(:start(run)) { running = run }
+  }
+
+  panic("nothing was published")
 }

@@ -28,6 +28,8 @@ type Daemon {
   last_failure: Moment = Moment.epoch(),
   // When each forecast that's pausing failed, by starting hour.
   failed_at: Map<Moment, Moment> = Map(),
+  // The plans of each unpublished forecast's failed runs, in order.
+  failed_plans: Map<Moment, List<Plan>> = Map(),
   // The edition that new files are weighed against, by starting hour.
   current: Map<Moment, Plan> = Map(),
   // The forecasts that a request stands for, and those of them that were asked for again since
@@ -56,6 +58,8 @@ type Happening =
   | ran_out_of_time
   | set_back_in_a_pause
   | set_back_in_a_run
+  | did_without_wind_that_failed
+  | had_only_wind_that_failed
 
 type Shortage =
   | queued_an_urgent_forecast
@@ -227,6 +231,10 @@ fn Daemon.fail_run(edit self) {
   @decider.run_failed(run.id, @now)
   @last_failure = max(@last_failure, @now)
   @failed_at[run.plan.period.from] = @now
+  if not @is_published(run.plan.period) {
+    @failed_plans.get_or_insert(run.plan.period.from, []).push(run.plan)
+  }
+
   if @requested_runs.has(run.id) { @outcomes.add(:outlasted_a_failure) }
   expect @decider.run_finished(run.id) is none
 }
@@ -260,6 +268,7 @@ fn Daemon.finish_run(edit self) {
 
   @editions.push(run.plan)
   @current[start] = run.plan
+  _ = @failed_plans.swap_remove(start)
   expect @decider.run_finished(run.id) is none
 }
 
@@ -279,6 +288,7 @@ fn Daemon.count_extra_edition(edit self, run: Run) {
 fn Daemon.reboot(edit self) {
   @runs.clear()
   @failed_at.clear()
+  @failed_plans.clear()
   @computers = none
   if not @requested.is_empty() { @outcomes.add(:was_forgotten) }
   @requested = Set()
@@ -479,6 +489,27 @@ fn Daemon.wants_restart(self, run: Run) -> Bool {
     and not @has_only_older_files(start)
     and (if @is_published(run.plan.period) { run.discarded < 45m } else { @now <= start + 3h })
     and @gain_over(run.plan) > max(@now - run.began, 0s)
+    and (@has_suspect(choices(run.plan), start) or not @has_suspect(@choose(start), start))
+}
+
+// The wind that's set aside for this forecast.
+fn Daemon.suspects(self, start: Moment) -> List<Input> {
+  failed = @failed_plans.get(start) else return []
+  if failed.size % 2 == 1 { return [] }
+  used = failed[failed.size - 1].picks.filter_map(pick => pick.input)
+  winds = used.filter(file => file.source is :wind)
+  winds.filter(file => winds.all(other => other.as_of <= file.as_of))
+}
+
+fn Daemon.has_suspect(self, chosen: [Choice], start: Moment) -> Bool {
+  @suspects(start).any(file => chosen.any(choice => choice.file == file))
+}
+
+// The files that a run would get now.
+fn Daemon.choose(self, start: Moment) -> List<Choice> {
+  suspects = @suspects(start)
+  others = @files.filter(file => not suspects.has(file))
+  model.choose(if is_enough(others, start) { others } else { @files }, start)
 }
 
 // Returns when a forecast that isn't running should be started, if nothing else happens.
@@ -501,7 +532,7 @@ fn Daemon.has_only_older_files(self, start: Moment) -> Bool {
 }
 
 fn Daemon.gain_over(self, plan: Plan) -> Duration {
-  model.gain(model.choose(@files, plan.period.from), choices(plan), plan.period.from)
+  model.gain(@choose(plan.period.from), choices(plan), plan.period.from)
 }
 
 fn choices(plan: Plan) -> List<Choice> {
@@ -523,7 +554,15 @@ fn Daemon.expected_wake(self, queue: [Moment]) -> Moment? {
 fn Daemon.start(edit self, run: Run, discarded: Duration) {
   used = run.plan.picks.filter_map(pick => pick.input)
   expect used.all(file => @files.has(file)) and is_enough(used, run.plan.period.from)
-  expect choices(run.plan) == model.choose(@files, run.plan.period.from)
+  expect choices(run.plan) == @choose(run.plan.period.from)
+  if choices(run.plan) != model.choose(@files, run.plan.period.from) {
+    @happenings.add(:did_without_wind_that_failed)
+  }
+
+  if @has_suspect(choices(run.plan), run.plan.period.from) {
+    @happenings.add(:had_only_wind_that_failed)
+  }
+
   expect run.id == @runs_seen and run.began == @now and run.discarded == discarded
   expect @runs.all(other => other.plan.period != run.plan.period)
   if @computers is some(count) { expect @runs.size < count }
