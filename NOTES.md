@@ -1,6 +1,7 @@
 # Notes
 
 ## Open questions about the spec
+- While wind is set aside, a run may be under way without it when the other wind is removed. Should it start over with the wind that failed, since "nothing is left out" if the others aren't enough? It doesn't, since a run starts over only for the other files, and giving it up could lose the forecast. The next run gets the wind that failed, and starts over as usual.
 - Should a request be able to replace a forecast with one from strictly older inputs, as when bad wind is removed and only older wind is left? The ticket has a requested run published whatever it gains, but SPEC.md and rule 3 forbid this one, and they win. Nothing is started, the outlook says blocked, and the request stands until better files come. Meanwhile the forecast from the bad file stays published.
 - If a requested edition is worse by the weights than the one that it replaced, should later files be weighed against it? They are, since it's what the public sees. So a file that arrives later can cause a rerun that it wouldn't have otherwise. That edition is put down to the file, and not to the request, for rule 12.
 
@@ -18,13 +19,14 @@
 11. With no limit on computers, or with enough of them, nothing is queued or displaced, and the number changes no answer.
 12. A request for a rerun leads to one extra edition at most.
 13. Until a rerun is requested, the rules about requests change no answer. Nor does a request that's refused.
+14. While an unpublished forecast has files enough, setting wind aside never blocks or delays its start.
 
 ## Other rules that a user would notice
 - A forecast is open from its starting hour until `open_for` has passed. After that nothing is started for it and it has no outlook, even if it was never published. A run that's under way may still finish and be published. It holds its computer and ranks like any other, and if it's displaced, it isn't started again.
 - An overdue forecast still starts as soon as it can, while it's open.
 - A period has at most one run at a time. Runs for different periods go side by side, as far as the computers allow.
 - When some inputs are older and some newer, the weights decide, so stations together may outweigh wind. A requested run is published whichever way they fall.
-- Each hour gets the newest wind file that covers all of it, even if its neighbors' are from other weather runs. Smoothing the seams is up to the model.
+- Each hour gets the newest wind file that covers all of it and isn't set aside, even if its neighbors' are from other weather runs. Smoothing the seams is up to the model.
 - A run may do without a gauge or a river. The gap is listed among the substitutes.
 - Of two equally new inputs, the one reported last is used. Such a correction doesn't cause a rerun by itself, so a forecast from bad wind stays published until something newer arrives or a rerun is requested.
 - A station's input is its whole series so far, since a run gets one file for each station. It isn't used if it's older than `max_age`, or only begins after the starting hour. Doing without it weighs the same as `max_age`.
@@ -32,6 +34,8 @@
 - Wind's weight is spread evenly over the hours of the span.
 - Removing an input neither cancels a run nor withdraws a forecast. If its data was bad, the daemon stops the run and reports it as failed.
 - A failed run is tried again after a pause, for as long as the forecast is open. If it will close first, its outlook says `out_of_time`.
+- Only a reported failure of a run that's under way counts toward setting wind aside, or brings it back. A run that's stuck, displaced or starts over does neither.
+- A file that's set aside stays so if it's removed and reported again, unchanged. A different file that's given its id isn't set aside.
 - A pause ends at the earliest of `retry_after` after the failure, the last launch if the failure came before it, and the last chance if the failure came before it. So a failure at or after the last chance gets its whole pause. That goes for published and unpublished forecasts, and for a failure that counts as happening now because the clock was set back.
 - A rerun stops starting over once that has cost a whole `run_time`. A retry after a failure, a stuck run or a displacement begins that count again.
 - A run is canceled once it has taken `run_limit`, and the next needs no pause.

@@ -59,6 +59,12 @@ Each source has a normal age, and an input that's older than that at the startin
 | published | rerun if newer inputs are worth at least a whole run, or if that's requested. But never with files that are strictly older than one of its editions had. |
 | pausing after a failure | tried again after `retry_after`, whether or not it's published. The pause ends early if it reaches the last launch, or the *last chance*: the time it's due, less a run. A failure at or after the last chance gets its whole pause. |
 
+### Setting wind aside
+
+After an unpublished forecast's second reported failure, and each even-numbered one, the failed run's newest wind file is *set aside*, with any equally new that the run used. That forecast's runs then get the best of the other files, and start over only for those. If the others aren't enough for a run, nothing is left out. The retry comes just when it would have anyway. The files come back at the forecast's next failure, or when it's published, so it may then be rerun with them. Other forecasts are unaffected, and a new decider counts from zero.
+
+**This is a guess.** It doesn't cover a run that hangs, or a bad file of another kind. Nor does it cover bad wind that isn't the run's newest, or whose stand-in is bad too. If the daemon can tell which file is to blame, it should report that as removed.
+
 ### Requesting a rerun
 
 While a request stands, its forecast is worth a rerun whatever the gain. The run gets the best files there are when it starts, and ranks, queues, pauses and starts over like any rerun. It's published even if it gains nothing. The request stands until a run that was ordered after it has finished, so it outlasts failures and cancellations, and a run that's already under way is followed by another. One run answers all the requests made before it was ordered.
@@ -93,7 +99,8 @@ The rules:
 
 - **Files.** A decider's list of files is just what was reported and not removed, in order of arrival. Every sound report is accepted, and one that's refused leaves the list alone.
 - **Sea state and wind.** Every run that's ordered has a sea state that reaches its starting hour, and wind for every moment of its span, from that list.
-- **The right file.** Each input of a run is the newest that will do from its own source, and of equally new ones, the last reported. A station is only left out if no file will do.
+- **The right file.** Each input of a run is the newest that will do from its own source, and of equally new ones, the last reported. A station is only left out if no file will do. Wind that's set aside for the forecast is passed over, just if the other files are enough.
+- **Setting wind aside.** Just the files named above are set aside, from an unpublished forecast's even-numbered failure until its next failure or its publication, and only for that forecast. That doesn't block or delay it. If it has files enough, and isn't running, pausing or queued, it waits no longer than its late inputs are worth by the weights, with all the files counted.
 - **No older replacement.** No publication has strictly older inputs than any earlier edition for its period, whatever the weights, and whether or not it was requested. Inputs aren't strictly older if even one is newer, so an edition may still have older wind than the last.
 - **Restarts.** That rule holds after a restart for each edition that's restored, if the settings are the same. Any publication's inputs are then accepted, in any order. Restoring under other settings is only tested, and a station or an hour that's no longer needed isn't protected.
 - **Substitutes.** A publication has the plan that its start order gave. It lists every input in that plan that was missing or older than normal, and nothing else. That it lists each just once is only tested.
@@ -115,6 +122,7 @@ The rules:
 - The size of each gain, and so how long a forecast waits before its last launch, and whether a restart or a rerun is worth it.
 - That nothing is restarted, or rerun without a request, for too small a gain, and that a rerun is left to finish in the end. So it's partly by tests that a request leads to one extra edition at most. That count leaves out reruns that gain enough by themselves, such as one that only gains because the requested edition was worse.
 - That without a request, the rest of each answer is as it was before there were requests.
+- That a run doesn't start over for wind that's set aside, and that a forecast gets out despite wind that crashes the model.
 - That no run is started with files too old to be published.
 - That the daemon is woken just when a pause ends, and not only within the limits above.
 - The rest of an outlook's activity, including its place in the queue, and the reason given for a refusal other than a request's, or for any other cancellation.

@@ -26,7 +26,13 @@ fn Decider.publish(edit self, plan: Plan) {
     if (old self).protects(earlier) { @protects(earlier) }
   }
 
+  claim if (old self).has_best_editions() and not (old self).has_as_good(plan) {
+    @has_best_editions()
+  }
+
   start = plan.period.from
+  _ = @odd_failures.swap_remove(start)
+  _ = @suspects.swap_remove(start)
   if @published.put(start, plan) is some(replaced) { @set_aside(start, replaced) }
 }
 

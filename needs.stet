@@ -82,6 +82,12 @@ pub fn Sources.needs(self, start: Moment, span_hours: u16) -> List<Need> {
     }
   }
 
+  claim spans(result[0], start, start) and result[0].source is :sea_state
+  claim result.size > span_hours and every hour in 0..Int(span_hours) {
+    result[1 + hour].source is :wind
+      and spans(result[1 + hour], start + 1h * hour, start + 1h * (hour + 1))
+  }
+
   // No more is asked of the sea state and the wind than that, and any age will do.
   claim if @problem() is none {
     every need in result {

@@ -30,6 +30,8 @@ pub fn best_plan(timetable: Timetable, sources: Sources, start: Moment, inputs: 
     result.unmet_need() is none
   }
 
+  claim if result.unmet_need() is none { rules.are_enough(inputs, start, timetable.span_hours) }
+
   claim if result.unmet_need() is none { rules.has_sea_state(result) }
   claim if result.unmet_need() is none and timetable.span_hours > 0 { rules.has_wind(result) }
   claim if result.unmet_need() is none and timetable.is_start(start) {
@@ -73,6 +75,17 @@ pub spec fn is_runnable(plan: Plan, timetable: Timetable, sources: Sources) -> B
 // Returns the first need that keeps this plan from being run.
 pub fn Plan.unmet_need(self) -> Need? {
   @picks.first_where(pick => pick.need.is_essential() and pick.input is none)?.need
+}
+
+// Returns the plan's newest wind file, and any equally new that it uses.
+pub fn Plan.newest_wind(self) -> List<Input> {
+  claim every input: Input { result.has(input) == rules.is_newest_wind(input, self) }
+
+  winds = @picks.filter_map(pick => pick.input).filter(input => input.source is :wind)
+  newest = winds.max_by(input => input.as_of) else return []
+  var files = winds.filter(input => input.as_of == newest.as_of)
+  files.dedup()
+  files
 }
 
 fn Pick.is_substitute(self) -> Bool {

@@ -1,7 +1,7 @@
 // Decides when storm surge forecasts are started, canceled and published. The daemon keeps the
 // files, the models and the clock. It reports what has happened, and then calls `decide`.
 
-part editions, proofs/sharing, sharing, terms
+part editions, proofs/sharing, sharing, suspects, terms
 
 // A panic would take the daemon down with it.
 must only panic explicitly
@@ -37,6 +37,10 @@ pub type Decider {
   runs: List<Run> = [],
   // The ends of the pauses that follow failed runs, by starting hour.
   retry_at: Map<Moment, Moment> = Map(),
+  // The starting hours of the unpublished forecasts that have had an odd number of failures.
+  odd_failures: Set<Moment> = Set(),
+  // The wind that's set aside for those that have had an even number, other than none.
+  suspects: Map<Moment, List<Input>> = Map(),
   // The plans behind the forecasts that the public now sees, by starting hour.
   published: Map<Moment, Plan> = Map(),
   // Their other editions, apart from those that had no newer input.
@@ -102,6 +106,11 @@ pub type Decider {
   // **Pauses.** Nothing runs during one, whether or not the period is published.
   claim every run in @runs { not @retry_at.has(run.plan.period.from) }
   claim every pub method except [decide, run_failed] { identical(@retry_at, old @retry_at) }
+  // **Setting wind aside.** That's only for unpublished forecasts, and begins with a failure.
+  claim every start, _ in @suspects { not @published.has(start) }
+  claim every pub method except [run_failed] {
+    every start: Moment { @published.has(start) or @has_same_failures(old self, start) }
+  }
   // **Ended runs.** An id is never given out again, so a run that has ended stays ended.
   claim every run in @runs { run.id < @next_run }
   claim every order in @given {
@@ -138,6 +147,10 @@ export fn Decider.new(timetable: Timetable, sources: Sources, first_run: RunId) 
   }
 
   claim if succeeds { result.retry_at.is_empty() and result.published.is_empty() }
+  claim if succeeds {
+    result.odd_failures.is_empty() and result.suspects.is_empty()
+  }
+
   claim if succeeds { result.computers is none and result.is_unasked() }
 
   if timetable.problem() is some(problem) { fail :timetable(problem) }
@@ -366,7 +379,8 @@ export fn Decider.run_finished(edit self, id: RunId) -> Publication? {
 }
 
 // Reports that a run has failed or couldn't be started, so that it's tried again after a pause. If
-// an input was to blame, report that as removed too. A run that has already ended is ignored.
+// an input was to blame, report that as removed too. A run that has already ended is ignored. After
+// every second failure, an unpublished forecast does without that run's newest wind, if it can.
 export fn Decider.run_failed(edit self, id: RunId, now: Moment) {
   // **Ended runs.**
   claim @runs == (old @runs).filter(run => run.id != id)
@@ -389,15 +403,31 @@ export fn Decider.run_failed(edit self, id: RunId, now: Moment) {
     }
   }
 
+  // **Setting wind aside.** Each even-numbered failure does that, and each other one undoes it.
+  claim every run in old @runs {
+    if run.id == id and not @published.has(run.plan.period.from) {
+      @has_counted_failure(old self, run.plan)
+    }
+  }
+
+  claim every start: Moment {
+    (any run in old @runs { run.id == id and run.plan.period.from == start })
+      or @has_same_failures(old self, start)
+  }
+
   run = @end_run(id) else return
   start = run.plan.period.from
   @retry_at[start] = policy.retry_time(@timetable, start, now)
+  @count_failure(run.plan)
 }
 
 // Says what to do now. Call it after each batch of reports, and at the last decision's `wake_at`.
 export fn Decider.decide(edit self, now: Moment) -> Decision {
   // **Sea state and wind.** Each run gets both, from files that the daemon still has.
   claim rules.starts_are_sound(result.orders, @inputs, @timetable)
+
+  // **The right file.** It gets the best, other than any wind that it can and should do without.
+  claim rules.starts_use_best(result.orders, @inputs, @suspects, @timetable)
 
   // **Ended runs.**
   claim @has_ended_canceled_runs(result.orders)
@@ -447,6 +477,14 @@ export fn Decider.decide(edit self, now: Moment) -> Decision {
             and until <= now + @timetable.retry_after
             and (if rules.is_open(@timetable, start, until) { result.wake_at <= until }))
       }
+    }
+  }
+
+  // **Setting wind aside** delays nothing. Unless it's pausing or queued, such a forecast waits no
+  // longer than its late inputs are worth, with all the files counted.
+  claim every start: Moment {
+    if @is_left_waiting(start, result.outlooks, now) {
+      now < @end_of_patience(start) and result.wake_at <= @end_of_patience(start)
     }
   }
 
@@ -743,9 +781,12 @@ fn Decider.advance(
     (old @runs).has(run) or (run.began == now and run.plan.period.from == start)
   }
 
-  plan = best_plan(@timetable, @sources, start, @inputs)
+  best = best_plan(@timetable, @sources, start, @inputs)
+  plan = @plan_without_suspects(start) else best
+  prove rules.uses_best_allowed(plan, @inputs, @suspects, @timetable)
+
   var discarded = 0s
-  match @next_move(plan, now) {
+  match @next_move(plan, best, now) {
     :carry_on(activity) => return activity
     :restart(run) => {
       @cancel(run.id, :better_inputs, edit orders)
@@ -762,9 +803,11 @@ fn Decider.advance(
 
 type Move = carry_on(Activity) | start | restart(Run)
 
-// Decides what to do about a forecast, given the best plan that there is for it now.
-fn Decider.next_move(self, plan: Plan, now: Moment) -> Move {
-  proved require @fits(plan, plan.period.from)
+// Decides what to do about a forecast, given the plan that a run would get now. When to start goes
+// by the `best` plan from all the files, so that setting wind aside delays nothing.
+fn Decider.next_move(self, plan: Plan, best: Plan, now: Moment) -> Move {
+  proved require @fits(plan, plan.period.from) and @fits(best, plan.period.from)
+  proved require best.period == plan.period
 
   // **On time.** From its last launch on, a forecast that has yet to be published stops waiting for
   // better inputs, and after that it isn't restarted for them.
@@ -774,7 +817,7 @@ fn Decider.next_move(self, plan: Plan, now: Moment) -> Move {
     and every run in @runs { run.plan.period.from != starts_at }
 
   claim if not @published.has(starts_at) and now >= last_launch and is_idle {
-    (result is :start) == (plan.unmet_need() is none)
+    (result is :start) == (best.unmet_need() is none)
   }
 
   claim if not @published.has(starts_at) and now > last_launch { result is not :restart(_) }
@@ -784,7 +827,7 @@ fn Decider.next_move(self, plan: Plan, now: Moment) -> Move {
     return if @should_restart(run, plan, now) { :restart(run) } else { :carry_on(:running(run.id)) }
   }
 
-  if @reason_not_to_start(plan, now) is some(activity) { :carry_on(activity) } else { :start }
+  if @reason_not_to_start(best, now) is some(activity) { :carry_on(activity) } else { :start }
 }
 
 // Says what keeps a forecast that has no run from starting now, other than the lack of a computer.
@@ -821,6 +864,8 @@ fn Decider.should_restart(self, run: Run, plan: Plan, now: Moment) -> Bool {
     and policy.is_worth_restart(plan.gain_over(run.plan), now - run.began)
     // A run that would be published isn't given up for one that couldn't be.
     and not (@shortfall(plan) is not none and @would_publish(run))
+    // Nor is one that does without the suspects given up for them, even if its own wind has gone.
+    and (@uses_suspect(run.plan) or not @uses_suspect(plan))
 }
 
 fn Decider.launch(

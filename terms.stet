@@ -78,6 +78,21 @@ spec fn Decider.is_fair_pause(self, start: Moment, now: Moment, until: Moment) -
     and not now < rules.last_chance(@timetable, start) < until
 }
 
+// How things stand once a run with this plan has failed, for an unpublished forecast.
+spec fn Decider.has_counted_failure(self, before: Decider, plan: Plan) -> Bool {
+  is_even = before.odd_failures.has(plan.period.from)
+  @odd_failures.has(plan.period.from) != is_even
+    and @suspects.has(plan.period.from) == is_even
+    and (if @suspects.get(plan.period.from) is some(aside) {
+      every input: Input { aside.has(input) == rules.is_newest_wind(input, plan) }
+    })
+}
+
+spec fn Decider.has_same_failures(self, before: Decider, start: Moment) -> Bool {
+  @odd_failures.has(start) == before.odd_failures.has(start)
+    and @suspects.get(start) == before.suspects.get(start)
+}
+
 spec fn Decider.is_open(self, start: Moment, now: Moment) -> Bool {
   rules.is_in_era(start) and rules.is_in_era(now) and rules.is_open(@timetable, start, now)
 }
@@ -85,6 +100,19 @@ spec fn Decider.is_open(self, start: Moment, now: Moment) -> Bool {
 // The forecast is open, and there are files enough to run it.
 spec fn Decider.is_ready(self, start: Moment, now: Moment) -> Bool {
   @is_open(start, now) and rules.are_enough(@inputs, start, @timetable.span_hours)
+}
+
+// The forecast could have its first run, and neither a pause nor the queue is holding that up.
+spec fn Decider.is_left_waiting(self, start: Moment, outlooks: [Outlook], now: Moment) -> Bool {
+  @is_ready(start, now)
+    and not @published.has(start)
+    and not @is_running(start)
+    and not @retry_at.has(start)
+    and not rules.is_queued(outlooks, start)
+}
+
+spec fn Decider.end_of_patience(self, start: Moment) -> Moment {
+  start + best_plan(@timetable, @sources, start, @inputs).patience()
 }
 
 // What's published is less than a run's time behind the best that the files allow, by the weights.
@@ -159,7 +187,9 @@ spec fn Decider.is_doing(self, start: Moment, activity: Activity, now: Moment) -
     :blocked(_) => not rules.are_enough(@inputs, start, @timetable.span_hours)
       or (@is_requested(start) and @has_only_older_files(start))
     :waiting(until) => now < until
-      and ((not @published.has(start) and until <= rules.last_launch(@timetable, start))
+      and ((not @published.has(start)
+          and until <= rules.last_launch(@timetable, start)
+          and until <= @end_of_patience(start))
         or @retry_at.get(start) == until)
     :running(_) => @is_running(start)
     :settled => @published.has(start)
@@ -175,6 +205,7 @@ spec fn Decider.is_doing(self, start: Moment, activity: Activity, now: Moment) -
 // These are sound orders, which lead from `before` to this decider.
 spec fn Decider.follows(self, before: Decider, orders: [Order]) -> Bool {
   rules.starts_are_sound(orders, @inputs, @timetable)
+    and rules.starts_use_best(orders, @inputs, @suspects, @timetable)
     and @given == before.given + orders
     and @next_run >= before.next_run
     and (every run in @runs { before.runs.has(run) or run.id >= before.next_run })

@@ -61,6 +61,67 @@ test "the wind that failed is tried again if there's no other" {
   expect starts_with(decider.decide(at(1h + 52m)), 4, [wind_of(0h)])
 }
 
+test "a run isn't given up for the wind that failed, even once its own is removed" {
+  var decider = failed_twice()
+  expect starts_with(decider.decide(at(1h + 52m)), 4, [wind_of(-1h)])
+  decider.input_removed(wind_of(-1h).id)
+  expect decider.decide(at(1h + 53m)).orders.is_empty()
+}
+
+test "a run starts over for other wind, and still does without the wind that failed" {
+  var decider = failed_twice()
+  expect starts_with(decider.decide(at(1h + 52m)), 4, [wind_of(-1h)])
+  expect wind_arrives(edit decider, -10m, now: 2h).orders is [:cancel(_), :start(run)]
+    and files(run.plan)[1..] == [wind_of(-10m)]
+}
+
+test "a run that had to take the wind that failed starts over as usual" {
+  var decider = failed_twice()
+  decider.input_removed(wind_of(-1h).id)
+  expect starts_with(decider.decide(at(1h + 52m)), 4, [wind_of(0h)])
+  expect wind_arrives(edit decider, 1h, now: 2h).orders is [:cancel(_), :start(run)]
+    and files(run.plan)[1..] == [wind_of(0h), wind_of(1h)]
+}
+
+test "a retry doesn't wait for better wind than the older wind that it gets" {
+  var decider = failed_twice()
+  decider.input_removed(wind_of(-1h).id)
+  decider.input_arrived(wind_of(-6h), at(1h + 50m))
+  expect starts_with(decider.decide(at(1h + 52m)), 4, [wind_of(-6h)])
+}
+
+test "a stuck run or a repeated report doesn't count as a failure" {
+  var decider = failed_twice()
+  decider.run_failed(3, at(1h + 48m))
+  expect starts_with(decider.decide(at(1h + 52m)), 4, [wind_of(-1h)])
+  expect decider.decide(at(3h + 52m)).orders is [:cancel(_), :start(run)]
+    and files(run.plan)[1..] == [wind_of(-1h)]
+}
+
+test "a file that's reported again stays aside, but not another that's given its id" {
+  var decider = failed_twice()
+  (again, used) = each((wind_of(0h), wind_of(-1h)), (wind_of(-1us), wind_of(-1us)))
+  expect again.id == wind_of(0h).id
+  decider.input_removed(again.id)
+  decider.input_arrived(again, at(1h + 50m))
+  expect starts_with(decider.decide(at(1h + 52m)), 4, [used])
+}
+
+test "other forecasts still get the wind that's set aside" {
+  var decider = failed_twice()
+  expect decider.decide(at(9h)).orders is [:start(first), :start(second)]
+    and files(first.plan)[1..] == [wind_of(-1h)]
+    and files(second.plan)[1..] == [wind_of(0h)]
+}
+
+test "a rerun keeps its wind however often it fails" {
+  var decider = failed_twice()
+  decider.restore_published(at(0h), [sea_state_from(0h), wind_of(-6h)])
+  expect starts_with(decider.decide(at(1h + 52m)), 4, [wind_of(0h)])
+  expect starts_with(retry(edit decider, 4, failed: 2h), 5, [wind_of(0h)])
+  expect starts_with(retry(edit decider, 5, failed: 2h + 10m), 6, [wind_of(0h)])
+}
+
 // The weather run of 00:00, in up to three files, which may leave some hours to older wind.
 fn any_bad_wind(edit rng: random.Rng) -> List<Input> {
   var pieces = List<Input>(), from = 1h * rng.below(12)

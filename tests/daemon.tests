@@ -43,6 +43,7 @@ type Daemon {
   outcomes: Set<Outcome> = Set(),
   happenings: Set<Happening> = Set(),
   shortages: Set<Shortage> = Set(),
+  guesses: Set<Guess> = Set(),
 }
 
 type Happening =
@@ -58,8 +59,9 @@ type Happening =
   | ran_out_of_time
   | set_back_in_a_pause
   | set_back_in_a_run
-  | did_without_wind_that_failed
-  | had_only_wind_that_failed
+
+// What may come of setting wind aside.
+type Guess = did_without_it | could_not_do_without_it
 
 type Shortage =
   | queued_an_urgent_forecast
@@ -164,6 +166,16 @@ test "random days reach every kind of shortage" {
   }
 
   expect shortages == Set.of(Shortage.all)
+}
+
+test "random days set wind aside, with and without other wind enough" {
+  set_time_limit(120s)
+  var guesses = Set<Guess>()
+  for seed in 0..16 {
+    guesses.add_all(live_through(u64(seed), 150, gap: 1h).guesses)
+  }
+
+  expect guesses == Set.of(Guess.all)
 }
 
 test "the rules hold while reruns are requested" (seed: u64) {
@@ -556,11 +568,11 @@ fn Daemon.start(edit self, run: Run, discarded: Duration) {
   expect used.all(file => @files.has(file)) and is_enough(used, run.plan.period.from)
   expect choices(run.plan) == @choose(run.plan.period.from)
   if choices(run.plan) != model.choose(@files, run.plan.period.from) {
-    @happenings.add(:did_without_wind_that_failed)
+    @guesses.add(:did_without_it)
   }
 
   if @has_suspect(choices(run.plan), run.plan.period.from) {
-    @happenings.add(:had_only_wind_that_failed)
+    @guesses.add(:could_not_do_without_it)
   }
 
   expect run.id == @runs_seen and run.began == @now and run.discarded == discarded
