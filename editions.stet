@@ -26,6 +26,7 @@ fn Decider.publish(edit self, plan: Plan) {
     if (old self).protects(earlier) { @protects(earlier) }
   }
 
+  claim @has_added_edition(old self, plan)
   claim if (old self).has_best_editions() and not (old self).has_as_good(plan) {
     @has_best_editions()
   }

@@ -167,20 +167,12 @@ pub type BadRecord =
 // inputs in its plan, with or without repeats, whether or not their files still exist. Do this
 // before the first `decide`, which would otherwise take the forecast for unpublished.
 export fn Decider.restore_published(edit self, start: Moment, used: [Input]) fails BadRecord {
-  // **No older replacement.** The record of any publication under these settings is accepted, and
-  // protects that edition again. It protects nothing more, so a better forecast can still follow.
+  // **Restarts.** The record of any publication under these settings is accepted, and protects that
+  // edition again. It has the same bearing on reruns as the publication had.
   claim every edition: Plan {
     if @is_restorable(edition, start, used) {
-      succeeds
-        and @protects(edition)
-        and @has_as_good(edition)
-        and ((old self).has_as_good(edition)
-          or @published[start].staleness() == edition.staleness())
+      succeeds and @protects(edition) and @has_added_edition(old self, edition)
     }
-  }
-
-  claim every plan: Plan {
-    if (old self).has_as_good(plan) { @has_as_good(plan) }
   }
 
   claim every other: Moment {
@@ -318,8 +310,11 @@ export fn Decider.run_finished(edit self, id: RunId) -> Publication? {
     }
   }
 
-  // It can be restored after a restart.
-  claim if result is some(publication) { plans.is_runnable(publication.plan, @timetable, @sources) }
+  // **Restarts.** It can be restored, to the same effect.
+  claim if result is some(publication) {
+    plans.is_runnable(publication.plan, @timetable, @sources)
+      and @has_added_edition(old self, publication.plan)
+  }
 
   // **Substitutes.** They're those of the plan that this run was started with.
   claim if result is some(publication) {

@@ -27,6 +27,18 @@ spec fn Decider.has_as_good(self, plan: Plan) -> Bool {
   @published.get(plan.period.from) is some(current) and current.staleness() <= plan.staleness()
 }
 
+// All that an edition changes in whether files are worth a rerun: they're now weighed against it,
+// and are also held back if they're strictly older than it.
+spec fn Decider.has_added_edition(self, before: Decider, edition: Plan) -> Bool {
+  (@published.get(edition.period.from) is some(current)
+      and current.staleness() == edition.staleness())
+    and every plan: Plan {
+      if plan.period.from == edition.period.from {
+        @is_outdated(plan) == (before.is_outdated(plan) or rules.is_strictly_older(plan, edition))
+      }
+    }
+}
+
 spec fn Decider.is_requested(self, start: Moment) -> Bool {
   any request in @requests { request.start == start }
 }

@@ -307,11 +307,7 @@ fn Daemon.reboot(edit self) {
   @unordered = Set()
   @decider = new_decider(@gap, @runs_seen)
   for edition in @editions {
-    start = edition.period.from
-    @decider.restore_published(start, edition.picks.filter_map(pick => pick.input))
-    if model.gain(choices(edition), choices(@current[start]), start) > 0s {
-      @current[start] = edition
-    }
+    @decider.restore_published(edition.period.from, edition.picks.filter_map(pick => pick.input))
   }
 
   // If the clock was set back, the newest files are refused.

@@ -75,6 +75,42 @@ test "whatever settings change in a restart, a replacement needs a newer input" 
   }
 }
 
+test "after a restart, files are worth a rerun just if they were before" (seed: u64) {
+  var rng = random.new(seed), twin = random.new(seed)
+  var before = any_decider(edit rng), after = any_decider(edit twin)
+  var editions: List<Plan> = [publish_at(edit before, 3h) else panic("it had files enough")]
+  sources = editions[0].picks.map(pick => pick.need.source)
+  for id in 10..30 {
+    source = if rng.below(2) == 0 { Source.wind } else { sources[rng.below(sources.size)] }
+    file = Input { id: u64(id), source, as_of: at(-1h * rng.below(12)), covers: span(0h, 30h) }
+    lost = u64(2 + rng.below(id - 2))
+    swap_files(edit before, lost, file)
+    swap_files(edit after, lost, file)
+
+    var restarted = copy after
+    for edition in editions {
+      restarted.restore_published(at(0h), edition.picks.filter_map(pick => pick.input))
+    }
+
+    rerun = publish_at(edit before, 4h)
+    expect publish_at(edit restarted, 4h) == rerun
+    if rerun is some(edition) { editions.push(edition) }
+
+    // A request that would be left standing isn't made, since a restart forgets it.
+    var asked = copy before
+    asked.request_rerun(at(0h), at(4h))
+    if rng.below(2) == 0 and publish_at(edit asked, 4h) is some(edition) {
+      editions.push(edition)
+      before = asked
+    }
+  }
+}
+
+fn swap_files(edit decider: Decider, lost: u64, file: Input) {
+  decider.input_removed(lost)
+  decider.input_arrived(file, at(4h))
+}
+
 test "however often newer wind comes, a rerun is out within three runs' time" (seed: u64) {
   var rng = random.new(seed), sources = Sources { ..coast(), stations: [] }
   sources.wind.minutes_per_hour = u16(10 + rng.below(300))
