@@ -2,8 +2,6 @@
 
 ## Open questions about the spec
 - While wind is set aside, a run may be under way without it when the other wind is removed. Should it start over with the wind that failed, since "nothing is left out" if the others aren't enough? It doesn't, since a run starts over only for the other files, and giving it up could lose the forecast. The next run gets the wind that failed, and starts over as usual.
-- Should a request be able to replace a forecast with one from strictly older inputs, as when bad wind is removed and only older wind is left? The ticket has a requested run published whatever it gains, but SPEC.md and rule 3 forbid this one, and they win. Nothing is started, the outlook says blocked, and the request stands until better files come. Meanwhile the forecast from the bad file stays published.
-- If a requested edition is worse by the weights than the one that it replaced, should later files be weighed against it? They are, since it's what the public sees. So a file that arrives later can cause a rerun that it wouldn't have otherwise. That edition is put down to the file, and not to the request, for rule 12.
 
 ## Rules that must always hold
 1. No run starts without a saved sea state that reaches its starting hour. A state reaches an hour that's within its span, ends included.
@@ -20,6 +18,7 @@
 12. A request for a rerun leads to one extra edition at most.
 13. Until a rerun is requested, the rules about requests change no answer. Nor does a request that's refused.
 14. While an unpublished forecast has files enough, setting wind aside never blocks or delays its start.
+15. After a restart with the same settings and the editions restored in order, files are worth a rerun just if they were before.
 
 ## Other rules that a user would notice
 - A forecast is open from its starting hour until `open_for` has passed. After that nothing is started for it and it has no outlook, even if it was never published. A run that's under way may still finish and be published. It holds its computer and ranks like any other, and if it's displaced, it isn't started again.
@@ -54,5 +53,5 @@
 - A request stands until a run that was ordered after it has finished, and that run answers all the requests made before it was ordered. A run that was already under way carries on, but if it starts over, the new run answers the request.
 - A request isn't answered if its forecast closes first, unless the clock is set back to when it was open. A new decider knows of no requests.
 - If the best files are strictly older than any edition of a forecast, it isn't rerun, and a run that would be published doesn't start over with them. With a request it's blocked, for the first need that has an older input than that edition had, and the need's `oldest_as_of` says how new that one was.
-- Editions are restored in any order, so after a restart, new files are weighed against the best of them, even if a requested one replaced it.
+- New files are weighed against the edition that the public sees, even if that was requested and is worse by the weights than the one before. So a later file can cause a rerun that it wouldn't have otherwise. For rule 12, that edition is put down to the file, and not to the request.
 - If the settings change in a restart, a station or an hour that's no longer needed isn't compared, so a requested edition may do without it. Readings that are only too old for a new `max_age` still count as newer than none.

@@ -25,7 +25,7 @@ out/surge.h describes every type and call. Times are in **microseconds**, and mo
 | `surge_Decider_…` | When to call it |
 |-|-|
 | `new` | At startup, with the timetable, the stations and the weights. |
-| `restore_published` | Next, for **every** published edition of a forecast that may still be open, in any order. The latest isn't enough, since a requested rerun could then bring back older inputs than an earlier one had. |
+| `restore_published` | Next, for **every** published edition of a forecast that may still be open, **in the order that they were published.** The last one restored counts as what the public sees. The latest isn't enough, since a requested rerun could then bring back older inputs than an earlier one had. |
 | `set_computers` | At startup, and whenever the number changes. Each computer holds one run, and there may be none. The number takes effect at the next decision. A new decider has no limit, so **give it again after a restart.** |
 | `input_arrived`, `input_removed` | For each sea state, wind field, gauge series or river series. Include the sea states that runs save, and at startup those on disk, in the order that they came. |
 | `request_rerun` | To run a published forecast again, as after a correction to a file or a repair to the model. Give its starting hour and the time now. It's refused as `not_open`, or else as `unpublished`. A new decider knows of no requests, so **ask again after a restart.** |
@@ -90,10 +90,7 @@ Each decision first cancels stuck runs. If there are still more runs than comput
 
 The terms are defined in [rules.stet](rules.stet) and [terms.stet](terms.stet). The claims are about calls that return. They take the daemon's word for its files and its clock, and suppose that it carries out each order. Those about open forecasts, accepting requests, pauses, giving way and wake-up times are for the years 1970 to 9999.
 
-Several rules share two gaps:
-
-- **"By the weights" means by the library's own sums,** which are only tested. They're rounded, so a gain of exactly `run_time` can fall short. After a restart, they take the best restored edition for the published one, even if a worse one replaced it. Either can leave a forecast `settled` when it's worth a rerun, as [REVIEWS.md](REVIEWS.md) shows.
-- **"Older than an edition" goes by the library's own record.** It's proved that the record misses nothing that matters. It's only tested that it has nothing extra, which could hold back a good rerun.
+Several rules share a gap: **"by the weights" means by the library's own sums,** which are only tested. They're rounded, so a gain of exactly `run_time` can fall short.
 
 The rules:
 
@@ -102,7 +99,7 @@ The rules:
 - **The right file.** Each input of a run is the newest that will do from its own source, and of equally new ones, the last reported. A station is only left out if no file will do. Wind that's set aside for the forecast is passed over, just if the other files are enough.
 - **Setting wind aside.** Just the files named above are set aside, from an unpublished forecast's even-numbered failure until its next failure or its publication, and only for that forecast. That doesn't block or delay it. If it has files enough, and isn't running, pausing or queued, it waits no longer than its late inputs are worth by the weights, with all the files counted.
 - **No older replacement.** No publication has strictly older inputs than any earlier edition for its period, whatever the weights, and whether or not it was requested. Inputs aren't strictly older if even one is newer, so an edition may still have older wind than the last.
-- **Restarts.** That rule holds after a restart for each edition that's restored, if the settings are the same. Any publication's inputs are then accepted, in any order. Restoring under other settings is only tested, and a station or an hour that's no longer needed isn't protected.
+- **Restarts.** That rule holds after a restart for each edition that's restored, if the settings are the same. Any publication's inputs are then accepted, in any order. Restoring an edition has the same effect on reruns as publishing it had: files are then weighed against it, and held back just if they're strictly older than it or an earlier one. So with the editions restored in order, files are worth a rerun just if they were before. Restoring under other settings is only tested, and a station or an hour that's no longer needed isn't protected.
 - **Substitutes.** A publication has the plan that its start order gave. It lists every input in that plan that was missing or older than normal, and nothing else. That it lists each just once is only tested.
 - **Runs.** They're only started for open forecasts. Their numbers rise, and none is below `first_run`. A period never has two under way, and only a run that's under way is canceled.
 - **Publishing.** A run that was canceled, has failed or was already reported isn't published. Any other that finishes is, with two exceptions: its inputs are strictly older than an edition's, or it wasn't requested and is no better by the weights than what's published.
@@ -111,7 +108,7 @@ The rules:
 - **On time.** After `decide`, every open forecast that has a sea state and a wind file for each hour is published or running, or else `wake_at` is no later than its last launch. From then on, only the queue or the pause after a failure holds it up. In a pause, the daemon is woken within `retry_after`, unless the forecast will have closed. After its last launch, an unpublished forecast's run is only canceled for reaching `run_limit`, or by being displaced.
 - **Reruns.** An open, published forecast *needs a run* if a request stands, or the best files gain at least `run_time` by the weights. Those files must also be enough for a run, and not strictly older than an edition's. After `decide`, each forecast that needs a run is running, queued, or pausing after a failure.
 - **Requests.** One is accepted just if its forecast is open and published, and a refusal has the right reason and changes nothing. It stands until a run for that forecast that was ordered after it finishes, and no longer. Meanwhile the outlook never says settled, but the forecast may close with the request unanswered. A new decider knows of no requests.
-- **Extra editions.** Each edition that's no better by the weights than the last uses up a request for its period. Until a request is accepted, nothing that's better by the weights is held back for being strictly older.
+- **Extra editions.** Each edition that's no better by the weights than the last uses up a request for its period. Until a request is accepted, or an edition is restored after a better one, nothing that's better by the weights is held back for being strictly older.
 - **Overdue.** The daemon is woken by the time an open, unpublished forecast is due. From then until it closes or is published, its outlook says that it's overdue. No outlook says so wrongly.
 - **Waking.** `wake_at` is after `now`, and no later than the next starting hour or the time limit of any run that's under way. No decision leaves a run more than `run_limit` to go, even if the clock was set back.
 - **Pauses.** A failure pauses its own period, published or not, and leaves other pauses alone. No run is under way for a period while it pauses, and a decision never leaves more than `retry_after` of a pause to go, even if the clock was set back. Every failure gets some pause, which ends just as the table above says. A decision never lengthens it, and only shortens it if the clock was set back. A new decider knows of no pauses.

@@ -27,19 +27,21 @@ fn Decider.publish(edit self, plan: Plan) {
   }
 
   claim @has_added_edition(old self, plan)
-  claim if (old self).has_best_editions() and not (old self).has_as_good(plan) {
+  claim if (old self).has_best_editions() {
     @has_best_editions()
+      or ((old @published).get(plan.period.from) is some(last)
+        and last.staleness() < plan.staleness())
   }
 
   start = plan.period.from
   _ = @odd_failures.swap_remove(start)
   _ = @suspects.swap_remove(start)
-  if @published.put(start, plan) is some(replaced) { @set_aside(start, replaced) }
+  if @published.put(start, plan) is some(replaced) { @remember(start, replaced) }
 }
 
 // Remembers an edition other than the published one. That's only needed if it has a newer input,
 // since otherwise whatever is strictly older than it is strictly older than the published one too.
-fn Decider.set_aside(edit self, start: Moment, edition: Plan) {
+fn Decider.remember(edit self, start: Moment, edition: Plan) {
   proved require @fits(edition, start) and @published.has(start)
 
   claim @protects_at(start, edition)
@@ -65,6 +67,17 @@ fn Decider.shortfall(self, plan: Plan) -> Need? {
   }
 
   none
+}
+
+proof fn same_ages_same_bearing(decider: Decider, before: Decider, plan: Plan, edition: Plan) {
+  require decider.has_added_edition(before, plan), plan.period.from == edition.period.from
+  require plan.staleness() == edition.staleness(), rules.has_same_ages(plan, edition)
+
+  claim decider.has_added_edition(before, edition)
+
+  prove every other: Plan {
+    rules.is_strictly_older(other, plan) == rules.is_strictly_older(other, edition)
+  }
 }
 
 // Until a rerun is requested, the weights alone decide. Whatever is better by them than what's

@@ -88,6 +88,15 @@ pub fn Sources.needs(self, start: Moment, span_hours: u16) -> List<Need> {
       and spans(result[1 + hour], start + 1h * hour, start + 1h * (hour + 1))
   }
 
+  // Only the wind has several needs.
+  claim if @problem() is none {
+    every need in result {
+      every other in result {
+        if need.source == other.source { need.source is :wind or need == other }
+      }
+    }
+  }
+
   // No more is asked of the sea state and the wind than that, and any age will do.
   claim if @problem() is none {
     every need in result {

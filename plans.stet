@@ -188,6 +188,7 @@ pub fn Plan.with_expired(self, inputs: [Input]) -> Plan {
 
   claim result.period == @period and rules.is_as_new(result, self)
   claim if @unmet_need() is none { result.staleness() == @staleness() }
+  claim if rules.has_every_source(self, inputs) { result.picks == @picks }
 
   picks = @picks.map(pick => Pick {
     ..pick,
@@ -248,13 +249,15 @@ pub proof fn rebuilt_plan_is_as_good(
   timetable: Timetable,
   sources: Sources,
 ) {
+  require sources.problem() is none
   require is_runnable(plan, timetable, sources), rules.is_record_of(used, plan)
   require rules.has_needs(rebuilt, sources.needs(plan.period.from, timetable.span_hours))
   require rules.uses_best(rebuilt, used)
 
   claim timetable.is_start(plan.period.from)
   claim rebuilt.unmet_need() is none
-  claim rebuilt.staleness() == plan.staleness() and rules.is_as_new(rebuilt, plan)
+  claim rebuilt.staleness() == plan.staleness() and rules.has_same_ages(rebuilt, plan)
+  claim rules.has_every_source(rebuilt, used)
 
   // The plan costs no less than the rebuilt one.
   older_picks_cost_no_less(plan.picks, rebuilt.picks)

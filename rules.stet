@@ -152,6 +152,19 @@ pub spec fn is_as_new(plan: Plan, other: Plan) -> Bool {
     and every i in 0..plan.picks.size { not is_older(plan.picks[i].input, other.picks[i].input) }
 }
 
+pub spec fn has_same_ages(plan: Plan, other: Plan) -> Bool {
+  is_as_new(plan, other) and is_as_new(other, plan)
+}
+
+// The plan does without no source that any of these inputs is from.
+pub spec fn has_every_source(plan: Plan, inputs: [Input]) -> Bool {
+  every pick in plan.picks {
+    if pick.input is none {
+      every input in inputs { input.source != pick.need.source }
+    }
+  }
+}
+
 // The list has the plan's inputs and no others, in any order and with any repeats.
 pub spec fn is_record_of(used: [Input], plan: Plan) -> Bool {
   uses_only(plan, used) and every input in used {

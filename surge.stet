@@ -70,7 +70,9 @@ pub type Decider {
     }
   }
   // **No older replacement.** What's published is never forgotten, and only changes in two ways.
-  claim every pub method { rules.never_older(@published, old @published) }
+  claim every pub method except [restore_published] {
+    rules.never_older(@published, old @published)
+  }
   claim every pub method except [run_finished, restore_published] {
     identical(@published, old @published) and identical(@other_editions, old @other_editions)
   }
@@ -86,7 +88,7 @@ pub type Decider {
     request.first_run <= @next_run and @published.has(request.start)
   }
   claim every pub method except [request_rerun, run_finished] { @requests == old @requests }
-  claim every pub method except [request_rerun] {
+  claim every pub method except [request_rerun, restore_published] {
     if (old self).is_unasked() { @is_unasked() }
   }
   // Any run's plan can be rebuilt from its inputs, after a restart.
@@ -165,7 +167,8 @@ pub type BadRecord =
 
 // Tells a new decider of a forecast that was published before the daemon restarted. `used` is the
 // inputs in its plan, with or without repeats, whether or not their files still exist. Do this
-// before the first `decide`, which would otherwise take the forecast for unpublished.
+// before the first `decide`, which would otherwise take the forecast for unpublished. Restore its
+// editions in the order that they were published, since the last counts as what the public sees.
 export fn Decider.restore_published(edit self, start: Moment, used: [Input]) fails BadRecord {
   // **Restarts.** The record of any publication under these settings is accepted, and protects that
   // edition again. It has the same bearing on reruns as the publication had.
@@ -173,6 +176,13 @@ export fn Decider.restore_published(edit self, start: Moment, used: [Input]) fai
     if @is_restorable(edition, start, used) {
       succeeds and @protects(edition) and @has_added_edition(old self, edition)
     }
+  }
+
+  // The weights alone still decide, unless it's worse by them than the edition before it.
+  claim if (old self).is_unasked() {
+    @is_unasked()
+      or ((old @published).get(start) is some(last)
+        and last.staleness() < @published[start].staleness())
   }
 
   claim every other: Moment {
@@ -186,7 +196,8 @@ export fn Decider.restore_published(edit self, start: Moment, used: [Input]) fai
     if @is_restorable(edition, start, used) {
       plan.unmet_need() is none
         and plan.staleness() == edition.staleness()
-        and rules.is_as_new(plan, edition)
+        and rules.has_same_ages(plan, edition)
+        and rules.has_every_source(plan, used)
     }
   } by {
     plans.rebuilt_plan_is_as_good(plan, edition, used, @timetable, @sources)
@@ -204,12 +215,17 @@ export fn Decider.restore_published(edit self, start: Moment, used: [Input]) fai
   plan = plan.with_expired(used)
 
   prove every edition: Plan {
-    if @is_restorable(edition, start, used) { rules.is_as_new(plan, edition) }
+    if @is_restorable(edition, start, used) {
+      plan.staleness() == edition.staleness() and rules.has_same_ages(plan, edition)
+    }
   }
 
-  // Editions may come in any order, so the best counts as the one that's published.
-  if @is_improvement(plan) { @publish(plan) } else { @set_aside(start, plan) }
-  prove @protects_at(start, plan)
+  @publish(plan)
+  prove every edition: Plan {
+    if @is_restorable(edition, start, used) { @has_added_edition(old self, edition) }
+  } by {
+    same_ages_same_bearing(self, old self, plan, edition)
+  }
 }
 
 // Says how many computers the daemon has, each of which holds one run. It takes effect at the next

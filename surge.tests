@@ -374,12 +374,24 @@ test "a run with older inputs isn't published over a forecast that's restored la
   expect decider.run_finished(1) is none
 }
 
-test "a forecast's editions may be restored in any order" {
+test "files are weighed against the edition that was restored last" {
+  (winds, orders) = each(([-12h, 0h], 0), ([0h, -12h], 1))
   var decider = short_of_wind()
+  for as_of in winds {
+    decider.restore_published(at(0h), [sea_state(1, -6h), wind(9, as_of)])
+  }
+
+  expect decider.orders_at(3h).size == orders
+}
+
+test "every edition is protected, whatever order they're restored in" {
+  var decider = decider_with([sea_state(1, -6h), wind(2, -6h)])
   for as_of in each([-12h, 0h], [0h, -12h]) {
     decider.restore_published(at(0h), [sea_state(1, -6h), wind(9, as_of)])
   }
 
+  expect decider.orders_at(3h).is_empty()
+  decider.request_rerun(at(0h), at(3h))
   expect decider.orders_at(3h).is_empty()
 }
 
@@ -396,16 +408,19 @@ test "every edition that's restored is protected, even if the weights have chang
   expect decider.orders_at(5h).is_empty()
 }
 
-test "an edition is only set aside if it has a newer input than the published one" {
+test "an earlier edition is only remembered if it has a newer input than the next" {
   traded = [sea_state(1, -6h), wind(2, -1h), gauge(3, -1h)]
   outdone = [sea_state(1, -6h), wind(2, -1h), gauge(5, -2h)]
   best = [sea_state(1, -6h), wind(4, 0h), gauge(5, -2h)]
   var decider = decider_with([])
-  for used in each([outdone, outdone, traded, best], [best, traded, outdone, traded]) {
-    decider.restore_published(at(0h), used)
-  }
+  (editions, remembered) = each(
+    ([outdone, outdone, traded, best], 1),
+    ([traded, outdone, traded, best], 1),
+    ([best, traded, outdone, traded], 2),
+  )
 
-  expect decider.other_editions[at(0h)].size == 1
+  for used in editions { decider.restore_published(at(0h), used) }
+  expect decider.other_editions[at(0h)].size == remembered
   between = [sea_state(1, -6h), wind(2, -1h), gauge(6, -90m)]
   expect decider.shortfall(best_plan(four_a_day(), coast(), at(0h), between)) is some(need)
     and need.source == :gauge(1)

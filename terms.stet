@@ -52,7 +52,8 @@ spec fn Decider.was_requested(self, run: Run) -> Bool {
   any request in @requests { answers(run, request) }
 }
 
-// How a decider stays until it accepts a request: the published editions are the best there were.
+// How a decider stays until it accepts a request, or restores an edition after a better one: the
+// published editions are the best there were.
 spec fn Decider.is_unasked(self) -> Bool { @requests.is_empty() and @has_best_editions() }
 
 spec fn Decider.has_best_editions(self) -> Bool {
