@@ -330,7 +330,7 @@ pub spec fn are_enough(inputs: [Input], start: Moment, span_hours: u16) -> Bool 
   }
 }
 
-spec fn has_cover(inputs: [Input], source: Source, from: Moment, to: Moment) -> Bool {
+pub spec fn has_cover(inputs: [Input], source: Source, from: Moment, to: Moment) -> Bool {
   any input in inputs {
     input.source == source and input.covers.from <= from and to <= input.covers.to
   }

@@ -499,6 +499,14 @@ export fn Decider.decide(edit self, now: Moment) -> Decision {
     }
   }
 
+  // **The next forecast.** If that has no sea state, this one only waits while its run would still
+  // end by the next one's last launch. `keeps_if_urgent` says the same of starting over.
+  claim every start: Moment {
+    if @is_left_waiting(start, result.outlooks, now) {
+      now < result.wake_at and @spares_next(start, result.wake_at)
+    }
+  }
+
   claim every run in under_way {
     @keeps_if_urgent(run, now) or rules.displaces(result.orders, run.id)
   }
@@ -832,6 +840,7 @@ fn Decider.next_move(self, plan: Plan, best: Plan, now: Moment) -> Move {
   }
 
   claim if not @published.has(starts_at) and now > last_launch { result is not :restart(_) }
+  claim if not @published.has(starts_at) and result is :restart(_) { @spares_next(starts_at, now) }
 
   start = plan.period.from
   if @runs.first_where(run => run.plan.period.from == start) is some(run) {

@@ -146,11 +146,21 @@ spec fn Decider.needs_run(self, start: Moment, now: Moment) -> Bool {
     and not @has_only_older_files(start)
 }
 
-// After its last launch, an unpublished forecast's run is left to finish, unless it's stuck.
+// The next forecast has a sea state, or else a run of this one from `launch` would save it one by
+// its last launch.
+spec fn Decider.spares_next(self, start: Moment, launch: Moment) -> Bool {
+  next = @timetable.next_start(start)
+  rules.has_cover(@inputs, :sea_state, next, next)
+    or launch <= rules.last_launch(@timetable, next) - @timetable.run_time
+}
+
+// Unless it's stuck, an unpublished forecast's run is left to finish once starting over would make
+// that forecast or the next one late.
 spec fn Decider.keeps_if_urgent(self, run: Run, now: Moment) -> Bool {
   @runs.has(run)
     or @published.has(run.plan.period.from)
-    or now <= rules.last_launch(@timetable, run.plan.period.from)
+    or (now <= rules.last_launch(@timetable, run.plan.period.from)
+      and @spares_next(run.plan.period.from, now))
     or now >= run.began + @timetable.run_limit
 }
 
@@ -202,6 +212,7 @@ spec fn Decider.is_doing(self, start: Moment, activity: Activity, now: Moment) -
     :waiting(until) => now < until
       and ((not @published.has(start)
           and until <= rules.last_launch(@timetable, start)
+          and @spares_next(start, until)
           and until <= @end_of_patience(start))
         or @retry_at.get(start) == until)
     :running(_) => @is_running(start)

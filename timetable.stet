@@ -107,7 +107,10 @@ pub fn Timetable.open_starts(self, now: Moment) -> List<Moment> {
 
 // Returns the first starting hour after `now`.
 pub fn Timetable.next_start(self, now: Moment) -> Moment {
-  claim if @problem() is none and rules.is_in_era(now) { now < result }
+  claim if @problem() is none and rules.is_in_era(now) {
+    now < result and rules.is_starting_hour(self, result)
+  }
+
   claim if @problem() is none and rules.is_in_era(now) {
     every start: Moment {
       if rules.is_starting_hour(self, start) and start > now { result <= start }
@@ -115,7 +118,19 @@ pub fn Timetable.next_start(self, now: Moment) -> Moment {
   }
 
   var next = now + 24h
-  for hour in @start_hours {
+  for index, hour in @start_hours {
+    invariant if @problem() is none and rules.is_in_era(now) {
+      now < next <= now + 24h
+        and (if index == 0 { next == now + 24h } else { rules.is_starting_hour(self, next) })
+        and every start: Moment {
+          every earlier in @start_hours[..index] {
+            if start > now and start.micros().floor_mod(24h.micros()) == earlier * 1h.micros() {
+              next <= start
+            }
+          }
+        }
+    }
+
     today = now.round_down(24h) + 1h * hour
     next = min(next, if today > now { today } else { today + 24h })
   }

@@ -18,6 +18,7 @@ type Daemon {
   now: Moment,
   // The time between starting hours.
   gap: Duration,
+  run_time: Duration,
   computers: u32? = none,
   files: List<Input> = [],
   files_seen: u64 = 0,
@@ -44,6 +45,7 @@ type Daemon {
   happenings: Set<Happening> = Set(),
   shortages: Set<Shortage> = Set(),
   guesses: Set<Guess> = Set(),
+  has_hurried_for_the_next: Bool = false,
 }
 
 type Happening =
@@ -88,8 +90,9 @@ type Outcome =
   | outlasted_a_cancellation
   | was_forgotten
 
-// Each forecast is open for nine hours, so that they overlap.
-fn new_decider(gap: Duration, first_run: RunId) -> Decider {
+// Each forecast is open for nine hours, so that they overlap. Whatever a run takes, the last launch
+// is after three hours.
+fn new_decider(gap: Duration, run_time: Duration, first_run: RunId) -> Decider {
   stations = model.stations.map(source => Station {
     source,
     weighting: Weighting {
@@ -101,7 +104,13 @@ fn new_decider(gap: Duration, first_run: RunId) -> Decider {
 
   start_hours = List.filled_by(24h / gap, index => gap * index / 1h)
   Decider.new(
-    Timetable { ..four_a_day(), start_hours, open_for: 9h },
+    Timetable {
+      ..four_a_day(),
+      start_hours,
+      open_for: 9h,
+      run_time,
+      due_after: 3h + 15m + run_time,
+    },
     Sources { ..coast(), stations },
     first_run,
   )
@@ -113,13 +122,15 @@ fn live_through(
   gap: Duration = 6h,
   is_limited: Bool = false,
   asks: Bool = false,
+  run_time: Duration = 45m,
 ) -> Daemon {
   runs_seen = seed / 4
   var daemon = Daemon {
     rng: random.new(seed),
-    decider: new_decider(gap, runs_seen),
+    decider: new_decider(gap, run_time, runs_seen),
     now: at(0h),
     gap,
+    run_time,
     runs_seen,
   }
 
@@ -176,6 +187,18 @@ test "random days set wind aside, with and without other wind enough" {
   }
 
   expect guesses == Set.of(Guess.all)
+}
+
+test "the rules hold when runs last longer than the gap between forecasts" (seed: u64) {
+  set_time_limit(120s)
+  _ = live_through(seed, 100, gap: 1h, is_limited: seed % 2 == 0, run_time: 70m)
+}
+
+test "random days cut a wait short for the next forecast" {
+  set_time_limit(120s)
+  expect List
+    .filled_by(64, seed => u64(seed))
+    .any(seed => live_through(seed, 100, gap: 1h, run_time: 70m).has_hurried_for_the_next)
 }
 
 test "the rules hold while reruns are requested" (seed: u64) {
@@ -289,7 +312,7 @@ fn Daemon.count_extra_edition(edit self, run: Run) {
   start = run.plan.period.from
   replaced = @current.get(start) else return
   gain = model.gain(choices(run.plan), choices(replaced), start)
-  if gain >= 45m { return }
+  if gain >= @run_time { return }
 
   expect @requested_runs.has(run.id) and @spare_requests[start] > 0
   @spare_requests[start] -= 1
@@ -305,7 +328,7 @@ fn Daemon.reboot(edit self) {
   if not @requested.is_empty() { @outcomes.add(:was_forgotten) }
   @requested = Set()
   @unordered = Set()
-  @decider = new_decider(@gap, @runs_seen)
+  @decider = new_decider(@gap, @run_time, @runs_seen)
   for edition in @editions {
     @decider.restore_published(edition.period.from, edition.picks.filter_map(pick => pick.input))
   }
@@ -377,7 +400,7 @@ fn Daemon.decide_with_just_enough(self, shared: Rota) -> Decision? {
 
 fn Daemon.entry(self, start: Moment, run: Run?) -> Entry {
   is_published = @editions.any(edition => edition.period.from == start)
-  standing = rota.standing(start, run?.began else @now, @now, is_published)
+  standing = rota.standing(start, @due(start), run?.began else @now, @now, is_published)
   Entry { start, standing, run: run?.id }
 }
 
@@ -465,7 +488,16 @@ fn pause_end(start: Moment, failed: Moment) -> Moment {
   failed + 5m
 }
 
-fn last_chance(start: Moment) -> Moment { start + 4h - 45m }
+fn last_chance(start: Moment) -> Moment { start + 3h + 15m }
+
+fn Daemon.due(self, start: Moment) -> Moment { last_chance(start) + @run_time }
+
+// When an unpublished forecast stops waiting and starting over.
+fn Daemon.cutoff(self, start: Moment) -> Moment {
+  next = start + @gap
+  if covers(@files, :sea_state, next, next) { return start + 3h }
+  min(start + 3h, next + 3h - @run_time)
+}
 
 fn describe(order: Order) -> Text {
   match order {
@@ -495,7 +527,11 @@ fn Daemon.wants_restart(self, run: Run) -> Bool {
   start = run.plan.period.from
   is_enough(@files, start)
     and not @has_only_older_files(start)
-    and (if @is_published(run.plan.period) { run.discarded < 45m } else { @now <= start + 3h })
+    and (if @is_published(run.plan.period) {
+      run.discarded < @run_time
+    } else {
+      @now <= @cutoff(start)
+    })
     and @gain_over(run.plan) > max(@now - run.began, 0s)
     and (@has_suspect(choices(run.plan), start) or not @has_suspect(@choose(start), start))
 }
@@ -525,10 +561,10 @@ fn Daemon.launch_time(self, start: Moment) -> Moment? {
   if not is_enough(@files, start) or @has_only_older_files(start) { return none }
   earliest = @failed_at.get(start).map(failed => pause_end(start, failed)) else start
   if @current.get(start) is some(latest) {
-    return if @requested.has(start) or @gain_over(latest) >= 45m { earliest } else { none }
+    return if @requested.has(start) or @gain_over(latest) >= @run_time { earliest } else { none }
   }
 
-  max(earliest, start + min(model.patience(model.choose(@files, start), start), 3h))
+  max(earliest, min(start + model.patience(model.choose(@files, start), start), @cutoff(start)))
 }
 
 // The best files are strictly older than those of some edition.
@@ -550,7 +586,7 @@ fn choices(plan: Plan) -> List<Choice> {
 fn Daemon.expected_wake(self, queue: [Moment]) -> Moment? {
   var times = @runs.map(run => run.began + 90m) + [@now.round_down(@gap) + @gap]
   for start in @open_starts() {
-    if @editions.all(edition => edition.period.from != start) { times.push(start + 4h) }
+    if @editions.all(edition => edition.period.from != start) { times.push(@due(start)) }
     if @runs.any(run => run.plan.period.from == start) { continue }
     if queue.has(start) and @entry(start, none).standing is :early { times.push(start + 3h) }
     if @launch_time(start) is some(time) and time < start + 9h { times.push(time) }
@@ -574,7 +610,10 @@ fn Daemon.start(edit self, run: Run, discarded: Duration) {
   expect run.id == @runs_seen and run.began == @now and run.discarded == discarded
   expect @runs.all(other => other.plan.period != run.plan.period)
   if @computers is some(count) { expect @runs.size < count }
-  if discarded >= 45m and @is_published(run.plan.period) { @happenings.add(:spent_a_reruns_budget) }
+  if discarded >= @run_time and @is_published(run.plan.period) {
+    @happenings.add(:spent_a_reruns_budget)
+  }
+
   if @requested.has(run.plan.period.from) { @requested_runs.add(run.id) }
   _ = @unordered.swap_remove(run.plan.period.from)
   @runs_seen += 1
@@ -586,10 +625,10 @@ fn Daemon.check_outlook(edit self, outlook: Outlook, queue: [Moment]) {
   is_published = @is_published(outlook.period)
   is_running = @runs.any(run => run.plan.period == outlook.period)
   expect outlook.is_published == is_published
-  expect outlook.is_overdue == (not is_published and @now >= start + 4h)
+  expect outlook.is_overdue == (not is_published and @now >= @due(start))
   expect (outlook.activity is :running(_)) == is_running
   expect (outlook.activity is :queued(_)) == queue.has(start)
-  expect outlook.due == start + 4h and outlook.period.to == start + 12h
+  expect outlook.due == @due(start) and outlook.period.to == start + 12h
   match outlook.activity {
     :running(id) => expect @runs.any(run => run.id == id and run.plan.period == outlook.period)
     :settled => expect is_published and @launch_time(start) is none and not @requested.has(start)
@@ -606,6 +645,7 @@ fn Daemon.check_outlook(edit self, outlook: Outlook, queue: [Moment]) {
     :waiting(until) => {
       expect until == @launch_time(start) and @would_start(start, until)
       if is_published { @happenings.add(:paused_a_rerun) }
+      if until == @cutoff(start) and until < start + 3h { @has_hurried_for_the_next = true }
       if until == last_chance(start) { @happenings.add(:hurried_to_the_last_chance) }
     }
     :queued(place) => {

@@ -1,7 +1,9 @@
 // Follows the midnight forecast while the next one needs its sea state.
 
+import random
 import /helpers { at, span }
 import /inputs { Input }
+import /orders { Run }
 import ./overlapping {
   midnight, new_decider, orders_in, overlapping_day, sea_state_from, starts_with, wind_arrives,
   wind_of,
@@ -40,4 +42,57 @@ test "a forecast neither waits nor starts over at the next one's expense" {
 test "a forecast waits until its own last launch if the next one has a sea state" {
   var decider = hourly(sea_state_reaches: 1h)
   expect midnight(decider.decide(at(0h))) == :waiting(at(2h + 15m))
+}
+
+// There's always time for the two runs and a margin, if the first starts at once.
+fn any_pair(edit rng: random.Rng) -> Timetable {
+  next_hour = 1 + rng.below(3)
+  run_time = 5m * (1 + rng.below(60))
+  margin = 5m * rng.below(6)
+  due_after = max(run_time, run_time * 2 - 1h * next_hour) + margin + 5m * rng.below(36)
+  Timetable {
+    ..overlapping_day(),
+    start_hours: [0, next_hour],
+    due_after,
+    open_for: due_after + 1h,
+    run_time,
+    margin,
+    run_limit: 12h,
+  }
+}
+
+test "hoping for better wind leaves both forecasts their margins" (seed: u64) {
+  var rng = random.new(seed)
+  timetable = any_pair(edit rng)
+  next = 1h * timetable.start_hours[1]
+  var decider = new_decider(none, timetable), runs = List<Run>(), as_of = -1h * rng.below(12)
+  for file in [sea_state(1, 0h, 0h), wind_of(as_of)] { decider.input_arrived(file, at(0h)) }
+
+  var time = 0h
+  loop {
+    for run in runs.filter(run => at(time) == run.began + timetable.run_time) {
+      expect decider.run_finished(run.id) is not none
+      if run.plan.period.from == at(next) { return }
+      decider.input_arrived(sea_state(2, next, 12h), at(time))
+    }
+
+    if rng.below(12) == 0 {
+      as_of = min(as_of + 1h * rng.below(6), time)
+      decider.input_arrived(wind_of(as_of), at(time))
+    }
+
+    decision = decider.decide(at(time))
+    for outlook in decision.outlooks {
+      expect outlook.is_published or at(time) < outlook.due - timetable.margin
+    }
+
+    for order in decision.orders {
+      match order {
+        :start(run) => runs.push(run)
+        :cancel(cancellation) => runs.retain(run => run.id != cancellation.run)
+      }
+    }
+
+    time += 5m
+  }
 }

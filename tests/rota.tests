@@ -8,8 +8,14 @@ pub type Standing = urgent | early | behind | rerun
 // A run that's under way, or a forecast that wants a computer.
 pub data Entry { start: Moment, standing: Standing, run: RunId? }
 
-pub fn standing(start: Moment, began: Moment, now: Moment, is_published: Bool) -> Standing {
-  if not is_published and now >= start + 3h and began < start + 4h { return :urgent }
+pub fn standing(
+  start: Moment,
+  due: Moment,
+  began: Moment,
+  now: Moment,
+  is_published: Bool,
+) -> Standing {
+  if not is_published and now >= start + 3h and began < due { return :urgent }
   if not is_published and now < start + 3h { return :early }
   if not is_published { :behind } else { :rerun }
 }
