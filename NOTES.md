@@ -8,7 +8,7 @@
 2. No run starts without wind for every moment of its span. Wind may come from several files, but each hour has to lie within one.
 3. A published forecast is never replaced by one for the same period built from strictly older inputs, whether directly or by way of other editions. That compares like with like: the sea state, the wind of each hour, and each station. Inputs are strictly older if none is newer and at least one is older, and a missing input is older than any. A request makes no exception.
 4. Every forecast lists all the substitutes it used, and nothing else.
-5. Hoping for better data never makes a forecast late, whether by waiting or by starting over, so long as there are computers enough for every forecast to start at its last launch.
+5. Hoping for better data never makes a forecast late, whether by waiting or by starting over, so long as there are computers enough for every forecast to start at its last launch. Nor does it make the next forecast late, if that's waiting for this one's sea state. That looks only one forecast ahead.
 6. A run that was canceled or failed is never published, and no run is published twice.
 7. If a run fails before its forecast's *last chance*, which is the time it's due less `run_time`, the pause is over by then, and the daemon is woken in time for the retry. The retry may then be queued like any other start.
 8. Every failure gets some pause, so a model that fails at once never makes the daemon spin.
@@ -22,6 +22,7 @@
 
 ## Other rules that a user would notice
 - A forecast is open from its starting hour until `open_for` has passed. After that nothing is started for it and it has no outlook, even if it was never published. A run that's under way may still finish and be published. It holds its computer and ranks like any other, and if it's displaced, it isn't started again.
+- The cutoff goes by the sea states that there are at each decision, even if the next forecast hasn't opened, or is already running or published. If it's before the starting hour, the forecast never waits or starts over.
 - An overdue forecast still starts as soon as it can, while it's open.
 - A period has at most one run at a time. Runs for different periods go side by side, as far as the computers allow.
 - When some inputs are older and some newer, the weights decide, so stations together may outweigh wind. A requested run is published whichever way they fall.

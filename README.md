@@ -54,10 +54,12 @@ Each source has a normal age, and an input that's older than that at the startin
 
 | A forecast that's | Is |
 |-|-|
-| not yet started | started as soon as it needs no substitutes. Otherwise it waits, from its starting hour, as long as the late inputs are worth, but not past its *last launch*: the time it's due, less a run and a margin. |
-| running | restarted if newer inputs are worth more than the time it has run. If nothing is published yet, that stops after its last launch. For a rerun, it stops once a whole `run_time` has been thrown away. |
+| not yet started | started as soon as it needs no substitutes. Otherwise it waits, from its starting hour, as long as the late inputs are worth, but not past its *cutoff*. That's usually its *last launch*: the time it's due, less a run and a margin. |
+| running | restarted if newer inputs are worth more than the time it has run. If nothing is published yet, that stops after its cutoff. For a rerun, it stops once a whole `run_time` has been thrown away. |
 | published | rerun if newer inputs are worth at least a whole run, or if that's requested. But never with files that are strictly older than one of its editions had. |
 | pausing after a failure | tried again after `retry_after`, whether or not it's published. The pause ends early if it reaches the last launch, or the *last chance*: the time it's due, less a run. A failure at or after the last chance gets its whole pause. |
+
+While no sea state reaches the next starting hour, the next forecast needs the one that this run will save. So the cutoff is then the next forecast's last launch, less a run, if that's sooner. Ranks and pauses still go by a forecast's own last launch. **This looks only one forecast ahead,** so in a chain of forecasts that each need the last one's sea state, the third can still be late.
 
 ### Setting wind aside
 
@@ -106,6 +108,7 @@ The rules:
 - **Computers.** A daemon that carries out the orders in turn never starts a run without a free computer, and no decision leaves more runs than computers. Only `set_computers` changes the number. With no limit, nothing is queued or displaced.
 - **Giving way.** A forecast is only queued if every computer is in use, by runs that it may not displace. So nothing unpublished is queued while a rerun is under way, and nothing urgent while a run that isn't urgent is. No forecast that ranks after it got a computer in that decision. A run is only displaced if that decision leaves every computer with a run that outranks it, and each forecast that got a computer was allowed to displace it.
 - **On time.** After `decide`, every open forecast that has a sea state and a wind file for each hour is published or running, or else `wake_at` is no later than its last launch. From then on, only the queue or the pause after a failure holds it up. In a pause, the daemon is woken within `retry_after`, unless the forecast will have closed. After its last launch, an unpublished forecast's run is only canceled for reaching `run_limit`, or by being displaced.
+- **The next forecast.** While no sea state reaches the next starting hour, an unpublished forecast doesn't wait for better inputs past the next one's last launch, less a run, and the daemon is woken in time. Nor does its run start over after that.
 - **Reruns.** An open, published forecast *needs a run* if a request stands, or the best files gain at least `run_time` by the weights. Those files must also be enough for a run, and not strictly older than an edition's. After `decide`, each forecast that needs a run is running, queued, or pausing after a failure.
 - **Requests.** One is accepted just if its forecast is open and published, and a refusal has the right reason and changes nothing. It stands until a run for that forecast that was ordered after it finishes, and no longer. Meanwhile the outlook never says settled, but the forecast may close with the request unanswered. A new decider knows of no requests.
 - **Extra editions.** Each edition that's no better by the weights than the last uses up a request for its period. Until a request is accepted, or an edition is restored after a better one, nothing that's better by the weights is held back for being strictly older.
@@ -120,6 +123,7 @@ The rules:
 - That nothing is restarted, or rerun without a request, for too small a gain, and that a rerun is left to finish in the end. So it's partly by tests that a request leads to one extra edition at most. That count leaves out reruns that gain enough by themselves, such as one that only gains because the requested edition was worse.
 - That without a request, the rest of each answer is as it was before there were requests.
 - That a run doesn't start over for wind that's set aside, and that a forecast gets out despite wind that crashes the model.
+- That the next forecast is on time, if it only lacks this one's sea state.
 - That no run is started with files too old to be published.
 - That the daemon is woken just when a pause ends, and not only within the limits above.
 - The rest of an outlook's activity, including its place in the queue, and the reason given for a refusal other than a request's, or for any other cancellation.

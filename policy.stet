@@ -1,14 +1,23 @@
 // Weighs better inputs against the time that they'd take. A gain is how much less stale the best
 // plan is than the one that it would replace.
 
+import ./inputs { Input }
 import ./rules
 import ./timetable { Timetable }
 
-// Returns when to stop waiting for late inputs, and start a forecast's first run.
-pub fn launch_time(timetable: Timetable, start: Moment, patience: Duration) -> Moment {
-  claim result <= timetable.last_launch(start)
+// Returns when an unpublished forecast has to stop hoping for better inputs. If the next forecast
+// has no sea state, this one's run has to end in time to save it one.
+pub fn cutoff_time(timetable: Timetable, start: Moment, inputs: [Input]) -> Moment {
+  next = timetable.next_start(start)
+  if inputs.any(input => input.is_sea_state_for(next)) { return timetable.last_launch(start) }
+  min(timetable.last_launch(start), timetable.last_launch(next) - timetable.run_time)
+}
 
-  min(start + patience, timetable.last_launch(start))
+// Returns when to stop waiting for late inputs, and start a forecast's first run.
+pub fn launch_time(start: Moment, patience: Duration, cutoff: Moment) -> Moment {
+  claim result <= cutoff
+
+  min(start + patience, cutoff)
 }
 
 // Returns when to try again after a failure. A pause that would span the last launch or the last
@@ -47,16 +56,16 @@ pub proof fn later_failure_is_retried_no_sooner(
 // Starting over throws away the work done so far, so it has to gain more than that.
 pub fn is_worth_restart(gain: Duration, elapsed: Duration) -> Bool { gain > elapsed }
 
-// Until something is published, a run is only given up for one that will still be on time. A
+// Until something is published, a run is only given up for another by the cutoff. A
 // rerun has no deadline, so it has a budget, or a stream of new wind could keep it from finishing.
 pub fn has_time_to_restart(
   timetable: Timetable,
-  start: Moment,
+  cutoff: Moment,
   now: Moment,
   is_published: Bool,
   discarded: Duration,
 ) -> Bool {
-  if is_published { discarded < timetable.run_time } else { now <= timetable.last_launch(start) }
+  if is_published { discarded < timetable.run_time } else { now <= cutoff }
 }
 
 pub fn is_worth_rerun(timetable: Timetable, gain: Duration) -> Bool { gain >= timetable.run_time }

@@ -1,9 +1,19 @@
-import ./helpers { at, four_a_day }
+import ./helpers { at, four_a_day, sea_state, wind }
 
 test "a forecast waits as long as its late inputs are worth, but not past its last launch" {
-  expect launch_time(four_a_day(), at(6h), 0s) == at(6h)
-  expect launch_time(four_a_day(), at(6h), 20m) == at(6h + 20m)
-  expect launch_time(four_a_day(), at(6h), 6h) == at(9h)
+  cutoff = cutoff_time(four_a_day(), at(6h), [])
+  expect launch_time(at(6h), 0s, cutoff) == at(6h)
+  expect launch_time(at(6h), 20m, cutoff) == at(6h + 20m)
+  expect launch_time(at(6h), 6h, cutoff) == at(9h)
+}
+
+test "the cutoff comes sooner unless a sea state reaches the next starting hour, even tomorrow" {
+  timetable = Timetable { ..four_a_day(), start_hours: [0, 23], run_time: 90m }
+  expect cutoff_time(timetable, at(-1h), [sea_state(1, each(-12h, -1h))]) == at(75m)
+
+  others = [sea_state(1, -12h - 1us), sea_state(2, -1h + 1us), wind(3, -6h)]
+  expect cutoff_time(timetable, at(-1h), others) == at(45m)
+  expect cutoff_time(timetable, at(0h), others) == at(2h + 15m)
 }
 
 test is_worth_restart {
@@ -13,20 +23,21 @@ test is_worth_restart {
 }
 
 test "only a published forecast may start over after its last launch" {
-  expect has_time_to_restart(four_a_day(), at(0h), at(3h), is_published: false, discarded: 2h)
+  cutoff = cutoff_time(four_a_day(), at(0h), [])
+  expect has_time_to_restart(four_a_day(), cutoff, at(3h), is_published: false, discarded: 2h)
   expect not has_time_to_restart(
     four_a_day(),
-    at(0h),
+    cutoff,
     at(3h + 1us),
     is_published: false,
     discarded: 2h,
   )
-  expect has_time_to_restart(four_a_day(), at(0h), at(5h), is_published: true, discarded: 0s)
+  expect has_time_to_restart(four_a_day(), cutoff, at(5h), is_published: true, discarded: 0s)
 }
 
 test "a rerun may start over until that has cost a whole run" {
-  expect has_time_to_restart(four_a_day(), at(0h), at(1h), true, discarded: 45m - 1us)
-  expect not has_time_to_restart(four_a_day(), at(0h), at(1h), true, discarded: 45m)
+  expect has_time_to_restart(four_a_day(), at(3h), at(1h), true, discarded: 45m - 1us)
+  expect not has_time_to_restart(four_a_day(), at(3h), at(1h), true, discarded: 45m)
 }
 
 test "a rerun has to gain as much time as it takes" {

@@ -842,6 +842,10 @@ fn Decider.next_move(self, plan: Plan, best: Plan, now: Moment) -> Move {
   claim if not @published.has(starts_at) and now > last_launch { result is not :restart(_) }
   claim if not @published.has(starts_at) and result is :restart(_) { @spares_next(starts_at, now) }
 
+  // Only a forecast without a run is started, and only its own run starts over.
+  claim if result is :start { not @is_running(starts_at) }
+  claim if result is :restart(run) { @runs.has(run) and run.plan.period.from == starts_at }
+
   start = plan.period.from
   if @runs.first_where(run => run.plan.period.from == start) is some(run) {
     return if @should_restart(run, plan, now) { :restart(run) } else { :carry_on(:running(run.id)) }
@@ -867,7 +871,7 @@ fn Decider.reason_not_to_start(self, plan: Plan, now: Moment) -> Activity? {
     }
   } else {
     if plan.unmet_need() is some(need) { return :blocked(need) }
-    launch_at = max(launch_at, policy.launch_time(@timetable, start, plan.patience()))
+    launch_at = max(launch_at, policy.launch_time(start, plan.patience(), @cutoff(start)))
   }
 
   if now >= launch_at { return none }
@@ -879,13 +883,20 @@ fn Decider.should_restart(self, run: Run, plan: Plan, now: Moment) -> Bool {
   proved require @fits(plan, plan.period.from) and @runs.has(run)
 
   start = plan.period.from
+  cutoff = @cutoff(start)
   plan.unmet_need() is none
-    and policy.has_time_to_restart(@timetable, start, now, @published.has(start), run.discarded)
+    and policy.has_time_to_restart(@timetable, cutoff, now, @published.has(start), run.discarded)
     and policy.is_worth_restart(plan.gain_over(run.plan), now - run.began)
     // A run that would be published isn't given up for one that couldn't be.
     and not (@shortfall(plan) is not none and @would_publish(run))
     // Nor is one that does without the suspects given up for them, even if its own wind has gone.
     and (@uses_suspect(run.plan) or not @uses_suspect(plan))
+}
+
+fn Decider.cutoff(self, start: Moment) -> Moment {
+  claim result <= rules.last_launch(@timetable, start) and @spares_next(start, result)
+
+  policy.cutoff_time(@timetable, start, @inputs)
 }
 
 fn Decider.launch(
@@ -898,6 +909,8 @@ fn Decider.launch(
   proved require rules.has_needs(plan, @sources.needs(plan.period.from, @timetable.span_hours))
   proved require plans.is_runnable(plan, @timetable, @sources)
   proved require not @is_running(plan.period.from) and not @retry_at.has(plan.period.from)
+
+  claim @runs == old @runs + [Run { id: result, plan: old plan, began: now, discarded }]
 
   run = Run { id: @next_run, plan, began: now, discarded }
   @next_run += 1

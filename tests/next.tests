@@ -44,6 +44,30 @@ test "a forecast waits until its own last launch if the next one has a sea state
   expect midnight(decider.decide(at(0h))) == :waiting(at(2h + 15m))
 }
 
+test "a run may start over until the cutoff, or later if a sea state comes for the next hour" {
+  var decider = hourly(sea_state_reaches: 0h)
+  expect starts_with(wind_arrives(edit decider, -1h, now: 1h), 1, [wind_of(-1h)])
+
+  var sooner = copy decider
+  expect orders_in(wind_arrives(edit sooner, 0h, now: 1h + 45m))
+    == ["cancel 1: better_inputs", "start 2 for 00:00"]
+
+  expect wind_arrives(edit decider, 0h, now: 1h + 45m + 1us).orders.is_empty()
+  decider.input_arrived(sea_state(2, 1h, 1h), at(1h + 50m))
+  expect orders_in(decider.decide(at(1h + 50m))).has("cancel 1: better_inputs")
+}
+
+test "the cutoff neither shortens a pause nor makes a forecast urgent" {
+  var decider = hourly(sea_state_reaches: 0h)
+  expect starts_with(wind_arrives(edit decider, -1h, now: 1h), 1, [wind_of(-1h)])
+  decider.run_failed(1, at(1h + 44m))
+  expect midnight(decider.decide(at(1h + 44m))) == :waiting(at(1h + 49m))
+
+  decider.set_computers(0)
+  decision = decider.decide(at(2h))
+  expect midnight(decision) == :queued(1) and decision.wake_at == at(2h + 15m)
+}
+
 // There's always time for the two runs and a margin, if the first starts at once.
 fn any_pair(edit rng: random.Rng) -> Timetable {
   next_hour = 1 + rng.below(3)
