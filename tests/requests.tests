@@ -3,7 +3,7 @@
 import /helpers { at, span }
 import /orders { Decision }
 import ./overlapping {
-  activities, corrected_wind, files, finishes, is_settled, midnight, orders_in,
+  activities, corrected_wind, files, finishes, is_settled, midnight, new_decider, orders_in,
   published_at_midnight, sea_state_from, starts_with, wind_arrives, wind_of,
 }
 import /surge { Decider }
@@ -128,4 +128,31 @@ test "a requested run may finish after closing, but none starts then" {
   _ = asks(edit decider, 11h + 30m)
   _ = asks(edit decider, 11h + 40m)
   expect finishes(edit decider, 1, now: 12h + 15m).orders.is_empty()
+}
+
+// The first run has wind of 00:00, which is corrected ten minutes later.
+fn corrected_during_the_first_run() -> Decider {
+  var decider = new_decider(none)
+  for file in [sea_state_from(0h), wind_of(0h)] { decider.input_arrived(file, at(0h)) }
+  expect decider.request_rerun(at(0h), at(0h)) fails :unpublished
+  expect starts_with(decider.decide(at(0h)), 1, [wind_of(0h)])
+
+  decider.input_removed(wind_of(0h).id)
+  decider.input_arrived(corrected_wind(), at(10m))
+  expect asks(edit decider, 10m).orders.is_empty()
+  decider
+}
+
+test "a request during the first run is answered once that's published" {
+  var decider = corrected_during_the_first_run()
+  expect starts_with(finishes(edit decider, 1, now: 45m), 2, [corrected_wind()])
+  expect is_settled(finishes(edit decider, 2, now: 90m))
+}
+
+test "if the first run fails, its retry answers the request" {
+  var decider = corrected_during_the_first_run()
+  decider.run_failed(1, at(20m))
+  expect midnight(decider.decide(at(20m))) == :waiting(at(25m))
+  expect starts_with(decider.decide(at(25m)), 2, [corrected_wind()])
+  expect is_settled(finishes(edit decider, 2, now: 70m))
 }
