@@ -84,9 +84,7 @@ pub type Decider {
   }
   // **Requests.** Any run that's ordered from now on answers those for its forecast. A request
   // outlasts failures and cancellations, and until one is made, the weights alone decide.
-  claim every request in @requests {
-    request.first_run <= @next_run and @published.has(request.start)
-  }
+  claim every request in @requests { request.first_run <= @next_run }
   claim every pub method except [request_rerun, run_finished] { @requests == old @requests }
   claim every pub method except [request_rerun, restore_published] {
     if (old self).is_unasked() { @is_unasked() }
@@ -277,11 +275,12 @@ pub type BadRequest =
 // Asks for a published forecast to be run again, whatever that gains. The request stands until a
 // run that's ordered after it has finished. A new decider knows of no requests.
 export fn Decider.request_rerun(edit self, start: Moment, now: Moment) fails BadRequest {
-  // **Requests.** One is accepted just if its forecast is open and published.
+  // **Requests.** One is accepted just if its forecast is open, and has been given files that could
+  // reach the public. Any other forecast will get the best there are when it starts.
   claim if rules.is_in_era(start) and rules.is_in_era(now) {
     if not @is_open(start, now) {
       fails :not_open
-    } else if not @published.has(start) {
+    } else if not @published.has(start) and not @is_running(start) {
       fails :unpublished
     } else {
       succeeds

@@ -80,6 +80,7 @@ type Shortage =
 type Outcome =
   | not_open
   | unpublished
+  | came_during_a_first_run
   | gained_nothing
   | lost_by_the_weights
   | followed_another_run
@@ -222,11 +223,12 @@ fn Daemon.request_rerun(edit self) {
   if not @open_starts().has(start) {
     expect @decider.request_rerun(start, @now) fails :not_open
     @outcomes.add(:not_open)
-  } else if not @current.has(start) {
+  } else if not @current.has(start) and @runs.all(run => run.plan.period.from != start) {
     expect @decider.request_rerun(start, @now) fails :unpublished
     @outcomes.add(:unpublished)
   } else {
     @decider.request_rerun(start, @now)
+    if not @current.has(start) { @outcomes.add(:came_during_a_first_run) }
     @requested.add(start)
     @unordered.add(start)
     @spare_requests.increment(start)

@@ -1,7 +1,9 @@
 // Follows the reruns that the daemon asks for.
 
+import random
 import /helpers { at, span }
-import /orders { Decision }
+import /inputs { Input }
+import /orders { Decision, Run }
 import ./overlapping {
   activities, corrected_wind, files, finishes, is_settled, midnight, new_decider, orders_in,
   published_at_midnight, sea_state_from, starts_with, wind_arrives, wind_of,
@@ -155,4 +157,35 @@ test "if the first run fails, its retry answers the request" {
   expect midnight(decider.decide(at(20m))) == :waiting(at(25m))
   expect starts_with(decider.decide(at(25m)), 2, [corrected_wind()])
   expect is_settled(finishes(edit decider, 2, now: 70m))
+}
+
+test "whenever a correction comes with a request, the public ends up with it" (seed: u64) {
+  var rng = random.new(seed), decider = new_decider(none)
+  bad = wind_of(-10m * rng.below(7))
+  correction = Input { ..bad, id: corrected_wind().id }
+  for file in [sea_state_from(0h), bad] { decider.input_arrived(file, at(0h)) }
+  corrected_at = at(5m * rng.below(24))
+
+  var running: Run? = none, published = List<List<Input>>()
+  for step in 0..72 {
+    now = at(5m * step)
+    if now == corrected_at {
+      decider.input_removed(bad.id)
+      decider.input_arrived(correction, now)
+      decider.request_rerun(at(0h), now) catch :unpublished {}
+    }
+
+    if running is some(run) and now - run.began == 45m {
+      publication = decider.run_finished(run.id) else panic("a run was ordered for nothing")
+      published.push(files(publication.plan)[1..])
+      running = none
+    } else if running is some(run) and now < at(3h) and rng.below(12) == 0 {
+      decider.run_failed(run.id, now)
+      running = none
+    }
+
+    if decider.decide(now).orders is [:start(run)] { running = run }
+  }
+
+  expect published == [[correction]] or published == [[bad], [correction]]
 }
