@@ -49,8 +49,8 @@
 - Setting the clock forward, even to undo setting it back, ages the runs that are under way. One that then seems past `run_limit` is canceled, though it may be healthy.
 - A period stays the same when its span changes in a restart. Its forecast stays published and protected, and isn't rerun just for its new length. Added hours that its wind didn't cover count as having the wind that lasted longest.
 - If no sea state reaches the starting hour, as after a long outage, the forecast stays blocked until the daemon supplies one. The library never orders a cold start.
-- A request is refused if no forecast for that hour is open, or else if that forecast is unpublished.
-- While a request stands, its forecast is worth a rerun whatever the gain, or is blocked if the files aren't enough. The rerun ranks, queues, pauses and starts over like any other.
+- A request is refused if no forecast for that hour is open, or else if that forecast is unpublished and has no run under way. That's so in a pause or the queue too, even if an earlier request stands.
+- While a request stands, a published forecast is worth a rerun whatever the gain, or is blocked if the files aren't enough. The rerun ranks, queues, pauses and starts over like any other.
 - A request stands until a run that was ordered after it has finished, and that run answers all the requests made before it was ordered. A run that was already under way carries on, but if it starts over, the new run answers the request.
 - A request isn't answered if its forecast closes first, unless the clock is set back to when it was open. A new decider knows of no requests.
 - If the best files are strictly older than any edition of a forecast, it isn't rerun, and a run that would be published doesn't start over with them. With a request it's blocked, for the first need that has an older input than that edition had, and the need's `oldest_as_of` says how new that one was.

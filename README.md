@@ -28,7 +28,7 @@ out/surge.h describes every type and call. Times are in **microseconds**, and mo
 | `restore_published` | Next, for **every** published edition of a forecast that may still be open, **in the order that they were published.** The last one restored counts as what the public sees. The latest isn't enough, since a requested rerun could then bring back older inputs than an earlier one had. |
 | `set_computers` | At startup, and whenever the number changes. Each computer holds one run, and there may be none. The number takes effect at the next decision. A new decider has no limit, so **give it again after a restart.** |
 | `input_arrived`, `input_removed` | For each sea state, wind field, gauge series or river series. Include the sea states that runs save, and at startup those on disk, in the order that they came. |
-| `request_rerun` | To run a published forecast again, as after a correction to a file or a repair to the model. Give its starting hour and the time now. It's refused as `not_open`, or else as `unpublished`. A new decider knows of no requests, so **ask again after a restart.** |
+| `request_rerun` | To run a forecast again that's published or running, as after a correction to a file or a repair to the model. Give its starting hour and the time now. It's refused as `not_open`, or else as `unpublished` if it's neither. A new decider knows of no requests, so **ask again after a restart.** |
 | `run_finished` | When a run succeeds. It returns the order to publish, with the list of substitutes. |
 | `run_failed` | When a run fails, or can't be started. |
 | `decide` | After each batch of reports, and at the `wake_at` that it last gave. It returns the starts and cancellations, and says which forecasts are waiting, queued, blocked, overdue or out of time. |
@@ -71,6 +71,8 @@ After an unpublished forecast's second reported failure, and each even-numbered 
 
 While a request stands, its forecast is worth a rerun whatever the gain. The run gets the best files there are when it starts, and ranks, queues, pauses and starts over like any rerun. It's published even if it gains nothing. The request stands until a run that was ordered after it has finished, so it outlasts failures and cancellations, and a run that's already under way is followed by another. One run answers all the requests made before it was ordered.
 
+A request is also accepted during a forecast's first run. That run carries on, and the request brings no orders of its own until the forecast is published. So if the run fails or starts over, the one that takes its place answers the request.
+
 The forecast is `blocked` if the files aren't enough for a run. **It's also blocked if they're strictly older than those of one of its editions,** which means that none is newer and at least one is older or missing. The need's `oldest_as_of` then says how new a file would do. Report a correction with the same `as_of` as the file that it corrects, and the run starts.
 
 So if bad wind has been removed and only older wind is left, a request waits for the correction only while nothing else is newer. **One new gauge reading is enough for the older wind to be run and published.**
@@ -110,7 +112,7 @@ The rules:
 - **On time.** After `decide`, every open forecast that has a sea state and a wind file for each hour is published or running, or else `wake_at` is no later than its last launch. From then on, only the queue or the pause after a failure holds it up. In a pause, the daemon is woken within `retry_after`, unless the forecast will have closed. After its last launch, an unpublished forecast's run is only canceled for reaching `run_limit`, or by being displaced.
 - **The next forecast.** While no sea state reaches the next starting hour, an unpublished forecast doesn't wait for better inputs past the next one's last launch, less a run, and the daemon is woken in time. Nor does its run start over after that.
 - **Reruns.** An open, published forecast *needs a run* if a request stands, or the best files gain at least `run_time` by the weights. Those files must also be enough for a run, and not strictly older than an edition's. After `decide`, each forecast that needs a run is running, queued, or pausing after a failure.
-- **Requests.** One is accepted just if its forecast is open and published, and a refusal has the right reason and changes nothing. It stands until a run for that forecast that was ordered after it finishes, and no longer. Meanwhile the outlook never says settled, but the forecast may close with the request unanswered. A new decider knows of no requests.
+- **Requests.** One is accepted just if its forecast is open, and either published or running, and a refusal has the right reason and changes nothing. It stands until a run for that forecast that was ordered after it finishes, and no longer. Meanwhile the outlook never says settled, but the forecast may close with the request unanswered. A new decider knows of no requests.
 - **Extra editions.** Each edition that's no better by the weights than the last uses up a request for its period. Until a request is accepted, or an edition is restored after a better one, nothing that's better by the weights is held back for being strictly older.
 - **Overdue.** The daemon is woken by the time an open, unpublished forecast is due. From then until it closes or is published, its outlook says that it's overdue. No outlook says so wrongly.
 - **Waking.** `wake_at` is after `now`, and no later than the next starting hour or the time limit of any run that's under way. No decision leaves a run more than `run_limit` to go, even if the clock was set back.
@@ -121,6 +123,7 @@ The rules:
 
 - The size of each gain, and so how long a forecast waits before its last launch, and whether a restart or a rerun is worth it.
 - That nothing is restarted, or rerun without a request, for too small a gain, and that a rerun is left to finish in the end. So it's partly by tests that a request leads to one extra edition at most. That count leaves out reruns that gain enough by themselves, such as one that only gains because the requested edition was worse.
+- That a request brings no orders until its forecast is published.
 - That without a request, the rest of each answer is as it was before there were requests.
 - That a run doesn't start over for wind that's set aside, and that a forecast gets out despite wind that crashes the model.
 - That the next forecast is on time, if it only lacks this one's sea state.

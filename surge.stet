@@ -269,11 +269,12 @@ export fn Decider.input_removed(edit self, id: InputId) {
 }
 
 pub type BadRequest =
-  | not_open  // No forecast begins at that hour, or it hasn't opened, or it has closed.
-  | unpublished
+  | not_open     // No forecast begins at that hour, or it hasn't opened, or it has closed.
+  | unpublished  // Nor is a run under way, so it has yet to be given its files.
 
-// Asks for a published forecast to be run again, whatever that gains. The request stands until a
-// run that's ordered after it has finished. A new decider knows of no requests.
+// Asks for a forecast that's published or running to be run again, whatever that gains. The request
+// stands until a run that's ordered after it has finished, and brings no orders of its own until
+// the forecast is published. A new decider knows of no requests.
 export fn Decider.request_rerun(edit self, start: Moment, now: Moment) fails BadRequest {
   // **Requests.** One is accepted just if its forecast is open, and has been given files that could
   // reach the public. Any other forecast will get the best there are when it starts.
@@ -299,7 +300,8 @@ export fn Decider.request_rerun(edit self, start: Moment, now: Moment) fails Bad
   claim every run in @runs { not answers(run, made) }
 
   if not @timetable.is_open(start, now) { fail :not_open }
-  if not @published.has(start) { fail :unpublished }
+  is_running = @runs.any(run => run.plan.period.from == start)
+  if not @published.has(start) and not is_running { fail :unpublished }
   @requests.push_unique(Request { start, first_run: @next_run })
 }
 

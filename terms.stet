@@ -208,7 +208,7 @@ spec fn Decider.is_truthful(self, outlook: Outlook, now: Moment) -> Bool {
 spec fn Decider.is_doing(self, start: Moment, activity: Activity, now: Moment) -> Bool {
   match activity {
     :blocked(_) => not rules.are_enough(@inputs, start, @timetable.span_hours)
-      or (@is_requested(start) and @has_only_older_files(start))
+      or (@published.has(start) and @is_requested(start) and @has_only_older_files(start))
     :waiting(until) => now < until
       and ((not @published.has(start)
           and until <= rules.last_launch(@timetable, start)

@@ -34,7 +34,7 @@ test "one run answers all the requests before it, even with the same files" {
   expect is_settled(finishes(edit decider, 1, now: 2h + 45m))
 }
 
-test "a request is refused unless its forecast is open and published" {
+test "a request is refused unless its forecast is open, and published or running" {
   var decider = published_at_midnight(none)
   expect decider.request_rerun(at(6h), at(7h)) fails :unpublished
   for start in [3h, 12h] {
@@ -157,6 +157,19 @@ test "if the first run fails, its retry answers the request" {
   expect midnight(decider.decide(at(20m))) == :waiting(at(25m))
   expect starts_with(decider.decide(at(25m)), 2, [corrected_wind()])
   expect is_settled(finishes(edit decider, 2, now: 70m))
+}
+
+test "a request is refused in a pause, though an earlier one stands" {
+  var decider = corrected_during_the_first_run()
+  decider.run_failed(1, at(20m))
+  expect decider.request_rerun(at(0h), at(20m)) fails :unpublished
+}
+
+test "a request doesn't keep an unpublished forecast from waiting for better wind" {
+  var decider = corrected_during_the_first_run()
+  decider.run_failed(1, at(20m))
+  decider.input_removed(corrected_wind().id)
+  expect midnight(wind_arrives(edit decider, -1h, now: 25m)) == :waiting(at(1h))
 }
 
 test "whenever a correction comes with a request, the public ends up with it" (seed: u64) {

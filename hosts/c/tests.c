@@ -134,6 +134,31 @@ static void a_requested_rerun_publishes_a_correction(void) {
   surge_drop_Decider(&decider);
 }
 
+// The model crashes on file 3, and the wind that stands in for it is corrected in mid-run.
+static void a_first_run_gets_past_bad_wind(void) {
+  surge_Decider decider = new_decider(0, 1);
+  replace_file(&decider, file(1, surge_Source_sea_state, MIDNIGHT - 6 * HOUR), MIDNIGHT);
+  replace_file(&decider, file(2, surge_Source_wind, MIDNIGHT - HOUR), MIDNIGHT);
+  replace_file(&decider, file(3, surge_Source_wind, MIDNIGHT), MIDNIGHT);
+  surge_Moment now = MIDNIGHT;
+  for (uint64_t run = 1; run <= 2; run++, now += 5 * MINUTE) {
+    assert(decide(&decider, now) == run);
+    surge_Decider_run_failed(&decider, run, now);
+  }
+
+  assert(decide(&decider, now) == 3);
+  replace_file(&decider, file(4, surge_Source_wind, MIDNIGHT - HOUR), now);
+  surge_NothingOrBadRequest answer = surge_Decider_request_rerun(&decider, MIDNIGHT, now);
+  assert(answer.kind == surge_NothingOrBadRequest_ok && decide(&decider, now) == 0);
+
+  surge_PublicationOrNone publication = surge_Decider_run_finished(&decider, 3);
+  assert(publication.is_some && publication.value.plan.picks.data[1].input.value.id == 2);
+  surge_drop_PublicationOrNone(&publication);
+  surge_Decider_input_removed(&decider, 3);
+  assert(decide(&decider, now + 40 * MINUTE) == 4);
+  surge_drop_Decider(&decider);
+}
+
 // The time at startup is an easy way to get a number above all that were used before.
 static void runs_may_be_numbered_from_the_clock(void) {
   surge_Decider decider = new_decider(0, MIDNIGHT);
@@ -260,6 +285,7 @@ int main(void) {
   refusals_say_why();
   a_restored_forecast_only_gives_way_to_a_better_one();
   a_requested_rerun_publishes_a_correction();
+  a_first_run_gets_past_bad_wind();
   runs_may_be_numbered_from_the_clock();
   a_pause_ends_at_the_last_chance();
   a_year_of_late_wind();
