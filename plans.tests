@@ -92,10 +92,7 @@ test "wind that's an hour behind costs its weight, whatever the span" (weight: u
   var sources = coast()
   sources.wind.minutes_per_hour = weight
   inputs = [sea_state(1, -6h), wind(2, -1h, 241h), gauge(3, 0h), river(4, -12h)]
-
-  // Each hour's share is rounded down to a microsecond.
-  lost = 1m * weight - to_duration(best_plan(timetable, sources, at(0h), inputs).staleness())
-  expect 0s <= lost < 1us * timetable.span_hours
+  expect to_duration(best_plan(timetable, sources, at(0h), inputs).staleness()) == 1m * weight
 }
 
 test "newer wind gains as much, whatever the other ages are" (age: Duration, weight: u16) {
@@ -113,9 +110,7 @@ test "newer wind gains as much, whatever the other ages are" (age: Duration, wei
 
   before = best_plan(four_a_day(), sources, at(0h), [sea_state(1, -6h), wind(2, -6h)])
   after = best_plan(four_a_day(), sources, at(0h), [sea_state(1, -6h), wind(3, 0h)])
-
-  // Each hour's share is rounded to a microsecond.
-  expect 6h - 12us <= after.gain_over(before) <= 6h
+  expect after.gain_over(before) == 6h
 }
 
 test "wind from after the starting hour is better, but readings from after it aren't" {
