@@ -50,7 +50,7 @@ Report files as removed once they're of no more use, since each report searches 
 
 ## How it decides
 
-Each source has a normal age, and an input that's older than that at the starting hour is a *substitute*. Each also has a weight: the minutes of waiting or computing that it's worth to get an input that's an hour newer. So the ages of a run's inputs add up to an amount of time, which can be set against the time that's left. At a weight of 10, a gauge that's three hours behind is worth 30 minutes.
+Each source has a normal age, and an input that's older than that at the starting hour is a *substitute*. Each also has a weight: the minutes of waiting or computing that it's worth to get an input that's an hour newer. So the ages of a run's inputs add up to an amount of time, which can be set against the time that's left. At a weight of 10, a gauge that's three hours behind is worth 30 minutes. Gains are exact, for every span and weight, and a wait is rounded just once, down to a whole microsecond.
 
 | A forecast that's | Is |
 |-|-|
@@ -94,7 +94,7 @@ Each decision first cancels stuck runs. If there are still more runs than comput
 
 The terms are defined in [rules.stet](rules.stet) and [terms.stet](terms.stet). The claims are about calls that return. They take the daemon's word for its files and its clock, and suppose that it carries out each order. Those about open forecasts, accepting requests, pauses, giving way and wake-up times are for the years 1970 to 9999.
 
-Several rules share a gap: **"by the weights" means by the library's own sums,** which are only tested. They're rounded, so a gain of exactly `run_time` can fall short.
+Several rules share a gap: **"by the weights" means by the library's own sums,** which are only tested.
 
 The rules:
 
@@ -121,7 +121,7 @@ The rules:
 
 ## What's only tested
 
-- The size of each gain, and so how long a forecast waits before its last launch, and whether a restart or a rerun is worth it.
+- The size of each gain, and that it's exact. That decides how long a forecast waits before its last launch, and whether a restart or a rerun is worth it.
 - That nothing is restarted, or rerun without a request, for too small a gain, and that a rerun is left to finish in the end. So it's partly by tests that a request leads to one extra edition at most. That count leaves out reruns that gain enough by themselves, such as one that only gains because the requested edition was worse.
 - That a request brings no orders until its forecast is published.
 - That without a request, the rest of each answer is as it was before there were requests.
@@ -134,4 +134,4 @@ The rules:
 - Just which settings and records are refused.
 - The C interface, by a caller that runs a year of forecasts, with no limit and on one computer, and checks for leaks.
 
-Besides examples, the tests have a daemon that meets random arrivals, losses, failures, restarts, clock changes, requests and shortages of computers. It compares every order, outlook and wake-up time with plain models of the [weights](tests/model.tests) and the [queue](tests/rota.tests), for forecasts that are one, three or six hours apart and one set of weights. [Other tests](tests/settings.tests) draw the settings at random, and [some](tests/retries.tests) follow a model that always fails, with random pauses and margins.
+Besides examples, the tests have a daemon that meets random arrivals, losses, failures, restarts, clock changes, requests and shortages of computers. It compares every order, outlook and wake-up time with plain models of the [weights](tests/model.tests) and the [queue](tests/rota.tests), for forecasts that are one, three or six hours apart and one set of weights. Other tests draw at random the [settings](tests/settings.tests), the [spans and weights](tests/gains.tests), [wind that crashes the model](tests/crashes.tests), [corrections](tests/requests.tests), and [pairs of forecasts](tests/next.tests) of which one needs the other's sea state. [Some](tests/retries.tests) follow a model that always fails, with random pauses and margins.

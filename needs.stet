@@ -20,6 +20,11 @@ pub data Station {
 }
 
 pub data Sources { sea_state: Weighting, wind: Weighting, stations: List<Station> }
+  where stations.size <= max_stations
+
+// There are no more numbers for gauges and rivers than this. It keeps a sum of costs in an i128.
+const max_stations = 1 << 33
+pub const max_needs = 1 + Int(u16.max_value()) + max_stations
 
 // Each case that holds a number gives the position of a station.
 pub type BadSources =
@@ -75,6 +80,7 @@ pub data Need {
 // Lists the needs of the forecast that begins at `start`: the sea state, the wind hour by hour, and
 // then the stations.
 pub fn Sources.needs(self, start: Moment, span_hours: u16) -> List<Need> {
+  claim result.size <= max_needs
   claim asks_for(result, :sea_state, start)
   claim every moment: Moment {
     if span_hours > 0 and start <= moment <= start + 1h * span_hours {
@@ -193,16 +199,17 @@ pub fn Need.newest(self, inputs: [Input]) -> Input? {
   newest
 }
 
-// An amount of time in microseconds. It's wider than a Duration, which would cut off a huge age
-// once it's weighed, and so make old and new inputs tie.
+// An amount of time, in parts of a microsecond that are small enough for nothing to be rounded.
+// It's wider than a Duration, which would cut off a huge age once it's weighed, and so make old and
+// new inputs tie.
 pub type Cost = i128 where -max_cost <= it <= max_cost
-pub const max_cost: i128 = 1 << 71
+pub const max_cost: i128 = 1 << 92
 
 // Returns how much time it would be worth to have an input of the normal age in place of this one.
-// That's negative for wind that's newer than normal.
-pub fn Need.cost(self, input: Input?) -> Cost {
+// That's negative for wind that's newer than normal. A microsecond has `60 * span_hours` parts.
+pub fn Need.cost(self, input: Input?, span_hours: Shares) -> Cost {
   extra_age = @wanted_as_of - @counted_as_of(input)
-  i128(extra_age.micros()) * @minutes_per_hour / (60 * Int(@shares))
+  i128(extra_age.micros()) * @minutes_per_hour * (span_hours / @shares)
 }
 
 fn Need.counted_as_of(self, input: Input?) -> Moment {

@@ -1,7 +1,7 @@
 // Chooses the inputs of a run.
 
 import ./inputs { Input, Source, Span }
-import ./needs { Need, Sources, max_cost }
+import ./needs { Need, Shares, Sources, max_cost, max_needs }
 import ./rules
 import ./timetable { Timetable }
 
@@ -12,7 +12,7 @@ pub data Plan {
   period: Span,
   // The sea state, the wind for each hour in turn, and then each station.
   picks: List<Pick>,
-}
+} where picks.size <= max_needs
 
 pub data Substitute {
   source: Source,
@@ -107,33 +107,55 @@ pub fn Plan.substitutes(self) -> List<Substitute> {
   substitutes
 }
 
-// Returns the ages of all the inputs as one amount of time, in microseconds. Less is better.
-pub fn Plan.staleness(self) -> i128 { total_cost(@picks) }
+// The wind has a share for each hour, and comes after the sea state.
+fn Plan.span_hours(self) -> Shares { @picks.get(1)?.need.shares else 1 }
+
+// Costs are counted in this many parts of a microsecond.
+pub fn Plan.parts_per_micro(self) -> Parts { 60 * Int(@span_hours()) }
+
+// Returns the ages of all the inputs as one cost. Less is better.
+pub fn Plan.staleness(self) -> i128 { total_cost(@picks, @span_hours()) }
 
 // Returns how long it's worth waiting for the inputs that the substitutes stand in for.
 pub fn Plan.patience(self) -> Duration {
-  to_duration(total_cost(@picks.filter(pick => pick.is_substitute())))
+  cost = total_cost(@picks.filter(pick => pick.is_substitute()), @span_hours())
+  to_duration(cost.floor_div(@parts_per_micro()))
 }
 
-pub fn Plan.gain_over(self, other: Plan) -> Duration {
-  to_duration(other.staleness() - @staleness())
+pub type Parts = Int where 1 <= it <= 60 * Int(u16.max_value())
+
+// An exact amount of time. It can only be compared with a Duration, so it's never rounded to one.
+pub type Gain { parts: i128, parts_per_micro: Parts }
+
+pub fn Gain.is_at_least(self, time: Duration) -> Bool { @parts >= @in_parts(time) }
+
+pub fn Gain.is_more_than(self, time: Duration) -> Bool { @parts > @in_parts(time) }
+
+fn Gain.in_parts(self, time: Duration) -> i128 { i128(time.micros()) * @parts_per_micro }
+
+pub fn Plan.gain_over(self, other: Plan) -> Gain {
+  proved require rules.have_same_needs(self, other)
+
+  Gain { parts: other.staleness() - @staleness(), parts_per_micro: @parts_per_micro() }
 }
 
-fn total_cost(picks: [Pick]) -> i128 {
-  claim result == picks.sum(pick => pick.need.cost(pick.input))
+fn total_cost(picks: [Pick], span_hours: Shares) -> i128 {
+  proved require picks.size <= max_needs
+
+  claim result == picks.sum(pick => pick.need.cost(pick.input, span_hours))
   claim -max_cost * picks.size <= result <= max_cost * picks.size
 
   var total: i128 = 0
   for index, pick in picks {
     invariant -max_cost * index <= total <= max_cost * index
 
-    total += pick.need.cost(pick.input)
+    total += pick.need.cost(pick.input, span_hours)
   }
 
   total
 }
 
-// A wait or a gain that's too long for a Duration is as good as forever.
+// A wait that's too long for a Duration is as good as forever.
 fn to_duration(micros: i128) -> Duration {
   1us * Int(micros.clamp(Int.min_value(), Int.max_value()))
 }
@@ -195,8 +217,10 @@ pub fn Plan.with_expired(self, inputs: [Input]) -> Plan {
     input: pick.input else Need { ..pick.need, oldest_as_of: none }.newest(inputs),
   })
 
-  prove if @unmet_need() is none { total_cost(picks) == total_cost(@picks) } by {
-    same_costs(picks, @picks)
+  prove if @unmet_need() is none {
+    total_cost(picks, @span_hours()) == total_cost(@picks, @span_hours())
+  } by {
+    same_costs(picks, @picks, @span_hours())
   }
 
   Plan { period: @period, picks }
@@ -206,37 +230,40 @@ pub proof fn older_plan_is_no_less_stale(plan: Plan, other: Plan) {
   claim if rules.is_strictly_older(plan, other) { plan.staleness() >= other.staleness() }
 
   // It holds need by need.
-  if rules.is_strictly_older(plan, other) { older_picks_cost_no_less(plan.picks, other.picks) }
+  if rules.is_strictly_older(plan, other) {
+    older_picks_cost_no_less(plan.picks, other.picks, plan.span_hours())
+  }
 }
 
 // A need's cost never falls as its input gets older, so neither does the sum of them.
-proof fn older_picks_cost_no_less(picks: [Pick], others: [Pick]) {
+proof fn older_picks_cost_no_less(picks: [Pick], others: [Pick], span_hours: Shares) {
   require picks.size == others.size
   require every i in 0..picks.size {
     picks[i].need == others[i].need and not rules.is_older(others[i].input, picks[i].input)
   }
 
-  claim picks.sum(pick => pick.need.cost(pick.input))
-    >= others.sum(pick => pick.need.cost(pick.input))
+  claim picks.sum(pick => pick.need.cost(pick.input, span_hours))
+    >= others.sum(pick => pick.need.cost(pick.input, span_hours))
 
   if picks.size > 0 {
     last = picks.size - 1
-    older_picks_cost_no_less(picks[..last], others[..last])
+    older_picks_cost_no_less(picks[..last], others[..last], span_hours)
   }
 }
 
-proof fn same_costs(picks: [Pick], others: [Pick]) {
+proof fn same_costs(picks: [Pick], others: [Pick], span_hours: Shares) {
   require picks.size == others.size
   require every i in 0..picks.size {
-    picks[i].need.cost(picks[i].input) == others[i].need.cost(others[i].input)
+    picks[i].need.cost(picks[i].input, span_hours)
+      == others[i].need.cost(others[i].input, span_hours)
   }
 
-  claim picks.sum(pick => pick.need.cost(pick.input))
-    == others.sum(pick => pick.need.cost(pick.input))
+  claim picks.sum(pick => pick.need.cost(pick.input, span_hours))
+    == others.sum(pick => pick.need.cost(pick.input, span_hours))
 
   if picks.size > 0 {
     last = picks.size - 1
-    same_costs(picks[..last], others[..last])
+    same_costs(picks[..last], others[..last], span_hours)
   }
 }
 
@@ -260,8 +287,8 @@ pub proof fn rebuilt_plan_is_as_good(
   claim rules.has_every_source(rebuilt, used)
 
   // The plan costs no less than the rebuilt one.
-  older_picks_cost_no_less(plan.picks, rebuilt.picks)
+  older_picks_cost_no_less(plan.picks, rebuilt.picks, plan.span_hours())
 
   // Nor does it cost more.
-  older_picks_cost_no_less(rebuilt.picks, plan.picks)
+  older_picks_cost_no_less(rebuilt.picks, plan.picks, plan.span_hours())
 }

@@ -3,6 +3,16 @@ import ./needs { Station, Weighting }
 
 fn plan_from(inputs: [Input]) -> Plan { best_plan(four_a_day(), coast(), at(0h), inputs) }
 
+// It's none unless it's a whole number of microseconds.
+fn Gain.exactly(self) -> Duration? {
+  time = to_duration(@parts / @parts_per_micro)
+  if @is_at_least(time) and not @is_more_than(time) { time } else { none }
+}
+
+fn Plan.exact_staleness(self) -> Duration? {
+  Gain { parts: @staleness(), parts_per_micro: @parts_per_micro() }.exactly()
+}
+
 test "inputs of their normal age aren't substitutes" {
   plan = plan_from([sea_state(1, -6h), wind(2, 0h), gauge(3, 0h), river(4, -12h)])
   expect plan.unmet_need() is none
@@ -58,11 +68,11 @@ test "wind files that meet in mid-hour, or hold one time step each, aren't enoug
 
 test "staleness adds up each input's extra age, by its weight" {
   normal = [sea_state(1, -6h), wind(2, 0h), gauge(3, 0h), river(4, -12h)]
-  expect to_duration(plan_from(normal).staleness()) == 0s
-  expect to_duration(plan_from(normal[..3]).staleness()) == 36m
+  expect plan_from(normal).exact_staleness() == 0s
+  expect plan_from(normal[..3]).exact_staleness() == 36m
 
   old_ones = [sea_state(1, -12h), wind(2, -6h), gauge(3, -30m), river(4, -14h)]
-  expect to_duration(plan_from(old_ones).staleness()) == 1h + 6h + 5m + 2m
+  expect plan_from(old_ones).exact_staleness() == 1h + 6h + 5m + 2m
 }
 
 test "stations together may outweigh wind" {
@@ -77,13 +87,13 @@ test "stations together may outweigh wind" {
   readings = List.filled_by(count, i => Input { ..gauge(u64(4 + i), 0h), source: :gauge(u32(i)) })
   before = best_plan(four_a_day(), sources, at(0h), [sea_state(1, -6h), wind(2, 0h)])
   after = best_plan(four_a_day(), sources, at(0h), readings + [sea_state(1, -6h), wind(3, -1h)])
-  expect after.gain_over(before) == gain
+  expect after.gain_over(before).exactly() == gain
 }
 
 test "wind counts by the share of the span that it supplies" {
   before = plan_from([sea_state(1, -6h), wind(2, -6h)])
   after = plan_from([sea_state(1, -6h), wind(2, -6h), wind(3, 0h, 4h)])
-  expect after.gain_over(before) == 2h
+  expect after.gain_over(before).exactly() == 2h
   expect after.is_better_than(before) and not before.is_better_than(after)
 }
 
@@ -92,7 +102,7 @@ test "wind that's an hour behind costs its weight, whatever the span" (weight: u
   var sources = coast()
   sources.wind.minutes_per_hour = weight
   inputs = [sea_state(1, -6h), wind(2, -1h, 241h), gauge(3, 0h), river(4, -12h)]
-  expect to_duration(best_plan(timetable, sources, at(0h), inputs).staleness()) == 1m * weight
+  expect best_plan(timetable, sources, at(0h), inputs).exact_staleness() == 1m * weight
 }
 
 test "newer wind gains as much, whatever the other ages are" (age: Duration, weight: u16) {
@@ -110,7 +120,22 @@ test "newer wind gains as much, whatever the other ages are" (age: Duration, wei
 
   before = best_plan(four_a_day(), sources, at(0h), [sea_state(1, -6h), wind(2, -6h)])
   after = best_plan(four_a_day(), sources, at(0h), [sea_state(1, -6h), wind(3, 0h)])
-  expect after.gain_over(before) == 6h
+  expect after.gain_over(before).exactly() == 6h
+}
+
+test "the least gain isn't lost beside the longest span and the greatest costs" {
+  timetable = Timetable { ..four_a_day(), span_hours: u16.max_value() }
+  weighting = Weighting { normal_age: 0s, minutes_per_hour: u16.max_value() }
+  sources = Sources {
+    sea_state: weighting,
+    wind: Weighting { normal_age: 0s, minutes_per_hour: 1 },
+    stations: [Station { source: :gauge(1), weighting, max_age: 1us * (1 << 60) }],
+  }
+
+  files = [sea_state(1, -6h), wind(2, -1us, 1h * 70_000)]
+  before = best_plan(timetable, sources, at(0h), files)
+  after = best_plan(timetable, sources, at(0h), [files[0], files[1], wind(3, 0h, 1h)])
+  expect after.gain_over(before).is_more_than(0s) and not after.gain_over(before).is_at_least(1us)
 }
 
 test "wind from after the starting hour is better, but readings from after it aren't" {
@@ -121,7 +146,7 @@ test "wind from after the starting hour is better, but readings from after it ar
 
 test "an unusually new input doesn't shorten the wait for another" {
   plan = plan_from([sea_state(1, -6h), wind(2, 0h), river(4, 0h)])
-  expect to_duration(plan.staleness()) == 48m and plan.patience() == 1h
+  expect plan.exact_staleness() == 48m and plan.patience() == 1h
 }
 
 test "a plan only falls short of an edition if an input is older and none is newer" {

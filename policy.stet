@@ -2,6 +2,7 @@
 // plan is than the one that it would replace.
 
 import ./inputs { Input }
+import ./plans { Gain }
 import ./rules
 import ./timetable { Timetable }
 
@@ -54,10 +55,10 @@ pub proof fn later_failure_is_retried_no_sooner(
 }
 
 // Starting over throws away the work done so far, so it has to gain more than that.
-pub fn is_worth_restart(gain: Duration, elapsed: Duration) -> Bool { gain > elapsed }
+pub fn is_worth_restart(gain: Gain, elapsed: Duration) -> Bool { gain.is_more_than(elapsed) }
 
-// Until something is published, a run is only given up for another by the cutoff. A
-// rerun has no deadline, so it has a budget, or a stream of new wind could keep it from finishing.
+// Until something is published, a run may only start over up to the cutoff. A rerun has no
+// deadline, so it has a budget, or a stream of new wind could keep it from finishing.
 pub fn has_time_to_restart(
   timetable: Timetable,
   cutoff: Moment,
@@ -68,4 +69,6 @@ pub fn has_time_to_restart(
   if is_published { discarded < timetable.run_time } else { now <= cutoff }
 }
 
-pub fn is_worth_rerun(timetable: Timetable, gain: Duration) -> Bool { gain >= timetable.run_time }
+pub fn is_worth_rerun(timetable: Timetable, gain: Gain) -> Bool {
+  gain.is_at_least(timetable.run_time)
+}

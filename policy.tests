@@ -1,4 +1,5 @@
-import ./helpers { at, four_a_day, sea_state, wind }
+import ./helpers { at, coast, four_a_day, sea_state, wind }
+import ./plans { best_plan }
 
 test "a forecast waits as long as its late inputs are worth, but not past its last launch" {
   cutoff = cutoff_time(four_a_day(), at(6h), [])
@@ -16,10 +17,16 @@ test "the cutoff comes sooner unless a sea state reaches the next starting hour,
   expect cutoff_time(timetable, at(0h), others) == at(2h + 15m)
 }
 
-test is_worth_restart {
-  11m, 10m => true
-  10m, 10m => false
-  0m, 0m   => false
+// Wind that's a minute newer gains a minute.
+fn gain_of(time: Duration) -> Gain {
+  before = best_plan(four_a_day(), coast(), at(0h), [wind(1, -time)])
+  best_plan(four_a_day(), coast(), at(0h), [wind(2, 0h)]).gain_over(before)
+}
+
+test "starting over has to gain more time than it throws away" {
+  expect is_worth_restart(gain_of(11m), 10m)
+  expect not is_worth_restart(gain_of(10m), 10m)
+  expect not is_worth_restart(gain_of(0m), 0m)
 }
 
 test "only a published forecast may start over after its last launch" {
@@ -41,8 +48,8 @@ test "a rerun may start over until that has cost a whole run" {
 }
 
 test "a rerun has to gain as much time as it takes" {
-  expect is_worth_rerun(four_a_day(), 45m)
-  expect not is_worth_rerun(four_a_day(), 45m - 1us)
+  expect is_worth_rerun(four_a_day(), gain_of(45m))
+  expect not is_worth_rerun(four_a_day(), gain_of(45m - 1us))
 }
 
 test "the pause after a failure never spans the last launch" {

@@ -882,6 +882,7 @@ fn Decider.reason_not_to_start(self, plan: Plan, now: Moment) -> Activity? {
 
 fn Decider.should_restart(self, run: Run, plan: Plan, now: Moment) -> Bool {
   proved require @fits(plan, plan.period.from) and @runs.has(run)
+  proved require run.plan.period.from == plan.period.from
 
   start = plan.period.from
   cutoff = @cutoff(start)

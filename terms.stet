@@ -132,7 +132,8 @@ spec fn Decider.end_of_patience(self, start: Moment) -> Moment {
 spec fn Decider.is_good_enough(self, start: Moment) -> Bool {
   best = best_plan(@timetable, @sources, start, @inputs)
   @published.get(start) is some(current)
-    and current.staleness() - best.staleness() < @timetable.run_time.micros()
+    and current.staleness() - best.staleness()
+      < @timetable.run_time.micros() * best.parts_per_micro()
 }
 
 spec fn Decider.has_only_older_files(self, start: Moment) -> Bool {
