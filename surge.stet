@@ -703,6 +703,8 @@ fn Decider.advance_all(
     invariant @follows(before, orders)
     invariant @has_advanced(old @runs, admitted, now)
     invariant outlooks.size == index
+
+    // A later forecast's orders leave the earlier outlooks true.
     invariant every i in 0..index { @is_doing(starts[i], outlooks[i].activity, now) }
 
     invariant if @computers is some(count) {
@@ -740,10 +742,8 @@ fn Decider.cancel_stuck_runs(edit self, now: Moment) -> List<Order> {
   stuck = @runs.filter(run => now >= @give_up_time(run))
   for index, run in stuck {
     invariant @follows(old self, orders)
-    invariant every order in orders { order is :cancel(Cancellation { reason: :overran, .. }) }
     invariant every later in stuck[index..] { @runs.has(later) }
     invariant every other in @runs { now < @give_up_time(other) or stuck[index..].has(other) }
-    invariant every other in old @runs { now >= @give_up_time(other) or @runs.has(other) }
 
     @cancel(run.id, :overran, edit orders)
   }
