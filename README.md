@@ -110,7 +110,7 @@ The rules:
 - **Computers.** A daemon that carries out the orders in turn never starts a run without a free computer, and no decision leaves more runs than computers. Only `set_computers` changes the number. With no limit, nothing is queued or displaced.
 - **Giving way.** A forecast is only queued if every computer is in use, by runs that it may not displace. So nothing unpublished is queued while a rerun is under way, and nothing urgent while a run that isn't urgent is. No forecast that ranks after it got a computer in that decision. A run is only displaced if that decision leaves every computer with a run that outranks it, and each forecast that got a computer was allowed to displace it.
 - **On time.** After `decide`, every open forecast that has a sea state and a wind file for each hour is published or running, or else `wake_at` is no later than its last launch. From then on, only the queue or the pause after a failure holds it up. In a pause, the daemon is woken within `retry_after`, unless the forecast will have closed. After its last launch, an unpublished forecast's run is only canceled for reaching `run_limit`, or by being displaced.
-- **The next forecast.** While no sea state reaches the next starting hour, an unpublished forecast doesn't wait for better inputs past the next one's last launch, less a run, and the daemon is woken in time. Nor does its run start over after that.
+- **The next forecast.** While no sea state reaches the next starting hour, an unpublished forecast that isn't pausing or queued doesn't wait past the next one's last launch, less a run, and the daemon is woken in time. Nor does its run start over after that.
 - **Reruns.** An open, published forecast *needs a run* if a request stands, or the best files gain at least `run_time` by the weights. Those files must also be enough for a run, and not strictly older than an edition's. After `decide`, each forecast that needs a run is running, queued, or pausing after a failure.
 - **Requests.** One is accepted just if its forecast is open, and either published or running, and a refusal has the right reason and changes nothing. It stands until a run for that forecast that was ordered after it finishes, and no longer. Meanwhile the outlook never says settled, but the forecast may close with the request unanswered. A new decider knows of no requests.
 - **Extra editions.** Each edition that's no better by the weights than the last uses up a request for its period. Until a request is accepted, or an edition is restored after a better one, nothing that's better by the weights is held back for being strictly older.

@@ -183,8 +183,9 @@ export fn Decider.restore_published(edit self, start: Moment, used: [Input]) fai
         and last.staleness() < @published[start].staleness())
   }
 
+  claim if fails { identical(self, old self) }
   claim every other: Moment {
-    if fails or other != start { @published.get(other) == (old @published).get(other) }
+    if other != start { @published.get(other) == (old @published).get(other) }
   }
 
   if not @timetable.is_start(start) { fail :not_a_starting_hour }
@@ -270,7 +271,7 @@ export fn Decider.input_removed(edit self, id: InputId) {
 
 pub type BadRequest =
   | not_open     // No forecast begins at that hour, or it hasn't opened, or it has closed.
-  | unpublished  // Nor is a run under way, so it has yet to be given its files.
+  | unpublished  // It isn't published, and has no run under way.
 
 // Asks for a forecast that's published or running to be run again, whatever that gains. The request
 // stands until a run that's ordered after it has finished, and brings no orders of its own until
@@ -332,6 +333,8 @@ export fn Decider.run_finished(edit self, id: RunId) -> Publication? {
     plans.is_runnable(publication.plan, @timetable, @sources)
       and @has_added_edition(old self, publication.plan)
   }
+
+  claim if result is none { identical(@other_editions, old @other_editions) }
 
   // **Substitutes.** They're those of the plan that this run was started with.
   claim if result is some(publication) {

@@ -33,9 +33,9 @@ spec fn Decider.has_added_edition(self, before: Decider, edition: Plan) -> Bool 
   (@published.get(edition.period.from) is some(current)
       and current.staleness() == edition.staleness())
     and every plan: Plan {
-      if plan.period.from == edition.period.from {
-        @is_outdated(plan) == (before.is_outdated(plan) or rules.is_strictly_older(plan, edition))
-      }
+      @is_outdated(plan)
+        == (before.is_outdated(plan)
+          or (plan.period.from == edition.period.from and rules.is_strictly_older(plan, edition)))
     }
 }
 
