@@ -122,6 +122,56 @@ test "a rerun keeps its wind however often it fails" {
   expect starts_with(retry(edit decider, 5, failed: 2h + 10m), 6, [wind_of(0h)])
 }
 
+test "equally new wind files are set aside together" {
+  halves = [
+    Input { ..wind_of(0h), id: 1, covers: span(0h, 24h) },
+    Input { ..wind_of(0h), id: 2, covers: span(24h, 72h) },
+  ]
+
+  var decider = new_decider(none)
+  for file in [sea_state_from(0h), wind_of(-1h), halves[0], halves[1]] {
+    decider.input_arrived(file, at(0h))
+  }
+
+  expect starts_with(decider.decide(at(0h)), 1, halves)
+  expect starts_with(retry(edit decider, 1, failed: 1m), 2, halves)
+  expect starts_with(retry(edit decider, 2, failed: 7m), 3, [wind_of(-1h)])
+}
+
+fn with_two_winds(first_run: RunId) -> Decider {
+  var decider = new_decider(none, first_run: first_run)
+  for file in [sea_state_from(0h), wind_of(-1h), wind_of(0h)] {
+    decider.input_arrived(file, at(0h))
+  }
+
+  decider
+}
+
+test "a displaced run doesn't count as a failure, even if it's reported as one" {
+  var decider = with_two_winds(first_run: 1)
+  expect starts_with(decider.decide(at(0h)), 1, [wind_of(0h)])
+  expect starts_with(retry(edit decider, 1, failed: 1m), 2, [wind_of(0h)])
+  decider.set_computers(0)
+  expect orders_in(decider.decide(at(10m))) == ["cancel 2: displaced"]
+  decider.run_failed(2, at(10m))
+
+  decider.set_computers(1)
+  expect starts_with(decider.decide(at(11m)), 3, [wind_of(0h)])
+  expect starts_with(retry(edit decider, 3, failed: 12m), 4, [wind_of(-1h)])
+}
+
+test "after a restart, there's no pause and failures are counted from zero" {
+  var decider = with_two_winds(first_run: 1)
+  expect starts_with(decider.decide(at(0h)), 1, [wind_of(0h)])
+  expect starts_with(retry(edit decider, 1, failed: 1m), 2, [wind_of(0h)])
+  decider.run_failed(2, at(7m))
+
+  decider = with_two_winds(first_run: 10)
+  expect starts_with(decider.decide(at(8m)), 10, [wind_of(0h)])
+  expect starts_with(retry(edit decider, 10, failed: 9m), 11, [wind_of(0h)])
+  expect starts_with(retry(edit decider, 11, failed: 15m), 12, [wind_of(-1h)])
+}
+
 // The weather run of 00:00, in up to three files, which may leave some hours to older wind.
 fn any_bad_wind(edit rng: random.Rng) -> List<Input> {
   var pieces = List<Input>(), from = 1h * rng.below(12)

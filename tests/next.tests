@@ -68,6 +68,20 @@ test "the cutoff neither shortens a pause nor makes a forecast urgent" {
   expect midnight(decision) == :queued(1) and decision.wake_at == at(2h + 15m)
 }
 
+test "a forecast whose cutoff is before its starting hour neither waits nor starts over" {
+  start_hours = List.filled_by(24, hour => hour)
+  var decider =
+    new_decider(none, Timetable { ..overlapping_day(), start_hours, run_time: 3h, run_limit: 4h })
+  for file in [sea_state(1, 0h, 0h), wind_of(-6h)] { decider.input_arrived(file, at(0h)) }
+
+  var with_next = copy decider
+  with_next.input_arrived(sea_state(2, 0h, 1h), at(0h))
+  expect midnight(with_next.decide(at(0h))) == :waiting(at(45m))
+
+  expect starts_with(decider.decide(at(0h)), 1, [wind_of(-6h)])
+  expect wind_arrives(edit decider, 0h, now: 1m).orders.is_empty()
+}
+
 // There's always time for the two runs and a margin, if the first starts at once.
 fn any_pair(edit rng: random.Rng) -> Timetable {
   next_hour = 1 + rng.below(3)

@@ -12,14 +12,18 @@ pub fn overlapping_day() -> Timetable {
   Timetable { ..four_a_day(), span_hours: 48, open_for: 12h, run_limit: 2h }
 }
 
-pub fn new_decider(computers: u32?, settings: Timetable = overlapping_day()) -> Decider {
+pub fn new_decider(
+  computers: u32?,
+  settings: Timetable = overlapping_day(),
+  first_run: RunId = 1,
+) -> Decider {
   sources = Sources {
     sea_state: Weighting { normal_age: 6h, minutes_per_hour: 0 },
     wind: Weighting { normal_age: 0h, minutes_per_hour: 60 },
     stations: [],
   }
 
-  var decider = Decider.new(settings, sources, 1)
+  var decider = Decider.new(settings, sources, first_run)
   if computers is some(count) { decider.set_computers(count) }
   decider
 }

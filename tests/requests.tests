@@ -132,6 +132,33 @@ test "a requested run may finish after closing, but none starts then" {
   expect finishes(edit decider, 1, now: 12h + 15m).orders.is_empty()
 }
 
+test "once a bad run's sea state is removed, the next forecast's request waits for the good one" {
+  first_state = Input { ..sea_state_from(0h), covers: span(0h, 0h) }
+  bad_state = Input { id: 1, source: :sea_state, as_of: at(0h), covers: span(1h, 12h) }
+  var decider = new_decider(none)
+  for file in [first_state, wind_of(0h)] { decider.input_arrived(file, at(0h)) }
+  expect starts_with(decider.decide(at(0h)), 1, [wind_of(0h)])
+  expect is_settled(finishes(edit decider, 1, now: 45m))
+  decider.input_arrived(bad_state, at(45m))
+  expect decider.decide(at(9h)).orders is [:start(run)]
+    and files(run.plan) == [bad_state, wind_of(0h)]
+  expect is_settled(finishes(edit decider, 2, now: 9h + 45m))
+
+  for file in [wind_of(0h), bad_state] { decider.input_removed(file.id) }
+  decider.input_arrived(corrected_wind(), at(10h))
+  decider.request_rerun(at(6h), at(10h))
+  decision = asks(edit decider, 10h)
+  expect starts_with(decision, 3, [corrected_wind()])
+  expect activities(decision) is [_, :blocked(need)] and need.source is :sea_state
+
+  expect decider.run_finished(3) is not none
+  good_state = Input { ..bad_state, id: 2 }
+  decider.input_arrived(good_state, at(10h + 45m))
+  expect decider.decide(at(10h + 45m)).orders is [:start(rerun)]
+    and rerun.plan.period.from == at(6h)
+    and files(rerun.plan) == [good_state, corrected_wind()]
+}
+
 // The first run has wind of 00:00, which is corrected ten minutes later.
 fn corrected_during_the_first_run() -> Decider {
   var decider = new_decider(none)

@@ -3,7 +3,8 @@
 import /helpers { at, coast, gauge }
 import /needs { Sources, Weighting }
 import ./overlapping {
-  corrected_wind, files, is_settled, overlapping_day, sea_state_from, starts_with, wind_of,
+  corrected_wind, files, is_settled, midnight, new_decider, overlapping_day, sea_state_from,
+  starts_with, wind_of,
 }
 import /surge { Decider }
 
@@ -40,4 +41,36 @@ test "after a restart, corrected wind replaces a requested edition from older wi
 
   decider.input_arrived(corrected_wind(), at(3h))
   expect starts_with(decider.decide(at(3h)), 3, [corrected_wind(), readings])
+}
+
+test "after a restart without a station, its readings are neither missed nor protected" {
+  var decider = with_a_gauge(first_run: 1)
+  kept = [sea_state_from(0h), wind_of(0h)]
+  for file in [kept[0], kept[1], gauge(1, 0h)] { decider.input_arrived(file, at(0h)) }
+  expect starts_with(decider.decide(at(0h)), 1, [wind_of(0h), gauge(1, 0h)])
+  edition = decider.run_finished(1) else panic("it wasn't published")
+
+  decider = new_decider(none, first_run: 10)
+  decider.restore_published(at(0h), files(edition.plan))
+  for file in kept { decider.input_arrived(file, at(2h)) }
+  expect is_settled(decider.decide(at(2h)))
+
+  decider.request_rerun(at(0h), at(2h))
+  expect starts_with(decider.decide(at(2h)), 10, [wind_of(0h)])
+  expect decider.run_finished(10) is some(publication) and publication.substitutes.is_empty()
+}
+
+test "a run that outlives the daemon isn't published" {
+  kept = [sea_state_from(0h), wind_of(-6h)]
+  var decider = new_decider(none)
+  for file in kept { decider.input_arrived(file, at(0h)) }
+  expect starts_with(decider.decide(at(3h)), 1, [wind_of(-6h)])
+
+  decider = new_decider(none, first_run: 10)
+  for file in kept { decider.input_arrived(file, at(3h + 40m)) }
+  expect starts_with(decider.decide(at(3h + 40m)), 10, [wind_of(-6h)])
+  expect decider.run_finished(1) is none
+
+  decision = decider.decide(at(4h))
+  expect midnight(decision) == :running(10) and decision.outlooks.last()?.is_overdue == true
 }
