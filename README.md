@@ -55,7 +55,7 @@ Each source has a normal age, and an input that's older than that at the startin
 | A forecast that's | Is |
 |-|-|
 | not yet started | started as soon as it needs no substitutes. Otherwise it waits, from its starting hour, as long as the late inputs are worth, but not past its *cutoff*. That's usually its *last launch*: the time it's due, less a run and a margin. |
-| running | restarted if newer inputs are worth more than the time it has run. If nothing is published yet, that stops after its cutoff. For a rerun, it stops once a whole `run_time` has been thrown away. |
+| running | started over if newer inputs are worth more than the time it has run. If nothing is published yet, that stops after its cutoff. For a rerun, it stops once a whole `run_time` has been thrown away. |
 | published | rerun if newer inputs are worth at least a whole run, or if that's requested. But never with files that are strictly older than one of its editions had. |
 | pausing after a failure | tried again after `retry_after`, whether or not it's published. The pause ends early if it reaches the last launch, or the *last chance*: the time it's due, less a run. A failure at or after the last chance gets its whole pause. |
 
@@ -121,8 +121,8 @@ The rules:
 
 ## What's only tested
 
-- The size of each gain, and that it's exact. That decides how long a forecast waits before its last launch, and whether a restart or a rerun is worth it.
-- That nothing is restarted, or rerun without a request, for too small a gain, and that a rerun is left to finish in the end. So it's partly by tests that a request leads to one extra edition at most. That count leaves out reruns that gain enough by themselves, such as one that only gains because the requested edition was worse.
+- The size of each gain, and that it's exact. That decides how long a forecast waits before its last launch, and whether starting over or a rerun is worth it.
+- That nothing starts over, or is rerun without a request, for too small a gain, and that a rerun is left to finish in the end. So it's partly by tests that a request leads to one extra edition at most. That count leaves out reruns that gain enough by themselves, such as one that only gains because the requested edition was worse.
 - That a request brings no orders until its forecast is published.
 - That without a request, the rest of each answer is as it was before there were requests.
 - That a run doesn't start over for wind that's set aside, and that a forecast gets out despite wind that crashes the model.

@@ -55,11 +55,11 @@ pub proof fn later_failure_is_retried_no_sooner(
 }
 
 // Starting over throws away the work done so far, so it has to gain more than that.
-pub fn is_worth_restart(gain: Gain, elapsed: Duration) -> Bool { gain.is_more_than(elapsed) }
+pub fn is_worth_starting_over(gain: Gain, elapsed: Duration) -> Bool { gain.is_more_than(elapsed) }
 
 // Until something is published, a run may only start over up to the cutoff. A rerun has no
 // deadline, so it has a budget, or a stream of new wind could keep it from finishing.
-pub fn has_time_to_restart(
+pub fn has_time_to_start_over(
   timetable: Timetable,
   cutoff: Moment,
   now: Moment,

@@ -24,27 +24,27 @@ fn gain_of(time: Duration) -> Gain {
 }
 
 test "starting over has to gain more time than it throws away" {
-  expect is_worth_restart(gain_of(11m), 10m)
-  expect not is_worth_restart(gain_of(10m), 10m)
-  expect not is_worth_restart(gain_of(0m), 0m)
+  expect is_worth_starting_over(gain_of(11m), 10m)
+  expect not is_worth_starting_over(gain_of(10m), 10m)
+  expect not is_worth_starting_over(gain_of(0m), 0m)
 }
 
 test "only a published forecast may start over after its last launch" {
   cutoff = cutoff_time(four_a_day(), at(0h), [])
-  expect has_time_to_restart(four_a_day(), cutoff, at(3h), is_published: false, discarded: 2h)
-  expect not has_time_to_restart(
+  expect has_time_to_start_over(four_a_day(), cutoff, at(3h), is_published: false, discarded: 2h)
+  expect not has_time_to_start_over(
     four_a_day(),
     cutoff,
     at(3h + 1us),
     is_published: false,
     discarded: 2h,
   )
-  expect has_time_to_restart(four_a_day(), cutoff, at(5h), is_published: true, discarded: 0s)
+  expect has_time_to_start_over(four_a_day(), cutoff, at(5h), is_published: true, discarded: 0s)
 }
 
 test "a rerun may start over until that has cost a whole run" {
-  expect has_time_to_restart(four_a_day(), at(3h), at(1h), true, discarded: 45m - 1us)
-  expect not has_time_to_restart(four_a_day(), at(3h), at(1h), true, discarded: 45m)
+  expect has_time_to_start_over(four_a_day(), at(3h), at(1h), true, discarded: 45m - 1us)
+  expect not has_time_to_start_over(four_a_day(), at(3h), at(1h), true, discarded: 45m)
 }
 
 test "a rerun has to gain as much time as it takes" {

@@ -811,7 +811,7 @@ fn Decider.advance(
   var discarded = 0s
   match @next_move(plan, best, now) {
     :carry_on(activity) => return activity
-    :restart(run) => {
+    :start_over(run) => {
       @cancel(run.id, :better_inputs, edit orders)
       discarded = run.discarded + (now - run.began)
 
@@ -824,7 +824,7 @@ fn Decider.advance(
   :running(@launch(plan, now, discarded, edit orders))
 }
 
-type Move = carry_on(Activity) | start | restart(Run)
+type Move = carry_on(Activity) | start | start_over(Run)
 
 // Decides what to do about a forecast, given the plan that a run would get now. When to start goes
 // by the `best` plan from all the files, so that setting wind aside delays nothing.
@@ -833,7 +833,7 @@ fn Decider.next_move(self, plan: Plan, best: Plan, now: Moment) -> Move {
   proved require best.period == plan.period
 
   // **On time.** From its last launch on, a forecast that has yet to be published stops waiting for
-  // better inputs, and after that it isn't restarted for them.
+  // better inputs, and after that its run doesn't start over for them.
   spec starts_at = plan.period.from
   spec last_launch = rules.last_launch(@timetable, starts_at)
   spec is_idle = not @retry_at.has(starts_at)
@@ -843,16 +843,22 @@ fn Decider.next_move(self, plan: Plan, best: Plan, now: Moment) -> Move {
     (result is :start) == (best.unmet_need() is none)
   }
 
-  claim if not @published.has(starts_at) and now > last_launch { result is not :restart(_) }
-  claim if not @published.has(starts_at) and result is :restart(_) { @spares_next(starts_at, now) }
+  claim if not @published.has(starts_at) and now > last_launch { result is not :start_over(_) }
+  claim if not @published.has(starts_at) and result is :start_over(_) {
+    @spares_next(starts_at, now)
+  }
 
   // Only a forecast without a run is started, and only its own run starts over.
   claim if result is :start { not @is_running(starts_at) }
-  claim if result is :restart(run) { @runs.has(run) and run.plan.period.from == starts_at }
+  claim if result is :start_over(run) { @runs.has(run) and run.plan.period.from == starts_at }
 
   start = plan.period.from
   if @runs.first_where(run => run.plan.period.from == start) is some(run) {
-    return if @should_restart(run, plan, now) { :restart(run) } else { :carry_on(:running(run.id)) }
+    return if @should_start_over(run, plan, now) {
+      :start_over(run)
+    } else {
+      :carry_on(:running(run.id))
+    }
   }
 
   if @reason_not_to_start(best, now) is some(activity) { :carry_on(activity) } else { :start }
@@ -883,15 +889,15 @@ fn Decider.reason_not_to_start(self, plan: Plan, now: Moment) -> Activity? {
   :waiting(launch_at)
 }
 
-fn Decider.should_restart(self, run: Run, plan: Plan, now: Moment) -> Bool {
+fn Decider.should_start_over(self, run: Run, plan: Plan, now: Moment) -> Bool {
   proved require @fits(plan, plan.period.from) and @runs.has(run)
   proved require run.plan.period.from == plan.period.from
 
   start = plan.period.from
   cutoff = @cutoff(start)
   plan.unmet_need() is none
-    and policy.has_time_to_restart(@timetable, cutoff, now, @published.has(start), run.discarded)
-    and policy.is_worth_restart(plan.gain_over(run.plan), now - run.began)
+    and policy.has_time_to_start_over(@timetable, cutoff, now, @published.has(start), run.discarded)
+    and policy.is_worth_starting_over(plan.gain_over(run.plan), now - run.began)
     // A run that would be published isn't given up for one that couldn't be.
     and not (@shortfall(plan) is not none and @would_publish(run))
     // Nor is one that does without the suspects given up for them, even if its own wind has gone.

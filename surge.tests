@@ -95,7 +95,7 @@ test "a correction wins over the equally new file that it corrects" {
   expect ids_used(decider.run_at(2h)) == [1, 5, 0, 4]
 }
 
-test "a correction causes neither a restart nor a rerun" {
+test "a correction causes neither starting over nor a rerun" {
   var decider = short_of_wind()
   expect decider.orders_at(3h) == ["start 1"]
   decider.input_arrived(wind(5, -6h), at(3h))

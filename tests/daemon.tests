@@ -50,7 +50,7 @@ type Daemon {
 
 type Happening =
   | blocked
-  | restarted
+  | started_over
   | spent_a_reruns_budget
   | overran
   | replaced
@@ -141,7 +141,7 @@ fn live_through(
       14..=20 => daemon.lose_file()
       21..=24 => daemon.finish_run()
       25 => daemon.fail_run()
-      26 => daemon.reboot()
+      26 => daemon.restart()
       27 => daemon.now -= 20m
       28 => while not daemon.runs.is_empty() { daemon.fail_run() }
       29 => daemon.fail_run_at(55m)  // Last launches and closing times are on the hour.
@@ -322,7 +322,7 @@ fn Daemon.count_extra_edition(edit self, run: Run) {
   if gain < 0s { @outcomes.add(:lost_by_the_weights) }
 }
 
-fn Daemon.reboot(edit self) {
+fn Daemon.restart(edit self) {
   @runs.clear()
   @failed_at.clear()
   @failed_plans.clear()
@@ -379,7 +379,7 @@ fn Daemon.obey(edit self) -> Decision {
         } else {
           expect @is_published(run.plan.period) or @now <= run.plan.period.from + 3h
           discarded = run.discarded + (@now - run.began)
-          @happenings.add(:restarted)
+          @happenings.add(:started_over)
         }
       }
     }
@@ -447,7 +447,7 @@ fn Daemon.note_shortages(edit self, shared: Rota) {
       continue
     }
 
-    if @wants_restart(run) { @shortages.add(:displaced_a_run_that_would_start_over) }
+    if @should_start_over(run) { @shortages.add(:displaced_a_run_that_would_start_over) }
     if not shared.queue.has(start) { @shortages.add(:displaced_without_queuing) }
   }
 }
@@ -514,7 +514,7 @@ fn Daemon.expected_orders(self, shared: Rota) -> List<Text> {
   alive = @runs.filter(run => @now - run.began < 90m and not shared.displaced.has(run.id))
   for start in @open_starts() {
     if alive.first_where(run => run.plan.period.from == start) is some(run) {
-      if not @wants_restart(run) { continue }
+      if not @should_start_over(run) { continue }
       orders.push("cancel {run.id}: better_inputs")
       orders.push("start for {start}")
     } else if @launch_time(start) is some(time) and time <= @now and not shared.queue.has(start) {
@@ -525,7 +525,7 @@ fn Daemon.expected_orders(self, shared: Rota) -> List<Text> {
   orders
 }
 
-fn Daemon.wants_restart(self, run: Run) -> Bool {
+fn Daemon.should_start_over(self, run: Run) -> Bool {
   start = run.plan.period.from
   is_enough(@files, start)
     and not @has_only_older_files(start)
