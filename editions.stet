@@ -4,7 +4,7 @@ part of surge
 
 // Says whether this run would be published if it finished now.
 fn Decider.would_publish(self, run: Run) -> Bool {
-  proved require @fits(run.plan, run.plan.period.from)
+  proved require @fits(run.plan, run.starting_hour())
 
   claim result
     == (not @is_outdated(run.plan) and (@was_requested(run) or not @has_as_good(run.plan)))
@@ -14,13 +14,13 @@ fn Decider.would_publish(self, run: Run) -> Bool {
 }
 
 fn Decider.is_improvement(self, plan: Plan) -> Bool {
-  current = @published.get(plan.period.from) else return true
+  current = @published.get(plan.starting_hour()) else return true
   plan.is_better_than(current)
 }
 
 // Makes this the edition that the public sees.
 fn Decider.publish(edit self, plan: Plan) {
-  proved require @fits(plan, plan.period.from)
+  proved require @fits(plan, plan.starting_hour())
 
   claim every earlier: Plan {
     if (old self).protects(earlier) { @protects(earlier) }
@@ -29,11 +29,11 @@ fn Decider.publish(edit self, plan: Plan) {
   claim @has_added_edition(old self, plan)
   claim if (old self).has_best_editions() {
     @has_best_editions()
-      or ((old @published).get(plan.period.from) is some(last)
+      or ((old @published).get(plan.starting_hour()) is some(last)
         and last.staleness() < plan.staleness())
   }
 
-  start = plan.period.from
+  start = plan.starting_hour()
   _ = @odd_failures.swap_remove(start)
   _ = @suspects.swap_remove(start)
   if @published.put(start, plan) is some(replaced) { @remember(start, replaced) }
@@ -56,11 +56,11 @@ fn Decider.remember(edit self, start: Moment, edition: Plan) {
 // If this plan is strictly older than an edition of its forecast, says what it would take to
 // catch up with one of that edition's inputs.
 fn Decider.shortfall(self, plan: Plan) -> Need? {
-  proved require @fits(plan, plan.period.from)
+  proved require @fits(plan, plan.starting_hour())
 
   claim (result is not none) == @is_outdated(plan)
 
-  start = plan.period.from
+  start = plan.starting_hour()
   if plan.shortfall(try @published.get(start)) is some(need) { return need }
   for edition in try @other_editions.get(start) {
     if plan.shortfall(edition) is some(need) { return need }
@@ -70,7 +70,7 @@ fn Decider.shortfall(self, plan: Plan) -> Need? {
 }
 
 proof fn same_ages_same_bearing(decider: Decider, before: Decider, plan: Plan, edition: Plan) {
-  require decider.has_added_edition(before, plan), plan.period.from == edition.period.from
+  require decider.has_added_edition(before, plan), plan.starting_hour() == edition.starting_hour()
   require plan.staleness() == edition.staleness(), rules.has_same_ages(plan, edition)
 
   claim decider.has_added_edition(before, edition)

@@ -14,6 +14,8 @@ pub data Run {
   discarded: Duration,
 }
 
+pub fn Run.starting_hour(self) -> Moment { @plan.starting_hour() }
+
 pub type Reason =
   | better_inputs
   | overran
@@ -43,6 +45,8 @@ pub data Outlook {
   is_overdue: Bool,
   activity: Activity,
 }
+
+pub fn Outlook.starting_hour(self) -> Moment { @period.from }
 
 pub data Decision {
   // Each is given only once. Carry them out in this order.

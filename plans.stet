@@ -14,6 +14,8 @@ pub data Plan {
   picks: List<Pick>,
 } where picks.size <= max_needs
 
+pub fn Plan.starting_hour(self) -> Moment { @period.from }
+
 pub data Substitute {
   source: Source,
   // The older input that stood in, or none if the run did without the station.
@@ -56,8 +58,8 @@ pub fn best_plan(timetable: Timetable, sources: Sources, start: Moment, inputs: 
 pub spec fn is_runnable(plan: Plan, timetable: Timetable, sources: Sources) -> Bool {
   opaque
 
-  timetable.is_start(plan.period.from)
-    and rules.has_needs(plan, sources.needs(plan.period.from, timetable.span_hours))
+  timetable.is_start(plan.starting_hour())
+    and rules.has_needs(plan, sources.needs(plan.starting_hour(), timetable.span_hours))
     and every pick in plan.picks {
       (if pick.input is some(input) {
         rules.will_do(pick.need, input)
@@ -278,10 +280,10 @@ pub proof fn rebuilt_plan_is_as_good(
 ) {
   require sources.problem() is none
   require is_runnable(plan, timetable, sources), rules.is_record_of(used, plan)
-  require rules.has_needs(rebuilt, sources.needs(plan.period.from, timetable.span_hours))
+  require rules.has_needs(rebuilt, sources.needs(plan.starting_hour(), timetable.span_hours))
   require rules.uses_best(rebuilt, used)
 
-  claim timetable.is_start(plan.period.from)
+  claim timetable.is_start(plan.starting_hour())
   claim rebuilt.unmet_need() is none
   claim rebuilt.staleness() == plan.staleness() and rules.has_same_ages(rebuilt, plan)
   claim rules.has_every_source(rebuilt, used)

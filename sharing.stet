@@ -80,7 +80,7 @@ fn Decider.share_computers(
 
   prove every run in @runs { ranking.rivals(wanting, run) <= ranking.rivals(wanted, run) } by {
     prove every gone in old @runs {
-      @runs.has(gone) or not ranking.may_displace(gone.plan.period.from, run)
+      @runs.has(gone) or not ranking.may_displace(gone.starting_hour(), run)
     }
 
     idle_rivals_stay(ranking, startable, @runs, old @runs, run)
@@ -172,8 +172,8 @@ fn Decider.run_to_displace(self, computers: u32, wanting: [Moment], now: Moment)
       and every run in @runs { @runs.size + ranking.rivals(wanting, run) <= computers }
   }
 
-  last = try @runs.max_by(run => @rank(run.plan.period.from, run.began, now))
-  group = @group(last.plan.period.from, last.began, now)
+  last = try @runs.max_by(run => @rank(run.starting_hour(), run.began, now))
+  group = @group(last.starting_hour(), last.began, now)
   rivals = wanting.count(start => ranks.may_displace(@group(start, now, now), group))
 
   if @runs.size + rivals > computers { last } else { none }
@@ -206,7 +206,7 @@ fn Decider.without_run(self, starts: [Moment]) -> List<Moment> {
 
   claim if rules.has_no_repeats(starts) { rules.has_no_repeats(result) }
 
-  starts.filter(start => @runs.all(run => run.plan.period.from != start))
+  starts.filter(start => @runs.all(run => run.starting_hour() != start))
 }
 
 fn Decider.group(self, start: Moment, began: Moment, now: Moment) -> Group {

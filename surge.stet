@@ -22,7 +22,7 @@ import ./timetable { BadTimetable, Timetable }
 data Request { start: Moment, first_run: RunId }
 
 fn Request.is_answered_by(self, run: Run) -> Bool {
-  run.plan.period.from == @start and run.id >= @first_run
+  run.starting_hour() == @start and run.id >= @first_run
 }
 
 pub type Decider {
@@ -58,16 +58,10 @@ pub type Decider {
   // **Computers.** Only the daemon changes their number.
   claim every pub method except [set_computers] { @computers == old @computers }
   // All the plans for a period have the same needs, so their inputs can be compared one by one.
-  claim every run in @runs {
-    rules.has_needs(run.plan, @sources.needs(run.plan.period.from, @timetable.span_hours))
-  }
-  claim every start, plan in @published {
-    rules.has_needs(plan, @sources.needs(start, @timetable.span_hours))
-  }
+  claim every run in @runs { @fits(run.plan, run.starting_hour()) }
+  claim every start, plan in @published { @fits(plan, start) }
   claim every start, others in @other_editions {
-    @published.has(start) and every other in others {
-      rules.has_needs(other, @sources.needs(start, @timetable.span_hours))
-    }
+    @published.has(start) and every other in others { @fits(other, start) }
   }
   // **No older replacement.** What's published is never forgotten, and only changes in two ways.
   claim every pub method except [restore_published] {
@@ -99,12 +93,12 @@ pub type Decider {
   // **One run at a time.** A run only comes and goes by an order, or by a report of its end.
   claim every i, run in @runs {
     every other in @runs[..i] {
-      other.id != run.id and other.plan.period.from != run.plan.period.from
+      other.id != run.id and other.starting_hour() != run.starting_hour()
     }
   }
   claim every pub method except [decide, run_finished, run_failed] { @runs == old @runs }
   // **Pauses.** Nothing runs during one, whether or not the period is published.
-  claim every run in @runs { not @retry_at.has(run.plan.period.from) }
+  claim every run in @runs { not @retry_at.has(run.starting_hour()) }
   claim every pub method except [decide, run_failed] { identical(@retry_at, old @retry_at) }
   // **Setting wind aside.** That's only for unpublished forecasts, and begins with a failure.
   claim every start, _ in @suspects { not @published.has(start) }
@@ -301,7 +295,7 @@ export fn Decider.request_rerun(edit self, start: Moment, now: Moment) fails Bad
   claim every run in @runs { not answers(run, made) }
 
   if not @timetable.is_open(start, now) { fail :not_open }
-  is_running = @runs.any(run => run.plan.period.from == start)
+  is_running = @runs.any(run => run.starting_hour() == start)
   if not @published.has(start) and not is_running { fail :unpublished }
   @requests.push_unique(Request { start, first_run: @next_run })
 }
@@ -312,7 +306,7 @@ export fn Decider.request_rerun(edit self, start: Moment, now: Moment) fails Bad
 export fn Decider.run_finished(edit self, id: RunId) -> Publication? {
   // **No older replacement.** The record of what's published follows the orders exactly.
   claim every start: Moment {
-    if result is some(publication) and publication.plan.period.from == start {
+    if result is some(publication) and publication.plan.starting_hour() == start {
       @published.get(start) == publication.plan
     } else {
       @published.get(start) == (old @published).get(start)
@@ -322,7 +316,8 @@ export fn Decider.run_finished(edit self, id: RunId) -> Publication? {
   // It isn't strictly older than any earlier edition, and is protected in its turn.
   claim if result is some(publication) {
     @protects(publication.plan) and every edition: Plan {
-      if (old self).protects(edition) and edition.period.from == publication.plan.period.from {
+      if (old self).protects(edition)
+          and edition.starting_hour() == publication.plan.starting_hour() {
         not rules.is_strictly_older(publication.plan, edition)
       }
     }
@@ -377,7 +372,7 @@ export fn Decider.run_finished(edit self, id: RunId) -> Publication? {
   // An edition that's no better than the last uses up a request for its period.
   claim if result is some(publication) and (old self).has_as_good(publication.plan) {
     any request in old @requests {
-      request.start == publication.plan.period.from and not @requests.has(request)
+      request.start == publication.plan.starting_hour() and not @requests.has(request)
     }
   }
 
@@ -403,7 +398,7 @@ export fn Decider.run_failed(edit self, id: RunId, now: Moment) {
 
   // **Pauses.** This run's period begins one, and the others keep theirs.
   claim every start: Moment {
-    if any run in old @runs { run.id == id and run.plan.period.from == start } {
+    if any run in old @runs { run.id == id and run.starting_hour() == start } {
       @retry_at.get(start) == policy.retry_time(@timetable, start, now)
     } else {
       @retry_at.get(start) == (old @retry_at).get(start)
@@ -413,25 +408,25 @@ export fn Decider.run_failed(edit self, id: RunId, now: Moment) {
   // **Retries.** Every failure gets some pause, but never one that costs the last chance.
   claim every run in old @runs {
     if run.id == id {
-      @retry_at.get(run.plan.period.from) is some(until)
-        and @is_fair_pause(run.plan.period.from, now, until)
+      @retry_at.get(run.starting_hour()) is some(until)
+        and @is_fair_pause(run.starting_hour(), now, until)
     }
   }
 
   // **Setting wind aside.** Each even-numbered failure does that, and each other one undoes it.
   claim every run in old @runs {
-    if run.id == id and not @published.has(run.plan.period.from) {
+    if run.id == id and not @published.has(run.starting_hour()) {
       @has_counted_failure(old self, run.plan)
     }
   }
 
   claim every start: Moment {
-    (any run in old @runs { run.id == id and run.plan.period.from == start })
+    (any run in old @runs { run.id == id and run.starting_hour() == start })
       or @has_same_failures(old self, start)
   }
 
   run = @end_run(id) else return
-  start = run.plan.period.from
+  start = run.starting_hour()
   @retry_at[start] = policy.retry_time(@timetable, start, now)
   @count_failure(run.plan)
 }
@@ -470,7 +465,7 @@ export fn Decider.decide(edit self, now: Moment) -> Decision {
 
   claim every outlook in result.outlooks {
     if rules.is_in_era(now) and outlook.activity is :queued(_) {
-      @has_to_queue(outlook.period.from, under_way, now)
+      @has_to_queue(outlook.starting_hour(), under_way, now)
     }
   }
 
@@ -525,7 +520,7 @@ export fn Decider.decide(edit self, now: Moment) -> Decision {
 
   // **Requests.** A forecast never passes for settled while one stands.
   claim every outlook in result.outlooks {
-    if outlook.activity is :settled { not @is_requested(outlook.period.from) }
+    if outlook.activity is :settled { not @is_requested(outlook.starting_hour()) }
   }
 
   // Nothing is started for a forecast that isn't open.
@@ -537,7 +532,7 @@ export fn Decider.decide(edit self, now: Moment) -> Decision {
       if now < start + @timetable.due_after {
         result.wake_at <= start + @timetable.due_after
       } else {
-        any outlook in result.outlooks { outlook.period.from == start and outlook.is_overdue }
+        any outlook in result.outlooks { outlook.starting_hour() == start and outlook.is_overdue }
       }
     }
   }
@@ -617,14 +612,14 @@ export fn Decider.decide(edit self, now: Moment) -> Decision {
   spec ranking = @ranking(now)
   prove every run in @runs {
     every earlier in kept {
-      if rules.is_in_era(now) and earlier.plan.period.from == run.plan.period.from {
+      if rules.is_in_era(now) and earlier.starting_hour() == run.starting_hour() {
         ranking.run_tier(run) == ranking.run_tier(earlier)
       }
     }
   }
 
   prove every run in @runs {
-    if has_run(kept, run.plan.period.from) { @kept_computer(run, under_way, now) }
+    if has_run(kept, run.starting_hour()) { @kept_computer(run, under_way, now) }
   }
 
   // Pauses that aren't over still hold.
@@ -640,7 +635,7 @@ export fn Decider.decide(edit self, now: Moment) -> Decision {
 
   prove every gone in alive {
     every run in @runs {
-      if rules.is_in_era(now) and not kept.has(gone) and has_run(kept, run.plan.period.from) {
+      if rules.is_in_era(now) and not kept.has(gone) and has_run(kept, run.starting_hour()) {
         ranking.outranks(run, gone)
       }
     }
@@ -649,8 +644,8 @@ export fn Decider.decide(edit self, now: Moment) -> Decision {
   // Each forecast that got a computer was allowed to displace them.
   prove every gone in alive {
     every run in @runs {
-      if not kept.has(gone) and not has_run(kept, run.plan.period.from) {
-        ranking.may_displace(run.plan.period.from, gone) and ranking.outranks(run, gone)
+      if not kept.has(gone) and not has_run(kept, run.starting_hour()) {
+        ranking.may_displace(run.starting_hour(), gone) and ranking.outranks(run, gone)
       }
     }
   }
@@ -694,10 +689,10 @@ fn Decider.advance_all(
   claim result.size == starts.size
   claim every outlook in result { @is_truthful(outlook, now) }
   claim every outlook in result {
-    if outlook.activity is :queued(_) { queue.has(outlook.period.from) }
+    if outlook.activity is :queued(_) { queue.has(outlook.starting_hour()) }
   }
 
-  claim every i in 0..starts.size { result[i].period.from == starts[i] }
+  claim every i in 0..starts.size { result[i].starting_hour() == starts[i] }
   claim every i in 0..starts.size { @is_doing(starts[i], result[i].activity, now) }
 
   var outlooks = List<Outlook>()
@@ -799,9 +794,9 @@ fn Decider.advance(
   claim @is_doing(start, result, now) and result is not :queued(_)
   claim @is_running(start) == ((old self).is_running(start) or (old self).is_startable(start, now))
   claim every run in old @runs { @keeps_if_urgent(run, now) }
-  claim every run in old @runs { @is_running(run.plan.period.from) }
+  claim every run in old @runs { @is_running(run.starting_hour()) }
   claim every run in @runs {
-    (old @runs).has(run) or (run.began == now and run.plan.period.from == start)
+    (old @runs).has(run) or (run.began == now and run.starting_hour() == start)
   }
 
   best = best_plan(@timetable, @sources, start, @inputs)
@@ -809,7 +804,7 @@ fn Decider.advance(
   prove rules.uses_best_allowed(plan, @inputs, @suspects, @timetable)
 
   var discarded = 0s
-  match @next_move(plan, best, now) {
+  match @next_move(start, plan, best, now) {
     :carry_on(activity) => return activity
     :start_over(run) => {
       @cancel(run.id, :better_inputs, edit orders)
@@ -828,37 +823,29 @@ type Move = carry_on(Activity) | start | start_over(Run)
 
 // Decides what to do about a forecast, given the plan that a run would get now. When to start goes
 // by the `best` plan from all the files, so that setting wind aside delays nothing.
-fn Decider.next_move(self, plan: Plan, best: Plan, now: Moment) -> Move {
-  proved require @fits(plan, plan.period.from) and @fits(best, plan.period.from)
-  proved require best.period == plan.period
+fn Decider.next_move(self, start: Moment, plan: Plan, best: Plan, now: Moment) -> Move {
+  proved require plan.starting_hour() == start and best.period == plan.period
+  proved require @fits(plan, start) and @fits(best, start)
 
   // **On time.** From its last launch on, a forecast that has yet to be published stops waiting for
   // better inputs, and after that its run doesn't start over for them.
-  spec starts_at = plan.period.from
-  spec last_launch = rules.last_launch(@timetable, starts_at)
-  spec is_idle = not @retry_at.has(starts_at)
-    and every run in @runs { run.plan.period.from != starts_at }
+  spec last_launch = rules.last_launch(@timetable, start)
+  spec is_idle = not @retry_at.has(start) and not @is_running(start)
 
-  claim if not @published.has(starts_at) and now >= last_launch and is_idle {
+  claim if not @published.has(start) and now >= last_launch and is_idle {
     (result is :start) == (best.unmet_need() is none)
   }
 
-  claim if not @published.has(starts_at) and now > last_launch { result is not :start_over(_) }
-  claim if not @published.has(starts_at) and result is :start_over(_) {
-    @spares_next(starts_at, now)
-  }
+  claim if not @published.has(start) and now > last_launch { result is not :start_over(_) }
+  claim if not @published.has(start) and result is :start_over(_) { @spares_next(start, now) }
 
   // Only a forecast without a run is started, and only its own run starts over.
-  claim if result is :start { not @is_running(starts_at) }
-  claim if result is :start_over(run) { @runs.has(run) and run.plan.period.from == starts_at }
+  claim if result is :start { not @is_running(start) }
+  claim if result is :start_over(run) { @runs.has(run) and run.starting_hour() == start }
 
-  start = plan.period.from
-  if @runs.first_where(run => run.plan.period.from == start) is some(run) {
-    return if @should_start_over(run, plan, now) {
-      :start_over(run)
-    } else {
-      :carry_on(:running(run.id))
-    }
+  if @runs.first_where(run => run.starting_hour() == start) is some(run) {
+    if @should_start_over(run, plan, now) { return :start_over(run) }
+    return :carry_on(:running(run.id))
   }
 
   if @reason_not_to_start(best, now) is some(activity) { :carry_on(activity) } else { :start }
@@ -866,9 +853,9 @@ fn Decider.next_move(self, plan: Plan, best: Plan, now: Moment) -> Move {
 
 // Says what keeps a forecast that has no run from starting now, other than the lack of a computer.
 fn Decider.reason_not_to_start(self, plan: Plan, now: Moment) -> Activity? {
-  proved require @fits(plan, plan.period.from)
+  proved require @fits(plan, plan.starting_hour())
 
-  start = plan.period.from
+  start = plan.starting_hour()
   var launch_at = @retry_at.get(start) else now
   if @published.get(start) is some(current) {
     is_requested = @requests.any(request => request.start == start)
@@ -890,10 +877,10 @@ fn Decider.reason_not_to_start(self, plan: Plan, now: Moment) -> Activity? {
 }
 
 fn Decider.should_start_over(self, run: Run, plan: Plan, now: Moment) -> Bool {
-  proved require @fits(plan, plan.period.from) and @runs.has(run)
-  proved require run.plan.period.from == plan.period.from
+  proved require @fits(plan, plan.starting_hour()) and @runs.has(run)
+  proved require run.starting_hour() == plan.starting_hour()
 
-  start = plan.period.from
+  start = plan.starting_hour()
   cutoff = @cutoff(start)
   plan.unmet_need() is none
     and policy.has_time_to_start_over(@timetable, cutoff, now, @published.has(start), run.discarded)
@@ -917,9 +904,9 @@ fn Decider.launch(
   discarded: Duration,
   edit orders: List<Order>,
 ) -> RunId {
-  proved require rules.has_needs(plan, @sources.needs(plan.period.from, @timetable.span_hours))
+  proved require @fits(plan, plan.starting_hour())
   proved require plans.is_runnable(plan, @timetable, @sources)
-  proved require not @is_running(plan.period.from) and not @retry_at.has(plan.period.from)
+  proved require not @is_running(plan.starting_hour()) and not @retry_at.has(plan.starting_hour())
 
   claim @runs == old @runs + [Run { id: result, plan: old plan, began: now, discarded }]
 
@@ -972,7 +959,7 @@ fn Decider.wake_time(self, outlooks: [Outlook], now: Moment) -> Moment {
 
   claim every outlook in outlooks {
     if @is_queued_early(outlook, now) {
-      result <= rules.last_launch(@timetable, outlook.period.from)
+      result <= rules.last_launch(@timetable, outlook.starting_hour())
     }
   }
 
@@ -982,7 +969,7 @@ fn Decider.wake_time(self, outlooks: [Outlook], now: Moment) -> Moment {
     or any outlook in outlooks {
       outlook.activity == :waiting(result)
         or (result == outlook.due and not outlook.is_published and not outlook.is_overdue)
-        or (result == rules.last_launch(@timetable, outlook.period.from)
+        or (result == rules.last_launch(@timetable, outlook.starting_hour())
           and @is_queued_early(outlook, now))
     }
 
@@ -993,7 +980,7 @@ fn Decider.wake_time(self, outlooks: [Outlook], now: Moment) -> Moment {
     if not outlook.is_published and not outlook.is_overdue { wake_at = min(wake_at, outlook.due) }
 
     // It will then be urgent, and may displace a run that it can't now.
-    start = outlook.period.from
+    start = outlook.starting_hour()
     if outlook.activity is :queued(_) and @group(start, now, now) is :early {
       wake_at = min(wake_at, @timetable.last_launch(start))
     }

@@ -6,12 +6,12 @@ part of surge
 // was wrong.
 fn Decider.count_failure(edit self, plan: Plan) {
   claim identical(self, Decider { ..old self, odd_failures: @odd_failures, suspects: @suspects })
-  claim @published.has(plan.period.from) or @has_counted_failure(old self, plan)
+  claim @published.has(plan.starting_hour()) or @has_counted_failure(old self, plan)
   claim every other: Moment {
-    other == plan.period.from or @has_same_failures(old self, other)
+    other == plan.starting_hour() or @has_same_failures(old self, other)
   }
 
-  start = plan.period.from
+  start = plan.starting_hour()
   if @published.has(start) { return }
 
   if @odd_failures.has(start) {
@@ -51,6 +51,6 @@ fn Decider.plan_without_suspects(self, start: Moment) -> Plan? {
 }
 
 fn Decider.uses_suspect(self, plan: Plan) -> Bool {
-  suspects = @suspects.get(plan.period.from) else return false
+  suspects = @suspects.get(plan.starting_hour()) else return false
   plan.picks.any(pick => pick.input is some(input) and suspects.has(input))
 }

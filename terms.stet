@@ -5,7 +5,9 @@ part of surge
 
 // Says that nothing from strictly older inputs will be published for this edition's period. The
 // claims of `run_finished` show that it does mean that.
-spec fn Decider.protects(self, edition: Plan) -> Bool { @protects_at(edition.period.from, edition) }
+spec fn Decider.protects(self, edition: Plan) -> Bool {
+  @protects_at(edition.starting_hour(), edition)
+}
 
 spec fn Decider.protects_at(self, start: Moment, edition: Plan) -> Bool {
   @published.get(start) is some(current)
@@ -16,26 +18,27 @@ spec fn Decider.protects_at(self, start: Moment, edition: Plan) -> Bool {
 
 // The plan is strictly older than an edition of its forecast.
 spec fn Decider.is_outdated(self, plan: Plan) -> Bool {
-  @published.get(plan.period.from) is some(current)
+  @published.get(plan.starting_hour()) is some(current)
     and (rules.is_strictly_older(plan, current)
-      or (@other_editions.get(plan.period.from) is some(others)
+      or (@other_editions.get(plan.starting_hour()) is some(others)
         and any other in others { rules.is_strictly_older(plan, other) }))
 }
 
 // What's published for this plan's period is at least as good, by the weights.
 spec fn Decider.has_as_good(self, plan: Plan) -> Bool {
-  @published.get(plan.period.from) is some(current) and current.staleness() <= plan.staleness()
+  @published.get(plan.starting_hour()) is some(current) and current.staleness() <= plan.staleness()
 }
 
 // All that an edition changes in whether files are worth a rerun: they're now weighed against it,
 // and are also held back if they're strictly older than it.
 spec fn Decider.has_added_edition(self, before: Decider, edition: Plan) -> Bool {
-  (@published.get(edition.period.from) is some(current)
+  (@published.get(edition.starting_hour()) is some(current)
       and current.staleness() == edition.staleness())
     and every plan: Plan {
       @is_outdated(plan)
         == (before.is_outdated(plan)
-          or (plan.period.from == edition.period.from and rules.is_strictly_older(plan, edition)))
+          or (plan.starting_hour() == edition.starting_hour()
+            and rules.is_strictly_older(plan, edition)))
     }
 }
 
@@ -45,7 +48,7 @@ spec fn Decider.is_requested(self, start: Moment) -> Bool {
 
 // The run is for the request's forecast, and was ordered after it.
 spec fn answers(run: Run, request: Request) -> Bool {
-  request.start == run.plan.period.from and request.first_run <= run.id
+  request.start == run.starting_hour() and request.first_run <= run.id
 }
 
 spec fn Decider.was_requested(self, run: Run) -> Bool {
@@ -71,12 +74,12 @@ spec fn Decider.fits(self, plan: Plan, start: Moment) -> Bool {
 
 spec fn Decider.is_restorable(self, edition: Plan, start: Moment, used: [Input]) -> Bool {
   plans.is_runnable(edition, @timetable, @sources)
-    and edition.period.from == start
+    and edition.starting_hour() == start
     and rules.is_record_of(used, edition)
 }
 
 spec fn Decider.is_running(self, start: Moment) -> Bool {
-  any run in @runs { run.plan.period.from == start }
+  any run in @runs { run.starting_hour() == start }
 }
 
 // When a forecast's pause will end, or none if it isn't pausing.
@@ -93,10 +96,10 @@ spec fn Decider.is_fair_pause(self, start: Moment, now: Moment, until: Moment) -
 
 // How things stand once a run with this plan has failed, for an unpublished forecast.
 spec fn Decider.has_counted_failure(self, before: Decider, plan: Plan) -> Bool {
-  is_even = before.odd_failures.has(plan.period.from)
-  @odd_failures.has(plan.period.from) != is_even
-    and @suspects.has(plan.period.from) == is_even
-    and (if @suspects.get(plan.period.from) is some(aside) {
+  is_even = before.odd_failures.has(plan.starting_hour())
+  @odd_failures.has(plan.starting_hour()) != is_even
+    and @suspects.has(plan.starting_hour()) == is_even
+    and (if @suspects.get(plan.starting_hour()) is some(aside) {
       every input: Input { aside.has(input) == rules.is_newest_wind(input, plan) }
     })
 }
@@ -159,9 +162,9 @@ spec fn Decider.spares_next(self, start: Moment, launch: Moment) -> Bool {
 // that forecast or the next one late.
 spec fn Decider.keeps_if_urgent(self, run: Run, now: Moment) -> Bool {
   @runs.has(run)
-    or @published.has(run.plan.period.from)
-    or (now <= rules.last_launch(@timetable, run.plan.period.from)
-      and @spares_next(run.plan.period.from, now))
+    or @published.has(run.starting_hour())
+    or (now <= rules.last_launch(@timetable, run.starting_hour())
+      and @spares_next(run.starting_hour(), now))
     or now >= run.began + @timetable.run_limit
 }
 
@@ -174,7 +177,7 @@ spec fn Decider.is_full(self) -> Bool { @computers is some(count) and @runs.size
 // This run's forecast already had a computer `before`, for a run that wasn't stuck.
 spec fn Decider.kept_computer(self, run: Run, before: [Run], now: Moment) -> Bool {
   any earlier in before {
-    earlier.plan.period.from == run.plan.period.from and now < earlier.began + @timetable.run_limit
+    earlier.starting_hour() == run.starting_hour() and now < earlier.began + @timetable.run_limit
   }
 }
 
@@ -182,7 +185,7 @@ spec fn Decider.kept_computer(self, run: Run, before: [Run], now: Moment) -> Boo
 spec fn Decider.has_to_queue(self, start: Moment, before: [Run], now: Moment) -> Bool {
   @is_full() and every run in @runs {
     not @ranking(now).may_displace(start, run)
-      and (@kept_computer(run, before, now) or @ranking(now).is_ahead(run.plan.period.from, start))
+      and (@kept_computer(run, before, now) or @ranking(now).is_ahead(run.starting_hour(), start))
   }
 }
 
@@ -191,17 +194,17 @@ spec fn Decider.had_to_give_way(self, displaced: Run, before: [Run], now: Moment
   @is_full() and every run in @runs {
     @ranking(now).outranks(run, displaced)
       and (@kept_computer(run, before, now)
-        or @ranking(now).may_displace(run.plan.period.from, displaced))
+        or @ranking(now).may_displace(run.starting_hour(), displaced))
   }
 }
 
 spec fn Decider.is_queued_early(self, outlook: Outlook, now: Moment) -> Bool {
-  outlook.activity is :queued(_) and @ranking(now).tier(outlook.period.from, now) == 2
+  outlook.activity is :queued(_) and @ranking(now).tier(outlook.starting_hour(), now) == 2
 }
 
 spec fn Decider.is_truthful(self, outlook: Outlook, now: Moment) -> Bool {
-  outlook.due == outlook.period.from + @timetable.due_after
-    and outlook.is_published == @published.has(outlook.period.from)
+  outlook.due == outlook.starting_hour() + @timetable.due_after
+    and outlook.is_published == @published.has(outlook.starting_hour())
     and outlook.is_overdue == (not outlook.is_published and now >= outlook.due)
 }
 

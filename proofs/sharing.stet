@@ -3,10 +3,10 @@
 part of surge
 
 spec fn has_run(runs: [Run], start: Moment) -> Bool {
-  any run in runs { run.plan.period.from == start }
+  any run in runs { run.starting_hour() == start }
 }
 
-spec fn one_run_each(runs: [Run]) -> Bool { runs.all_distinct(run => run.plan.period.from) }
+spec fn one_run_each(runs: [Run]) -> Bool { runs.all_distinct(run => run.starting_hour()) }
 
 spec fn idle(starts: [Moment], runs: [Run]) -> [Moment] {
   starts.filter(start => not has_run(runs, start))
@@ -59,7 +59,7 @@ spec fn displaces_the_rest(orders: [Order], before: [Run], alive: [Run], kept: [
 spec fn only_adds_starts(orders: [Order], earlier: [Order], starts: [Moment]) -> Bool {
   (every order in earlier { orders.has(order) }) and every order in orders {
     earlier.has(order) or match order {
-      :start(run) => starts.has(run.plan.period.from)
+      :start(run) => starts.has(run.starting_hour())
       :cancel(cancellation) => cancellation.reason is :better_inputs
     }
   }
@@ -69,13 +69,13 @@ spec fn only_adds_starts(orders: [Order], earlier: [Order], starts: [Moment]) ->
 // other run has just begun, and if computers are limited, it was admitted.
 spec fn Decider.has_advanced(self, earlier: [Run], admitted: [Moment], now: Moment) -> Bool {
   (every run in earlier {
-    @is_running(run.plan.period.from) and @keeps_if_urgent(run, now)
+    @is_running(run.starting_hour()) and @keeps_if_urgent(run, now)
   })
     and (every run in @runs { earlier.has(run) or run.began == now })
     and every run in @runs {
       @computers is none
-        or has_run(earlier, run.plan.period.from)
-        or admitted.has(run.plan.period.from)
+        or has_run(earlier, run.starting_hour())
+        or admitted.has(run.starting_hour())
     }
 }
 
@@ -92,7 +92,7 @@ proof fn idle_rivals_stay(
   run: Run,
 ) {
   require every other in others {
-    has_run(runs, other.plan.period.from) or not ranking.may_displace(other.plan.period.from, run)
+    has_run(runs, other.starting_hour()) or not ranking.may_displace(other.starting_hour(), run)
   }
 
   claim ranking.rivals(idle(starts, runs), run) <= ranking.rivals(idle(starts, others), run)
@@ -133,24 +133,24 @@ proof fn admitted_bystander_means_fewer_rivals(
 proof fn runs_fit_their_slots(runs: [Run], kept: [Run], admitted: [Moment]) {
   require one_run_each(runs)
   require every run in runs {
-    has_run(kept, run.plan.period.from) or admitted.has(run.plan.period.from)
+    has_run(kept, run.starting_hour()) or admitted.has(run.starting_hour())
   }
 
   claim runs.size <= kept.size + admitted.size
 
-  pigeonhole(runs, run => run.plan.period.from, kept.map(run => run.plan.period.from) + admitted)
+  pigeonhole(runs, run => run.starting_hour(), kept.map(run => run.starting_hour()) + admitted)
 }
 
 proof fn runs_fill_their_slots(runs: [Run], kept: [Run], admitted: [Moment]) {
   require one_run_each(kept), rules.has_no_repeats(admitted)
-  require every run in kept { has_run(runs, run.plan.period.from) }
+  require every run in kept { has_run(runs, run.starting_hour()) }
   require every start in admitted { has_run(runs, start) and not has_run(kept, start) }
 
   claim runs.size >= kept.size + admitted.size
 
   pigeonhole(
-    kept.map(run => run.plan.period.from) + admitted,
+    kept.map(run => run.starting_hour()) + admitted,
     start => start,
-    runs.map(run => run.plan.period.from),
+    runs.map(run => run.starting_hour()),
   )
 }
