@@ -27,16 +27,3 @@ pub data Input {
 pub fn Input.is_sea_state_for(self, start: Moment) -> Bool {
   @source is :sea_state and @covers.from <= start <= @covers.to
 }
-
-// Returns the inputs as they'd be if the wind that ends last went on at least `until` then.
-pub fn extend_wind(inputs: [Input], until: Moment) -> List<Input> {
-  end = inputs.filter(input => input.source is :wind).map(input => input.covers.to).max()
-  var extended = copy inputs
-  for edit input in extended {
-    if input.source is :wind and input.covers.to == end {
-      input.covers.to = max(input.covers.to, until)
-    }
-  }
-
-  extended
-}

@@ -110,7 +110,7 @@ pub fn Plan.substitutes(self) -> List<Substitute> {
 }
 
 // The wind has a share for each hour, and comes after the sea state.
-fn Plan.span_hours(self) -> Shares { @picks.get(1)?.need.shares else 1 }
+pub fn Plan.span_hours(self) -> Shares { @picks.get(1)?.need.shares else 1 }
 
 // Costs are counted in this many parts of a microsecond.
 pub fn Plan.parts_per_micro(self) -> Parts { 60 * Int(@span_hours()) }
@@ -201,33 +201,6 @@ pub fn Plan.shortfall(self, edition: Plan) -> Need? {
   Need { ..pick.need, oldest_as_of: max(as_of, pick.need.oldest_as_of else as_of) }
 }
 
-// Gives each need that has no input the newest that's only too old for it. That weighs the same as
-// having none, but still counts as newer.
-pub fn Plan.with_expired(self, inputs: [Input]) -> Plan {
-  proved require every pick in @picks {
-    if pick.input is none and not pick.need.is_essential() {
-      rules.is_best(none, pick.need, inputs)
-    }
-  }
-
-  claim result.period == @period and rules.is_as_new(result, self)
-  claim if @unmet_need() is none { result.staleness() == @staleness() }
-  claim if rules.has_every_source(self, inputs) { result.picks == @picks }
-
-  picks = @picks.map(pick => Pick {
-    ..pick,
-    input: pick.input else Need { ..pick.need, oldest_as_of: none }.newest(inputs),
-  })
-
-  prove if @unmet_need() is none {
-    total_cost(picks, @span_hours()) == total_cost(@picks, @span_hours())
-  } by {
-    same_costs(picks, @picks, @span_hours())
-  }
-
-  Plan { period: @period, picks }
-}
-
 pub proof fn older_plan_is_no_less_stale(plan: Plan, other: Plan) {
   claim if rules.is_strictly_older(plan, other) { plan.staleness() >= other.staleness() }
 
@@ -238,7 +211,7 @@ pub proof fn older_plan_is_no_less_stale(plan: Plan, other: Plan) {
 }
 
 // A need's cost never falls as its input gets older, so neither does the sum of them.
-proof fn older_picks_cost_no_less(picks: [Pick], others: [Pick], span_hours: Shares) {
+pub proof fn older_picks_cost_no_less(picks: [Pick], others: [Pick], span_hours: Shares) {
   require picks.size == others.size
   require every i in 0..picks.size {
     picks[i].need == others[i].need and not rules.is_older(others[i].input, picks[i].input)
@@ -253,7 +226,7 @@ proof fn older_picks_cost_no_less(picks: [Pick], others: [Pick], span_hours: Sha
   }
 }
 
-proof fn same_costs(picks: [Pick], others: [Pick], span_hours: Shares) {
+pub proof fn same_costs(picks: [Pick], others: [Pick], span_hours: Shares) {
   require picks.size == others.size
   require every i in 0..picks.size {
     picks[i].need.cost(picks[i].input, span_hours)
@@ -267,30 +240,4 @@ proof fn same_costs(picks: [Pick], others: [Pick], span_hours: Shares) {
     last = picks.size - 1
     same_costs(picks[..last], others[..last], span_hours)
   }
-}
-
-// Each input was the newest for its need, so it's also the newest of those that were used. A plan
-// that's rebuilt from them may settle a tie another way, but has the same ages.
-pub proof fn rebuilt_plan_is_as_good(
-  rebuilt: Plan,
-  plan: Plan,
-  used: [Input],
-  timetable: Timetable,
-  sources: Sources,
-) {
-  require sources.problem() is none
-  require is_runnable(plan, timetable, sources), rules.is_record_of(used, plan)
-  require rules.has_needs(rebuilt, sources.needs(plan.starting_hour(), timetable.span_hours))
-  require rules.uses_best(rebuilt, used)
-
-  claim timetable.is_start(plan.starting_hour())
-  claim rebuilt.unmet_need() is none
-  claim rebuilt.staleness() == plan.staleness() and rules.has_same_ages(rebuilt, plan)
-  claim rules.has_every_source(rebuilt, used)
-
-  // The plan costs no less than the rebuilt one.
-  older_picks_cost_no_less(plan.picks, rebuilt.picks, plan.span_hours())
-
-  // Nor does it cost more.
-  older_picks_cost_no_less(rebuilt.picks, plan.picks, plan.span_hours())
 }

@@ -6,7 +6,7 @@ part editions, moves, pauses, proofs/sharing, runs, sharing, suspects, terms, wa
 // A panic would take the daemon down with it.
 must only panic explicitly
 
-import ./inputs { Input, InputId, extend_wind }
+import ./inputs { Input, InputId }
 import ./needs { BadSources, Need, Sources }
 import ./orders {
   Activity, Cancellation, Decision, Order, Outlook, Publication, Reason, Run, RunId,
@@ -14,6 +14,7 @@ import ./orders {
 import ./plans { Plan, best_plan }
 import ./policy
 import ./ranks { Group, Rank }
+import ./records
 import ./rules
 import ./timetable { BadTimetable, Timetable }
 
@@ -183,36 +184,7 @@ export fn Decider.restore_published(edit self, start: Moment, used: [Input]) fai
   }
 
   if not @timetable.is_start(start) { fail :not_a_starting_hour }
-
-  var plan = best_plan(@timetable, @sources, start, used)
-  prove every edition: Plan {
-    if @is_restorable(edition, start, used) {
-      plan.unmet_need() is none
-        and plan.staleness() == edition.staleness()
-        and rules.has_same_ages(plan, edition)
-        and rules.has_every_source(plan, used)
-    }
-  } by {
-    plans.rebuilt_plan_is_as_good(plan, edition, used, @timetable, @sources)
-  }
-
-  // The span may have been shorter then. The added hours count as having the wind that lasted
-  // longest, since if they counted as missing, any wind at all would be worth a rerun.
-  if plan.unmet_need() is some(need) and need.span.from > start {
-    plan = best_plan(@timetable, @sources, start, extend_wind(used, plan.period.to))
-  }
-
-  if plan.unmet_need() is not none { fail :incomplete }
-
-  // A station's `max_age` may have been longer then, too.
-  plan = plan.with_expired(used)
-
-  prove every edition: Plan {
-    if @is_restorable(edition, start, used) {
-      plan.staleness() == edition.staleness() and rules.has_same_ages(plan, edition)
-    }
-  }
-
+  plan = records.rebuild_plan(@timetable, @sources, start, used) else fail :incomplete
   @publish(plan)
   prove every edition: Plan {
     if @is_restorable(edition, start, used) { @has_added_edition(old self, edition) }
