@@ -1,7 +1,7 @@
 // Decides when storm surge forecasts are started, canceled and published. The daemon keeps the
 // files, the models and the clock. It reports what has happened, and then calls `decide`.
 
-part editions, moves, pauses, proofs/sharing, runs, sharing, suspects, terms, waking
+part editions, moves, pauses, proofs/decide, proofs/sharing, runs, sharing, suspects, terms, waking
 
 // A panic would take the daemon down with it.
 must only panic explicitly
@@ -558,6 +558,7 @@ export fn Decider.decide(edit self, now: Moment) -> Decision {
     }
   }
 
+  // The steps begin here. `spec` and `proof` lines only serve the claims, as does `admitted`.
   @update_pauses(now)
   @update_run_ages(now)
   spec before = self
@@ -571,55 +572,9 @@ export fn Decider.decide(edit self, now: Moment) -> Decision {
   spec cancellations = orders
 
   outlooks = @advance_all(starts, queue, now, edit orders, proof_only(before), admitted)
-
-  // Those that were kept or admitted each have a run now.
-  prove if @computers is not none and rules.has_no_repeats(admitted) {
-    @runs.size >= kept.size + admitted.size
-  } by {
-    runs_fill_their_slots(@runs, kept, admitted)
-  }
-
-  // Starting over leaves a run's rank as it was.
-  spec ranking = @ranking(now)
-  prove every run in @runs {
-    every earlier in kept {
-      if rules.is_in_era(now) and earlier.starting_hour() == run.starting_hour() {
-        ranking.run_tier(run) == ranking.run_tier(earlier)
-      }
-    }
-  }
-
-  prove every run in @runs {
-    if has_run(kept, run.starting_hour()) { @kept_computer(run, under_way, now) }
-  }
-
-  // Pauses that aren't over still hold.
-  prove every start, _ in @retry_at { not @is_running(start) }
-  prove every start, until in old @retry_at {
-    if now < until { @retry_at.has(start) }
-  }
-
-  // Only `share_computers` displaces, and what it left or admitted outranks what it displaced.
-  prove every run in under_way {
-    rules.displaces(orders, run.id) == rules.displaces(cancellations, run.id)
-  }
-
-  prove every gone in alive {
-    every run in @runs {
-      if rules.is_in_era(now) and not kept.has(gone) and has_run(kept, run.starting_hour()) {
-        ranking.outranks(run, gone)
-      }
-    }
-  }
-
-  // Each forecast that got a computer was allowed to displace them.
-  prove every gone in alive {
-    every run in @runs {
-      if not kept.has(gone) and not has_run(kept, run.starting_hour()) {
-        ranking.may_displace(run.starting_hour(), gone) and ranking.outranks(run, gone)
-      }
-    }
-  }
+  proof computers_stay_shared(self, under_way, alive, kept, admitted, now)
+  proof starting_displaces_nothing(orders, cancellations, starts)
+  proof pauses_hold(self, old self, now)
 
   wake_at = @wake_time(outlooks, now)
   Decision { orders, outlooks, wake_at }
