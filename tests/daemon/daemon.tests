@@ -2,23 +2,23 @@
 // and judges each order by those alone, and by the plain versions in model.tests and rota.tests.
 
 import random
-import /helpers { at, coast, four_a_day }
+import /helpers { at }
 import /inputs { Input, Source, Span }
-import ./model { Choice, normal_age }
-import /needs { Sources, Station, Weighting }
+import ./model { Choice }
 import /orders { Decision, Order, Outlook, Run, RunId }
 import /plans { Plan, Substitute }
 import ./rota { Entry, Rota, Standing }
+import ./settings {
+  Pace, closing_time, last_chance, last_launch, margin, normal_age, open_for, retry_after,
+  run_limit, span_hours,
+}
 import /surge { Decider }
-import /timetable { Timetable }
 
 type Daemon {
   rng: random.Rng,
   decider: Decider,
   now: Moment,
-  // The time between starting hours.
-  gap: Duration,
-  run_time: Duration,
+  pace: Pace,
   computers: u32? = none,
   files: List<Input> = [],
   files_seen: u64 = 0,
@@ -91,30 +91,8 @@ type Outcome =
   | outlasted_a_cancellation
   | was_forgotten
 
-// Each forecast is open for nine hours, so that they overlap. Whatever a run takes, the last launch
-// is after three hours.
-fn new_decider(gap: Duration, run_time: Duration, first_run: RunId) -> Decider {
-  stations = model.stations.map(source => Station {
-    source,
-    weighting: Weighting {
-      normal_age: normal_age(source),
-      minutes_per_hour: model.minutes_per_hour(source),
-    },
-    max_age: model.max_age(source),
-  })
-
-  start_hours = List.filled_by(24h / gap, index => gap * index / 1h)
-  Decider.new(
-    Timetable {
-      ..four_a_day(),
-      start_hours,
-      open_for: 9h,
-      run_time,
-      due_after: 3h + 15m + run_time,
-    },
-    Sources { ..coast(), stations },
-    first_run,
-  )
+fn new_decider(pace: Pace, first_run: RunId) -> Decider {
+  Decider.new(pace.timetable(), settings.sources(), first_run)
 }
 
 fn live_through(
@@ -126,12 +104,12 @@ fn live_through(
   run_time: Duration = 45m,
 ) -> Daemon {
   runs_seen = seed / 4
+  pace = Pace { gap, run_time }
   var daemon = Daemon {
     rng: random.new(seed),
-    decider: new_decider(gap, run_time, runs_seen),
+    decider: new_decider(pace, runs_seen),
     now: at(0h),
-    gap,
-    run_time,
+    pace,
     runs_seen,
   }
 
@@ -144,8 +122,9 @@ fn live_through(
       26 => daemon.restart()
       27 => daemon.now -= 20m
       28 => while not daemon.runs.is_empty() { daemon.fail_run() }
-      29 => daemon.fail_run_at(55m)  // Last launches and closing times are on the hour.
-      30 => daemon.fail_run_at(12m)  // Last chances are at a quarter past.
+      // Last launches and closing times are on the hour.
+      29 => daemon.fail_run_at(1h - retry_after)
+      30 => daemon.fail_run_at(margin - 3m)  // Last chances are a margin later.
       else => daemon.sleep()
     }
 
@@ -219,7 +198,8 @@ test "random days reach every outcome of a request" {
 }
 
 fn Daemon.request_rerun(edit self) {
-  start = @now.round_down(if @rng.below(8) == 0 { 30m } else { @gap }) - @gap * (@rng.below(5) - 1)
+  start = @now.round_down(if @rng.below(8) == 0 { 30m } else { @pace.gap })
+    - @pace.gap * (@rng.below(5) - 1)
   if not @open_starts().has(start) {
     expect @decider.request_rerun(start, @now) fails :not_open
     @outcomes.add(:not_open)
@@ -314,7 +294,7 @@ fn Daemon.count_extra_edition(edit self, run: Run) {
   start = run.plan.period.from
   replaced = @current.get(start) else return
   gain = model.gain(choices(run.plan), choices(replaced), start)
-  if gain >= @run_time { return }
+  if gain >= @pace.run_time { return }
 
   expect @requested_runs.has(run.id) and @spare_requests[start] > 0
   @spare_requests[start] -= 1
@@ -330,7 +310,7 @@ fn Daemon.restart(edit self) {
   if not @requested.is_empty() { @outcomes.add(:was_forgotten) }
   @requested = Set()
   @unordered = Set()
-  @decider = new_decider(@gap, @run_time, @runs_seen)
+  @decider = new_decider(@pace, @runs_seen)
   for edition in @editions {
     @decider.restore_published(edition.period.from, edition.picks.filter_map(pick => pick.input))
   }
@@ -372,12 +352,12 @@ fn Daemon.obey(edit self) -> Decision {
         run = @runs.remove(index)
         if @requested_runs.has(run.id) { @outcomes.add(:outlasted_a_cancellation) }
         if cancellation.reason is :overran {
-          expect @now - run.began == 90m
+          expect @now - run.began == run_limit
           @happenings.add(:overran)
         } else if cancellation.reason is :displaced {
           expect @decider.run_finished(run.id) is none
         } else {
-          expect @is_published(run.plan.period) or @now <= run.plan.period.from + 3h
+          expect @is_published(run.plan.period) or @now <= last_launch(run.plan.period.from)
           discarded = run.discarded + (@now - run.began)
           @happenings.add(:started_over)
         }
@@ -402,12 +382,12 @@ fn Daemon.decide_with_just_enough(self, shared: Rota) -> Decision? {
 
 fn Daemon.entry(self, start: Moment, run: Run?) -> Entry {
   is_published = @editions.any(edition => edition.period.from == start)
-  standing = rota.standing(start, @due(start), run?.began else @now, @now, is_published)
+  standing = rota.standing(start, @pace.due(start), run?.began else @now, @now, is_published)
   Entry { start, standing, run: run?.id }
 }
 
 fn Daemon.expected_sharing(self) -> Rota {
-  alive = @runs.filter(run => @now - run.began < 90m)
+  alive = @runs.filter(run => @now - run.began < run_limit)
   var shared = Rota {
     holders: alive.map(run => @entry(run.plan.period.from, run)),
     wanting: [],
@@ -442,7 +422,7 @@ fn Daemon.note_shortages(edit self, shared: Rota) {
       @shortages.add(:displaced_a_first_run_for_another)
     }
 
-    if @now >= start + 9h {
+    if @now >= closing_time(start) {
       @shortages.add(:displaced_a_closed_forecast)
       continue
     }
@@ -466,8 +446,11 @@ fn Daemon.check_fairness(self, decision: Decision) {
 }
 
 fn Daemon.open_starts(self) -> List<Moment> {
-  latest = @now.round_down(@gap)
-  List.filled_by(9, back => latest - @gap * back).reversed().filter(start => @now < start + 9h)
+  latest = @now.round_down(@pace.gap)
+  List
+    .filled_by(open_for / 1h, back => latest - @pace.gap * back)
+    .reversed()
+    .filter(start => @now < closing_time(start))
 }
 
 fn Daemon.review_pauses(edit self) {
@@ -485,20 +468,16 @@ fn Daemon.review_runs(edit self) {
 }
 
 fn pause_end(start: Moment, failed: Moment) -> Moment {
-  if failed < start + 3h < failed + 5m { return start + 3h }
-  if failed < last_chance(start) < failed + 5m { return last_chance(start) }
-  failed + 5m
+  if failed < last_launch(start) < failed + retry_after { return last_launch(start) }
+  if failed < last_chance(start) < failed + retry_after { return last_chance(start) }
+  failed + retry_after
 }
-
-fn last_chance(start: Moment) -> Moment { start + 3h + 15m }
-
-fn Daemon.due(self, start: Moment) -> Moment { last_chance(start) + @run_time }
 
 // When an unpublished forecast stops waiting and starting over.
 fn Daemon.cutoff(self, start: Moment) -> Moment {
-  next = start + @gap
-  if covers(@files, :sea_state, next, next) { return start + 3h }
-  min(start + 3h, next + 3h - @run_time)
+  next = start + @pace.gap
+  if covers(@files, :sea_state, next, next) { return last_launch(start) }
+  min(last_launch(start), last_launch(next) - @pace.run_time)
 }
 
 fn describe(order: Order) -> Text {
@@ -509,9 +488,10 @@ fn describe(order: Order) -> Text {
 }
 
 fn Daemon.expected_orders(self, shared: Rota) -> List<Text> {
-  var orders = @runs.filter(run => @now - run.began >= 90m).map(run => "cancel {run.id}: overran")
+  var orders =
+    @runs.filter(run => @now - run.began >= run_limit).map(run => "cancel {run.id}: overran")
   orders += shared.displaced.map(id => "cancel {id}: displaced")
-  alive = @runs.filter(run => @now - run.began < 90m and not shared.displaced.has(run.id))
+  alive = @runs.filter(run => @now - run.began < run_limit and not shared.displaced.has(run.id))
   for start in @open_starts() {
     if alive.first_where(run => run.plan.period.from == start) is some(run) {
       if not @should_start_over(run) { continue }
@@ -530,7 +510,7 @@ fn Daemon.should_start_over(self, run: Run) -> Bool {
   is_enough(@files, start)
     and not @has_only_older_files(start)
     and (if @is_published(run.plan.period) {
-      run.discarded < @run_time
+      run.discarded < @pace.run_time
     } else {
       @now <= @cutoff(start)
     })
@@ -563,7 +543,11 @@ fn Daemon.launch_time(self, start: Moment) -> Moment? {
   if not is_enough(@files, start) or @has_only_older_files(start) { return none }
   earliest = @failed_at.get(start).map(failed => pause_end(start, failed)) else start
   if @current.get(start) is some(latest) {
-    return if @requested.has(start) or @gain_over(latest) >= @run_time { earliest } else { none }
+    return if @requested.has(start) or @gain_over(latest) >= @pace.run_time {
+      earliest
+    } else {
+      none
+    }
   }
 
   max(earliest, min(start + model.patience(model.choose(@files, start), start), @cutoff(start)))
@@ -586,12 +570,15 @@ fn choices(plan: Plan) -> List<Choice> {
 }
 
 fn Daemon.expected_wake(self, queue: [Moment]) -> Moment? {
-  var times = @runs.map(run => run.began + 90m) + [@now.round_down(@gap) + @gap]
+  var times = @runs.map(run => run.began + run_limit) + [@now.round_down(@pace.gap) + @pace.gap]
   for start in @open_starts() {
-    if @editions.all(edition => edition.period.from != start) { times.push(@due(start)) }
+    if @editions.all(edition => edition.period.from != start) { times.push(@pace.due(start)) }
     if @runs.any(run => run.plan.period.from == start) { continue }
-    if queue.has(start) and @entry(start, none).standing is :early { times.push(start + 3h) }
-    if @launch_time(start) is some(time) and time < start + 9h { times.push(time) }
+    if queue.has(start) and @entry(start, none).standing is :early {
+      times.push(last_launch(start))
+    }
+
+    if @launch_time(start) is some(time) and time < closing_time(start) { times.push(time) }
   }
 
   times.filter(time => time > @now).min()
@@ -612,7 +599,7 @@ fn Daemon.start(edit self, run: Run, discarded: Duration) {
   expect run.id == @runs_seen and run.began == @now and run.discarded == discarded
   expect @runs.all(other => other.plan.period != run.plan.period)
   if @computers is some(count) { expect @runs.size < count }
-  if discarded >= @run_time and @is_published(run.plan.period) {
+  if discarded >= @pace.run_time and @is_published(run.plan.period) {
     @happenings.add(:spent_a_reruns_budget)
   }
 
@@ -627,10 +614,10 @@ fn Daemon.check_outlook(edit self, outlook: Outlook, queue: [Moment]) {
   is_published = @is_published(outlook.period)
   is_running = @runs.any(run => run.plan.period == outlook.period)
   expect outlook.is_published == is_published
-  expect outlook.is_overdue == (not is_published and @now >= @due(start))
+  expect outlook.is_overdue == (not is_published and @now >= @pace.due(start))
   expect (outlook.activity is :running(_)) == is_running
   expect (outlook.activity is :queued(_)) == queue.has(start)
-  expect outlook.due == @due(start) and outlook.period.to == start + 12h
+  expect outlook.due == @pace.due(start) and outlook.period.to == start + 1h * span_hours
   match outlook.activity {
     :running(id) => expect @runs.any(run => run.id == id and run.plan.period == outlook.period)
     :settled => expect is_published and @launch_time(start) is none and not @requested.has(start)
@@ -647,7 +634,7 @@ fn Daemon.check_outlook(edit self, outlook: Outlook, queue: [Moment]) {
     :waiting(until) => {
       expect until == @launch_time(start) and @would_start(start, until)
       if is_published { @happenings.add(:paused_a_rerun) }
-      if until == @cutoff(start) and until < start + 3h { @has_hurried_for_the_next = true }
+      if until == @cutoff(start) and until < last_launch(start) { @has_hurried_for_the_next = true }
       if until == last_chance(start) { @happenings.add(:hurried_to_the_last_chance) }
     }
     :queued(place) => {
@@ -656,7 +643,7 @@ fn Daemon.check_outlook(edit self, outlook: Outlook, queue: [Moment]) {
       return
     }
     :out_of_time => {
-      expect @launch_time(start) is some(time) and time >= start + 9h
+      expect @launch_time(start) is some(time) and time >= closing_time(start)
       @happenings.add(:ran_out_of_time)
       return
     }
@@ -665,7 +652,8 @@ fn Daemon.check_outlook(edit self, outlook: Outlook, queue: [Moment]) {
   if is_published or is_running { return }
 
   if is_enough(@files, start) {
-    expect outlook.activity is :waiting(until) and until <= max(start + 3h, @last_failure + 5m)
+    expect outlook.activity is :waiting(until)
+      and until <= max(last_launch(start), @last_failure + retry_after)
   } else {
     expect outlook.activity is :blocked(_)
     @happenings.add(:blocked)
@@ -685,7 +673,7 @@ fn Daemon.is_published(self, period: Span) -> Bool {
 }
 
 fn is_enough(files: [Input], start: Moment) -> Bool {
-  for hour in 0..12 {
+  for hour in 0..span_hours {
     if not covers(files, :wind, start + 1h * hour, start + 1h * (hour + 1)) { return false }
   }
 

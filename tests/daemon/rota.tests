@@ -2,6 +2,7 @@
 // random daemon's settings, and calls none of the library's code.
 
 import /orders { RunId }
+import ./settings { last_launch }
 
 pub type Standing = urgent | early | behind | rerun
 
@@ -15,8 +16,8 @@ pub fn standing(
   now: Moment,
   is_published: Bool,
 ) -> Standing {
-  if not is_published and now >= start + 3h and began < due { return :urgent }
-  if not is_published and now < start + 3h { return :early }
+  if not is_published and now >= last_launch(start) and began < due { return :urgent }
+  if not is_published and now < last_launch(start) { return :early }
   if not is_published { :behind } else { :rerun }
 }
 

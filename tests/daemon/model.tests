@@ -2,35 +2,14 @@
 // daemon's settings. It calls none of the library's code.
 
 import /inputs { Input, Source }
-
-pub table normal_age(source: Source) -> Duration {
-  :sea_state => 6h
-  :river(_)  => 12h
-  :gauge(2)  => 4h
-  else       => 0h
-}
-
-pub table minutes_per_hour(source: Source) -> u16 {
-  :wind     => 60
-  :river(1) => 1
-  :river(2) => 2
-  :gauge(2) => 7
-  else      => 10
-}
-
-pub table max_age(station: Source) -> Duration {
-  :river(_) => 48h
-  else      => 6h
-}
-
-pub const stations: List<Source> = [:gauge(1), :river(1), :gauge(2), :river(2)]
+import ./settings { max_age, minutes_per_hour, normal_age, span_hours, stations }
 
 pub data Choice { source: Source, file: Input? }
 
-// Returns the sea state, the wind for each of twelve hours, and then each station.
+// Returns the sea state, the wind for each hour, and then each station.
 pub fn choose(files: [Input], start: Moment) -> List<Choice> {
   var choices: List<Choice> = [newest(covering(files, start, start), :sea_state)]
-  for hour in 0..12 {
+  for hour in 0..span_hours {
     choices.push(newest(covering(files, start + 1h * hour, start + 1h * (hour + 1)), :wind))
   }
 
@@ -58,7 +37,7 @@ fn worth(choice: Choice, start: Moment) -> Duration {
   source = choice.source
   age = if choice.file is some(file) { start - file.as_of } else { max_age(source) }
   extra = if source is :wind {
-    (age - normal_age(source)) / 12
+    (age - normal_age(source)) / span_hours
   } else {
     max(age, 0s) - normal_age(source)
   }
