@@ -2,6 +2,7 @@
 // daemon's settings. It calls none of the library's code.
 
 import /inputs { Input, Source }
+import /plans { Plan, Substitute }
 import ./settings { max_age, minutes_per_hour, normal_age, span_hours, stations }
 
 pub data Choice { source: Source, file: Input? }
@@ -51,4 +52,41 @@ pub fn gain(better: [Choice], worse: [Choice], start: Moment) -> Duration {
 
 pub fn patience(choices: [Choice], start: Moment) -> Duration {
   choices.sum(choice => max(worth(choice, start), 0s))
+}
+
+pub fn choices(plan: Plan) -> List<Choice> {
+  plan.picks.map(pick => Choice { source: pick.need.source, file: pick.input })
+}
+
+pub fn has_a_newer_input(chosen: [Choice], others: [Choice]) -> Bool {
+  for index, choice in chosen {
+    file = choice.file else continue
+    other = others[index].file else return true
+    if file.as_of > other.as_of { return true }
+  }
+
+  false
+}
+
+pub fn is_enough(files: [Input], start: Moment) -> Bool {
+  for hour in 0..span_hours {
+    if not covers(files, :wind, start + 1h * hour, start + 1h * (hour + 1)) { return false }
+  }
+
+  covers(files, :sea_state, start, start)
+}
+
+pub fn covers(files: [Input], source: Source, from: Moment, to: Moment) -> Bool {
+  files.any(file => file.source == source and file.covers.from <= from and to <= file.covers.to)
+}
+
+pub fn substitutes(plan: Plan) -> List<Substitute> {
+  var listed = List<Substitute>()
+  for pick in plan.picks {
+    source = pick.need.source
+    if pick.input is some(file) and plan.period.from - file.as_of <= normal_age(source) { continue }
+    listed.push_unique(Substitute { source, used: pick.input })
+  }
+
+  listed
 }
