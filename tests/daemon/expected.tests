@@ -7,6 +7,14 @@ import /orders { Cancellation, Order, Reason, Run, RunId }
 import /plans { Plan }
 import ./rota { Entry, Rota, Standing }
 import ./settings { closing_time, last_launch, open_for, run_limit }
+import /surge { BadRequest }
+
+// Why a request for a rerun should be refused, if it should.
+pub fn refusal(ledger: Ledger, start: Moment) -> BadRequest? {
+  if not open_starts(ledger).has(start) { return :not_open }
+  if not ledger.is_published(start) and not ledger.is_running(start) { return :unpublished }
+  none
+}
 
 // An order, with a start reduced to its starting hour.
 pub type Outline = start(Moment) | cancel(Cancellation)
