@@ -1,14 +1,5 @@
-import ./helpers { at, coast, four_a_day, gauge, river, sea_state, span, wind }
-
-fn decider_with(inputs: [Input], timetable: Timetable = four_a_day()) -> Decider {
-  var decider = Decider.new(timetable, coast(), 1)
-  for input in inputs { decider.input_arrived(input, at(0h)) }
-  decider
-}
-
-// It has all that the midnight forecast wants, except that its wind is six hours old.
-fn short_of_wind() -> Decider {
-  decider_with([sea_state(1, -6h), wind(2, -6h), gauge(3, 0h), river(4, -12h)])
+import ./helpers {
+  at, coast, decider_with, four_a_day, gauge, report, river, sea_state, short_of_wind, span, wind,
 }
 
 fn Decider.orders_at(edit self, time: Duration) -> List<Text> {
@@ -160,8 +151,7 @@ test "a published forecast is rerun when the late wind comes" {
 test "late wind causes a rerun even if no wind is too old to be normal" {
   var sources = coast()
   sources.wind.normal_age = 24h * 365_000
-  var decider = Decider.new(four_a_day(), sources, 1)
-  for input in short_of_wind().inputs { decider.input_arrived(input, at(0h)) }
+  var decider = short_of_wind(sources)
   expect decider.orders_at(0h) == ["start 1"]
   expect decider.run_finished(1) is not none
 
@@ -232,8 +222,7 @@ test "a rerun may start over after the forecast was due, but not once it has clo
 test "a stream of new wind doesn't make a rerun start over again and again" {
   var sources = coast()
   sources.wind.minutes_per_hour = 120
-  var decider = Decider.new(four_a_day(), sources, 1)
-  for input in short_of_wind().inputs { decider.input_arrived(input, at(0h)) }
+  var decider = short_of_wind(sources)
   expect decider.orders_at(3h) == ["start 1"]
   expect decider.run_finished(1) is not none
 
@@ -273,7 +262,7 @@ test "trading one input for another never leads back to before the first edition
 
   // The second edition has newer wind, and older readings.
   decider.input_removed(3)
-  for input in [wind(4, 0h), gauge(5, -2h)] { decider.input_arrived(input, at(4h)) }
+  report(edit decider, [wind(4, 0h), gauge(5, -2h)], now: 4h)
   expect ids_used(decider.run_at(4h)) == [1, 4, 5]
   expect decider.run_finished(2) is not none
 
@@ -398,13 +387,9 @@ test "every edition is protected, whatever order they're restored in" {
 test "every edition that's restored is protected, even if the weights have changed" {
   var sources = coast()
   sources.stations[0].weighting.minutes_per_hour = each(10, 600)
-  var decider = Decider.new(four_a_day(), sources, 1)
+  var decider = decider_with([sea_state(1, -6h), wind(2, -1h), gauge(6, -90m)], sources: sources)
   decider.restore_published(at(0h), [sea_state(1, -6h), wind(2, -1h), gauge(3, -1h)])
   decider.restore_published(at(0h), [gauge(5, -2h), wind(4, 0h), sea_state(1, -6h)])
-  for input in [sea_state(1, -6h), wind(2, -1h), gauge(6, -90m)] {
-    decider.input_arrived(input, at(5h))
-  }
-
   expect decider.orders_at(5h).is_empty()
 }
 
@@ -452,8 +437,7 @@ test "a record that can't be of a published forecast is refused" {
 
 test "runs are numbered from the first number up, so a report of an earlier one is ignored" {
   first: u32 = each(1, 1001, 1_799_366_400, u32.max_value())
-  var decider = Decider.new(four_a_day(), coast(), first)
-  for input in short_of_wind().inputs { decider.input_arrived(input, at(0h)) }
+  var decider = short_of_wind(first_run: first)
   expect decider.run_at(3h).id == first
 
   decider.run_failed(first - 1, at(3h))
@@ -468,7 +452,6 @@ test "numbering resumes from any number that leaves room to count on" (drawn: Ru
     return
   }
 
-  var decider = Decider.new(four_a_day(), coast(), first)
-  for input in short_of_wind().inputs { decider.input_arrived(input, at(0h)) }
+  var decider = short_of_wind(first_run: first)
   expect decider.run_at(3h).id == first
 }

@@ -1,9 +1,8 @@
 // Follows forecasts that have to share computers. Each is open for twelve hours, so they overlap.
 
-import /helpers { at }
-import ./overlapping {
-  activities, finishes, new_decider, orders_in, published_at_midnight, sea_state_from,
-  overlapping_day, wind_arrives, wind_of,
+import /helpers {
+  activities, at, decider_with, finishes, orders_in, overlapping, overlapping_day,
+  published_at_midnight, sea_state_from, wind_alone, wind_arrives, wind_of,
 }
 import /timetable { Timetable }
 
@@ -58,8 +57,9 @@ test "a new number only takes effect at the next decision" {
 }
 
 test "an urgent forecast waits for an urgent run, and takes its place once that's stuck" {
-  var decider = new_decider(1, Timetable { ..overlapping_day(), start_hours: [0, 1] })
-  for input in [sea_state_from(0h), wind_of(-6h)] { decider.input_arrived(input, at(0h)) }
+  timetable = Timetable { ..overlapping_day(), start_hours: [0, 1] }
+  var decider = decider_with([sea_state_from(0h), wind_of(-6h)], timetable, wind_alone())
+  decider.set_computers(1)
   var decision = wind_arrives(edit decider, 1h, now: 2h + 50m)
   expect orders_in(decision) == ["start 1 for 00:00"]
   expect activities(decision) == [:running(1), :queued(1)]
@@ -133,8 +133,8 @@ test "a forecast holds no computer during its pause" {
 }
 
 test "a run that's behind only gives way once the next forecast is urgent" {
-  var decider = new_decider(1)
-  for input in [sea_state_from(6h), wind_of(0h)] { decider.input_arrived(input, at(0h)) }
+  var decider = overlapping([sea_state_from(6h), wind_of(0h)])
+  decider.set_computers(1)
   decider.input_arrived(sea_state_from(0h), at(8h + 40m))
   expect orders_in(decider.decide(at(8h + 40m))) == ["start 1 for 00:00"]
 
@@ -166,8 +166,8 @@ test "the latest rerun goes first, and a closed forecast's run holds its compute
 
 test "starting over doesn't look ahead to the queue" {
   slow = Timetable { ..overlapping_day(), start_hours: [0, 1], run_time: 90m }
-  var decider = new_decider(1, slow)
-  for input in [sea_state_from(0h), wind_of(-1h)] { decider.input_arrived(input, at(0h)) }
+  var decider = decider_with([sea_state_from(0h), wind_of(-1h)], slow, wind_alone())
+  decider.set_computers(1)
   expect orders_in(decider.decide(at(1h))) == ["start 1 for 00:00"]
 
   // The new run will end at 03:45, and the last chance of the 01:00 forecast is at 03:30.

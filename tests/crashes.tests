@@ -1,13 +1,12 @@
 // Follows the midnight forecast when the model crashes on its newest wind.
 
 import random
-import /helpers { at, span }
-import /inputs { Input }
-import /orders { Decision, Run, RunId }
-import ./overlapping {
-  corrected_wind, files, midnight, new_decider, orders_in, sea_state_from, starts_with,
+import /helpers {
+  at, corrected_wind, files, midnight, orders_in, overlapping, sea_state_from, span, starts_with,
   wind_arrives, wind_of,
 }
+import /inputs { Input }
+import /orders { Decision, Run, RunId }
 import /surge { Decider }
 
 // Checks that a failure gets its whole pause and no more, and returns the decision at its end.
@@ -21,8 +20,7 @@ fn retry(edit decider: Decider, run: RunId, failed: Duration) -> Decision {
 // Run 1 had wind of 23:00, and was given up for wind of 00:00. Runs 2 and 3 failed on that, and the
 // pause lasts until 01:52.
 fn failed_twice() -> Decider {
-  var decider = new_decider(none)
-  decider.input_arrived(sea_state_from(0h), at(0h))
+  var decider = overlapping([sea_state_from(0h)])
   expect wind_arrives(edit decider, -1h, now: 0h).wake_at == at(1h)
   expect starts_with(decider.decide(at(1h)), 1, [wind_of(-1h)])
   expect orders_in(wind_arrives(edit decider, 0h, now: 1h + 40m))
@@ -128,27 +126,14 @@ test "equally new wind files are set aside together" {
     Input { ..wind_of(0h), id: 2, covers: span(24h, 72h) },
   ]
 
-  var decider = new_decider(none)
-  for file in [sea_state_from(0h), wind_of(-1h), halves[0], halves[1]] {
-    decider.input_arrived(file, at(0h))
-  }
-
+  var decider = overlapping([sea_state_from(0h), wind_of(-1h), halves[0], halves[1]])
   expect starts_with(decider.decide(at(0h)), 1, halves)
   expect starts_with(retry(edit decider, 1, failed: 1m), 2, halves)
   expect starts_with(retry(edit decider, 2, failed: 7m), 3, [wind_of(-1h)])
 }
 
-fn with_two_winds(first_run: RunId) -> Decider {
-  var decider = new_decider(none, first_run: first_run)
-  for file in [sea_state_from(0h), wind_of(-1h), wind_of(0h)] {
-    decider.input_arrived(file, at(0h))
-  }
-
-  decider
-}
-
 test "a displaced run doesn't count as a failure, even if it's reported as one" {
-  var decider = with_two_winds(first_run: 1)
+  var decider = overlapping([sea_state_from(0h), wind_of(-1h), wind_of(0h)])
   expect starts_with(decider.decide(at(0h)), 1, [wind_of(0h)])
   expect starts_with(retry(edit decider, 1, failed: 1m), 2, [wind_of(0h)])
   decider.set_computers(0)
@@ -161,12 +146,13 @@ test "a displaced run doesn't count as a failure, even if it's reported as one" 
 }
 
 test "after a restart, there's no pause and failures are counted from zero" {
-  var decider = with_two_winds(first_run: 1)
+  kept = [sea_state_from(0h), wind_of(-1h), wind_of(0h)]
+  var decider = overlapping(kept)
   expect starts_with(decider.decide(at(0h)), 1, [wind_of(0h)])
   expect starts_with(retry(edit decider, 1, failed: 1m), 2, [wind_of(0h)])
   decider.run_failed(2, at(7m))
 
-  decider = with_two_winds(first_run: 10)
+  decider = overlapping(kept, first_run: 10)
   expect starts_with(decider.decide(at(8m)), 10, [wind_of(0h)])
   expect starts_with(retry(edit decider, 10, failed: 9m), 11, [wind_of(0h)])
   expect starts_with(retry(edit decider, 11, failed: 15m), 12, [wind_of(-1h)])
@@ -185,8 +171,7 @@ fn any_bad_wind(edit rng: random.Rng) -> List<Input> {
 }
 
 test "whenever bad wind comes, and whatever else fails, the forecast gets out" (seed: u64) {
-  var rng = random.new(seed), decider = new_decider(none)
-  decider.input_arrived(sea_state_from(0h), at(0h))
+  var rng = random.new(seed), decider = overlapping([sea_state_from(0h)])
   decider.input_arrived(wind_of(-10m * (1 + rng.below(36))), at(0h))
   bad = any_bad_wind(edit rng)
   arrives = rng.below(180)

@@ -1,26 +1,20 @@
 // Shows that nothing is lost to rounding when inputs are weighed against time.
 
 import random
-import /helpers { at, gauge, wind }
+import /helpers {
+  at, decider_with, finishes, gauge, is_settled, midnight, overlapping_day, sea_state_from,
+  starts_with, wind, wind_alone,
+}
 import /inputs { Input }
 import /needs { Sources, Station, Weighting }
-import ./overlapping {
-  finishes, is_settled, midnight, overlapping_day, sea_state_from, starts_with,
-}
 import /surge { Decider }
 import /timetable { Timetable }
 
 // Six hours of wind are worth just a run.
 fn with_old_wind(span_hours: u16) -> Decider {
-  sources = Sources {
-    sea_state: Weighting { normal_age: 6h, minutes_per_hour: 0 },
-    wind: Weighting { normal_age: 0h, minutes_per_hour: 10 },
-    stations: [],
-  }
-
-  var decider = Decider.new(Timetable { ..overlapping_day(), span_hours, run_time: 1h }, sources, 1)
-  for file in [sea_state_from(0h), wind(1, -6h, 240h)] { decider.input_arrived(file, at(0h)) }
-  decider
+  timetable = Timetable { ..overlapping_day(), span_hours, run_time: 1h }
+  sources = Sources { ..wind_alone(), wind: Weighting { normal_age: 0h, minutes_per_hour: 10 } }
+  decider_with([sea_state_from(0h), wind(1, -6h, 240h)], timetable, sources)
 }
 
 test "a wait of an hour ends on the hour" {
@@ -78,7 +72,7 @@ fn Weather.old_files(self) -> List<Input> {
 fn Weather.decider(self, run_time: Duration) -> Decider {
   weighting = Weighting { normal_age: 0h, minutes_per_hour: @gauge_weight }
   sources = Sources {
-    sea_state: Weighting { normal_age: 6h, minutes_per_hour: 0 },
+    ..wind_alone(),
     wind: Weighting { normal_age: 0h, minutes_per_hour: @wind_weight },
     stations: [Station { source: :gauge(1), weighting, max_age: 6h }],
   }
@@ -93,9 +87,7 @@ fn Weather.decider(self, run_time: Duration) -> Decider {
     run_limit: 12h,
   }
 
-  var decider = Decider.new(timetable, sources, 1)
-  for file in @old_files() { decider.input_arrived(file, at(0h)) }
-  decider
+  decider_with(@old_files(), timetable, sources)
 }
 
 // Says whether the new files bring any orders at this time.

@@ -1,29 +1,27 @@
 // Follows the midnight forecast while the next one needs its sea state.
 
 import random
-import /helpers { at, span }
-import /inputs { Input }
-import /orders { Run }
-import ./overlapping {
-  midnight, new_decider, orders_in, overlapping_day, sea_state_from, starts_with, wind_arrives,
-  wind_of,
+import /helpers {
+  at, decider_with, midnight, orders_in, overlapping_day, sea_state_reaching, starts_with,
+  wind_alone, wind_arrives, wind_of,
 }
+import /orders { Run }
 import /surge { Decider }
 import /timetable { Timetable }
 
-fn sea_state(id: u64, from: Duration, to: Duration) -> Input {
-  Input { ..sea_state_from(0h), id, covers: span(from, to) }
-}
-
-// The last launches of the first two forecasts are at 02:15 and 03:15.
-fn hourly(sea_state_reaches: Duration) -> Decider {
+// With runs of 90 minutes, the last launches of the first two forecasts are at 02:15 and 03:15.
+fn hourly(
+  sea_state_reaches: Duration,
+  run_time: Duration = 90m,
+  run_limit: Duration = 2h,
+) -> Decider {
   start_hours = List.filled_by(24, hour => hour)
-  var decider = new_decider(none, Timetable { ..overlapping_day(), start_hours, run_time: 90m })
-  for file in [sea_state(1, 0h, sea_state_reaches), wind_of(-6h)] {
-    decider.input_arrived(file, at(0h))
-  }
-
-  decider
+  timetable = Timetable { ..overlapping_day(), start_hours, run_time, run_limit }
+  decider_with(
+    [sea_state_reaching(1, 0h, sea_state_reaches), wind_of(-6h)],
+    timetable,
+    wind_alone(),
+  )
 }
 
 test "a forecast neither waits nor starts over at the next one's expense" {
@@ -34,7 +32,7 @@ test "a forecast neither waits nor starts over at the next one's expense" {
   expect wind_arrives(edit decider, 0h, now: 2h + 10m).orders.is_empty()
 
   expect decider.run_finished(1) is not none
-  decider.input_arrived(sea_state(2, 1h, 12h), at(3h + 15m))
+  decider.input_arrived(sea_state_reaching(2, 1h, 12h), at(3h + 15m))
   expect orders_in(decider.decide(at(3h + 15m))).first_items(2)
     == ["start 2 for 00:00", "start 3 for 01:00"]
 }
@@ -53,7 +51,7 @@ test "a run may start over until the cutoff, or later if a sea state comes for t
     == ["cancel 1: better_inputs", "start 2 for 00:00"]
 
   expect wind_arrives(edit decider, 0h, now: 1h + 45m + 1us).orders.is_empty()
-  decider.input_arrived(sea_state(2, 1h, 1h), at(1h + 50m))
+  decider.input_arrived(sea_state_reaching(2, 1h, 1h), at(1h + 50m))
   expect orders_in(decider.decide(at(1h + 50m))).has("cancel 1: better_inputs")
 }
 
@@ -69,15 +67,10 @@ test "the cutoff neither shortens a pause nor makes a forecast urgent" {
 }
 
 test "a forecast whose cutoff is before its starting hour neither waits nor starts over" {
-  start_hours = List.filled_by(24, hour => hour)
-  var decider =
-    new_decider(none, Timetable { ..overlapping_day(), start_hours, run_time: 3h, run_limit: 4h })
-  for file in [sea_state(1, 0h, 0h), wind_of(-6h)] { decider.input_arrived(file, at(0h)) }
-
-  var with_next = copy decider
-  with_next.input_arrived(sea_state(2, 0h, 1h), at(0h))
+  var with_next = hourly(sea_state_reaches: 1h, run_time: 3h, run_limit: 4h)
   expect midnight(with_next.decide(at(0h))) == :waiting(at(45m))
 
+  var decider = hourly(sea_state_reaches: 0h, run_time: 3h, run_limit: 4h)
   expect starts_with(decider.decide(at(0h)), 1, [wind_of(-6h)])
   expect wind_arrives(edit decider, 0h, now: 1m).orders.is_empty()
 }
@@ -103,15 +96,16 @@ test "hoping for better wind leaves both forecasts their margins" (seed: u64) {
   var rng = random.new(seed)
   timetable = any_pair(edit rng)
   next = 1h * timetable.start_hours[1]
-  var decider = new_decider(none, timetable), runs = List<Run>(), as_of = -1h * rng.below(12)
-  for file in [sea_state(1, 0h, 0h), wind_of(as_of)] { decider.input_arrived(file, at(0h)) }
+  var as_of = -1h * rng.below(12)
+  var decider =
+    decider_with([sea_state_reaching(1, 0h, 0h), wind_of(as_of)], timetable, wind_alone())
 
-  var time = 0h
+  var runs = List<Run>(), time = 0h
   loop {
     for run in runs.filter(run => at(time) == run.began + timetable.run_time) {
       expect decider.run_finished(run.id) is not none
       if run.plan.period.from == at(next) { return }
-      decider.input_arrived(sea_state(2, next, 12h), at(time))
+      decider.input_arrived(sea_state_reaching(2, next, 12h), at(time))
     }
 
     if rng.below(12) == 0 {

@@ -1,16 +1,15 @@
 // Shows that a request never brings in a forecast from strictly older inputs, and that nothing else
 // keeps a requested run from being published.
 
-import /helpers { at, coast, four_a_day, gauge, sea_state, span, wind }
+import /helpers { at, coast, decider_with, gauge, orders_in, report, sea_state, span, wind }
 import /inputs { Input }
 import /needs { Sources }
 import /orders { Activity }
-import ./overlapping { orders_in }
 import /surge { Decider }
 
 // It has no files yet. The midnight forecast is published from wind and readings of 23:00.
 fn published(sources: Sources = coast()) -> Decider {
-  var decider = Decider.new(four_a_day(), sources, 1)
+  var decider = decider_with([], sources: sources)
   decider.restore_published(at(0h), [sea_state(1, -6h), wind(2, -1h), gauge(3, -1h)])
   decider
 }
@@ -22,7 +21,7 @@ fn has_files(edit decider: Decider, files: [Input]) {
     decider.input_arrived(sea_state(1, -6h), at(0h))
   }
 
-  for file in files { decider.input_arrived(file, at(0h)) }
+  report(edit decider, files, now: 0h)
 }
 
 fn activity(edit decider: Decider) -> Activity { decider.decide(at(4h)).outlooks[0].activity }
@@ -97,8 +96,7 @@ test "a run doesn't start over with files that couldn't be published" {
 }
 
 test "a run that wouldn't be published anyway starts over as usual" {
-  var decider = Decider.new(four_a_day(), coast(), 1)
-  has_files(edit decider, [wind(2, -6h)])
+  var decider = decider_with([sea_state(1, -6h), wind(2, -6h)])
   expect activity(edit decider) == :running(1)
   decider.restore_published(at(0h), [sea_state(1, -6h), wind(3, 0h)])
   decider.input_arrived(wind(4, -3h), at(4h))

@@ -1,13 +1,13 @@
 // Follows the reruns that the daemon asks for.
 
 import random
-import /helpers { at, span }
+import /helpers {
+  activities, at, corrected_wind, files, finishes, is_settled, midnight, orders_in, overlapping,
+  published_at_midnight, sea_state, sea_state_from, sea_state_reaching, span, starts_with,
+  wind_arrives, wind_of,
+}
 import /inputs { Input }
 import /orders { Decision, Run }
-import ./overlapping {
-  activities, corrected_wind, files, finishes, is_settled, midnight, new_decider, orders_in,
-  published_at_midnight, sea_state_from, starts_with, wind_arrives, wind_of,
-}
 import /surge { Decider }
 
 fn asks(edit decider: Decider, now: Duration) -> Decision {
@@ -133,10 +133,9 @@ test "a requested run may finish after closing, but none starts then" {
 }
 
 test "once a bad run's sea state is removed, the next forecast's request waits for the good one" {
-  first_state = Input { ..sea_state_from(0h), covers: span(0h, 0h) }
-  bad_state = Input { id: 1, source: :sea_state, as_of: at(0h), covers: span(1h, 12h) }
-  var decider = new_decider(none)
-  for file in [first_state, wind_of(0h)] { decider.input_arrived(file, at(0h)) }
+  first_state = sea_state_reaching(0, 0h, 0h)
+  bad_state = sea_state(1, 0h)
+  var decider = overlapping([first_state, wind_of(0h)])
   expect starts_with(decider.decide(at(0h)), 1, [wind_of(0h)])
   expect is_settled(finishes(edit decider, 1, now: 45m))
   decider.input_arrived(bad_state, at(45m))
@@ -161,8 +160,7 @@ test "once a bad run's sea state is removed, the next forecast's request waits f
 
 // The first run has wind of 00:00, which is corrected ten minutes later.
 fn corrected_during_the_first_run() -> Decider {
-  var decider = new_decider(none)
-  for file in [sea_state_from(0h), wind_of(0h)] { decider.input_arrived(file, at(0h)) }
+  var decider = overlapping([sea_state_from(0h), wind_of(0h)])
   expect decider.request_rerun(at(0h), at(0h)) fails :unpublished
   expect starts_with(decider.decide(at(0h)), 1, [wind_of(0h)])
 
@@ -200,10 +198,10 @@ test "a request doesn't keep an unpublished forecast from waiting for better win
 }
 
 test "whenever a correction comes with a request, the public ends up with it" (seed: u64) {
-  var rng = random.new(seed), decider = new_decider(none)
+  var rng = random.new(seed)
   bad = wind_of(-10m * rng.below(7))
   correction = Input { ..bad, id: corrected_wind().id }
-  for file in [sea_state_from(0h), bad] { decider.input_arrived(file, at(0h)) }
+  var decider = overlapping([sea_state_from(0h), bad])
   corrected_at = at(5m * rng.below(24))
 
   var running: Run? = none, published = List<List<Input>>()

@@ -2,18 +2,16 @@
 // chance, at 03:15.
 
 import random
-import /helpers { at, coast, four_a_day, sea_state, wind }
+import /helpers { at, coast, decider_with, four_a_day, sea_state, wind }
 import /needs { Sources }
 import /orders { RunId }
 import /surge { Decider }
 import /timetable { Timetable }
 
 // Its wind is six hours old, so it waits until its last launch.
-fn new_decider(retry_after: Duration = 5m, margin: Duration = 15m) -> Decider {
+fn with_late_wind(retry_after: Duration = 5m, margin: Duration = 15m) -> Decider {
   timetable = Timetable { ..four_a_day(), run_limit: 2h, retry_after, margin }
-  var decider = Decider.new(timetable, Sources { ..coast(), stations: [] }, 1)
-  for input in [sea_state(1, -6h), wind(2, -6h)] { decider.input_arrived(input, at(0h)) }
-  decider
+  decider_with([sea_state(1, -6h), wind(2, -6h)], timetable, Sources { ..coast(), stations: [] })
 }
 
 // Returns the run that's started at this time, which has to be the only order.
@@ -42,7 +40,7 @@ fn fail_and_retry(edit decider: Decider, run: RunId, failed: Duration, retried: 
 }
 
 test "a failure within the margin doesn't make the forecast late" {
-  var decider = new_decider()
+  var decider = with_late_wind()
   var run = wait_for_start(edit decider, now: 0h, until: 3h)
   run = fail_and_retry(edit decider, run, failed: 3h + 12m, retried: 3h + 15m)
   expect not decider.decide(at(4h - 1us)).outlooks[0].is_overdue
@@ -51,13 +49,13 @@ test "a failure within the margin doesn't make the forecast late" {
 }
 
 test "a pause that's longer than the margin ends at the last chance" {
-  var decider = new_decider(retry_after: 30m)
+  var decider = with_late_wind(retry_after: 30m)
   run = start_at(edit decider, 3h)
   _ = fail_and_retry(edit decider, run, failed: 3h + 1m, retried: 3h + 15m)
 }
 
 test "of several pauses, only the one that would span the last chance is cut short" {
-  var decider = new_decider()
+  var decider = with_late_wind()
   var run = start_at(edit decider, 3h)
   run = fail_and_retry(edit decider, run, failed: 3h + 5m, retried: 3h + 10m)
   run = fail_and_retry(edit decider, run, failed: 3h + 11m, retried: 3h + 15m)
@@ -65,7 +63,7 @@ test "of several pauses, only the one that would span the last chance is cut sho
 }
 
 test "a forecast is tried again at its last launch, and then at its last chance" {
-  var decider = new_decider(retry_after: 30m)
+  var decider = with_late_wind(retry_after: 30m)
   decider.input_arrived(wind(3, 0h), at(2h + 30m))
   var run = start_at(edit decider, 2h + 30m)
   run = fail_and_retry(edit decider, run, failed: 2h + 58m, retried: 3h)
@@ -73,13 +71,13 @@ test "a forecast is tried again at its last launch, and then at its last chance"
 }
 
 test "with no margin, a failure at the last launch gets its whole pause" {
-  var decider = new_decider(margin: 0s)
+  var decider = with_late_wind(margin: 0s)
   run = wait_for_start(edit decider, now: 0h, until: 3h + 15m)
   _ = fail_and_retry(edit decider, run, failed: 3h + 15m, retried: 3h + 20m)
 }
 
 test "setting the clock back to before the last chance ends the pause there" {
-  var decider = new_decider()
+  var decider = with_late_wind()
   run = start_at(edit decider, 3h)
   decider.run_failed(run, at(3h + 16m))
   expect decider.decide(at(3h + 16m)).outlooks[0].activity == :waiting(at(3h + 21m))
@@ -87,7 +85,7 @@ test "setting the clock back to before the last chance ends the pause there" {
 }
 
 test "a failed rerun is tried again at the last chance too" {
-  var decider = new_decider()
+  var decider = with_late_wind()
   decider.input_arrived(wind(3, -1h), at(1h))
   run = start_at(edit decider, 1h)
   expect decider.run_finished(run) is not none
@@ -119,7 +117,7 @@ test "a model that always fails at once gets its last chance, and doesn't spin" 
   var rng = random.new(seed)
   retry_after = each(1m + 1s * rng.below(3600), 1us * (1 << 60))
   margin = each(0s, 1us, 1s * rng.below(3600))
-  var decider = new_decider(retry_after, margin)
+  var decider = with_late_wind(retry_after, margin)
   decider.input_arrived(wind(3, -1m * rng.below(240)), at(0h))
 
   last_chance = at(3h + 15m)

@@ -4,11 +4,11 @@ import random
 import ./checks { check_order, check_orders, check_outcome, check_publication, check_sleep }
 import ./coverage { Coverage }
 import ./expected
-import /helpers { at }
+import /helpers { at, decider_with }
 import /inputs { Input, Source, Span }
 import ./ledger { Ledger }
 import /orders { Decision, Run, RunId }
-import ./settings { Pace, margin, retry_after }
+import ./settings { Pace, margin, retry_after, sources }
 import /surge { Decider }
 
 type Daemon {
@@ -17,10 +17,6 @@ type Daemon {
   ledger: Ledger,
   coverage: Coverage = Coverage {},
   files_seen: u64 = 0,
-}
-
-fn new_decider(pace: Pace, first_run: RunId) -> Decider {
-  Decider.new(pace.timetable(), settings.sources(), first_run)
 }
 
 // Checks every answer over this many events, and returns what they reached.
@@ -36,7 +32,7 @@ pub fn live_through(
   pace = Pace { gap, run_time }
   var daemon = Daemon {
     rng: random.new(seed),
-    decider: new_decider(pace, first_run),
+    decider: decider_with([], pace.timetable(), sources(), first_run),
     ledger: Ledger { pace, now: at(0h), next_run: first_run },
   }
 
@@ -92,10 +88,10 @@ fn Daemon.sleep(edit self) {
 }
 
 fn Daemon.receive_file(edit self) {
-  sources: [Source; 7] = [:sea_state, :wind, :wind, :gauge(1), :river(1), :gauge(2), :river(2)]
+  kinds: [Source; 7] = [:sea_state, :wind, :wind, :gauge(1), :river(1), :gauge(2), :river(2)]
   as_of = @ledger.now.round_down(1h) - 2h * @rng.below(5)
   covers = Span { from: as_of - 1h * @rng.below(6), to: as_of + 30m * @rng.below(60) }
-  file = Input { id: @files_seen, source: sources[@rng.below(7)], as_of, covers }
+  file = Input { id: @files_seen, source: kinds[@rng.below(7)], as_of, covers }
   @files_seen += 1
   @ledger.files.push(file)
   @decider.input_arrived(file, @ledger.now)
@@ -161,7 +157,7 @@ fn Daemon.count_computers(edit self) {
 }
 
 fn Daemon.restart(edit self) {
-  @decider = new_decider(@ledger.pace, @ledger.next_run)
+  @decider = decider_with([], @ledger.pace.timetable(), sources(), @ledger.next_run)
   for edition in @ledger.editions {
     @decider.restore_published(edition.period.from, edition.picks.filter_map(pick => pick.input))
   }
