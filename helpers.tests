@@ -2,7 +2,7 @@
 
 import ./inputs { Input, InputId, Span }
 import ./needs { Sources, Station, Weighting }
-import ./orders { Activity, Decision, RunId }
+import ./orders { Activity, Decision, Run, RunId }
 import ./plans { Plan }
 import ./surge { Decider }
 import ./timetable { Timetable }
@@ -148,13 +148,53 @@ pub fn finishes(edit decider: Decider, run: RunId, now: Duration) -> Decision {
   decider.decide(at(now))
 }
 
+// Requests a rerun of the midnight forecast.
+pub fn asks(edit decider: Decider, now: Duration) -> Decision {
+  decider.request_rerun(at(0h), at(now))
+  decider.decide(at(now))
+}
+
+// Checks that the midnight forecast waits from `now` until `until`, while any other is blocked.
+pub fn waits(edit decider: Decider, now: Duration, until: Duration) {
+  for time in [now, until - 1us] {
+    decision = decider.decide(at(time))
+    expect decision.orders.is_empty() and decision.wake_at == at(until)
+    expect midnight(decision) == :waiting(at(until)) and not is_overdue(decision)
+    expect activities(decision).count(activity => activity is not :blocked(_)) == 1
+  }
+}
+
+// Reports a failure, checks its pause, and returns the decision at the end of that. It's a whole
+// pause, unless another time is given.
+pub fn retries(
+  edit decider: Decider,
+  run: RunId,
+  failed: Duration,
+  retried: Duration? = none,
+) -> Decision {
+  until = retried else (failed + four_a_day().retry_after)
+  decider.run_failed(run, at(failed))
+  waits(edit decider, failed, until)
+  decider.decide(at(until))
+}
+
 // Answers.
 
 pub fn orders_in(decision: Decision) -> List<Text> {
   decision.orders.map(order => match order {
-    :start(run) => "start {run.id} for {((run.plan.period.from - at(0h)) / 1h).zero_pad(2)}:00"
+    :start(run) => "start {run.id} for {hour_of(run.plan.period.from)}"
     :cancel(cancellation) => "cancel {cancellation.run}: {cancellation.reason.name}"
   })
+}
+
+fn hour_of(start: Moment) -> Text { "{((start - at(0h)) / 1h).floor_mod(24).zero_pad(2)}:00" }
+
+// Returns the run that's started. That has to be the only order, and the midnight forecast mustn't
+// be overdue.
+pub fn started(decision: Decision) -> Run {
+  expect not is_overdue(decision)
+  [:start(run)] = decision.orders else panic("expected just a start")
+  run
 }
 
 // They're in order of period.
@@ -166,12 +206,21 @@ pub fn midnight(decision: Decision) -> Activity? {
   decision.outlooks.first_where(outlook => outlook.period.from == at(0h))?.activity
 }
 
+// Says whether the midnight forecast is.
+pub fn is_overdue(decision: Decision) -> Bool {
+  decision.outlooks.any(outlook => outlook.starting_hour() == at(0h) and outlook.is_overdue)
+}
+
 pub fn is_settled(decision: Decision) -> Bool {
   decision.orders.is_empty() and midnight(decision) == :settled
 }
 
+// The input of each need that has one, as a daemon might save them.
+pub fn record_of(plan: Plan) -> List<Input> { plan.picks.filter_map(pick => pick.input) }
+
+// The same, with a wind file listed once for each stretch of hours.
 pub fn files(plan: Plan) -> List<Input> {
-  var used = plan.picks.filter_map(pick => pick.input)
+  var used = record_of(plan)
   used.dedup()
   used
 }

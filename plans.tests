@@ -1,4 +1,4 @@
-import ./helpers { at, coast, four_a_day, gauge, river, sea_state, span, wind }
+import ./helpers { at, coast, four_a_day, gauge, record_of, river, sea_state, span, wind }
 import ./needs { Station, Weighting }
 
 fn plan_from(inputs: [Input]) -> Plan { best_plan(four_a_day(), coast(), at(0h), inputs) }
@@ -41,7 +41,7 @@ test "the Meuse's flow doesn't hide that the Rhine's is missing" {
 
 test "older wind fills the hours that the newest doesn't cover yet" {
   plan = plan_from([sea_state(1, -6h), wind(2, -6h), wind(3, 0h, 4h + 30m)])
-  expect plan.picks.filter_map(pick => pick.input?.id) == [1, 3, 3, 3, 3, 2, 2, 2, 2, 2, 2, 2, 2]
+  expect record_of(plan).map(file => file.id) == [1, 3, 3, 3, 3, 2, 2, 2, 2, 2, 2, 2, 2]
   expect plan.substitutes().filter_map(substitute => substitute.used?.id) == [2]
 }
 

@@ -1,24 +1,6 @@
 import ./helpers {
-  at, coast, decider_with, four_a_day, gauge, report, river, sea_state, short_of_wind, span, wind,
-}
-
-fn Decider.orders_at(edit self, time: Duration) -> List<Text> {
-  @decide(at(time)).orders.map(order => match order {
-    :start(run) => "start {run.id}"
-    :cancel(cancellation) => "cancel {cancellation.run}: {cancellation.reason.name}"
-  })
-}
-
-// Returns the run that's started at this time, which has to be the only order.
-fn Decider.run_at(edit self, time: Duration) -> Run {
-  [:start(run)] = @decide(at(time)).orders else panic("expected just a start")
-  run
-}
-
-fn ids_used(run: Run) -> List<InputId> {
-  var ids = run.plan.picks.filter_map(pick => pick.input?.id)
-  ids.dedup()
-  ids
+  at, coast, decider_with, files, four_a_day, gauge, orders_in, report, river, sea_state,
+  short_of_wind, span, started, wind,
 }
 
 test "a forecast waits for late wind, and starts once when it comes" {
@@ -28,20 +10,20 @@ test "a forecast waits for late wind, and starts once when it comes" {
   expect decision.outlooks.map(outlook => outlook.activity) == [:waiting(at(3h))]
 
   decider.input_arrived(wind(5, 0h), at(2h))
-  expect decider.orders_at(2h) == ["start 1"]
-  expect decider.orders_at(2h).is_empty()
+  expect orders_in(decider.decide(at(2h))) == ["start 1 for 00:00"]
+  expect decider.decide(at(2h)).orders.is_empty()
 }
 
 test "a forecast starts with substitutes at its last launch" {
   var decider = short_of_wind()
-  expect decider.orders_at(3h - 1us).is_empty()
-  expect decider.orders_at(3h) == ["start 1"]
+  expect decider.decide(at(3h - 1us)).orders.is_empty()
+  expect orders_in(decider.decide(at(3h))) == ["start 1 for 00:00"]
 }
 
 test "a minor input is only waited for as long as it's worth" {
   var decider = decider_with([sea_state(1, -6h), wind(2, 0h), gauge(3, 0h)])
   expect decider.decide(at(0h)).wake_at == at(36m)
-  expect decider.orders_at(36m) == ["start 1"]
+  expect orders_in(decider.decide(at(36m))) == ["start 1 for 00:00"]
 }
 
 test "nothing starts without a sea state or wind, however late it gets" {
@@ -53,13 +35,13 @@ test "nothing starts without a sea state or wind, however late it gets" {
   expect decision.outlooks[0].activity is :blocked(need) and need.source == lost.source
 
   decider.input_arrived(lost, at(5h))
-  expect decider.orders_at(5h) == ["start 1"]
+  expect orders_in(decider.decide(at(5h))) == ["start 1 for 00:00"]
 }
 
 test "forecasts that are open together run side by side" {
   var decider =
     decider_with([sea_state(1, -12h), wind(2, -6h)], Timetable { ..four_a_day(), open_for: 12h })
-  expect decider.orders_at(3h) == ["start 1", "start 2"]
+  expect orders_in(decider.decide(at(3h))) == ["start 1 for 18:00", "start 2 for 00:00"]
   expect decider.decide(at(3h)).outlooks.map(outlook => outlook.period)
     == [span(-6h, 6h), span(0h, 12h)]
 }
@@ -83,22 +65,23 @@ test "a correction wins over the equally new file that it corrects" {
   decider.input_arrived(gauge(3, 0h), at(2h))
   decider.input_removed(2)
   decider.input_arrived(wind(5, 0h), at(2h))
-  expect ids_used(decider.run_at(2h)) == [1, 5, 0, 4]
+  expect files(started(decider.decide(at(2h))).plan)
+    == [sea_state(1, -6h), wind(5, 0h), gauge(0, 0h), river(4, -12h)]
 }
 
 test "a correction causes neither starting over nor a rerun" {
   var decider = short_of_wind()
-  expect decider.orders_at(3h) == ["start 1"]
+  expect orders_in(decider.decide(at(3h))) == ["start 1 for 00:00"]
   decider.input_arrived(wind(5, -6h), at(3h))
-  expect decider.orders_at(3h).is_empty()
+  expect decider.decide(at(3h)).orders.is_empty()
   expect decider.run_finished(1) is not none
-  expect decider.orders_at(4h).is_empty()
+  expect decider.decide(at(4h)).orders.is_empty()
 }
 
 test "setting the clock back doesn't make a run start over for nothing" {
   var decider = short_of_wind()
-  expect decider.orders_at(3h) == ["start 1"]
-  expect decider.orders_at(2h + 50m).is_empty()
+  expect orders_in(decider.decide(at(3h))) == ["start 1 for 00:00"]
+  expect decider.decide(at(2h + 50m)).orders.is_empty()
 }
 
 test "bad settings are refused" {
@@ -111,7 +94,7 @@ test "bad settings are refused" {
 
 test "a finished run is published once, with the substitutes that it started with" {
   var decider = short_of_wind()
-  expect decider.orders_at(3h) == ["start 1"]
+  expect orders_in(decider.decide(at(3h))) == ["start 1 for 00:00"]
   decider.input_arrived(wind(5, 0h), at(3h + 1m))
   decider.input_removed(2)
 
@@ -137,14 +120,14 @@ test "the daemon is woken when a forecast becomes overdue" {
 
 test "a published forecast is rerun when the late wind comes" {
   var decider = short_of_wind()
-  expect decider.orders_at(3h) == ["start 1"]
+  expect orders_in(decider.decide(at(3h))) == ["start 1 for 00:00"]
 
   // Starting over now would eat into the margin, so the first run is left to finish.
   decider.input_arrived(wind(5, 0h), at(3h + 1m))
-  expect decider.orders_at(3h + 1m).is_empty()
+  expect decider.decide(at(3h + 1m)).orders.is_empty()
   expect decider.run_finished(1) is not none
 
-  expect decider.orders_at(3h + 45m) == ["start 2"]
+  expect orders_in(decider.decide(at(3h + 45m))) == ["start 2 for 00:00"]
   expect decider.run_finished(2) is some(publication) and publication.substitutes.is_empty()
 }
 
@@ -152,53 +135,58 @@ test "late wind causes a rerun even if no wind is too old to be normal" {
   var sources = coast()
   sources.wind.normal_age = 24h * 365_000
   var decider = short_of_wind(sources)
-  expect decider.orders_at(0h) == ["start 1"]
+  expect orders_in(decider.decide(at(0h))) == ["start 1 for 00:00"]
   expect decider.run_finished(1) is not none
 
   decider.input_arrived(wind(5, 0h), at(3h))
-  expect decider.orders_at(3h) == ["start 2"]
+  expect orders_in(decider.decide(at(3h))) == ["start 2 for 00:00"]
 }
 
 test "a forecast is only rerun from its own sea state if that's said to reach its starting hour" {
   var decider = decider_with([sea_state(1, -6h), wind(2, 0h), gauge(3, 0h), river(4, -12h)])
-  expect decider.orders_at(0h) == ["start 1"]
+  expect orders_in(decider.decide(at(0h))) == ["start 1 for 00:00"]
   expect decider.run_finished(1) is not none
 
   decider.input_arrived(Input { ..sea_state(5, 0h), covers: span(1h, 12h) }, at(45m))
-  expect decider.orders_at(45m).is_empty()
-  decider.input_arrived(Input { ..sea_state(6, 0h), covers: span(0h, 12h) }, at(45m))
-  expect ids_used(decider.run_at(45m)) == [6, 2, 3, 4]
+  expect decider.decide(at(45m)).orders.is_empty()
+  own_state = Input { ..sea_state(6, 0h), covers: span(0h, 12h) }
+  decider.input_arrived(own_state, at(45m))
+  expect files(started(decider.decide(at(45m))).plan)
+    == [own_state, wind(2, 0h), gauge(3, 0h), river(4, -12h)]
 }
 
 test "better wind reruns every open forecast at once" {
   hourly = Timetable { ..four_a_day(), start_hours: [20, 21, 22, 23, 0], open_for: 12h }
   var decider = decider_with([sea_state(1, -6h), wind(2, -12h)], hourly)
-  expect decider.orders_at(3h).size == 5
+  expect decider.decide(at(3h)).orders.size == 5
   for id in 1..=5 { expect decider.run_finished(u64(id)) is not none }
 
   decider.input_arrived(wind(3, -6h), at(4h))
-  expect decider.orders_at(4h) == ["start 6", "start 7", "start 8", "start 9", "start 10"]
+  expect orders_in(decider.decide(at(4h))) == [
+    "start 6 for 20:00", "start 7 for 21:00", "start 8 for 22:00", "start 9 for 23:00",
+    "start 10 for 00:00",
+  ]
 }
 
 test "small gains aren't worth a rerun until they add up" {
   var decider = decider_with([sea_state(1, -6h), wind(2, 0h), gauge(3, -1h)])
-  expect decider.orders_at(1h) == ["start 1"]
+  expect orders_in(decider.decide(at(1h))) == ["start 1 for 00:00"]
   expect decider.run_finished(1) is not none
 
   decider.input_arrived(river(4, -12h), at(2h))
-  expect decider.orders_at(2h).is_empty()
+  expect decider.decide(at(2h)).orders.is_empty()
   decider.input_arrived(gauge(5, 0h), at(2h))
-  expect decider.orders_at(2h) == ["start 2"]
+  expect orders_in(decider.decide(at(2h))) == ["start 2 for 00:00"]
 }
 
 test "a run starts over only if that gains more than it throws away" {
   var decider = decider_with([sea_state(1, -6h), wind(2, 0h), gauge(3, 0h)])
-  expect decider.orders_at(1h) == ["start 1"]
+  expect orders_in(decider.decide(at(1h))) == ["start 1 for 00:00"]
   decider.input_arrived(river(4, -12h), at(1h))
 
   var later = copy decider
-  expect later.orders_at(1h + 36m).is_empty()
-  expect decider.orders_at(1h + 35m) == ["cancel 1: better_inputs", "start 2"]
+  expect later.decide(at(1h + 36m)).orders.is_empty()
+  expect orders_in(decider.decide(at(1h + 35m))) == ["cancel 1: better_inputs", "start 2 for 00:00"]
 
   // The canceled run ended just before it could be killed.
   expect decider.run_finished(1) is none
@@ -207,15 +195,15 @@ test "a run starts over only if that gains more than it throws away" {
 
 test "a rerun may start over after the forecast was due, but not once it has closed" {
   var decider = short_of_wind()
-  expect decider.orders_at(3h) == ["start 1"]
+  expect orders_in(decider.decide(at(3h))) == ["start 1 for 00:00"]
   expect decider.run_finished(1) is not none
   decider.input_arrived(wind(5, 0h, 3h), at(5h))
-  expect decider.orders_at(5h + 40m) == ["start 2"]
+  expect orders_in(decider.decide(at(5h + 40m))) == ["start 2 for 00:00"]
   decider.input_arrived(wind(6, 0h, 6h), at(5h + 50m))
-  expect decider.orders_at(5h + 50m) == ["cancel 2: better_inputs", "start 3"]
+  expect orders_in(decider.decide(at(5h + 50m))) == ["cancel 2: better_inputs", "start 3 for 00:00"]
 
   decider.input_arrived(wind(7, 0h), at(6h))
-  expect decider.orders_at(6h).is_empty()
+  expect decider.decide(at(6h)).orders.is_empty()
   expect decider.run_finished(3) is not none
 }
 
@@ -223,69 +211,71 @@ test "a stream of new wind doesn't make a rerun start over again and again" {
   var sources = coast()
   sources.wind.minutes_per_hour = 120
   var decider = short_of_wind(sources)
-  expect decider.orders_at(3h) == ["start 1"]
+  expect orders_in(decider.decide(at(3h))) == ["start 1 for 00:00"]
   expect decider.run_finished(1) is not none
 
   var orders = List<Text>()
   for update in 0..4 {
     decider.input_arrived(wind(u64(5 + update), 30m * update), at(4h + 30m * update))
-    orders += decider.orders_at(4h + 30m * update)
+    orders += orders_in(decider.decide(at(4h + 30m * update)))
   }
 
-  expect orders.filter(order => order.starts_with("start")) == ["start 2", "start 3", "start 4"]
+  expect orders.filter(order => order.starts_with("start"))
+    == ["start 2 for 00:00", "start 3 for 00:00", "start 4 for 00:00"]
   expect decider.run_finished(4) is not none
 }
 
 test "nothing is given up for better wind once the sea state is gone" {
   var decider = short_of_wind()
-  expect decider.orders_at(3h) == ["start 1"]
+  expect orders_in(decider.decide(at(3h))) == ["start 1 for 00:00"]
   decider.input_removed(1)
   decider.input_arrived(wind(5, 0h), at(3h))
-  expect decider.orders_at(3h).is_empty()
+  expect decider.decide(at(3h)).orders.is_empty()
   expect decider.run_finished(1) is not none
-  expect decider.orders_at(4h).is_empty()
+  expect decider.decide(at(4h)).orders.is_empty()
 }
 
 test "older wind that arrives late replaces nothing" {
   var decider = decider_with([sea_state(1, -6h), wind(2, 0h)])
-  expect decider.orders_at(3h) == ["start 1"]
+  expect orders_in(decider.decide(at(3h))) == ["start 1 for 00:00"]
   expect decider.run_finished(1) is not none
   decider.input_removed(2)
   decider.input_arrived(wind(5, -6h), at(4h))
-  expect decider.orders_at(4h).is_empty()
+  expect decider.decide(at(4h)).orders.is_empty()
 }
 
 test "trading one input for another never leads back to before the first edition" {
   var decider = decider_with([sea_state(1, -6h), wind(2, -1h), gauge(3, -1h)])
-  expect decider.orders_at(3h) == ["start 1"]
+  expect orders_in(decider.decide(at(3h))) == ["start 1 for 00:00"]
   expect decider.run_finished(1) is not none
 
   // The second edition has newer wind, and older readings.
   decider.input_removed(3)
   report(edit decider, [wind(4, 0h), gauge(5, -2h)], now: 4h)
-  expect ids_used(decider.run_at(4h)) == [1, 4, 5]
+  expect files(started(decider.decide(at(4h))).plan)
+    == [sea_state(1, -6h), wind(4, 0h), gauge(5, -2h)]
   expect decider.run_finished(2) is not none
 
   // A third would have newer readings than the second, but be strictly older than the first.
   decider.input_removed(4)
   decider.input_arrived(gauge(6, -90m), at(5h))
-  expect decider.orders_at(5h).is_empty()
+  expect decider.decide(at(5h)).orders.is_empty()
 }
 
 test "a failed run is tried again after a pause" {
   var decider = short_of_wind()
-  expect decider.orders_at(3h) == ["start 1"]
+  expect orders_in(decider.decide(at(3h))) == ["start 1 for 00:00"]
   decider.run_failed(1, at(3h + 2m))
   decider.run_failed(1, at(3h + 4m))
   decision = decider.decide(at(3h + 4m))
   expect decision.orders.is_empty() and decision.wake_at == at(3h + 7m)
-  expect decider.orders_at(3h + 7m) == ["start 2"]
+  expect orders_in(decider.decide(at(3h + 7m))) == ["start 2 for 00:00"]
   expect decider.run_finished(1) is none
 }
 
 test "a retry isn't promised for after the forecast has closed" {
   var decider = short_of_wind()
-  expect decider.orders_at(5h + 30m) == ["start 1"]
+  expect orders_in(decider.decide(at(5h + 30m))) == ["start 1 for 00:00"]
 
   var sooner = copy decider
   sooner.run_failed(1, at(5h + 55m - 1us))
@@ -293,72 +283,72 @@ test "a retry isn't promised for after the forecast has closed" {
 
   decider.run_failed(1, at(5h + 55m))
   expect decider.decide(at(5h + 55m)).outlooks[0].activity == :out_of_time
-  expect decider.orders_at(6h).is_empty()
+  expect decider.decide(at(6h)).orders.is_empty()
 }
 
 test "each period has its own pause" {
   var decider =
     decider_with([sea_state(1, -12h), wind(2, -6h)], Timetable { ..four_a_day(), open_for: 12h })
-  expect decider.orders_at(3h) == ["start 1", "start 2"]
+  expect orders_in(decider.decide(at(3h))) == ["start 1 for 18:00", "start 2 for 00:00"]
   decider.run_failed(1, at(3h + 1m))
   decider.run_failed(2, at(3h + 2m))
-  expect decider.orders_at(3h + 6m - 1us).is_empty()
-  expect decider.run_at(3h + 6m).plan.period.from == at(-6h)
-  expect decider.run_at(3h + 7m).plan.period.from == at(0h)
+  expect decider.decide(at(3h + 6m - 1us)).orders.is_empty()
+  expect started(decider.decide(at(3h + 6m))).plan.period.from == at(-6h)
+  expect started(decider.decide(at(3h + 7m))).plan.period.from == at(0h)
 }
 
 test "a failed rerun pauses too, even if better inputs come meanwhile" {
   var decider = short_of_wind()
-  expect decider.orders_at(3h) == ["start 1"]
+  expect orders_in(decider.decide(at(3h))) == ["start 1 for 00:00"]
   expect decider.run_finished(1) is not none
   decider.input_arrived(wind(5, -3h), at(4h))
-  expect decider.orders_at(4h) == ["start 2"]
+  expect orders_in(decider.decide(at(4h))) == ["start 2 for 00:00"]
 
   decider.run_failed(2, at(4h + 1m))
   decision = decider.decide(at(4h + 1m))
   expect decision.orders.is_empty() and decision.wake_at == at(4h + 6m)
   decider.input_arrived(wind(6, 0h), at(4h + 2m))
-  expect decider.orders_at(4h + 2m).is_empty()
-  expect decider.orders_at(4h + 6m) == ["start 3"]
+  expect decider.decide(at(4h + 2m)).orders.is_empty()
+  expect orders_in(decider.decide(at(4h + 6m))) == ["start 3 for 00:00"]
 }
 
 test "setting the clock back neither stretches a pause nor carries it past the last launch" {
   (set_back_to, retried) = each((2h + 58m, 3h), (3h + 1m, 3h + 6m))
   var decider = short_of_wind()
-  expect decider.orders_at(3h) == ["start 1"]
+  expect orders_in(decider.decide(at(3h))) == ["start 1 for 00:00"]
   decider.run_failed(1, at(each(3h + 30m, 24h * 365)))
   expect decider.decide(at(set_back_to)).wake_at == at(retried)
-  expect decider.orders_at(retried) == ["start 2"]
+  expect orders_in(decider.decide(at(retried))) == ["start 2 for 00:00"]
 }
 
 test "a stuck run is canceled, and replaced if its forecast is still open" {
   var decider = short_of_wind()
-  expect decider.orders_at(4h) == ["start 1"]
+  expect orders_in(decider.decide(at(4h))) == ["start 1 for 00:00"]
   expect decider.decide(at(5h)).wake_at == at(5h + 30m)
-  expect decider.orders_at(5h + 30m) == ["cancel 1: overran", "start 2"]
+  expect orders_in(decider.decide(at(5h + 30m))) == ["cancel 1: overran", "start 2 for 00:00"]
   expect decider.decide(at(6h)).wake_at == at(7h)
-  expect decider.orders_at(7h) == ["cancel 2: overran"]
+  expect orders_in(decider.decide(at(7h))) == ["cancel 2: overran"]
 }
 
 test "a stuck run that began while the clock was fast is still replaced in time" {
   var decider = decider_with([sea_state(1, -6h), wind(2, 0h), gauge(3, 0h), river(4, -12h)])
-  expect decider.orders_at(5h + 30m) == ["start 1"]
+  expect orders_in(decider.decide(at(5h + 30m))) == ["start 1 for 00:00"]
   expect decider.decide(at(30m)).wake_at == at(2h)
-  expect decider.orders_at(2h) == ["cancel 1: overran", "start 2"]
+  expect orders_in(decider.decide(at(2h))) == ["cancel 1: overran", "start 2 for 00:00"]
 }
 
 test "after a restart, a published forecast is only rerun for better inputs" {
   var decider = short_of_wind()
   decider.restore_published(at(0h), [sea_state(1, -6h), wind(9, 0h), wind(9, 0h)])
-  expect decider.orders_at(3h).is_empty()
+  expect decider.decide(at(3h)).orders.is_empty()
 
   decider.input_arrived(wind(9, 0h), at(3h))
-  expect decider.orders_at(3h) == ["start 1"]
+  expect orders_in(decider.decide(at(3h))) == ["start 1 for 00:00"]
 }
 
 test "a run with older inputs isn't published over a forecast that's restored late" {
   var decider = short_of_wind()
-  expect decider.orders_at(3h) == ["start 1"]
+  expect orders_in(decider.decide(at(3h))) == ["start 1 for 00:00"]
   decider.restore_published(at(0h), [sea_state(1, -6h), wind(9, 0h), gauge(3, 0h), river(4, -12h)])
   expect decider.run_finished(1) is none
 }
@@ -370,7 +360,7 @@ test "files are weighed against the edition that was restored last" {
     decider.restore_published(at(0h), [sea_state(1, -6h), wind(9, as_of)])
   }
 
-  expect decider.orders_at(3h).size == orders
+  expect decider.decide(at(3h)).orders.size == orders
 }
 
 test "every edition is protected, whatever order they're restored in" {
@@ -379,9 +369,9 @@ test "every edition is protected, whatever order they're restored in" {
     decider.restore_published(at(0h), [sea_state(1, -6h), wind(9, as_of)])
   }
 
-  expect decider.orders_at(3h).is_empty()
+  expect decider.decide(at(3h)).orders.is_empty()
   decider.request_rerun(at(0h), at(3h))
-  expect decider.orders_at(3h).is_empty()
+  expect decider.decide(at(3h)).orders.is_empty()
 }
 
 test "every edition that's restored is protected, even if the weights have changed" {
@@ -390,7 +380,7 @@ test "every edition that's restored is protected, even if the weights have chang
   var decider = decider_with([sea_state(1, -6h), wind(2, -1h), gauge(6, -90m)], sources: sources)
   decider.restore_published(at(0h), [sea_state(1, -6h), wind(2, -1h), gauge(3, -1h)])
   decider.restore_published(at(0h), [gauge(5, -2h), wind(4, 0h), sea_state(1, -6h)])
-  expect decider.orders_at(5h).is_empty()
+  expect decider.decide(at(5h)).orders.is_empty()
 }
 
 test "an earlier edition is only remembered if it has a newer input than the next" {
@@ -415,10 +405,10 @@ test "a published forecast is still protected once the span has been made longer
   longer = Timetable { ..four_a_day(), span_hours: 18 }
   var decider = decider_with([sea_state(3, -12h), wind(4, -12h, 48h)], longer)
   decider.restore_published(at(0h), [sea_state(1, -6h), wind(2, -6h, 18h)])
-  expect decider.orders_at(4h).is_empty()
+  expect decider.decide(at(4h)).orders.is_empty()
 
   decider.input_arrived(wind(5, 0h), at(4h))
-  expect decider.orders_at(4h) == ["start 1"]
+  expect orders_in(decider.decide(at(4h))) == ["start 1 for 00:00"]
 }
 
 test "a record that can't be of a published forecast is refused" {
@@ -432,17 +422,18 @@ test "a record that can't be of a published forecast is refused" {
   with_hole = [used[0], wind(8, 0h, 2h), wind(9, 3h, 4h)]
   expect decider.restore_published(at(0h), too_early) fails :incomplete
   expect decider.restore_published(at(0h), with_hole) fails :incomplete
-  expect decider.orders_at(3h) == ["start 1"]
+  expect orders_in(decider.decide(at(3h))) == ["start 1 for 00:00"]
 }
 
 test "runs are numbered from the first number up, so a report of an earlier one is ignored" {
   first: u32 = each(1, 1001, 1_799_366_400, u32.max_value())
   var decider = short_of_wind(first_run: first)
-  expect decider.run_at(3h).id == first
+  expect started(decider.decide(at(3h))).id == first
 
   decider.run_failed(first - 1, at(3h))
   expect decider.run_finished(first - 1) is none
-  expect decider.orders_at(4h + 30m) == ["cancel {first}: overran", "start {Int(first) + 1}"]
+  expect orders_in(decider.decide(at(4h + 30m)))
+    == ["cancel {first}: overran", "start {Int(first) + 1} for 00:00"]
 }
 
 test "numbering resumes from any number that leaves room to count on" (drawn: RunId) {
@@ -453,5 +444,5 @@ test "numbering resumes from any number that leaves room to count on" (drawn: Ru
   }
 
   var decider = short_of_wind(first_run: first)
-  expect decider.run_at(3h).id == first
+  expect started(decider.decide(at(3h))).id == first
 }

@@ -2,7 +2,7 @@
 
 import /helpers {
   activities, at, decider_with, finishes, orders_in, overlapping, overlapping_day,
-  published_at_midnight, sea_state_from, wind_alone, wind_arrives, wind_of,
+  published_at_midnight, sea_state_from, started, wind_alone, wind_arrives, wind_of,
 }
 import /timetable { Timetable }
 
@@ -78,8 +78,7 @@ test "a queued forecast gets the best files that there are when it starts" {
 
   _ = wind_arrives(edit decider, 7h, now: 8h + 40m)
   decider.set_computers(1)
-  [:start(run)] = decider.decide(at(8h + 45m)).orders else panic("expected just a start")
-  expect run.plan.picks.last()?.input == wind_of(7h)
+  expect started(decider.decide(at(8h + 45m))).plan.picks.last()?.input == wind_of(7h)
 }
 
 test "a run that would start over and is displaced is only displaced" {

@@ -2,20 +2,12 @@
 
 import random
 import /helpers {
-  at, corrected_wind, files, midnight, orders_in, overlapping, sea_state_from, span, starts_with,
-  wind_arrives, wind_of,
+  at, corrected_wind, files, midnight, orders_in, overlapping, retries, sea_state_from, span,
+  starts_with, wind_arrives, wind_of,
 }
 import /inputs { Input }
-import /orders { Decision, Run, RunId }
+import /orders { Run }
 import /surge { Decider }
-
-// Checks that a failure gets its whole pause and no more, and returns the decision at its end.
-fn retry(edit decider: Decider, run: RunId, failed: Duration) -> Decision {
-  decider.run_failed(run, at(failed))
-  pausing = decider.decide(at(failed))
-  expect pausing.orders.is_empty() and midnight(pausing) == :waiting(at(failed + 5m))
-  decider.decide(at(failed + 5m))
-}
 
 // Run 1 had wind of 23:00, and was given up for wind of 00:00. Runs 2 and 3 failed on that, and the
 // pause lasts until 01:52.
@@ -25,7 +17,7 @@ fn failed_twice() -> Decider {
   expect starts_with(decider.decide(at(1h)), 1, [wind_of(-1h)])
   expect orders_in(wind_arrives(edit decider, 0h, now: 1h + 40m))
     == ["cancel 1: better_inputs", "start 2 for 00:00"]
-  expect starts_with(retry(edit decider, 2, failed: 1h + 41m), 3, [wind_of(0h)])
+  expect starts_with(retries(edit decider, 2, failed: 1h + 41m), 3, [wind_of(0h)])
   decider.run_failed(3, at(1h + 47m))
   expect midnight(decider.decide(at(1h + 47m))) == :waiting(at(1h + 52m))
   decider
@@ -43,8 +35,8 @@ test "after two failures, the forecast is published from older wind, and then re
 test "if the older wind fails too, the two take turns" {
   var decider = failed_twice()
   expect starts_with(decider.decide(at(1h + 52m)), 4, [wind_of(-1h)])
-  expect starts_with(retry(edit decider, 4, failed: 1h + 53m), 5, [wind_of(0h)])
-  expect starts_with(retry(edit decider, 5, failed: 1h + 59m), 6, [wind_of(-1h)])
+  expect starts_with(retries(edit decider, 4, failed: 1h + 53m), 5, [wind_of(0h)])
+  expect starts_with(retries(edit decider, 5, failed: 1h + 59m), 6, [wind_of(-1h)])
 }
 
 test "a correction isn't set aside with the wind that failed" {
@@ -116,8 +108,8 @@ test "a rerun keeps its wind however often it fails" {
   var decider = failed_twice()
   decider.restore_published(at(0h), [sea_state_from(0h), wind_of(-6h)])
   expect starts_with(decider.decide(at(1h + 52m)), 4, [wind_of(0h)])
-  expect starts_with(retry(edit decider, 4, failed: 2h), 5, [wind_of(0h)])
-  expect starts_with(retry(edit decider, 5, failed: 2h + 10m), 6, [wind_of(0h)])
+  expect starts_with(retries(edit decider, 4, failed: 2h), 5, [wind_of(0h)])
+  expect starts_with(retries(edit decider, 5, failed: 2h + 10m), 6, [wind_of(0h)])
 }
 
 test "equally new wind files are set aside together" {
@@ -128,34 +120,34 @@ test "equally new wind files are set aside together" {
 
   var decider = overlapping([sea_state_from(0h), wind_of(-1h), halves[0], halves[1]])
   expect starts_with(decider.decide(at(0h)), 1, halves)
-  expect starts_with(retry(edit decider, 1, failed: 1m), 2, halves)
-  expect starts_with(retry(edit decider, 2, failed: 7m), 3, [wind_of(-1h)])
+  expect starts_with(retries(edit decider, 1, failed: 1m), 2, halves)
+  expect starts_with(retries(edit decider, 2, failed: 7m), 3, [wind_of(-1h)])
 }
 
 test "a displaced run doesn't count as a failure, even if it's reported as one" {
   var decider = overlapping([sea_state_from(0h), wind_of(-1h), wind_of(0h)])
   expect starts_with(decider.decide(at(0h)), 1, [wind_of(0h)])
-  expect starts_with(retry(edit decider, 1, failed: 1m), 2, [wind_of(0h)])
+  expect starts_with(retries(edit decider, 1, failed: 1m), 2, [wind_of(0h)])
   decider.set_computers(0)
   expect orders_in(decider.decide(at(10m))) == ["cancel 2: displaced"]
   decider.run_failed(2, at(10m))
 
   decider.set_computers(1)
   expect starts_with(decider.decide(at(11m)), 3, [wind_of(0h)])
-  expect starts_with(retry(edit decider, 3, failed: 12m), 4, [wind_of(-1h)])
+  expect starts_with(retries(edit decider, 3, failed: 12m), 4, [wind_of(-1h)])
 }
 
 test "after a restart, there's no pause and failures are counted from zero" {
   kept = [sea_state_from(0h), wind_of(-1h), wind_of(0h)]
   var decider = overlapping(kept)
   expect starts_with(decider.decide(at(0h)), 1, [wind_of(0h)])
-  expect starts_with(retry(edit decider, 1, failed: 1m), 2, [wind_of(0h)])
+  expect starts_with(retries(edit decider, 1, failed: 1m), 2, [wind_of(0h)])
   decider.run_failed(2, at(7m))
 
   decider = overlapping(kept, first_run: 10)
   expect starts_with(decider.decide(at(8m)), 10, [wind_of(0h)])
-  expect starts_with(retry(edit decider, 10, failed: 9m), 11, [wind_of(0h)])
-  expect starts_with(retry(edit decider, 11, failed: 15m), 12, [wind_of(-1h)])
+  expect starts_with(retries(edit decider, 10, failed: 9m), 11, [wind_of(0h)])
+  expect starts_with(retries(edit decider, 11, failed: 15m), 12, [wind_of(-1h)])
 }
 
 // The weather run of 00:00, in up to three files, which may leave some hours to older wind.

@@ -1,7 +1,7 @@
 // Shows that a request never brings in a forecast from strictly older inputs, and that nothing else
 // keeps a requested run from being published.
 
-import /helpers { at, coast, decider_with, gauge, orders_in, report, sea_state, span, wind }
+import /helpers { asks, at, coast, decider_with, gauge, orders_in, report, sea_state, span, wind }
 import /inputs { Input }
 import /needs { Sources }
 import /orders { Activity }
@@ -26,16 +26,15 @@ fn has_files(edit decider: Decider, files: [Input]) {
 
 fn activity(edit decider: Decider) -> Activity { decider.decide(at(4h)).outlooks[0].activity }
 
-fn asks(edit decider: Decider, files: [Input]) -> Activity {
+fn requested_with(edit decider: Decider, files: [Input]) -> Activity {
   has_files(edit decider, files)
-  decider.request_rerun(at(0h), at(4h))
-  activity(edit decider)
+  asks(edit decider, 4h).outlooks[0].activity
 }
 
 // The published edition now has much older wind than the first, but newer readings.
 fn traded_down() -> Decider {
   var decider = published()
-  expect asks(edit decider, [wind(4, -6h), gauge(5, 0h)]) == :running(1)
+  expect requested_with(edit decider, [wind(4, -6h), gauge(5, 0h)]) == :running(1)
   expect decider.run_finished(1) is some(publication)
     and publication.substitutes.any(substitute => substitute.used == wind(4, -6h))
   expect activity(edit decider) == :settled
@@ -44,7 +43,7 @@ fn traded_down() -> Decider {
 
 test "with only older wind left, a request waits for the correction" {
   var decider = published()
-  expect asks(edit decider, [wind(4, -6h), gauge(3, -1h)]) is :blocked(need)
+  expect requested_with(edit decider, [wind(4, -6h), gauge(3, -1h)]) is :blocked(need)
     and need.source is :wind
     and need.span == span(0h, 1h)
     and need.oldest_as_of == at(-1h)
@@ -56,14 +55,15 @@ test "with only older wind left, a request waits for the correction" {
 
 test "a request doesn't do without a station that the edition had" {
   var decider = published()
-  expect asks(edit decider, [wind(2, -1h)]) is :blocked(need) and need.source == :gauge(1)
+  expect requested_with(edit decider, [wind(2, -1h)]) is :blocked(need) and need.source == :gauge(1)
 }
 
 test "an older input blocks a request even if it weighs nothing" {
   var sources = coast()
   sources.sea_state.minutes_per_hour = 0
   var decider = published(sources)
-  expect asks(edit decider, [sea_state(4, -7h), wind(2, -1h), gauge(3, -1h)]) is :blocked(need)
+  expect requested_with(edit decider, [sea_state(4, -7h), wind(2, -1h), gauge(3, -1h)])
+      is :blocked(need)
     and need.source is :sea_state
 }
 
@@ -76,7 +76,7 @@ test "nothing strictly older than the first edition follows a worse one" {
   between = [wind(6, -2h), gauge(3, -1h)]
   has_files(edit decider, between)
   expect activity(edit decider) == :settled
-  expect asks(edit decider, between) is :blocked(need) and need.oldest_as_of == at(-1h)
+  expect requested_with(edit decider, between) is :blocked(need) and need.oldest_as_of == at(-1h)
 }
 
 test "new files are weighed against the edition that the public sees" {
@@ -89,7 +89,7 @@ test "new files are weighed against the edition that the public sees" {
 
 test "a run doesn't start over with files that couldn't be published" {
   var decider = published()
-  expect asks(edit decider, [wind(4, -6h), gauge(5, 0h)]) == :running(1)
+  expect requested_with(edit decider, [wind(4, -6h), gauge(5, 0h)]) == :running(1)
   has_files(edit decider, [wind(6, -2h), gauge(3, -1h)])
   expect decider.decide(at(4h)).orders.is_empty()
   expect decider.run_finished(1) is not none
@@ -106,13 +106,13 @@ test "a run that wouldn't be published anyway starts over as usual" {
 test "after a restart, a worse edition is protected too" {
   var decider = published()
   decider.restore_published(at(0h), [sea_state(1, -6h), wind(4, -6h), gauge(5, 0h)])
-  expect asks(edit decider, [wind(4, -6h), gauge(6, -30m)]) is :blocked(need)
+  expect requested_with(edit decider, [wind(4, -6h), gauge(6, -30m)]) is :blocked(need)
     and need.source == :gauge(1)
 }
 
 test "a requested run isn't published over a newer forecast that's restored late" {
   var decider = published()
-  expect asks(edit decider, [wind(2, -1h), gauge(3, -1h)]) == :running(1)
+  expect requested_with(edit decider, [wind(2, -1h), gauge(3, -1h)]) == :running(1)
   decider.restore_published(at(0h), [sea_state(1, -6h), wind(4, 0h), gauge(3, -1h)])
   expect decider.run_finished(1) is none
   expect activity(edit decider) == :settled
@@ -122,7 +122,7 @@ test "an edition's readings still count once `max_age` has been made too short f
   var sources = coast()
   sources.stations[0].max_age = 30m
   var decider = published(sources)
-  expect asks(edit decider, [wind(2, -1h), gauge(3, -1h)]) is :blocked(need)
+  expect requested_with(edit decider, [wind(2, -1h), gauge(3, -1h)]) is :blocked(need)
     and need.source == :gauge(1)
     and need.oldest_as_of == at(-30m)
 

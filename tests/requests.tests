@@ -2,18 +2,13 @@
 
 import random
 import /helpers {
-  activities, at, corrected_wind, files, finishes, is_settled, midnight, orders_in, overlapping,
-  published_at_midnight, sea_state, sea_state_from, sea_state_reaching, span, starts_with,
-  wind_arrives, wind_of,
+  activities, asks, at, corrected_wind, files, finishes, is_settled, midnight, orders_in,
+  overlapping, published_at_midnight, sea_state, sea_state_from, sea_state_reaching, span,
+  starts_with, wind_arrives, wind_of,
 }
 import /inputs { Input }
-import /orders { Decision, Run }
+import /orders { Run }
 import /surge { Decider }
-
-fn asks(edit decider: Decider, now: Duration) -> Decision {
-  decider.request_rerun(at(0h), at(now))
-  decider.decide(at(now))
-}
 
 test "a correction is run and published once that's requested" {
   var decider = published_at_midnight(none)

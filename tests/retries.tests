@@ -2,9 +2,8 @@
 // chance, at 03:15.
 
 import random
-import /helpers { at, coast, decider_with, four_a_day, sea_state, wind }
+import /helpers { at, coast, decider_with, four_a_day, retries, sea_state, started, waits, wind }
 import /needs { Sources }
-import /orders { RunId }
 import /surge { Decider }
 import /timetable { Timetable }
 
@@ -14,86 +13,64 @@ fn with_late_wind(retry_after: Duration = 5m, margin: Duration = 15m) -> Decider
   decider_with([sea_state(1, -6h), wind(2, -6h)], timetable, Sources { ..coast(), stations: [] })
 }
 
-// Returns the run that's started at this time, which has to be the only order.
-fn start_at(edit decider: Decider, time: Duration) -> RunId {
-  decision = decider.decide(at(time))
-  expect not decision.outlooks[0].is_overdue
-  [:start(run)] = decision.orders else panic("expected just a start")
-  run.id
-}
-
-// Checks that the forecast waits from `now` until `until`, and returns the run that starts then.
-fn wait_for_start(edit decider: Decider, now: Duration, until: Duration) -> RunId {
-  for time in [now, until - 1us] {
-    decision = decider.decide(at(time))
-    expect decision.orders.is_empty() and decision.wake_at == at(until)
-    expect decision.outlooks.map(outlook => outlook.activity) == [:waiting(at(until))]
-    expect not decision.outlooks[0].is_overdue
-  }
-
-  start_at(edit decider, until)
-}
-
-fn fail_and_retry(edit decider: Decider, run: RunId, failed: Duration, retried: Duration) -> RunId {
-  decider.run_failed(run, at(failed))
-  wait_for_start(edit decider, failed, retried)
-}
-
 test "a failure within the margin doesn't make the forecast late" {
   var decider = with_late_wind()
-  var run = wait_for_start(edit decider, now: 0h, until: 3h)
-  run = fail_and_retry(edit decider, run, failed: 3h + 12m, retried: 3h + 15m)
+  waits(edit decider, now: 0h, until: 3h)
+  var run = started(decider.decide(at(3h)))
+  run = started(retries(edit decider, run.id, failed: 3h + 12m, retried: 3h + 15m))
   expect not decider.decide(at(4h - 1us)).outlooks[0].is_overdue
-  expect decider.run_finished(run) is not none
+  expect decider.run_finished(run.id) is not none
   expect not decider.decide(at(4h)).outlooks[0].is_overdue
 }
 
 test "a pause that's longer than the margin ends at the last chance" {
   var decider = with_late_wind(retry_after: 30m)
-  run = start_at(edit decider, 3h)
-  _ = fail_and_retry(edit decider, run, failed: 3h + 1m, retried: 3h + 15m)
+  run = started(decider.decide(at(3h)))
+  _ = started(retries(edit decider, run.id, failed: 3h + 1m, retried: 3h + 15m))
 }
 
 test "of several pauses, only the one that would span the last chance is cut short" {
   var decider = with_late_wind()
-  var run = start_at(edit decider, 3h)
-  run = fail_and_retry(edit decider, run, failed: 3h + 5m, retried: 3h + 10m)
-  run = fail_and_retry(edit decider, run, failed: 3h + 11m, retried: 3h + 15m)
-  _ = fail_and_retry(edit decider, run, failed: 3h + 15m, retried: 3h + 20m)
+  var run = started(decider.decide(at(3h)))
+  run = started(retries(edit decider, run.id, failed: 3h + 5m, retried: 3h + 10m))
+  run = started(retries(edit decider, run.id, failed: 3h + 11m, retried: 3h + 15m))
+  _ = started(retries(edit decider, run.id, failed: 3h + 15m, retried: 3h + 20m))
 }
 
 test "a forecast is tried again at its last launch, and then at its last chance" {
   var decider = with_late_wind(retry_after: 30m)
   decider.input_arrived(wind(3, 0h), at(2h + 30m))
-  var run = start_at(edit decider, 2h + 30m)
-  run = fail_and_retry(edit decider, run, failed: 2h + 58m, retried: 3h)
-  _ = fail_and_retry(edit decider, run, failed: 3h, retried: 3h + 15m)
+  var run = started(decider.decide(at(2h + 30m)))
+  run = started(retries(edit decider, run.id, failed: 2h + 58m, retried: 3h))
+  _ = started(retries(edit decider, run.id, failed: 3h, retried: 3h + 15m))
 }
 
 test "with no margin, a failure at the last launch gets its whole pause" {
   var decider = with_late_wind(margin: 0s)
-  run = wait_for_start(edit decider, now: 0h, until: 3h + 15m)
-  _ = fail_and_retry(edit decider, run, failed: 3h + 15m, retried: 3h + 20m)
+  waits(edit decider, now: 0h, until: 3h + 15m)
+  run = started(decider.decide(at(3h + 15m)))
+  _ = started(retries(edit decider, run.id, failed: 3h + 15m, retried: 3h + 20m))
 }
 
 test "setting the clock back to before the last chance ends the pause there" {
   var decider = with_late_wind()
-  run = start_at(edit decider, 3h)
-  decider.run_failed(run, at(3h + 16m))
+  run = started(decider.decide(at(3h)))
+  decider.run_failed(run.id, at(3h + 16m))
   expect decider.decide(at(3h + 16m)).outlooks[0].activity == :waiting(at(3h + 21m))
-  _ = wait_for_start(edit decider, now: 3h + 12m, until: 3h + 15m)
+  waits(edit decider, now: 3h + 12m, until: 3h + 15m)
+  _ = started(decider.decide(at(3h + 15m)))
 }
 
 test "a failed rerun is tried again at the last chance too" {
   var decider = with_late_wind()
   decider.input_arrived(wind(3, -1h), at(1h))
-  run = start_at(edit decider, 1h)
-  expect decider.run_finished(run) is not none
+  run = started(decider.decide(at(1h)))
+  expect decider.run_finished(run.id) is not none
   expect decider.decide(at(1h + 45m)).outlooks[0].activity == :settled
 
   decider.input_arrived(wind(4, 0h), at(3h + 5m))
-  rerun = start_at(edit decider, 3h + 5m)
-  _ = fail_and_retry(edit decider, rerun, failed: 3h + 12m, retried: 3h + 15m)
+  rerun = started(decider.decide(at(3h + 5m)))
+  _ = started(retries(edit decider, rerun.id, failed: 3h + 12m, retried: 3h + 15m))
 }
 
 // Returns when runs are started, if each fails at once and the daemon only wakes when it's told to.

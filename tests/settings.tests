@@ -1,7 +1,7 @@
 // Tries the rules under settings that are drawn at random.
 
 import random
-import /helpers { at, coast, four_a_day, sea_state, span, wind }
+import /helpers { at, coast, four_a_day, record_of, sea_state, span, wind }
 import /inputs { Input, Source }
 import /needs { Sources, Station, Weighting }
 import /orders { Run }
@@ -69,7 +69,7 @@ test "whatever settings change in a restart, a replacement needs a newer input" 
   var before = any_decider(edit rng), after = any_decider(edit rng)
   edition = publish_at(edit before, 3h) else panic("it had files enough")
 
-  after.restore_published(at(0h), edition.picks.filter_map(pick => pick.input))
+  after.restore_published(at(0h), record_of(edition))
   if publish_at(edit after, 4h) is some(replacement) {
     expect replacement.picks.any(pick => is_newer(pick, edition))
   }
@@ -88,9 +88,7 @@ test "after a restart, files are worth a rerun just if they were before" (seed: 
     swap_files(edit after, lost, file)
 
     var restarted = copy after
-    for edition in editions {
-      restarted.restore_published(at(0h), edition.picks.filter_map(pick => pick.input))
-    }
+    for edition in editions { restarted.restore_published(at(0h), record_of(edition)) }
 
     rerun = publish_at(edit before, 4h)
     expect publish_at(edit restarted, 4h) == rerun
@@ -144,7 +142,7 @@ test "whatever settings change in a restart, a request brings in nothing older" 
 
   // The twin has the same settings and files, so only a change in `max_age` sets it apart.
   var after = if each(true, false) { any_decider(edit rng) } else { any_decider(edit twin, 0h) }
-  after.restore_published(at(0h), edition.picks.filter_map(pick => pick.input))
+  after.restore_published(at(0h), record_of(edition))
   after.request_rerun(at(0h), at(4h))
   if publish_at(edit after, 4h) is some(replacement) {
     expect replacement.picks.any(pick => is_newer(pick, edition))

@@ -1,6 +1,7 @@
 // Checks the library's answers against the daemon's ledger, and what's expected from that.
 
 import ./expected
+import /helpers { record_of }
 import ./ledger { Ledger }
 import ./model { choices, covers, has_a_newer_input, is_enough }
 import /orders { Cancellation, Decision, Order, Outlook, Publication, Run }
@@ -46,7 +47,7 @@ pub fn check_order(ledger: Ledger, order: Order) {
 
 fn check_start(ledger: Ledger, run: Run) {
   start = run.starting_hour()
-  used = run.plan.picks.filter_map(pick => pick.input)
+  used = record_of(run.plan)
   expect used.all(file => ledger.files.has(file)) and is_enough(used, start)
   expect choices(run.plan) == expected.choose(ledger, start)
   expect run.plan.period.to == start + 1h * span_hours

@@ -4,7 +4,7 @@ import random
 import ./checks { check_order, check_orders, check_outcome, check_publication, check_sleep }
 import ./coverage { Coverage }
 import ./expected
-import /helpers { at, decider_with }
+import /helpers { at, decider_with, record_of }
 import /inputs { Input, Source, Span }
 import ./ledger { Ledger }
 import /orders { Decision, Run, RunId }
@@ -159,7 +159,7 @@ fn Daemon.count_computers(edit self) {
 fn Daemon.restart(edit self) {
   @decider = decider_with([], @ledger.pace.timetable(), sources(), @ledger.next_run)
   for edition in @ledger.editions {
-    @decider.restore_published(edition.period.from, edition.picks.filter_map(pick => pick.input))
+    @decider.restore_published(edition.starting_hour(), record_of(edition))
   }
 
   // If the clock was set back, the newest files are refused.

@@ -1,5 +1,6 @@
 // Works out the right answer from the daemon's ledger. It never asks the decider.
 
+import /helpers { record_of }
 import /inputs { Input }
 import ./ledger { Ledger, pause_end }
 import ./model { Choice, choices, covers, has_a_newer_input, is_enough }
@@ -146,7 +147,7 @@ pub fn choose(ledger: Ledger, start: Moment) -> List<Choice> {
 fn wind_set_aside(ledger: Ledger, start: Moment) -> List<Input> {
   failed = ledger.failed_plans.get(start) else return []
   if failed.size % 2 == 1 { return [] }
-  used = failed[failed.size - 1].picks.filter_map(pick => pick.input)
+  used = record_of(failed[failed.size - 1])
   winds = used.filter(file => file.source is :wind)
   winds.filter(file => winds.all(other => other.as_of <= file.as_of))
 }
