@@ -134,4 +134,4 @@ The rules:
 - Just which settings and records are refused.
 - The C interface, by a caller that runs a year of forecasts, with no limit and on one computer, and checks for leaks.
 
-Besides examples, the tests have a daemon that meets random arrivals, losses, failures, restarts, clock changes, requests and shortages of computers. It compares every order, outlook and wake-up time with plain models of the [weights](tests/daemon/model.tests) and the [queue](tests/daemon/rota.tests), for forecasts that are one, three or six hours apart and one set of weights. Other tests draw at random the [settings](tests/settings.tests), the [spans and weights](tests/gains.tests), [wind that crashes the model](tests/crashes.tests), [corrections](tests/requests.tests), and [pairs of forecasts](tests/next.tests) of which one needs the other's sea state. [Some](tests/retries.tests) follow a model that always fails, with random pauses and margins.
+Besides examples, the tests have a daemon that meets random arrivals, losses, failures, restarts, clock changes, requests and shortages of computers. It compares every order, outlook and wake-up time with plain models of the [weights](tests/daemon/model.tests) and the [queue](tests/daemon/rota.tests), for forecasts that are one, three or six hours apart and one set of weights. Other tests draw at random the [settings](tests/restarts.tests), the [spans and weights](tests/gains.tests), [wind that crashes the model](tests/crashes.tests), [corrections](tests/requests.tests), and [pairs of forecasts](tests/next.tests) of which one needs the other's sea state. [Some](tests/pauses.tests) follow a model that always fails, with random pauses and margins.

@@ -1,3 +1,7 @@
+// Follows a forecast's ordinary course: waiting, starting, starting over, publishing and reruns.
+// Pauses, restarts, requests, computers and the other topics each have a file in tests/.
+
+import random
 import ./helpers {
   at, coast, decider_with, files, four_a_day, gauge, orders_in, report, river, sea_state,
   short_of_wind, span, started, wind,
@@ -225,6 +229,32 @@ test "a stream of new wind doesn't make a rerun start over again and again" {
   expect decider.run_finished(4) is not none
 }
 
+test "however often newer wind comes, a rerun is out within three runs' time" (seed: u64) {
+  var rng = random.new(seed), sources = Sources { ..coast(), stations: [] }
+  sources.wind.minutes_per_hour = u16(10 + rng.below(300))
+  minutes_apart = 1 + rng.below(60)
+  timetable = Timetable { ..four_a_day(), run_time: 5m + 1m * rng.below(60) }
+
+  var decider = Decider.new(timetable, sources, 1), latest: Run? = none
+  decider.restore_published(at(0h), [sea_state(0, -6h), wind(1, -12h)])
+  decider.input_arrived(sea_state(0, -6h), at(0h))
+  for minute in 0..timetable.run_time * 3 / 1m {
+    now = at(1m * minute)
+    if latest is some(run) and now == run.began + timetable.run_time {
+      expect decider.run_finished(run.id) is not none
+      return
+    }
+
+    if minute % minutes_apart == 0 {
+      decider.input_arrived(wind(u64(2 + minute), 1m * minute - 6h), now)
+    }
+
+    if decider.decide(now).orders.last() is some(:start(run)) { latest = run }
+  }
+
+  panic("no rerun was left to finish")
+}
+
 test "nothing is given up for better wind once the sea state is gone" {
   var decider = short_of_wind()
   expect orders_in(decider.decide(at(3h))) == ["start 1 for 00:00"]
@@ -262,127 +292,6 @@ test "trading one input for another never leads back to before the first edition
   expect decider.decide(at(5h)).orders.is_empty()
 }
 
-test "a failed run is tried again after a pause" {
-  var decider = short_of_wind()
-  expect orders_in(decider.decide(at(3h))) == ["start 1 for 00:00"]
-  decider.run_failed(1, at(3h + 2m))
-  decider.run_failed(1, at(3h + 4m))
-  decision = decider.decide(at(3h + 4m))
-  expect decision.orders.is_empty() and decision.wake_at == at(3h + 7m)
-  expect orders_in(decider.decide(at(3h + 7m))) == ["start 2 for 00:00"]
-  expect decider.run_finished(1) is none
-}
-
-test "a retry isn't promised for after the forecast has closed" {
-  var decider = short_of_wind()
-  expect orders_in(decider.decide(at(5h + 30m))) == ["start 1 for 00:00"]
-
-  var sooner = copy decider
-  sooner.run_failed(1, at(5h + 55m - 1us))
-  expect sooner.decide(at(5h + 55m)).outlooks[0].activity == :waiting(at(6h - 1us))
-
-  decider.run_failed(1, at(5h + 55m))
-  expect decider.decide(at(5h + 55m)).outlooks[0].activity == :out_of_time
-  expect decider.decide(at(6h)).orders.is_empty()
-}
-
-test "each period has its own pause" {
-  var decider =
-    decider_with([sea_state(1, -12h), wind(2, -6h)], Timetable { ..four_a_day(), open_for: 12h })
-  expect orders_in(decider.decide(at(3h))) == ["start 1 for 18:00", "start 2 for 00:00"]
-  decider.run_failed(1, at(3h + 1m))
-  decider.run_failed(2, at(3h + 2m))
-  expect decider.decide(at(3h + 6m - 1us)).orders.is_empty()
-  expect started(decider.decide(at(3h + 6m))).plan.period.from == at(-6h)
-  expect started(decider.decide(at(3h + 7m))).plan.period.from == at(0h)
-}
-
-test "a failed rerun pauses too, even if better inputs come meanwhile" {
-  var decider = short_of_wind()
-  expect orders_in(decider.decide(at(3h))) == ["start 1 for 00:00"]
-  expect decider.run_finished(1) is not none
-  decider.input_arrived(wind(5, -3h), at(4h))
-  expect orders_in(decider.decide(at(4h))) == ["start 2 for 00:00"]
-
-  decider.run_failed(2, at(4h + 1m))
-  decision = decider.decide(at(4h + 1m))
-  expect decision.orders.is_empty() and decision.wake_at == at(4h + 6m)
-  decider.input_arrived(wind(6, 0h), at(4h + 2m))
-  expect decider.decide(at(4h + 2m)).orders.is_empty()
-  expect orders_in(decider.decide(at(4h + 6m))) == ["start 3 for 00:00"]
-}
-
-test "setting the clock back neither stretches a pause nor carries it past the last launch" {
-  (set_back_to, retried) = each((2h + 58m, 3h), (3h + 1m, 3h + 6m))
-  var decider = short_of_wind()
-  expect orders_in(decider.decide(at(3h))) == ["start 1 for 00:00"]
-  decider.run_failed(1, at(each(3h + 30m, 24h * 365)))
-  expect decider.decide(at(set_back_to)).wake_at == at(retried)
-  expect orders_in(decider.decide(at(retried))) == ["start 2 for 00:00"]
-}
-
-test "a stuck run is canceled, and replaced if its forecast is still open" {
-  var decider = short_of_wind()
-  expect orders_in(decider.decide(at(4h))) == ["start 1 for 00:00"]
-  expect decider.decide(at(5h)).wake_at == at(5h + 30m)
-  expect orders_in(decider.decide(at(5h + 30m))) == ["cancel 1: overran", "start 2 for 00:00"]
-  expect decider.decide(at(6h)).wake_at == at(7h)
-  expect orders_in(decider.decide(at(7h))) == ["cancel 2: overran"]
-}
-
-test "a stuck run that began while the clock was fast is still replaced in time" {
-  var decider = decider_with([sea_state(1, -6h), wind(2, 0h), gauge(3, 0h), river(4, -12h)])
-  expect orders_in(decider.decide(at(5h + 30m))) == ["start 1 for 00:00"]
-  expect decider.decide(at(30m)).wake_at == at(2h)
-  expect orders_in(decider.decide(at(2h))) == ["cancel 1: overran", "start 2 for 00:00"]
-}
-
-test "after a restart, a published forecast is only rerun for better inputs" {
-  var decider = short_of_wind()
-  decider.restore_published(at(0h), [sea_state(1, -6h), wind(9, 0h), wind(9, 0h)])
-  expect decider.decide(at(3h)).orders.is_empty()
-
-  decider.input_arrived(wind(9, 0h), at(3h))
-  expect orders_in(decider.decide(at(3h))) == ["start 1 for 00:00"]
-}
-
-test "a run with older inputs isn't published over a forecast that's restored late" {
-  var decider = short_of_wind()
-  expect orders_in(decider.decide(at(3h))) == ["start 1 for 00:00"]
-  decider.restore_published(at(0h), [sea_state(1, -6h), wind(9, 0h), gauge(3, 0h), river(4, -12h)])
-  expect decider.run_finished(1) is none
-}
-
-test "files are weighed against the edition that was restored last" {
-  (winds, orders) = each(([-12h, 0h], 0), ([0h, -12h], 1))
-  var decider = short_of_wind()
-  for as_of in winds {
-    decider.restore_published(at(0h), [sea_state(1, -6h), wind(9, as_of)])
-  }
-
-  expect decider.decide(at(3h)).orders.size == orders
-}
-
-test "every edition is protected, whatever order they're restored in" {
-  var decider = decider_with([sea_state(1, -6h), wind(2, -6h)])
-  for as_of in each([-12h, 0h], [0h, -12h]) {
-    decider.restore_published(at(0h), [sea_state(1, -6h), wind(9, as_of)])
-  }
-
-  expect decider.decide(at(3h)).orders.is_empty()
-  decider.request_rerun(at(0h), at(3h))
-  expect decider.decide(at(3h)).orders.is_empty()
-}
-
-test "every edition that's restored is protected, even if the weights have changed" {
-  var sources = coast()
-  sources.stations[0].weighting.minutes_per_hour = each(10, 600)
-  var decider = decider_with([sea_state(1, -6h), wind(2, -1h), gauge(6, -90m)], sources: sources)
-  decider.restore_published(at(0h), [sea_state(1, -6h), wind(2, -1h), gauge(3, -1h)])
-  decider.restore_published(at(0h), [gauge(5, -2h), wind(4, 0h), sea_state(1, -6h)])
-  expect decider.decide(at(5h)).orders.is_empty()
-}
-
 test "an earlier edition is only remembered if it has a newer input than the next" {
   traded = [sea_state(1, -6h), wind(2, -1h), gauge(3, -1h)]
   outdone = [sea_state(1, -6h), wind(2, -1h), gauge(5, -2h)]
@@ -401,48 +310,18 @@ test "an earlier edition is only remembered if it has a newer input than the nex
     and need.source == :gauge(1)
 }
 
-test "a published forecast is still protected once the span has been made longer" {
-  longer = Timetable { ..four_a_day(), span_hours: 18 }
-  var decider = decider_with([sea_state(3, -12h), wind(4, -12h, 48h)], longer)
-  decider.restore_published(at(0h), [sea_state(1, -6h), wind(2, -6h, 18h)])
-  expect decider.decide(at(4h)).orders.is_empty()
-
-  decider.input_arrived(wind(5, 0h), at(4h))
-  expect orders_in(decider.decide(at(4h))) == ["start 1 for 00:00"]
-}
-
-test "a record that can't be of a published forecast is refused" {
+test "a stuck run is canceled, and replaced if its forecast is still open" {
   var decider = short_of_wind()
-  used = [sea_state(1, -6h), wind(9, 0h)]
-  expect decider.restore_published(at(1h), used) fails :not_a_starting_hour
-  expect decider.restore_published(at(0h), used[..1]) fails :incomplete
-  expect decider.restore_published(at(0h), used[1..]) fails :incomplete
-
-  too_early = [used[0], wind(9, -6h, 7h - 1us)]
-  with_hole = [used[0], wind(8, 0h, 2h), wind(9, 3h, 4h)]
-  expect decider.restore_published(at(0h), too_early) fails :incomplete
-  expect decider.restore_published(at(0h), with_hole) fails :incomplete
-  expect orders_in(decider.decide(at(3h))) == ["start 1 for 00:00"]
+  expect orders_in(decider.decide(at(4h))) == ["start 1 for 00:00"]
+  expect decider.decide(at(5h)).wake_at == at(5h + 30m)
+  expect orders_in(decider.decide(at(5h + 30m))) == ["cancel 1: overran", "start 2 for 00:00"]
+  expect decider.decide(at(6h)).wake_at == at(7h)
+  expect orders_in(decider.decide(at(7h))) == ["cancel 2: overran"]
 }
 
-test "runs are numbered from the first number up, so a report of an earlier one is ignored" {
-  first: u32 = each(1, 1001, 1_799_366_400, u32.max_value())
-  var decider = short_of_wind(first_run: first)
-  expect started(decider.decide(at(3h))).id == first
-
-  decider.run_failed(first - 1, at(3h))
-  expect decider.run_finished(first - 1) is none
-  expect orders_in(decider.decide(at(4h + 30m)))
-    == ["cancel {first}: overran", "start {Int(first) + 1} for 00:00"]
-}
-
-test "numbering resumes from any number that leaves room to count on" (drawn: RunId) {
-  first: RunId = each(drawn, 1 << 63, (1 << 63) + 1)
-  if first > 1 << 63 {
-    expect Decider.new(four_a_day(), coast(), first) fails :first_run_too_high
-    return
-  }
-
-  var decider = short_of_wind(first_run: first)
-  expect started(decider.decide(at(3h))).id == first
+test "a stuck run that began while the clock was fast is still replaced in time" {
+  var decider = decider_with([sea_state(1, -6h), wind(2, 0h), gauge(3, 0h), river(4, -12h)])
+  expect orders_in(decider.decide(at(5h + 30m))) == ["start 1 for 00:00"]
+  expect decider.decide(at(30m)).wake_at == at(2h)
+  expect orders_in(decider.decide(at(2h))) == ["cancel 1: overran", "start 2 for 00:00"]
 }

@@ -137,19 +137,6 @@ test "a displaced run doesn't count as a failure, even if it's reported as one" 
   expect starts_with(retries(edit decider, 3, failed: 12m), 4, [wind_of(-1h)])
 }
 
-test "after a restart, there's no pause and failures are counted from zero" {
-  kept = [sea_state_from(0h), wind_of(-1h), wind_of(0h)]
-  var decider = overlapping(kept)
-  expect starts_with(decider.decide(at(0h)), 1, [wind_of(0h)])
-  expect starts_with(retries(edit decider, 1, failed: 1m), 2, [wind_of(0h)])
-  decider.run_failed(2, at(7m))
-
-  decider = overlapping(kept, first_run: 10)
-  expect starts_with(decider.decide(at(8m)), 10, [wind_of(0h)])
-  expect starts_with(retries(edit decider, 10, failed: 9m), 11, [wind_of(0h)])
-  expect starts_with(retries(edit decider, 11, failed: 15m), 12, [wind_of(-1h)])
-}
-
 // The weather run of 00:00, in up to three files, which may leave some hours to older wind.
 fn any_bad_wind(edit rng: random.Rng) -> List<Input> {
   var pieces = List<Input>(), from = 1h * rng.below(12)

@@ -1,7 +1,7 @@
 // Shows that a request never brings in a forecast from strictly older inputs, and that nothing else
 // keeps a requested run from being published.
 
-import /helpers { asks, at, coast, decider_with, gauge, orders_in, report, sea_state, span, wind }
+import /helpers { asks, at, coast, decider_with, gauge, report, sea_state, span, wind }
 import /inputs { Input }
 import /needs { Sources }
 import /orders { Activity }
@@ -93,39 +93,4 @@ test "a run doesn't start over with files that couldn't be published" {
   has_files(edit decider, [wind(6, -2h), gauge(3, -1h)])
   expect decider.decide(at(4h)).orders.is_empty()
   expect decider.run_finished(1) is not none
-}
-
-test "a run that wouldn't be published anyway starts over as usual" {
-  var decider = decider_with([sea_state(1, -6h), wind(2, -6h)])
-  expect activity(edit decider) == :running(1)
-  decider.restore_published(at(0h), [sea_state(1, -6h), wind(3, 0h)])
-  decider.input_arrived(wind(4, -3h), at(4h))
-  expect orders_in(decider.decide(at(4h))) == ["cancel 1: better_inputs", "start 2 for 00:00"]
-}
-
-test "after a restart, a worse edition is protected too" {
-  var decider = published()
-  decider.restore_published(at(0h), [sea_state(1, -6h), wind(4, -6h), gauge(5, 0h)])
-  expect requested_with(edit decider, [wind(4, -6h), gauge(6, -30m)]) is :blocked(need)
-    and need.source == :gauge(1)
-}
-
-test "a requested run isn't published over a newer forecast that's restored late" {
-  var decider = published()
-  expect requested_with(edit decider, [wind(2, -1h), gauge(3, -1h)]) == :running(1)
-  decider.restore_published(at(0h), [sea_state(1, -6h), wind(4, 0h), gauge(3, -1h)])
-  expect decider.run_finished(1) is none
-  expect activity(edit decider) == :settled
-}
-
-test "an edition's readings still count once `max_age` has been made too short for them" {
-  var sources = coast()
-  sources.stations[0].max_age = 30m
-  var decider = published(sources)
-  expect requested_with(edit decider, [wind(2, -1h), gauge(3, -1h)]) is :blocked(need)
-    and need.source == :gauge(1)
-    and need.oldest_as_of == at(-30m)
-
-  decider.input_arrived(gauge(4, -30m), at(4h))
-  expect activity(edit decider) == :running(1)
 }

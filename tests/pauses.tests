@@ -1,11 +1,73 @@
-// Follows the midnight forecast through failures around its last launch, at 03:00, and its last
-// chance, at 03:15.
+// Follows the pause after a failed run. The midnight forecast's last launch is at 03:00, and its
+// last chance is at 03:15.
 
 import random
-import /helpers { at, coast, decider_with, four_a_day, retries, sea_state, started, waits, wind }
+import /helpers {
+  at, coast, decider_with, four_a_day, orders_in, retries, sea_state, short_of_wind, started, waits,
+  wind,
+}
 import /needs { Sources }
 import /surge { Decider }
 import /timetable { Timetable }
+
+test "a failed run is tried again after a pause" {
+  var decider = short_of_wind()
+  expect orders_in(decider.decide(at(3h))) == ["start 1 for 00:00"]
+  decider.run_failed(1, at(3h + 2m))
+  decider.run_failed(1, at(3h + 4m))
+  decision = decider.decide(at(3h + 4m))
+  expect decision.orders.is_empty() and decision.wake_at == at(3h + 7m)
+  expect orders_in(decider.decide(at(3h + 7m))) == ["start 2 for 00:00"]
+  expect decider.run_finished(1) is none
+}
+
+test "a retry isn't promised for after the forecast has closed" {
+  var decider = short_of_wind()
+  expect orders_in(decider.decide(at(5h + 30m))) == ["start 1 for 00:00"]
+
+  var sooner = copy decider
+  sooner.run_failed(1, at(5h + 55m - 1us))
+  expect sooner.decide(at(5h + 55m)).outlooks[0].activity == :waiting(at(6h - 1us))
+
+  decider.run_failed(1, at(5h + 55m))
+  expect decider.decide(at(5h + 55m)).outlooks[0].activity == :out_of_time
+  expect decider.decide(at(6h)).orders.is_empty()
+}
+
+test "each period has its own pause" {
+  var decider =
+    decider_with([sea_state(1, -12h), wind(2, -6h)], Timetable { ..four_a_day(), open_for: 12h })
+  expect orders_in(decider.decide(at(3h))) == ["start 1 for 18:00", "start 2 for 00:00"]
+  decider.run_failed(1, at(3h + 1m))
+  decider.run_failed(2, at(3h + 2m))
+  expect decider.decide(at(3h + 6m - 1us)).orders.is_empty()
+  expect started(decider.decide(at(3h + 6m))).plan.period.from == at(-6h)
+  expect started(decider.decide(at(3h + 7m))).plan.period.from == at(0h)
+}
+
+test "a failed rerun pauses too, even if better inputs come meanwhile" {
+  var decider = short_of_wind()
+  expect orders_in(decider.decide(at(3h))) == ["start 1 for 00:00"]
+  expect decider.run_finished(1) is not none
+  decider.input_arrived(wind(5, -3h), at(4h))
+  expect orders_in(decider.decide(at(4h))) == ["start 2 for 00:00"]
+
+  decider.run_failed(2, at(4h + 1m))
+  decision = decider.decide(at(4h + 1m))
+  expect decision.orders.is_empty() and decision.wake_at == at(4h + 6m)
+  decider.input_arrived(wind(6, 0h), at(4h + 2m))
+  expect decider.decide(at(4h + 2m)).orders.is_empty()
+  expect orders_in(decider.decide(at(4h + 6m))) == ["start 3 for 00:00"]
+}
+
+test "setting the clock back neither stretches a pause nor carries it past the last launch" {
+  (set_back_to, retried) = each((2h + 58m, 3h), (3h + 1m, 3h + 6m))
+  var decider = short_of_wind()
+  expect orders_in(decider.decide(at(3h))) == ["start 1 for 00:00"]
+  decider.run_failed(1, at(each(3h + 30m, 24h * 365)))
+  expect decider.decide(at(set_back_to)).wake_at == at(retried)
+  expect orders_in(decider.decide(at(retried))) == ["start 2 for 00:00"]
+}
 
 // Its wind is six hours old, so it waits until its last launch.
 fn with_late_wind(retry_after: Duration = 5m, margin: Duration = 15m) -> Decider {
