@@ -15,7 +15,7 @@ fn Decider.would_publish(self, run: Run) -> Bool {
 
 fn Decider.is_improvement(self, plan: Plan) -> Bool {
   current = @published.get(plan.starting_hour()) else return true
-  plan.is_better_than(current)
+  @scale().is_better(plan, current)
 }
 
 // Makes this the edition that the public sees.
@@ -30,7 +30,7 @@ fn Decider.publish(edit self, plan: Plan) {
   claim if (old self).has_best_editions() {
     @has_best_editions()
       or ((old @published).get(plan.starting_hour()) is some(last)
-        and last.staleness() < plan.staleness())
+        and @scale().staleness(last) < @scale().staleness(plan))
   }
 
   start = plan.starting_hour()
@@ -71,7 +71,8 @@ fn Decider.shortfall(self, plan: Plan) -> Need? {
 
 proof fn same_ages_same_bearing(decider: Decider, before: Decider, plan: Plan, edition: Plan) {
   require decider.has_added_edition(before, plan), plan.starting_hour() == edition.starting_hour()
-  require plan.staleness() == edition.staleness(), rules.has_same_ages(plan, edition)
+  require decider.scale().staleness(plan) == decider.scale().staleness(edition),
+    rules.has_same_ages(plan, edition)
 
   claim decider.has_added_edition(before, edition)
 
@@ -89,9 +90,11 @@ proof fn weights_decide_until_asked(decider: Decider, plan: Plan) {
 
   // It's no better than the edition that it's older than, and that's no better than the published.
   prove every edition: Plan {
-    if rules.is_strictly_older(plan, edition) { plan.staleness() >= edition.staleness() }
+    if rules.is_strictly_older(plan, edition) {
+      decider.scale().staleness(plan) >= decider.scale().staleness(edition)
+    }
   } by {
-    plans.older_plan_is_no_less_stale(plan, edition)
+    costs.older_plan_is_no_less_stale(decider.scale(), plan, edition)
   }
 }
 

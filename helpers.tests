@@ -3,7 +3,7 @@
 import ./inputs { Input, InputId, Span }
 import ./needs { Sources, Station, Weighting }
 import ./orders { Activity, Decision, Run, RunId }
-import ./plans { Plan }
+import ./plans { Plan, best_plan }
 import ./surge { Decider }
 import ./timetable { Timetable }
 
@@ -93,6 +93,9 @@ pub fn gauge(id: InputId, as_of: Duration) -> Input {
 pub fn river(id: InputId, as_of: Duration) -> Input {
   Input { ..gauge(id, as_of), source: :river(1) }
 }
+
+// The best plan for the midnight forecast.
+pub fn plan_from(files: [Input]) -> Plan { best_plan(four_a_day(), coast(), at(0h), files) }
 
 // Deciders.
 

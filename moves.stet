@@ -167,7 +167,7 @@ fn Decider.reason_not_to_start(self, plan: Plan, now: Moment) -> Activity? {
   var launch_at = @retry_at.get(start) else now
   if @published.get(start) is some(current) {
     is_requested = @requests.any(request => request.start == start)
-    if not is_requested and not policy.is_worth_rerun(@timetable, plan.gain_over(current)) {
+    if not is_requested and not policy.is_worth_rerun(@timetable, @scale().gain(plan, current)) {
       return :settled
     }
 
@@ -176,7 +176,8 @@ fn Decider.reason_not_to_start(self, plan: Plan, now: Moment) -> Activity? {
     }
   } else {
     if plan.unmet_need() is some(need) { return :blocked(need) }
-    launch_at = max(launch_at, policy.launch_time(start, plan.patience(), @cutoff(start)))
+    patience = @scale().patience(plan)
+    launch_at = max(launch_at, policy.launch_time(start, patience, @cutoff(start)))
   }
 
   if now >= launch_at { return none }
@@ -192,7 +193,7 @@ fn Decider.should_start_over(self, run: Run, plan: Plan, now: Moment) -> Bool {
   cutoff = @cutoff(start)
   plan.unmet_need() is none
     and policy.has_time_to_start_over(@timetable, cutoff, now, @published.has(start), run.discarded)
-    and policy.is_worth_starting_over(plan.gain_over(run.plan), now - run.began)
+    and policy.is_worth_starting_over(@timetable, @scale().gain(plan, run.plan), now - run.began)
     // A run that would be published isn't given up for one that couldn't be.
     and not (@shortfall(plan) is not none and @would_publish(run))
     // Nor is one that does without the suspects given up for them, even if its own wind has gone.

@@ -1,4 +1,4 @@
-// Says what a forecast needs, which inputs will do, and what their age costs.
+// Says what a forecast needs, and which inputs will do.
 
 import ./inputs { Input, Source, Span }
 import ./rules
@@ -60,6 +60,7 @@ pub fn Sources.has(self, source: Source) -> Bool {
   source is :sea_state | :wind or @stations.any(station => station.source == source)
 }
 
+// How many needs share a source's weight.
 pub type Shares = u16 where it >= 1
 
 // One place in a run that an input fills: the sea state, an hour of wind, or a station.
@@ -198,28 +199,3 @@ pub fn Need.newest(self, inputs: [Input]) -> Input? {
 
   newest
 }
-
-// An amount of time, in parts of a microsecond that are small enough for nothing to be rounded.
-// It's wider than a Duration, which would cut off a huge age once it's weighed, and so make old and
-// new inputs tie.
-pub type Cost = i128 where -max_cost <= it <= max_cost
-pub const max_cost: i128 = 1 << 92
-
-// Returns how much time it would be worth to have an input of the normal age in place of this one.
-// That's negative for wind that's newer than normal. A microsecond has `60 * span_hours` parts.
-pub fn Need.cost(self, input: Input?, span_hours: Shares) -> Cost {
-  extra_age = @wanted_as_of - @counted_as_of(input)
-  i128(extra_age.micros()) * @minutes_per_hour * (span_hours / @shares)
-}
-
-fn Need.counted_as_of(self, input: Input?) -> Moment {
-  // Doing without an input is as bad as using the oldest that's allowed.
-  oldest = @oldest_as_of else earliest_moment
-  as_of = max(input?.as_of else oldest, oldest)
-
-  // Newer wind is always better. Other sources only set the scene for the starting hour, and if
-  // later readings counted, a steady stream of them would rerun the forecast again and again.
-  if @source is :wind { as_of } else { min(as_of, @span.from) }
-}
-
-const earliest_moment = Moment.epoch() - 1us * (1 << 59)

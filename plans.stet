@@ -1,7 +1,7 @@
 // Chooses the inputs of a run.
 
 import ./inputs { Input, Source, Span }
-import ./needs { Need, Shares, Sources, max_cost, max_needs }
+import ./needs { Need, Sources, max_needs }
 import ./rules
 import ./timetable { Timetable }
 
@@ -90,7 +90,7 @@ pub fn Plan.newest_wind(self) -> List<Input> {
   files
 }
 
-fn Pick.is_substitute(self) -> Bool {
+pub fn Pick.is_substitute(self) -> Bool {
   input = @input else return true
   input.as_of < @need.wanted_as_of
 }
@@ -107,67 +107,6 @@ pub fn Plan.substitutes(self) -> List<Substitute> {
   }
 
   substitutes
-}
-
-// The wind has a share for each hour, and comes after the sea state.
-pub fn Plan.span_hours(self) -> Shares { @picks.get(1)?.need.shares else 1 }
-
-// Costs are counted in this many parts of a microsecond.
-pub fn Plan.parts_per_micro(self) -> Parts { 60 * Int(@span_hours()) }
-
-// Returns the ages of all the inputs as one cost. Less is better.
-pub fn Plan.staleness(self) -> i128 { total_cost(@picks, @span_hours()) }
-
-// Returns how long it's worth waiting for the inputs that the substitutes stand in for.
-pub fn Plan.patience(self) -> Duration {
-  cost = total_cost(@picks.filter(pick => pick.is_substitute()), @span_hours())
-  to_duration(cost.floor_div(@parts_per_micro()))
-}
-
-pub type Parts = Int where 1 <= it <= 60 * Int(u16.max_value())
-
-// An exact amount of time. It can only be compared with a Duration, so it's never rounded to one.
-pub type Gain { parts: i128, parts_per_micro: Parts }
-
-pub fn Gain.is_at_least(self, time: Duration) -> Bool { @parts >= @in_parts(time) }
-
-pub fn Gain.is_more_than(self, time: Duration) -> Bool { @parts > @in_parts(time) }
-
-fn Gain.in_parts(self, time: Duration) -> i128 { i128(time.micros()) * @parts_per_micro }
-
-pub fn Plan.gain_over(self, other: Plan) -> Gain {
-  proved require rules.have_same_needs(self, other)
-
-  Gain { parts: other.staleness() - @staleness(), parts_per_micro: @parts_per_micro() }
-}
-
-fn total_cost(picks: [Pick], span_hours: Shares) -> i128 {
-  proved require picks.size <= max_needs
-
-  claim result == picks.sum(pick => pick.need.cost(pick.input, span_hours))
-  claim -max_cost * picks.size <= result <= max_cost * picks.size
-
-  var total: i128 = 0
-  for index, pick in picks {
-    invariant -max_cost * index <= total <= max_cost * index
-
-    total += pick.need.cost(pick.input, span_hours)
-  }
-
-  total
-}
-
-// A wait that's too long for a Duration is as good as forever.
-fn to_duration(micros: i128) -> Duration {
-  1us * Int(micros.clamp(Int.min_value(), Int.max_value()))
-}
-
-pub fn Plan.is_better_than(self, other: Plan) -> Bool {
-  // Whatever the weights are, they never prefer strictly older inputs.
-  claim if result { not rules.is_strictly_older(self, other) }
-
-  proof older_plan_is_no_less_stale(self, other)
-  @staleness() < other.staleness()
 }
 
 // Returns the position of the first need for which `other` has a newer input.
@@ -199,45 +138,4 @@ pub fn Plan.shortfall(self, edition: Plan) -> Need? {
   pick = edition.picks[try @first_older_pick(edition)]
   as_of = try pick.input?.as_of
   Need { ..pick.need, oldest_as_of: max(as_of, pick.need.oldest_as_of else as_of) }
-}
-
-pub proof fn older_plan_is_no_less_stale(plan: Plan, other: Plan) {
-  claim if rules.is_strictly_older(plan, other) { plan.staleness() >= other.staleness() }
-
-  // It holds need by need.
-  if rules.is_strictly_older(plan, other) {
-    older_picks_cost_no_less(plan.picks, other.picks, plan.span_hours())
-  }
-}
-
-// A need's cost never falls as its input gets older, so neither does the sum of them.
-pub proof fn older_picks_cost_no_less(picks: [Pick], others: [Pick], span_hours: Shares) {
-  require picks.size == others.size
-  require every i in 0..picks.size {
-    picks[i].need == others[i].need and not rules.is_older(others[i].input, picks[i].input)
-  }
-
-  claim picks.sum(pick => pick.need.cost(pick.input, span_hours))
-    >= others.sum(pick => pick.need.cost(pick.input, span_hours))
-
-  if picks.size > 0 {
-    last = picks.size - 1
-    older_picks_cost_no_less(picks[..last], others[..last], span_hours)
-  }
-}
-
-pub proof fn same_costs(picks: [Pick], others: [Pick], span_hours: Shares) {
-  require picks.size == others.size
-  require every i in 0..picks.size {
-    picks[i].need.cost(picks[i].input, span_hours)
-      == others[i].need.cost(others[i].input, span_hours)
-  }
-
-  claim picks.sum(pick => pick.need.cost(pick.input, span_hours))
-    == others.sum(pick => pick.need.cost(pick.input, span_hours))
-
-  if picks.size > 0 {
-    last = picks.size - 1
-    same_costs(picks[..last], others[..last], span_hours)
-  }
 }

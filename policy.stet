@@ -1,8 +1,8 @@
 // Weighs better inputs against the time that they'd take. A gain is how much less stale the best
 // plan is than the one that it would replace.
 
+import ./costs { Cost }
 import ./inputs { Input }
-import ./plans { Gain }
 import ./rules
 import ./timetable { Timetable }
 
@@ -55,7 +55,9 @@ pub proof fn later_failure_is_retried_no_sooner(
 }
 
 // Starting over throws away the work done so far, so it has to gain more than that.
-pub fn is_worth_starting_over(gain: Gain, elapsed: Duration) -> Bool { gain.is_more_than(elapsed) }
+pub fn is_worth_starting_over(timetable: Timetable, gain: Cost, elapsed: Duration) -> Bool {
+  gain > timetable.scale().from_duration(elapsed)
+}
 
 // Until something is published, a run may only start over up to the cutoff. A rerun has no
 // deadline, so it has a budget, or a stream of new wind could keep it from finishing.
@@ -69,6 +71,6 @@ pub fn has_time_to_start_over(
   if is_published { discarded < timetable.run_time } else { now <= cutoff }
 }
 
-pub fn is_worth_rerun(timetable: Timetable, gain: Gain) -> Bool {
-  gain.is_at_least(timetable.run_time)
+pub fn is_worth_rerun(timetable: Timetable, gain: Cost) -> Bool {
+  gain >= timetable.scale().from_duration(timetable.run_time)
 }

@@ -1,5 +1,4 @@
-import ./helpers { at, coast, four_a_day, sea_state, wind }
-import ./plans { best_plan }
+import ./helpers { at, four_a_day, plan_from, sea_state, wind }
 
 test "a forecast waits as long as its late inputs are worth, but not past its last launch" {
   cutoff = cutoff_time(four_a_day(), at(6h), [])
@@ -18,15 +17,14 @@ test "the cutoff comes sooner unless a sea state reaches the next starting hour,
 }
 
 // Wind that's a minute newer gains a minute.
-fn gain_of(time: Duration) -> Gain {
-  before = best_plan(four_a_day(), coast(), at(0h), [wind(1, -time)])
-  best_plan(four_a_day(), coast(), at(0h), [wind(2, 0h)]).gain_over(before)
+fn gain_of(time: Duration) -> Cost {
+  four_a_day().scale().gain(plan_from([wind(2, 0h)]), plan_from([wind(1, -time)]))
 }
 
 test "starting over has to gain more time than it throws away" {
-  expect is_worth_starting_over(gain_of(11m), 10m)
-  expect not is_worth_starting_over(gain_of(10m), 10m)
-  expect not is_worth_starting_over(gain_of(0m), 0m)
+  expect is_worth_starting_over(four_a_day(), gain_of(11m), 10m)
+  expect not is_worth_starting_over(four_a_day(), gain_of(10m), 10m)
+  expect not is_worth_starting_over(four_a_day(), gain_of(0m), 0m)
 }
 
 test "only a published forecast may start over after its last launch" {

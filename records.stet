@@ -2,6 +2,7 @@
 
 part proofs/records
 
+import ./costs { Scale }
 import ./inputs { Input }
 import ./needs { Need, Sources }
 import ./plans { Pick, Plan, best_plan, is_runnable }
@@ -19,12 +20,14 @@ pub fn rebuild_plan(timetable: Timetable, sources: Sources, start: Moment, used:
   }
 
   // Under the same settings, it has the edition's ages.
+  spec scale = timetable.scale()
+
   claim every edition: Plan {
     if is_runnable(edition, timetable, sources)
         and edition.starting_hour() == start
         and rules.is_record_of(used, edition) {
       result is some(plan)
-        and plan.staleness() == edition.staleness()
+        and scale.staleness(plan) == scale.staleness(edition)
         and rules.has_same_ages(plan, edition)
     }
   }
@@ -35,7 +38,7 @@ pub fn rebuild_plan(timetable: Timetable, sources: Sources, start: Moment, used:
         and edition.starting_hour() == start
         and rules.is_record_of(used, edition) {
       as_recorded.unmet_need() is none
-        and as_recorded.staleness() == edition.staleness()
+        and scale.staleness(as_recorded) == scale.staleness(edition)
         and rules.has_same_ages(as_recorded, edition)
         and rules.has_every_source(as_recorded, used)
     }
@@ -85,7 +88,10 @@ fn allow_for_shorter_max_age(plan: Plan, used: [Input]) -> Plan {
   }
 
   claim result.period == plan.period and rules.is_as_new(result, plan)
-  claim if plan.unmet_need() is none { result.staleness() == plan.staleness() }
+  claim every scale: Scale {
+    if plan.unmet_need() is none { scale.staleness(result) == scale.staleness(plan) }
+  }
+
   claim if rules.has_every_source(plan, used) { result.picks == plan.picks }
 
   picks = plan.picks.map(pick => Pick {
@@ -93,10 +99,12 @@ fn allow_for_shorter_max_age(plan: Plan, used: [Input]) -> Plan {
     input: pick.input else Need { ..pick.need, oldest_as_of: none }.newest(used),
   })
 
-  prove if plan.unmet_need() is none {
-    Plan { period: plan.period, picks }.staleness() == plan.staleness()
+  prove every scale: Scale {
+    if plan.unmet_need() is none {
+      scale.staleness(Plan { period: plan.period, picks }) == scale.staleness(plan)
+    }
   } by {
-    plans.same_costs(picks, plan.picks, plan.span_hours())
+    costs.same_costs(scale, picks, plan.picks)
   }
 
   Plan { period: plan.period, picks }

@@ -6,6 +6,7 @@ part editions, moves, pauses, proofs/decide, proofs/sharing, runs, sharing, susp
 // A panic would take the daemon down with it.
 must only panic explicitly
 
+import ./costs { Scale }
 import ./inputs { Input, InputId }
 import ./needs { BadSources, Need, Sources }
 import ./orders {
@@ -119,6 +120,8 @@ pub type Decider {
     }
   }
 
+fn Decider.scale(self) -> Scale { @timetable.scale() }
+
 pub type BadSettings =
   | timetable(BadTimetable)
   | sources(BadSources)
@@ -175,7 +178,7 @@ export fn Decider.restore_published(edit self, start: Moment, used: [Input]) fai
   claim if (old self).is_unasked() {
     @is_unasked()
       or ((old @published).get(start) is some(last)
-        and last.staleness() < @published[start].staleness())
+        and @scale().staleness(last) < @scale().staleness(@published[start]))
   }
 
   claim if fails { identical(self, old self) }

@@ -26,14 +26,15 @@ spec fn Decider.is_outdated(self, plan: Plan) -> Bool {
 
 // What's published for this plan's period is at least as good, by the weights.
 spec fn Decider.has_as_good(self, plan: Plan) -> Bool {
-  @published.get(plan.starting_hour()) is some(current) and current.staleness() <= plan.staleness()
+  @published.get(plan.starting_hour()) is some(current)
+    and @scale().staleness(current) <= @scale().staleness(plan)
 }
 
 // All that an edition changes in whether files are worth a rerun: they're now weighed against it,
 // and are also held back if they're strictly older than it.
 spec fn Decider.has_added_edition(self, before: Decider, edition: Plan) -> Bool {
   (@published.get(edition.starting_hour()) is some(current)
-      and current.staleness() == edition.staleness())
+      and @scale().staleness(current) == @scale().staleness(edition))
     and every plan: Plan {
       @is_outdated(plan)
         == (before.is_outdated(plan)
@@ -62,7 +63,8 @@ spec fn Decider.is_unasked(self) -> Bool { @requests.is_empty() and @has_best_ed
 spec fn Decider.has_best_editions(self) -> Bool {
   every start, others in @other_editions {
     every other in others {
-      @published.get(start) is some(current) and current.staleness() <= other.staleness()
+      @published.get(start) is some(current)
+        and @scale().staleness(current) <= @scale().staleness(other)
     }
   }
 }
@@ -128,15 +130,15 @@ spec fn Decider.is_left_waiting(self, start: Moment, outlooks: [Outlook], now: M
 }
 
 spec fn Decider.end_of_patience(self, start: Moment) -> Moment {
-  start + best_plan(@timetable, @sources, start, @inputs).patience()
+  start + @scale().patience(best_plan(@timetable, @sources, start, @inputs))
 }
 
 // What's published is less than a run's time behind the best that the files allow, by the weights.
 spec fn Decider.is_good_enough(self, start: Moment) -> Bool {
   best = best_plan(@timetable, @sources, start, @inputs)
   @published.get(start) is some(current)
-    and current.staleness() - best.staleness()
-      < @timetable.run_time.micros() * best.parts_per_micro()
+    and @scale().staleness(current) - @scale().staleness(best)
+      < @timetable.run_time.micros() * @scale().parts_per_micro()
 }
 
 spec fn Decider.has_only_older_files(self, start: Moment) -> Bool {

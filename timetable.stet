@@ -1,5 +1,6 @@
 // Says which forecasts there are, and by when each has to be started and published.
 
+import ./costs { Scale }
 import ./inputs { Span }
 import ./rules
 
@@ -49,6 +50,8 @@ pub fn Timetable.problem(self) -> BadTimetable? {
 pub fn Timetable.period(self, start: Moment) -> Span {
   Span { from: start, to: start + 1h * @span_hours }
 }
+
+pub fn Timetable.scale(self) -> Scale { Scale { span_hours: @span_hours } }
 
 pub fn Timetable.due(self, start: Moment) -> Moment { start + @due_after }
 

@@ -16,14 +16,16 @@ proof fn rebuilt_plan_is_as_good(
   require rules.has_needs(rebuilt, sources.needs(plan.starting_hour(), timetable.span_hours))
   require rules.uses_best(rebuilt, used)
 
+  spec scale = timetable.scale()
+
   claim timetable.is_start(plan.starting_hour())
   claim rebuilt.unmet_need() is none
-  claim rebuilt.staleness() == plan.staleness() and rules.has_same_ages(rebuilt, plan)
+  claim scale.staleness(rebuilt) == scale.staleness(plan) and rules.has_same_ages(rebuilt, plan)
   claim rules.has_every_source(rebuilt, used)
 
   // The plan costs no less than the rebuilt one.
-  plans.older_picks_cost_no_less(plan.picks, rebuilt.picks, plan.span_hours())
+  costs.older_picks_cost_no_less(scale, plan.picks, rebuilt.picks)
 
   // Nor does it cost more.
-  plans.older_picks_cost_no_less(rebuilt.picks, plan.picks, plan.span_hours())
+  costs.older_picks_cost_no_less(scale, rebuilt.picks, plan.picks)
 }
