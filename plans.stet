@@ -108,34 +108,3 @@ pub fn Plan.substitutes(self) -> List<Substitute> {
 
   substitutes
 }
-
-// Returns the position of the first need for which `other` has a newer input.
-pub fn Plan.first_older_pick(self, other: Plan) -> Size? {
-  proved require rules.have_same_needs(self, other)
-
-  claim (result is none) == rules.is_as_new(self, other)
-  claim if result is some(index) {
-    index < @picks.size and rules.is_older(@picks[index].input, other.picks[index].input)
-  }
-
-  for index, pick in @picks {
-    theirs = other.picks[index].input else continue
-    ours = pick.input else return index
-    if ours.as_of < theirs.as_of { return index }
-  }
-
-  none
-}
-
-// If this plan is strictly older than `edition`, returns the first need in which it's behind,
-// narrowed to inputs that are as new as the edition's.
-pub fn Plan.shortfall(self, edition: Plan) -> Need? {
-  proved require rules.have_same_needs(self, edition)
-
-  claim (result is not none) == rules.is_strictly_older(self, edition)
-
-  if edition.first_older_pick(self) is not none { return none }
-  pick = edition.picks[try @first_older_pick(edition)]
-  as_of = try pick.input?.as_of
-  Need { ..pick.need, oldest_as_of: max(as_of, pick.need.oldest_as_of else as_of) }
-}

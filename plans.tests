@@ -55,21 +55,3 @@ test "wind files that meet in mid-hour, or hold one time step each, aren't enoug
   steps = List.filled_by(13, hour => wind(u64(2 + hour), 1h * hour, lasts: 0s))
   expect plan_from(steps + [sea_state(1, -6h)]).unmet_need()?.span == span(0h, 1h)
 }
-
-test "a plan only falls short of an edition if an input is older and none is newer" {
-  edition = plan_from([sea_state(1, -6h), wind(2, -1h), gauge(3, -1h)])
-  expect edition.shortfall(edition) is none
-  expect plan_from([sea_state(1, -6h), wind(4, -1h), gauge(5, -1h)]).shortfall(edition) is none
-  expect plan_from([sea_state(1, -6h), wind(4, -6h), gauge(5, 0h)]).shortfall(edition) is none
-  expect plan_from([sea_state(1, -6h), wind(4, -6h), river(5, -40h)]).shortfall(edition) is none
-
-  expect plan_from([sea_state(1, -6h), wind(2, -1h)]).shortfall(edition) is some(readings)
-    and readings.source == :gauge(1)
-    and readings.oldest_as_of == at(-1h)
-
-  cut_short = plan_from([sea_state(1, -6h), wind(4, -1h, 4h), wind(5, -6h), gauge(3, -1h)])
-  expect cut_short.shortfall(edition) is some(need)
-    and need.source is :wind
-    and need.span == span(3h, 4h)
-    and need.oldest_as_of == at(-1h)
-}

@@ -1,6 +1,8 @@
 // Weighs better inputs against the time that they'd take. A gain is how much less stale the best
 // plan is than the one that it would replace.
 
+part proofs/policy
+
 import ./costs { Cost }
 import ./inputs { Input }
 import ./rules
@@ -39,19 +41,6 @@ pub fn retry_time(timetable: Timetable, start: Moment, failed_at: Moment) -> Mom
   }
 
   until
-}
-
-// Each decision limits a pause to what a failure at that moment would get. This shows that doing so
-// takes nothing off it, unless the clock was set back.
-pub proof fn later_failure_is_retried_no_sooner(
-  timetable: Timetable,
-  start: Moment,
-  earlier: Moment,
-  later: Moment,
-) {
-  require earlier <= later
-
-  claim retry_time(timetable, start, earlier) <= retry_time(timetable, start, later)
 }
 
 // Starting over throws away the work done so far, so it has to gain more than that.

@@ -1,11 +1,22 @@
 // Decides when storm surge forecasts are started, canceled and published. The daemon keeps the
 // files, the models and the clock. It reports what has happened, and then calls `decide`.
 
-part editions, moves, pauses, proofs/decide, proofs/sharing, runs, sharing, suspects, terms, waking
+part editions
+part moves
+part pauses
+part proofs/decide
+part proofs/editions
+part proofs/sharing
+part runs
+part sharing
+part suspects
+part terms
+part waking
 
 // A panic would take the daemon down with it.
 must only panic explicitly
 
+import ./ages
 import ./costs { Scale }
 import ./inputs { Input, InputId }
 import ./needs { BadSources, Need, Sources }
