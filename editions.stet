@@ -34,8 +34,9 @@ fn Decider.publish(edit self, plan: Plan) {
   }
 
   start = plan.starting_hour()
-  _ = @odd_failures.swap_remove(start)
-  _ = @suspects.swap_remove(start)
+
+  // Wind is only set aside until a forecast is out. It comes back now, so a rerun may use it.
+  _ = @failures.swap_remove(start)
   if @published.put(start, plan) is some(replaced) { @remember(start, replaced) }
 }
 

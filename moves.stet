@@ -108,8 +108,8 @@ fn Decider.advance(
   }
 
   best = best_plan(@timetable, @sources, start, @inputs)
-  plan = @plan_without_suspects(start) else best
-  prove rules.uses_best_allowed(plan, @inputs, @suspects, @timetable)
+  plan = @plan_from_other_files(start) else best
+  prove uses_best_allowed(plan, @inputs, @failures, @timetable)
 
   var discarded = 0s
   match @next_move(start, plan, best, now) {
@@ -196,8 +196,9 @@ fn Decider.should_start_over(self, run: Run, plan: Plan, now: Moment) -> Bool {
     and policy.is_worth_starting_over(@timetable, @scale().gain(plan, run.plan), now - run.began)
     // A run that would be published isn't given up for one that couldn't be.
     and not (@shortfall(plan) is not none and @would_publish(run))
-    // Nor is one that does without the suspects given up for them, even if its own wind has gone.
-    and (@uses_suspect(run.plan) or not @uses_suspect(plan))
+    // Nor is one that does without the wind that's set aside given up for it, even if its own has
+    // gone.
+    and (@uses_wind_set_aside(run.plan) or not @uses_wind_set_aside(plan))
 }
 
 fn Decider.cutoff(self, start: Moment) -> Moment {

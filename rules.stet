@@ -70,35 +70,6 @@ pub spec fn starts_are_sound(orders: [Order], inputs: [Input], timetable: Timeta
   }
 }
 
-pub spec fn starts_use_best(
-  orders: [Order],
-  inputs: [Input],
-  suspects: Map<Moment, List<Input>>,
-  timetable: Timetable,
-) -> Bool {
-  every order in orders {
-    if order is :start(run) { uses_best_allowed(run.plan, inputs, suspects, timetable) }
-  }
-}
-
-// It leaves out the wind that's set aside for its forecast, just if the other files are enough.
-pub spec fn uses_best_allowed(
-  plan: Plan,
-  inputs: [Input],
-  suspects: Map<Moment, List<Input>>,
-  timetable: Timetable,
-) -> Bool {
-  opaque
-
-  aside = suspects.get(plan.period.from) else return uses_best(plan, inputs)
-  others = inputs.filter(input => not aside.has(input))
-  if are_enough(others, plan.period.from, timetable.span_hours) {
-    uses_best(plan, others)
-  } else {
-    uses_best(plan, inputs)
-  }
-}
-
 pub spec fn is_newest_wind(input: Input, plan: Plan) -> Bool {
   input.source is :wind
     and (any pick in plan.picks { pick.input == input })

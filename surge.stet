@@ -2,6 +2,7 @@
 // files, the models and the clock. It reports what has happened, and then calls `decide`.
 
 part editions
+part failures
 part moves
 part pauses
 part proofs/decide
@@ -9,7 +10,6 @@ part proofs/editions
 part proofs/sharing
 part runs
 part sharing
-part suspects
 part terms
 part waking
 
@@ -50,10 +50,8 @@ pub type Decider {
   runs: List<Run> = [],
   // The ends of the pauses that follow failed runs, by starting hour.
   retry_at: Map<Moment, Moment> = Map(),
-  // The starting hours of the unpublished forecasts that have had an odd number of failures.
-  odd_failures: Set<Moment> = Set(),
-  // The wind that's set aside for those that have had an even number, other than none.
-  suspects: Map<Moment, List<Input>> = Map(),
+  // Those of the unpublished forecasts that have had any, by starting hour.
+  failures: Map<Moment, Failures> = Map(),
   // The plans behind the forecasts that the public now sees, by starting hour.
   published: Map<Moment, Plan> = Map(),
   // Their other editions, apart from those that had no newer input.
@@ -114,7 +112,7 @@ pub type Decider {
   claim every run in @runs { not @retry_at.has(run.starting_hour()) }
   claim every pub method except [decide, run_failed] { identical(@retry_at, old @retry_at) }
   // **Setting wind aside.** That's only for unpublished forecasts, and begins with a failure.
-  claim every start, _ in @suspects { not @published.has(start) }
+  claim every start, _ in @failures { not @published.has(start) }
   claim every pub method except [run_failed] {
     every start: Moment { @published.has(start) or @has_same_failures(old self, start) }
   }
@@ -156,10 +154,7 @@ export fn Decider.new(timetable: Timetable, sources: Sources, first_run: RunId) 
   }
 
   claim if succeeds { result.retry_at.is_empty() and result.published.is_empty() }
-  claim if succeeds {
-    result.odd_failures.is_empty() and result.suspects.is_empty()
-  }
-
+  claim if succeeds { result.failures.is_empty() }
   claim if succeeds { result.computers is none and result.is_unasked() }
 
   if timetable.problem() is some(problem) { fail :timetable(problem) }
@@ -422,7 +417,7 @@ export fn Decider.decide(edit self, now: Moment) -> Decision {
   claim rules.starts_are_sound(result.orders, @inputs, @timetable)
 
   // **The right file.** It gets the best, other than any wind that it can and should do without.
-  claim rules.starts_use_best(result.orders, @inputs, @suspects, @timetable)
+  claim starts_use_best(result.orders, @inputs, @failures, @timetable)
 
   // **Ended runs.**
   claim @has_ended_canceled_runs(result.orders)

@@ -98,17 +98,46 @@ spec fn Decider.is_fair_pause(self, start: Moment, now: Moment, until: Moment) -
 
 // How things stand once a run with this plan has failed, for an unpublished forecast.
 spec fn Decider.has_counted_failure(self, before: Decider, plan: Plan) -> Bool {
-  is_even = before.odd_failures.has(plan.starting_hour())
-  @odd_failures.has(plan.starting_hour()) != is_even
-    and @suspects.has(plan.starting_hour()) == is_even
-    and (if @suspects.get(plan.starting_hour()) is some(aside) {
-      every input: Input { aside.has(input) == rules.is_newest_wind(input, plan) }
-    })
+  was_odd = before.failures.get(plan.starting_hour()) is some(:odd)
+  match @failures.get(plan.starting_hour()) {
+    none => false
+    some(:odd) => not was_odd
+    some(:even(aside)) => was_odd
+      and every input: Input { aside.has(input) == rules.is_newest_wind(input, plan) }
+  }
 }
 
 spec fn Decider.has_same_failures(self, before: Decider, start: Moment) -> Bool {
-  @odd_failures.has(start) == before.odd_failures.has(start)
-    and @suspects.get(start) == before.suspects.get(start)
+  @failures.get(start) == before.failures.get(start)
+}
+
+spec fn starts_use_best(
+  orders: [Order],
+  inputs: [Input],
+  failures: Map<Moment, Failures>,
+  timetable: Timetable,
+) -> Bool {
+  every order in orders {
+    if order is :start(run) { uses_best_allowed(run.plan, inputs, failures, timetable) }
+  }
+}
+
+// It leaves out the wind that's set aside for its forecast, just if the other files are enough.
+spec fn uses_best_allowed(
+  plan: Plan,
+  inputs: [Input],
+  failures: Map<Moment, Failures>,
+  timetable: Timetable,
+) -> Bool {
+  opaque
+
+  some(:even(aside)) = failures.get(plan.starting_hour()) else return rules.uses_best(plan, inputs)
+  others = inputs.filter(input => not aside.has(input))
+  if rules.are_enough(others, plan.starting_hour(), timetable.span_hours) {
+    rules.uses_best(plan, others)
+  } else {
+    rules.uses_best(plan, inputs)
+  }
 }
 
 spec fn Decider.is_open(self, start: Moment, now: Moment) -> Bool {
@@ -235,7 +264,7 @@ spec fn Decider.is_doing(self, start: Moment, activity: Activity, now: Moment) -
 // These are sound orders, which lead from `before` to this decider.
 spec fn Decider.follows(self, before: Decider, orders: [Order]) -> Bool {
   rules.starts_are_sound(orders, @inputs, @timetable)
-    and rules.starts_use_best(orders, @inputs, @suspects, @timetable)
+    and starts_use_best(orders, @inputs, @failures, @timetable)
     and @given == before.given + orders
     and @next_run >= before.next_run
     and (every run in @runs { before.runs.has(run) or run.id >= before.next_run })
