@@ -229,18 +229,21 @@ pub spec fn has_no_repeats(starts: [Moment]) -> Bool {
 // All that a rank depends on, besides the forecast and when its run began.
 pub spec data Ranking { timetable: Timetable, published: Map<Moment, Plan>, now: Moment }
 
-// 1 is urgent, 2 is early, 3 is behind and 4 is a rerun. `began` is `now` if there's no run.
-pub spec fn Ranking.tier(self, start: Moment, began: Moment) -> Int {
-  if @published.has(start) { return 4 }
-  if @now < last_launch(@timetable, start) { return 2 }
-  if began < start + @timetable.due_after { 1 } else { 3 }
+// From first to last. It's kept apart from ranks.Group, so that a slip in that order is caught.
+pub spec type Tier = urgent | early | behind | rerun
+
+// `began` is `now` if there's no run.
+pub spec fn Ranking.tier(self, start: Moment, began: Moment) -> Tier {
+  if @published.has(start) { return :rerun }
+  if @now < last_launch(@timetable, start) { return :early }
+  if began < start + @timetable.due_after { :urgent } else { :behind }
 }
 
-pub spec fn Ranking.run_tier(self, run: Run) -> Int { @tier(run.plan.period.from, run.began) }
+pub spec fn Ranking.run_tier(self, run: Run) -> Tier { @tier(run.plan.period.from, run.began) }
 
-spec fn comes_first(tier: Int, start: Moment, other_tier: Int, other: Moment) -> Bool {
-  if tier != other_tier { return tier < other_tier }
-  if tier <= 2 { start < other } else { start > other }
+spec fn comes_first(tier: Tier, start: Moment, other_tier: Tier, other: Moment) -> Bool {
+  if tier != other_tier { return Int(tier) < Int(other_tier) }
+  if tier is :urgent | :early { start < other } else { start > other }
 }
 
 pub spec fn Ranking.outranks(self, run: Run, other: Run) -> Bool {
@@ -253,7 +256,7 @@ pub spec fn Ranking.is_ahead(self, start: Moment, other: Moment) -> Bool {
 }
 
 pub spec fn Ranking.may_displace(self, start: Moment, run: Run) -> Bool {
-  (@tier(start, @now) == 1 and @run_tier(run) != 1)
+  (@tier(start, @now) is :urgent and @run_tier(run) is not :urgent)
     or (not @published.has(start) and @published.has(run.plan.period.from))
 }
 

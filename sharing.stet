@@ -210,7 +210,7 @@ fn Decider.without_run(self, starts: [Moment]) -> List<Moment> {
 }
 
 fn Decider.group(self, start: Moment, began: Moment, now: Moment) -> Group {
-  claim Int(result) + 1 == @ranking(now).tier(start, began)
+  claim Int(result) == Int(@ranking(now).tier(start, began))
 
   ranks.group(@timetable, start, began, now, @published.has(start))
 }

@@ -88,11 +88,12 @@ pub type Decider {
     }
   }
   // **Requests.** Any run that's ordered from now on answers those for its forecast. A request
-  // outlasts failures and cancellations, and until one is made, the weights alone decide.
+  // outlasts failures and cancellations.
   claim every request in @requests { request.first_run <= @next_run }
   claim every pub method except [request_rerun, run_finished] { @requests == old @requests }
+  // The weights alone decide, until a request is accepted or a worse edition is restored.
   claim every pub method except [request_rerun, restore_published] {
-    if (old self).is_unasked() { @is_unasked() }
+    if (old self).weights_alone_decide() { @weights_alone_decide() }
   }
   // Any run's plan can be rebuilt from its inputs, after a restart.
   claim every run in @runs { plans.is_runnable(run.plan, @timetable, @sources) }
@@ -155,7 +156,7 @@ export fn Decider.new(timetable: Timetable, sources: Sources, first_run: RunId) 
 
   claim if succeeds { result.retry_at.is_empty() and result.published.is_empty() }
   claim if succeeds { result.failures.is_empty() }
-  claim if succeeds { result.computers is none and result.is_unasked() }
+  claim if succeeds { result.computers is none and result.weights_alone_decide() }
 
   if timetable.problem() is some(problem) { fail :timetable(problem) }
   if sources.problem() is some(problem) { fail :sources(problem) }
@@ -181,8 +182,8 @@ export fn Decider.restore_published(edit self, start: Moment, used: [Input]) fai
   }
 
   // The weights alone still decide, unless it's worse by them than the edition before it.
-  claim if (old self).is_unasked() {
-    @is_unasked()
+  claim if (old self).weights_alone_decide() {
+    @weights_alone_decide()
       or ((old @published).get(start) is some(last)
         and @scale().staleness(last) < @scale().staleness(@published[start]))
   }
@@ -326,7 +327,7 @@ export fn Decider.run_finished(edit self, id: RunId) -> Publication? {
   claim if id < @next_run { @has_ended(id) }
 
   // A run is only held back if it's strictly older than an edition, or if it wasn't requested and
-  // its period already has a forecast that's at least as good. Until a request, it's just the last.
+  // its period already has a forecast that's at least as good.
   claim every run in old @runs {
     if run.id == id {
       (result is none)
@@ -335,8 +336,9 @@ export fn Decider.run_finished(edit self, id: RunId) -> Publication? {
     }
   }
 
+  // While the weights alone decide, it's held back just if what's published is at least as good.
   claim every run in old @runs {
-    if run.id == id and (old self).is_unasked() {
+    if run.id == id and (old self).weights_alone_decide() {
       (result is none) == (old self).has_as_good(run.plan)
     }
   }
@@ -358,8 +360,8 @@ export fn Decider.run_finished(edit self, id: RunId) -> Publication? {
   }
 
   run = try @end_run(id)
-  prove if @is_unasked() and @is_outdated(run.plan) { @has_as_good(run.plan) } by {
-    weights_decide_until_asked(self, run.plan)
+  prove if @weights_alone_decide() and @is_outdated(run.plan) { @has_as_good(run.plan) } by {
+    outdated_plan_is_no_better(self, run.plan)
   }
 
   should_publish = @would_publish(run)

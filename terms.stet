@@ -56,9 +56,9 @@ spec fn Decider.was_requested(self, run: Run) -> Bool {
   any request in @requests { answers(run, request) }
 }
 
-// How a decider stays until it accepts a request, or restores an edition after a better one: the
-// published editions are the best there were.
-spec fn Decider.is_unasked(self) -> Bool { @requests.is_empty() and @has_best_editions() }
+// No request stands, and each published edition is the best that its forecast has had. A request
+// can end that, and so can restoring an edition after a better one.
+spec fn Decider.weights_alone_decide(self) -> Bool { @requests.is_empty() and @has_best_editions() }
 
 spec fn Decider.has_best_editions(self) -> Bool {
   every start, others in @other_editions {
@@ -230,7 +230,7 @@ spec fn Decider.had_to_give_way(self, displaced: Run, before: [Run], now: Moment
 }
 
 spec fn Decider.is_queued_early(self, outlook: Outlook, now: Moment) -> Bool {
-  outlook.activity is :queued(_) and @ranking(now).tier(outlook.starting_hour(), now) == 2
+  outlook.activity is :queued(_) and @ranking(now).tier(outlook.starting_hour(), now) is :early
 }
 
 spec fn Decider.is_truthful(self, outlook: Outlook, now: Moment) -> Bool {

@@ -14,10 +14,10 @@ proof fn same_ages_same_bearing(decider: Decider, before: Decider, plan: Plan, e
   }
 }
 
-// Until a rerun is requested, the weights alone decide. Whatever is better by them than what's
-// published isn't strictly older than any edition, so that test holds nothing back.
-proof fn weights_decide_until_asked(decider: Decider, plan: Plan) {
-  require decider.is_unasked()
+// While the weights alone decide, whatever is better by them than what's published isn't strictly
+// older than any edition, so that test holds nothing back.
+proof fn outdated_plan_is_no_better(decider: Decider, plan: Plan) {
+  require decider.weights_alone_decide()
 
   claim if decider.is_outdated(plan) { decider.has_as_good(plan) }
 
@@ -32,13 +32,13 @@ proof fn weights_decide_until_asked(decider: Decider, plan: Plan) {
 }
 
 // So what `decide` claims of a forecast that needs a run then holds of any that would gain enough.
-pub proof fn gain_is_enough_until_asked(decider: Decider, start: Moment, now: Moment) {
-  require decider.is_unasked()
+pub proof fn enough_gain_calls_for_a_run(decider: Decider, start: Moment, now: Moment) {
+  require decider.weights_alone_decide()
 
   claim decider.needs_run(start, now)
     == (decider.is_ready(start, now) and not decider.is_good_enough(start))
 
-  weights_decide_until_asked(
+  outdated_plan_is_no_better(
     decider,
     best_plan(decider.timetable, decider.sources, start, decider.inputs),
   )
