@@ -151,6 +151,12 @@ fn Decider.next_move(self, start: Moment, plan: Plan, best: Plan, now: Moment) -
   claim if result is :start { not @is_running(start) }
   claim if result is :start_over(run) { @runs.has(run) and run.starting_hour() == start }
 
+  // One that carries on has a good reason to.
+  claim if result is :carry_on(activity)
+      and best == best_plan(@timetable, @sources, start, @inputs) {
+    @is_doing(start, activity, now) and activity is not :queued(_)
+  }
+
   if @runs.first_where(run => run.starting_hour() == start) is some(run) {
     if @should_start_over(run, plan, now) { return :start_over(run) }
     return :carry_on(:running(run.id))
@@ -196,8 +202,7 @@ fn Decider.should_start_over(self, run: Run, plan: Plan, now: Moment) -> Bool {
     and policy.is_worth_starting_over(@timetable, @scale().gain(plan, run.plan), now - run.began)
     // A run that would be published isn't given up for one that couldn't be.
     and not (@shortfall(plan) is not none and @would_publish(run))
-    // Nor is one that does without the wind that's set aside given up for it, even if its own has
-    // gone.
+    // Nor does a run go back to the wind that's set aside, even if its own wind has gone.
     and (@uses_wind_set_aside(run.plan) or not @uses_wind_set_aside(plan))
 }
 
