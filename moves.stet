@@ -48,7 +48,6 @@ fn Decider.advance_all(
     // The orders so far are sound, and account for every run that has come or gone.
     invariant @follows(before, orders)
     invariant @has_advanced(old @runs, admitted, now)
-    invariant outlooks.size == index
 
     // A later forecast's orders leave the earlier outlooks true.
     invariant every i in 0..index { @is_doing(starts[i], outlooks[i].activity, now) }

@@ -69,8 +69,10 @@ fn Decider.share_computers(
     @is_startable(start, now) == (old self).is_startable(start, now)
   }
 
+  // Counting the admitted here saves the prover a long search.
   prove admitted.size == wanting.count(start => not queue.has(start))
   prove if rules.has_no_repeats(starts) { rules.has_no_repeats(admitted) } by {
+    // They're what's left of a list that had none.
     filter_adds_no_repeats(wanting, start => not queue.has(start))
   }
 

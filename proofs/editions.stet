@@ -27,6 +27,7 @@ proof fn outdated_plan_is_no_better(decider: Decider, plan: Plan) {
       decider.scale().staleness(plan) >= decider.scale().staleness(edition)
     }
   } by {
+    // A cost never falls as an input gets older.
     costs.older_plan_is_no_less_stale(decider.scale(), plan, edition)
   }
 }
