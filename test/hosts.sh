@@ -9,6 +9,14 @@ compile() {
     -pthread -o "dist/$1"
 }
 
+# Prints README.md's block of code in this language.
+shown() { sed -n "/^\`\`\`$1\$/,/^\`\`\`\$/p" README.md | sed '1d;$d'; }
+
+compile example
+dist/example > dist/example.txt
+shown c | diff - hosts/c/example.c
+shown text | diff - dist/example.txt
+
 compile demo
 dist/demo > dist/demo.txt
 diff hosts/c/demo.expected dist/demo.txt
